@@ -1,0 +1,21 @@
+# Notes
+
+## Open questions
+- **Which chips?** SPEC.md doesn't say. This is for NOR flash that can program any byte, and can
+  clear more of its bits later, as status bits need. Flash with ECC words can't.
+- **What does a power cut leave?** It's taken to leave any of a write's bits unwritten, or anything
+  at all in a sector that was being erased. A bit is then taken to read the same way each time.
+- **How much room is "too little to reclaim a sector"?** One sector is kept spare, and each of the
+  others holds back room for the largest group, which the firmware chooses. That gives up some
+  space, so that a refusal never depends on where earlier values happened to land.
+
+## Rules that must always hold
+1. I read back what I last saved, with its type, however many restarts and reclaims came between.
+2. After a power cut, the group that I was saving is entirely old or entirely new, and nothing else
+   has changed. That holds if the power fails again during startup.
+3. Saving a value that hasn't changed writes nothing.
+4. A save that would leave too little room to reclaim a sector is refused, and writes nothing.
+5. The chip never gets stuck: however full it is, and however often the power has failed, I can
+   still remove a setting or replace it with one that's no larger.
+6. Sectors are erased in turn, so none wears out early.
+7. Working memory is small and fixed, whatever the size of the chip or the number of settings.
