@@ -1,0 +1,181 @@
+// The sectors, which are used in turn. Records are appended to the newest, the head. The one after
+// it is the spare, and is never in use, so a power cut may leave anything there.
+//
+// A sector begins with this header. Numbers are little-endian.
+//
+//     0   status          4   sector size (4)    10  sectors in use (2)    20  CRC-32 of 1..20
+//     1   "FS1"           8   sector count (2)   12  sequence (8)
+//
+// The header is written after the values that were moved into the sector, so a move counts only
+// once it's complete. An interrupted one starts again from an erase, and so costs no room.
+
+import crc
+import ./flash { ChipFailed, Flash, Geometry, erased }
+import ./problems { Unusable }
+
+pub const header_size = 24
+const magic = "FS1"
+
+// These status bits are cleared before the next sector is erased, and after it has taken over.
+const closing_bit: u8 = 0x01
+const closed_bit: u8 = 0x02
+
+// No chip survives this many erases, so a header that says it has isn't one of ours.
+const impossible_sequence = 1 << 62
+
+// The sequence is one more than that of the sector before. `used` counts the sectors that hold
+// settings while this one is the head.
+type Header { status: u8, geometry: Geometry, used: u16, sequence: Int }
+
+pub type Ring {
+  pub readonly geometry: Geometry,
+  pub readonly head: Size,
+  pub readonly used: Size,
+  sequence: Int,
+  status: u8,
+} where head < geometry.sector_count, 1 <= used < geometry.sector_count
+
+// Finds the head, and checks that the sectors behind it are all there.
+pub fn Ring.open() -> Ring fails Unusable | ChipFailed {
+  geometry = Flash.geometry()
+  (newest, has_other_geometry) = survey(geometry)
+  if has_other_geometry { fail Unusable.wrong_geometry }
+  ring = newest else fail Unusable.unformatted
+
+  // A closed head means that the real one has lost its header. Going on would bring back old
+  // values.
+  if (ring.status & closed_bit) == 0 { fail Unusable.damaged }
+  for age in 1..ring.used {
+    header = read_header(ring.behind_head(age)) else fail Unusable.damaged
+    if header.sequence != ring.sequence - age { fail Unusable.damaged }
+  }
+
+  ring.close_previous()
+  ring
+}
+
+// Starts a ring with no records. That takes effect with one header's write, and only then are the
+// old sectors erased, so a power cut can't leave some of the old settings without the others.
+pub fn Ring.format() -> Ring fails ChipFailed {
+  geometry = Flash.geometry()
+  var ring = Ring { geometry, head: 0, used: 1, sequence: 0, status: erased }
+  if survey(geometry).0 is some(previous) {
+    mark(previous.head, previous.status & ~closing_bit)
+
+    // The gap in the sequence keeps the old head from being taken for the sector behind the new
+    // one.
+    ring = Ring { ..ring, head: previous.spare(), sequence: previous.sequence + 2 }
+  }
+
+  Flash.erase(ring.head)
+  ring.write_header()
+  for age in 1..geometry.sector_count { Flash.erase(ring.behind_head(age)) }
+  ring
+}
+
+// The sector that was the head this many turns ago.
+pub fn Ring.behind_head(self, age: Size) -> Size {
+  require age < @geometry.sector_count
+  claim result < @geometry.sector_count
+
+  if age <= @head { @head - age } else { @head + @geometry.sector_count - age }
+}
+
+pub fn Ring.spare(self) -> Size {
+  claim result < @geometry.sector_count
+
+  @behind_head(@geometry.sector_count - 1)
+}
+
+// The oldest sector, if the next turn has to empty it to keep one spare.
+pub fn Ring.due_for_reclaim(self) -> Size? {
+  if @used == @geometry.sector_count - 1 { @behind_head(@used - 1) } else { none }
+}
+
+// Whether a turn has been started and not finished.
+pub fn Ring.is_turning(self) -> Bool { (@status & closing_bit) == 0 }
+
+// Starts a turn, or starts it again, by erasing the spare. It's erased now and not when it was
+// emptied, since a sector that looks blank at startup may be only half erased.
+pub fn Ring.start_turn(edit self) fails ChipFailed {
+  if not @is_turning() {
+    @status &= ~closing_bit
+    mark(@head, @status)
+  }
+
+  Flash.erase(@spare())
+}
+
+// Makes the spare the head. What's live in `due_for_reclaim` must have been copied there.
+pub fn Ring.finish_turn(edit self) fails ChipFailed {
+  next = Ring {
+    geometry: @geometry,
+    head: @spare(),
+    used: min(@used + 1, @geometry.sector_count - 1),
+    sequence: @sequence + 1,
+    status: erased,
+  }
+
+  next.write_header()
+  mark(@head, @status & ~closed_bit)
+  self = next
+}
+
+// Makes the last mark of the latest turn, if the power failed before that.
+fn Ring.close_previous(self) fails ChipFailed {
+  // With two sectors, the previous one is also the spare, which a new turn may have half erased.
+  if @is_turning() and @behind_head(1) == @spare() { return }
+  header = read_header(@behind_head(1)) else return
+  if header.sequence == @sequence - 1 and (header.status & closed_bit) != 0 {
+    mark(@behind_head(1), header.status & ~closed_bit)
+  }
+}
+
+// Returns the ring that the newest header describes, and whether any is for another geometry.
+fn survey(geometry: Geometry) -> (Ring?, Bool) fails ChipFailed {
+  var newest: Ring? = none, has_other_geometry = false
+  for sector in 0..geometry.sector_count {
+    header = read_header(sector) else continue
+    if header.geometry != geometry {
+      has_other_geometry = true
+    } else if 1 <= header.used < geometry.sector_count {
+      if newest is some(ring) and ring.sequence >= header.sequence { continue }
+      newest = Ring {
+        geometry,
+        head: sector,
+        used: header.used,
+        sequence: header.sequence,
+        status: header.status,
+      }
+    }
+  }
+
+  (newest, has_other_geometry)
+}
+
+fn mark(sector: Size, status: u8) fails ChipFailed { Flash.program(sector, 0, [status]) }
+
+fn read_header(sector: Size) -> Header? fails ChipFailed {
+  var bytes = [erased; header_size]
+  Flash.read(sector, 0, edit bytes)
+  if bytes[1..4] != magic.bytes or bytes.load_le32(20) != crc.crc32(0, bytes[1..20]) { return none }
+  sequence = bytes.load_le64(12)
+  if sequence >= impossible_sequence { return none }
+  geometry = Geometry {
+    sector_size: try flash.SectorSize.of(bytes.load_le32(4)),
+    sector_count: try flash.SectorCount.of(bytes.load_le16(8)),
+  }
+
+  Header { status: bytes[0], geometry, used: bytes.load_le16(10), sequence: Int(sequence) }
+}
+
+fn Ring.write_header(self) fails ChipFailed {
+  var bytes = [erased; header_size]
+  bytes[1..4].copy_from(magic)
+  bytes.store_le32(4, u32(@geometry.sector_size))
+  bytes.store_le16(8, u16(@geometry.sector_count))
+  bytes.store_le16(10, u16(@used))
+  bytes.store_le64(12, u64(@sequence))
+  bytes.store_le32(20, crc.crc32(0, bytes[1..20]))
+  Flash.program(@head, 0, bytes)
+}

@@ -1,0 +1,73 @@
+import ./simulated { Chip, Tear }
+
+fn turn(edit ring: Ring) {
+  ring.start_turn()
+  ring.finish_turn()
+}
+
+fn chip_after_turns(sector_count: flash.SectorCount, turns: Size) -> Chip {
+  var chip = Chip.new(sector_count, 128)
+  with Flash = edit chip {
+    var ring = Ring.format()
+    for _ in 0..turns { turn(edit ring) }
+  }
+
+  chip
+}
+
+test "a blank chip isn't taken for an empty ring" with Flash = Chip.new(3, 128) {
+  expect Ring.open() fails Unusable.unformatted
+}
+
+test "the head goes round, and startup finds it" with Flash = Chip.new(4, 128) {
+  var ring = Ring.format()
+  expected: List<(Size, Size?)> = [(0, none), (1, none), (2, 0), (3, 1), (0, 2), (1, 3), (2, 0)]
+  for (head, oldest) in expected {
+    expect ring.head == head and ring.due_for_reclaim() == oldest
+    expect Ring.open() == ring
+    turn(edit ring)
+  }
+}
+
+test "an interrupted turn is either noticed or complete" {
+  count = each(2, 3)
+  turns = each(0..5)
+  operations = each(0..4)
+  tear = each(Tear.all)
+  var chip = chip_after_turns(count, turns)
+  chip.cut_power_after(operations, tear)
+  with Flash = edit chip {
+    var ring = Ring.open()
+    expect turn(edit ring) fails ChipFailed {}
+  }
+
+  chip.restore_power()
+  with Flash = edit chip {
+    var ring = Ring.open()
+    has_turned = ring.sequence == turns + 1
+    expect has_turned or ring.sequence == turns
+    if operations < 2 { expect not has_turned }
+    if operations > 2 { expect has_turned }
+    if operations > 0 { expect ring.is_turning() != has_turned }
+    if not has_turned { turn(edit ring) }
+    expect ring.head == (turns + 1) % count and Ring.open() == ring
+  }
+
+  expect (chip.bytes[turns % count * 128] & closed_bit) == 0
+}
+
+test "a lost header is reported, whichever sector in use it's in" {
+  var chip = chip_after_turns(4, 6)
+  chip.flip_bits(each(0, 1, 2) * 128 + each(1..24), 0x10)
+  with Flash = edit chip { expect Ring.open() fails Unusable.damaged }
+}
+
+test "a ring of another geometry is reported, until it's formatted" {
+  image = chip_after_turns(4, 5).bytes
+  with Flash = Chip.new(2, 256) {
+    for sector in 0..2 { Flash.program(sector, 0, image.chunk(sector, 256)) }
+    expect Ring.open() fails Unusable.wrong_geometry
+    ring = Ring.format()
+    expect Ring.open() == ring
+  }
+}
