@@ -1,0 +1,101 @@
+// A record holds one value of one setting, or says that the setting was removed. Its value follows
+// this header, whose numbers are little-endian.
+//
+//     0  status     3  size (12 bits), then kind (4 bits)     7  XOR of bytes 1 to 6
+//     1  key (2)    5  CRC-16 of the value (2)
+
+import crc
+
+pub const header_size = 8
+pub const max_value_size = 0xfff
+
+pub type ValueSize = Int where 0 <= it <= max_value_size
+
+// A kind is stored as its position here, so new ones go at the end.
+pub type Kind = removal | flag | int | float | text | bytes
+
+// A record's status byte, which only ever loses bits.
+//
+// A group's first record is written as `uncommitted`, and the rest as `applied`. Readers stop at
+// an uncommitted record, as they do at blank flash, so clearing one bit commits the whole group.
+// The first record becomes `applied` once the values that the group replaces are `retired`.
+//
+// Retiring clears two bits, so that one bit that flips with age can't pass for it, or undo it.
+pub table Status | byte: u8 {
+  uncommitted    | 0xff
+  committed      | 0xfe
+  applied        | 0xfc
+  half_retired   | 0xf8
+  half_retired_2 | 0xf4
+  retired        | 0xf0
+}
+
+pub data Header { status: Status, key: u16, kind: Kind, size: ValueSize, checksum: u16 }
+
+// The bytes that the record takes up.
+pub fn Header.span(self) -> Size { header_size + @size }
+
+pub fn Header.encode(self) -> u64 {
+  fields = u64(@key) | u64(@size) << 16 | u64(Int(@kind)) << 28 | u64(@checksum) << 32
+  u64(@status.byte) | fields << 8 | u64(xor_of_bytes(fields)) << 56
+}
+
+// Returns none if the word isn't a header that `encode` could have made.
+pub fn Header.decode(word: u64) -> Header? {
+  if xor_of_bytes(word >> 8) != 0 { return none }
+  Header {
+    status: try status_of(u8.wrap(word)),
+    key: u16.wrap(word >> 8),
+    size: Int((word >> 24) & 0xfff),
+    kind: try kind_of(u8((word >> 36) & 0xf)),
+    checksum: u16.wrap(word >> 40),
+  }
+}
+
+table status_of(byte: u8) -> Status? {
+  0xff => :uncommitted
+  0xfe => :committed
+  0xfc => :applied
+  0xf8 => :half_retired
+  0xf4 => :half_retired_2
+  0xf0 => :retired
+  else => none
+}
+
+table kind_of(number: u8) -> Kind? {
+  0    => :removal
+  1    => :flag
+  2    => :int
+  3    => :float
+  4    => :text
+  5    => :bytes
+  else => none
+}
+
+fn xor_of_bytes(word: u64) -> u8 {
+  halves = word ^ word >> 32
+  quarters = halves ^ halves >> 16
+  u8.wrap(quarters ^ quarters >> 8)
+}
+
+const crc16 = crc.Crc.of(0x8408)  // The catalog calls it CRC-16/MCRF4XX.
+
+pub fn checksum(value: [u8]) -> u16 { u16.wrap(crc16.update_raw(0xffff, value)) }
+
+// A header is read back as it was written.
+pub proof fn header_round_trips(header: Header) { claim Header.decode(header.encode()) == header }
+
+// Damage to any one byte of a header, after its status, is noticed.
+pub proof fn damaged_byte_is_noticed(header: Header, position: Int, flips: u8) {
+  require 1 <= position < header_size, flips != 0
+
+  claim Header.decode(header.encode() ^ u64(flips) << (8 * position)) is none
+}
+
+// One flipped bit can't turn a live value into a retired one, or the other way, or hide either from
+// readers, along with the records behind it.
+pub proof fn flipped_status_bit_misleads_nobody(status: Status, bit: Int) {
+  require status is :applied | :retired, 0 <= bit < 8
+
+  claim status_of(status.byte ^ u8(1) << bit) is not some(:applied | :retired | :uncommitted)
+}
