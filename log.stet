@@ -1,0 +1,101 @@
+// The records in the ring's sectors. Each setting has at most one that's live.
+
+import ./flash { ChipFailed, Flash }
+import ./problems { Unusable }
+import ./record { Header }
+import ./ring { Ring }
+import ./scan { Record, Scan, mark }
+import ./value { Change }
+import ./writer { Writer }
+
+pub type Log {
+  pub readonly ring: Ring,
+  // Where the head's records end.
+  end: Size = ring.header_size,
+  // The bytes that live records take up, in all sectors.
+  pub readonly live_size: Int = 0,
+}
+
+pub fn Log.format() -> Log fails ChipFailed { Log { ring: Ring.format() } }
+
+// Returns a setting's live record.
+pub fn Log.find(self, key: u16) -> Record? fails Unusable | ChipFailed {
+  // The settings that change most are in the newest sectors.
+  for age in 0..@ring.used {
+    for found in @records(age) {
+      if found.header.key == key and found.is_live() { return found }
+    }
+  }
+
+  none
+}
+
+// Writes the chosen changes as one group. They must have different keys, and the head must have
+// room for them.
+pub fn Log.append(
+  edit self,
+  changes: [Change],
+  is_chosen: fn(Int) -> Bool fails Unusable | ChipFailed,
+) fails Unusable | ChipFailed {
+  var group = Writer.new(@ring.head, @end)
+  for index, change in changes {
+    if not is_chosen(index) { continue }
+    change.with_contents((kind, bytes) => {
+      header = Header {
+        status: if group.offset() == @end { :uncommitted } else { :applied },
+        key: change.key(),
+        kind,
+        size: bytes.size,
+        checksum: record.checksum(bytes),
+      }
+
+      group.add(header.encode().le_bytes())
+      group.add(bytes)
+    })
+  }
+
+  group_end = group.finish()
+  mark(@ring.head, @end, :committed)
+
+  // The group is still beyond `end`, so `find` sees only what it replaces.
+  for added in Scan { sector: @ring.head, offset: @end, end: group_end } {
+    if @find(added.header.key) is some(replaced) {
+      mark(replaced.sector, replaced.offset, :retired)
+      @live_size -= replaced.header.span()
+    }
+
+    if added.header.kind is not :removal { @live_size += added.header.span() }
+  }
+
+  mark(@ring.head, @end, :applied)
+  @end = group_end
+}
+
+// The bytes that can still be appended to the head.
+pub fn Log.room(self) -> Int { @ring.geometry.sector_size - @end }
+
+// Starts a new head, and moves the oldest sector's live records there if no other would be spare.
+// They always fit, since they came from a sector of the same size.
+pub fn Log.turn(edit self) fails Unusable | ChipFailed {
+  @ring.start_turn()
+  var moved = Writer.new(@ring.spare(), ring.header_size)
+  if @ring.due_for_reclaim() is not none {
+    for found in @records(@ring.used - 1) {
+      if found.is_live() {
+        moved.add_from_flash(found.sector, found.offset, found.header.span())
+      }
+    }
+  }
+
+  end = moved.finish()
+  @ring.finish_turn()
+  @end = end
+}
+
+// The records of the sector that was the head this many turns ago.
+fn Log.records(self, age: Size) -> Scan {
+  require age < @ring.used
+
+  end = if age == 0 { @end } else { @ring.geometry.sector_size }
+  Scan { sector: @ring.behind_head(age), offset: ring.header_size, end }
+}

@@ -1,0 +1,56 @@
+// Reads the records of one sector, and marks them.
+
+import ./flash { ChipFailed, Flash, erased }
+import ./problems { Unusable }
+import ./record { Header, Kind, Status }
+import ./writer { buffer_size }
+
+pub data Record { sector: Size, offset: Size, header: Header }
+
+// The committed records between two offsets. Once they run out, `offset` is where they ended.
+pub data Scan { sector: Size, offset: Size, end: Size }
+
+pub Scan is Iterator {
+  fn next(edit self) -> Record? fails Unusable | ChipFailed {
+    if @end - @offset < record.header_size { return none }
+    var bytes = [erased; record.header_size]
+    Flash.read(@sector, @offset, edit bytes)
+
+    // The rest of an uncommitted header may be torn, so it can't be checked or skipped.
+    if bytes[0] == Status.uncommitted.byte { return none }
+    header = Header.decode(bytes.load_le64(0)) else fail Unusable.damaged
+    if header.span() > @end - @offset { fail Unusable.damaged }
+    found = Record { sector: @sector, offset: @offset, header }
+    @offset += header.span()
+    found
+  }
+}
+
+// Whether this is a setting's current value. It's only for when no group is being applied.
+pub fn Record.is_live(self) -> Bool fails Unusable {
+  match @header.status {
+    :applied => @header.kind is not :removal
+    :retired => false
+    :uncommitted | :committed | :half_retired | :half_retired_2 => fail Unusable.damaged
+  }
+}
+
+pub fn Record.value_offset(self) -> Size { @offset + record.header_size }
+
+// Whether the record holds exactly this. A damaged value doesn't, so saving it again mends it.
+pub fn Record.holds(self, kind: Kind, value: [u8]) -> Bool fails ChipFailed {
+  if @header.kind != kind or @header.size != value.size { return false }
+  if @header.checksum != record.checksum(value) { return false }
+  var buffer = [erased; buffer_size]
+  for at in 0..value.size by buffer_size {
+    size = min(buffer_size, value.size - at)
+    Flash.read(@sector, @value_offset() + at, edit buffer[..size])
+    if buffer[..size] != value[at..at + size] { return false }
+  }
+
+  true
+}
+
+pub fn mark(sector: Size, offset: Size, status: Status) fails ChipFailed {
+  Flash.program(sector, offset, [status.byte])
+}
