@@ -30,16 +30,29 @@ pub fn Log.find(self, key: u16) -> Record? fails Unusable | ChipFailed {
   none
 }
 
-// Writes the chosen changes as one group. They must have different keys, and the head must have
-// room for them.
-pub fn Log.append(
-  edit self,
-  changes: [Change],
-  is_chosen: fn(Int) -> Bool fails Unusable | ChipFailed,
-) fails Unusable | ChipFailed {
+// What `append` would write, and what `live_size` would be afterward.
+pub data Plan { size: Int, live_size: Int }
+
+pub fn Log.plan(self, changes: [Change]) -> Plan fails Unusable | ChipFailed {
+  var plan = Plan { size: 0, live_size: @live_size }
+  for index, change in changes {
+    if is_overridden(changes, index) { continue }
+    current = @find(change.key())
+    if is_already_so(change, current) { continue }
+    plan.size += change.span()
+    if current is some(replaced) { plan.live_size -= replaced.header.span() }
+    if change is :set(_, _) { plan.live_size += change.span() }
+  }
+
+  plan
+}
+
+// Writes the changes that make a difference, as one group. There must be some, and the head must
+// have room for them.
+pub fn Log.append(edit self, changes: [Change]) fails Unusable | ChipFailed {
   var group = Writer.new(@ring.head, @end)
   for index, change in changes {
-    if not is_chosen(index) { continue }
+    if is_overridden(changes, index) or is_already_so(change, @find(change.key())) { continue }
     change.with_contents((kind, bytes) => {
       header = Header {
         status: if group.offset() == @end { :uncommitted } else { :applied },
@@ -71,12 +84,23 @@ pub fn Log.append(
   @end = group_end
 }
 
+// Reclaims sectors until the head has room. Within the limits, one round is always enough, unless
+// the chip has changed under us so that more is live than was counted.
+pub fn Log.make_room(edit self, size: Int) fails Unusable | ChipFailed {
+  for _ in 1..@ring.geometry.sector_count {
+    if @room() >= size { return }
+    @turn()
+  }
+
+  if @room() < size { fail Unusable.damaged }
+}
+
 // The bytes that can still be appended to the head.
-pub fn Log.room(self) -> Int { @ring.geometry.sector_size - @end }
+fn Log.room(self) -> Int { @ring.geometry.sector_size - @end }
 
 // Starts a new head, and moves the oldest sector's live records there if no other would be spare.
 // They always fit, since they came from a sector of the same size.
-pub fn Log.turn(edit self) fails Unusable | ChipFailed {
+fn Log.turn(edit self) fails Unusable | ChipFailed {
   @ring.start_turn()
   var moved = Writer.new(@ring.spare(), ring.header_size)
   if @ring.due_for_reclaim() is not none {
@@ -98,4 +122,16 @@ fn Log.records(self, age: Size) -> Scan {
 
   end = if age == 0 { @end } else { @ring.geometry.sector_size }
   Scan { sector: @ring.behind_head(age), offset: ring.header_size, end }
+}
+
+fn is_overridden(changes: [Change], index: Size) -> Bool {
+  require index < changes.size
+
+  key = changes[index].key()
+  changes[index + 1..].any(later => later.key() == key)
+}
+
+fn is_already_so(change: Change, current: Record?) -> Bool fails ChipFailed {
+  found = current else return change is :remove(_)
+  change.with_contents((kind, bytes) => found.holds(kind, bytes))
 }

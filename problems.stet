@@ -15,3 +15,37 @@ pub Unusable is Shown {
     }
   }
 }
+
+// Why a call was turned down before it wrote anything.
+pub type Refusal =
+  | full                // The settings would leave too little room to reclaim a sector.
+  | group_too_large     // The changes take up more than `max_group_size`.
+  | value_too_large     // A value has more than `max_value_size` bytes.
+  | bad_max_group_size  // It has to hold a flag, and be less than a sector holds.
+
+pub Refusal is Shown {
+  fn text(self) -> Text {
+    match self {
+      :full => "the settings would leave too little room to reclaim a sector"
+      :group_too_large => "the changes take up more than max_group_size"
+      :value_too_large => "a value has more than max_value_size bytes"
+      :bad_max_group_size => "max_group_size has to hold a flag, and be less than a sector holds"
+    }
+  }
+}
+
+// Why one setting couldn't be read. The others aren't affected.
+pub type Unreadable =
+  | wrong_type
+  | needs_buffer_of(Size)
+  | damaged_value  // Saving or removing the setting mends it.
+
+pub Unreadable is Shown {
+  fn text(self) -> Text {
+    match self {
+      :wrong_type => "the setting has another type"
+      :needs_buffer_of(size) => "the setting needs a buffer of {size} bytes"
+      :damaged_value => "the setting's value is damaged"
+    }
+  }
+}

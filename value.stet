@@ -37,14 +37,17 @@ internal inline fn Change.with_contents<R: Owned, E>(self, use: fn(Kind, [u8]) -
   }
 }
 
-// Returns none if no value has these contents.
-pub fn decode(kind: Kind, bytes: [u8]) -> Value? {
+// Whether some value has these contents.
+pub fn is_valid(kind: Kind, bytes: [u8]) -> Bool {
   match kind {
-    :flag if bytes.size == 1 and bytes[0] <= 1 => :flag(bytes[0] == 1)
-    :int if bytes.size == 8 => :int(Int.wrap(bytes.load_le64(0)))
-    :float if bytes.size == 8 => :float(F64.from_bits(bytes.load_le64(0)))
-    :text => :text(try bytes.utf8())
-    :bytes => :bytes(bytes)
-    else => none
+    :removal => false
+    :flag => bytes is [0 | 1]
+    :int | :float => bytes.size == 8
+    :text => bytes.utf8() is not none
+    :bytes => true
   }
 }
+
+pub fn flag_of(bytes: [u8; 1]) -> Bool { bytes[0] == 1 }
+pub fn int_of(bytes: [u8; 8]) -> Int { Int.wrap(bytes.load_le64(0)) }
+pub fn float_of(bytes: [u8; 8]) -> F64 { F64.from_bits(bytes.load_le64(0)) }

@@ -1,0 +1,93 @@
+import ./simulated { Chip }
+
+fn writes() -> Int { Flash.program.calls.size + Flash.erase.calls.size }
+
+test "each type is read back, and isn't taken for another" with Flash = Chip.new(2, 512) {
+  var settings = Settings.format(), buffer = [u8(0); 16]
+  settings.save_group([
+    :set(0, :flag(true)),
+    :set(1, :int(-5)),
+    :set(2, :float(0.25)),
+    :set(3, :text("café")),
+    :set(0xffff, :bytes([0xff, 0])),
+    :set(5, :text("")),
+  ])
+
+  expect settings.get_flag(0) == true and settings.get_int(1) == -5
+  expect settings.get_float(2) == 0.25
+  expect settings.get_text(3, edit buffer) == 5 and buffer[..5].utf8() == "café"
+  expect settings.get_bytes(0xffff, edit buffer) == 2 and buffer[..2] is [0xff, 0]
+  expect settings.get_text(5, edit buffer) == 0
+  expect settings.get_int(6) is none
+  expect settings.get_float(1) fails Unreadable.wrong_type
+  expect settings.get_int(3) fails Unreadable.wrong_type
+  expect settings.get_text(3, edit buffer[..4]) fails Unreadable.needs_buffer_of(5)
+}
+
+test "a value that hasn't changed isn't written" with Flash = Chip.new(2, 512) {
+  var settings = Settings.format()
+  settings.save_group([:set(1, :int(7)), :set(2, :float(0.0 / 0.0)), :set(3, :text("same"))])
+  before = writes()
+  settings.save_group([:set(1, :int(7)), :set(2, :float(0.0 / 0.0)), :set(3, :text("same"))])
+  settings.save_group([:set(1, :int(8)), :set(1, :int(7))])
+  settings.save_group([])
+  settings.remove(4)
+  expect writes() == before
+}
+
+test "a change is saved, even if it looks like none" with Flash = Chip.new(2, 512) {
+  var settings = Settings.format(), buffer = [u8(0); 16]
+  settings.save_group([:set(1, :float(0.0)), :set(2, :text("a")), :set(3, :bytes([0, 0, 0]))])
+  twin: [u8] = [0x11, 0x08, 0x01]  // This differs from zeros by the checksum's polynomial.
+  expect record.checksum(twin) == record.checksum([0, 0, 0])
+  settings.save_group([:set(1, :float(-0.0)), :set(2, :bytes("a")), :set(3, :bytes(twin))])
+  expect settings.get_float(1)?.bits() == 1 << 63
+  expect settings.get_bytes(2, edit buffer) == 1
+  expect settings.get_bytes(3, edit buffer) == 3 and buffer[..3] == twin
+}
+
+test "a full chip refuses more, but takes replacements and removals" with Flash = Chip.new(3, 152) {
+  var settings = Settings.format()
+  expect settings.max_group_size() == 32 and settings.capacity() == 2 * 96
+  for key in 0..12 { settings.save(u16(key), :int(0)) }
+  expect settings.used_size() == settings.capacity()
+  before = writes()
+  expect settings.save_group([:set(0, :int(1)), :set(12, :flag(true))]) fails Refusal.full
+  expect writes() == before and settings.get_int(0) == 0
+
+  for n in 1..=60 {
+    settings.save_group([:set(u16(n % 6), :int(n)), :set(11, :int(n))])
+  }
+
+  settings.save_group([:set(12, :int(1)), :remove(7)])
+  expect settings.get_int(0) == 60 and settings.get_int(7) is none and settings.get_int(12) == 1
+}
+
+test "the largest value and group are taken, and no larger" with Flash = Chip.new(2, 16_384) {
+  var settings = Settings.format(max_group_size: 4111), buffer = [u8(0); 4095]
+  bytes = List.filled_by(4096, i => u8.wrap(i * 7))
+  largest = Change.set(1, :bytes(bytes[..4095]))
+  before = writes()
+  expect settings.save(1, :bytes(bytes)) fails Refusal.value_too_large
+  expect settings.save_group([largest, :set(2, :flag(true))]) fails Refusal.group_too_large
+  expect writes() == before
+  settings.save_group([largest, :set(2, :text(""))])
+  expect settings.get_bytes(1, edit buffer) == 4095 and buffer[..] == bytes[..4095]
+}
+
+test "a useless group size is refused before anything is erased" with Flash = Chip.new(2, 128) {
+  expect Settings.format(each(0, 8, 104, 5000)) fails Refusal.bad_max_group_size
+  expect writes() == 0
+}
+
+test "sectors wear evenly, even if most values never change" {
+  var chip = Chip.new(5, 256)
+  with Flash = edit chip {
+    var settings = Settings.format()
+    for key in 0..30 { settings.save(u16(key), :int(key)) }
+    for n in 0..500 { settings.save(0, :int(n)) }
+  }
+
+  expect (try chip.erase_counts.min()) >= 10
+  expect (try chip.erase_counts.max()) - (try chip.erase_counts.min()) <= 1
+}
