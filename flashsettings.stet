@@ -20,7 +20,25 @@ pub const max_value_size = record.max_value_size
 
 // It's unique because a copy wouldn't know where the other had written. For the same reason, keep
 // only one in use for a chip.
-pub unique type Settings { log: Log, limits: Limits }
+pub unique type Settings {
+  log: Log,
+  limits: Limits,
+  // A save failed partway, so `log` may not match the chip.
+  is_stale: Bool = false,
+}
+
+// Starts up from whatever the chip holds. It never erases, and writes only the status bits that a
+// power cut left unwritten.
+//
+// `max_group_size` is a quarter of a sector by default. A larger one leaves less capacity, and is
+// refused as `:full` if the settings that are there would exceed that.
+pub fn Settings.open(max_group_size: Size? = none) -> Settings fails Refusal | Unusable | ChipFailed
+    uses flash.Flash {
+  limits = Limits.of(Flash.geometry(), max_group_size) else fail Refusal.bad_max_group_size
+  log = Log.open()
+  if log.live_size > limits.capacity { fail Refusal.full }
+  Settings { log, limits }
+}
 
 // Erases the chip's settings, or prepares a chip that has never had any.
 pub fn Settings.format(max_group_size: Size? = none) -> Settings fails Refusal | ChipFailed
@@ -38,6 +56,12 @@ pub fn Settings.used_size(self) -> Int { @log.live_size }
 
 // The bytes that one group's changes may take up, counting a removal as 8.
 pub fn Settings.max_group_size(self) -> Size { @limits.max_group_size }
+
+// The sector whose values were being moved when the power failed. They can all still be read, and
+// the next save that writes anything moves them again.
+pub fn Settings.interrupted_move(self) -> Size? {
+  if @log.ring.is_turning() { @log.ring.due_for_reclaim() } else { none }
+}
 
 // Each of these returns none if the setting isn't set.
 pub fn Settings.get_flag(edit self, key: u16) -> Bool? fails Unreadable | Unusable | ChipFailed
@@ -83,14 +107,24 @@ pub fn Settings.remove(edit self, key: u16) fails Refusal | Unusable | ChipFaile
 }
 
 // Makes all of the changes or none of them. If two have the same key, the later one counts.
+// After `ChipFailed`, it may be either, and the next call finds out which as startup would.
 pub fn Settings.save_group(edit self, changes: [Change]) fails Refusal | Unusable | ChipFailed
     uses flash.Flash {
   @check_sizes(changes)
+  @refresh()
   plan = @log.plan(changes)
   if plan.size == 0 { return }
   if plan.live_size > @limits.capacity { fail Refusal.full }
+  @is_stale = true
   @log.make_room(plan.size)
   @log.append(changes)
+  @is_stale = false
+}
+
+fn Settings.refresh(edit self) fails Unusable | ChipFailed {
+  if not @is_stale { return }
+  @log = Log.open()
+  @is_stale = false
 }
 
 // Changes that would write nothing count too, so that a group that fits once always does.
@@ -105,6 +139,7 @@ fn Settings.check_sizes(self, changes: [Change]) fails Refusal {
 
 fn Settings.read(edit self, key: u16, kind: Kind, edit buffer: [u8]) -> Size?
     fails Unreadable | Unusable | ChipFailed {
+  @refresh()
   found = try @log.find(key)
   size = found.header.size
   if found.header.kind != kind { fail Unreadable.wrong_type }

@@ -1,4 +1,4 @@
-import ./simulated { Chip }
+import ./simulated { Chip, Tear }
 
 fn writes() -> Int { Flash.program.calls.size + Flash.erase.calls.size }
 
@@ -90,4 +90,55 @@ test "sectors wear evenly, even if most values never change" {
 
   expect (try chip.erase_counts.min()) >= 10
   expect (try chip.erase_counts.max()) - (try chip.erase_counts.min()) <= 1
+}
+
+test "a restart finds the settings, and goes on where it left off" with Flash = Chip.new(3, 256) {
+  expect Settings.open() fails Unusable.unformatted
+  var settings = Settings.format()
+  for n in 0..40 {
+    settings.save(u16(n % 5), :int(n))
+    before = writes()
+    restarted = Settings.open()
+    expect restarted.used_size() == settings.used_size() and writes() == before
+    settings = restarted
+    expect settings.get_int(u16(n % 5)) == n
+  }
+
+  // Formatting erases three sectors. Each holds 14 saves, so there have been only two turns.
+  expect Flash.erase.calls.size == 3 + 2
+}
+
+test "the group size can be changed, if the settings still fit" with Flash = Chip.new(2, 152) {
+  var settings = Settings.format()
+  for key in 0..4 { settings.save(u16(key), :int(key)) }
+  expect Settings.open(max_group_size: 65) fails Refusal.full
+  settings = Settings.open(max_group_size: 64)
+  settings.save_group(List.filled_by(4, key => Change.set(u16(key), :int(9))))
+  expect settings.get_int(3) == 9
+}
+
+test "startup names the sector that was being moved, and the next save moves it" {
+  var chip = Chip.new(3, 152)
+  with Flash = edit chip {
+    var settings = Settings.format()
+    for n in 0..16 { settings.save(u16(min(n, 4)), :int(n)) }  // This fills sectors 0 and 1.
+    expect settings.interrupted_move() is none
+  }
+
+  // The first mark, the erase and half of the copying get done.
+  chip.cut_power_after(3, each(Tear.all))
+  with Flash = edit chip {
+    var settings = Settings.open()
+    expect settings.save(4, :int(99)) fails ChipFailed {}
+  }
+
+  chip.restore_power()
+  with Flash = edit chip {
+    var settings = Settings.open()
+    expect settings.interrupted_move() == 0
+    expect settings.get_int(3) == 3 and settings.get_int(4) == 15
+    settings.save(4, :int(99))
+    expect settings.interrupted_move() is none
+    expect settings.get_int(3) == 3 and settings.get_int(4) == 99
+  }
 }

@@ -10,13 +10,56 @@ import ./writer { Writer }
 
 pub type Log {
   pub readonly ring: Ring,
-  // Where the head's records end.
+  // Where the next group goes. It's the end of the sector if the head can't take any more.
   end: Size = ring.header_size,
   // The bytes that live records take up, in all sectors.
   pub readonly live_size: Int = 0,
 }
 
 pub fn Log.format() -> Log fails ChipFailed { Log { ring: Ring.format() } }
+
+// Works out the state from the chip alone, and finishes applying a group that was committed.
+pub fn Log.open() -> Log fails Unusable | ChipFailed {
+  var log = Log { ring: Ring.open() }
+  sector_size = log.ring.geometry.sector_size
+  var head = Scan { sector: log.ring.head, offset: ring.header_size, end: sector_size }
+  var unapplied: Size? = none
+  while head.next() is some(found) {
+    if found.header.status is :committed { unapplied = found.offset }
+  }
+
+  if unapplied is some(start) {
+    log.end = start
+    log.finish_applying(head.offset)
+  }
+
+  // Nothing can be written after a torn group, or while a turn is unfinished. The next save turns.
+  can_append = not log.ring.is_turning() and head.is_rest_blank()
+  log.end = if can_append { head.offset } else { sector_size }
+  for age in 0..log.ring.used {
+    for found in log.records(age) {
+      if found.is_live() { log.live_size += found.header.span() }
+    }
+  }
+
+  log
+}
+
+// Retires what the group at `end` replaces. Unlike `append`, it may meet a record that was being
+// retired when the power failed.
+fn Log.finish_applying(self, group_end: Size) fails Unusable | ChipFailed {
+  for added in Scan { sector: @ring.head, offset: @end, end: group_end } {
+    for age in 0..@ring.used {
+      for found in @records(age) {
+        if found.header.key == added.header.key and found.header.status is not :retired {
+          mark(found.sector, found.offset, :retired)
+        }
+      }
+    }
+  }
+
+  mark(@ring.head, @end, :applied)
+}
 
 // Returns a setting's live record.
 pub fn Log.find(self, key: u16) -> Record? fails Unusable | ChipFailed {

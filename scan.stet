@@ -26,6 +26,17 @@ pub Scan is Iterator {
   }
 }
 
+pub fn Scan.is_rest_blank(self) -> Bool fails ChipFailed {
+  var buffer = [erased; buffer_size]
+  for at in @offset..@end by buffer_size {
+    size = min(buffer_size, @end - at)
+    Flash.read(@sector, at, edit buffer[..size])
+    if buffer[..size].any(byte => byte != erased) { return false }
+  }
+
+  true
+}
+
 // Whether this is a setting's current value. It's only for when no group is being applied.
 pub fn Record.is_live(self) -> Bool fails Unusable {
   match @header.status {
