@@ -1,0 +1,147 @@
+import flashsettings { Settings, Unusable }
+import random
+import flashsettings/flash { ChipFailed, Flash }
+import flashsettings/simulated { Chip, Tear }
+import ./model { Contents, Edit, Model, load_all, random_edits, save, writes }
+
+const sector_size = 160
+const max_group_size = 60
+
+fn formatted_chip(sector_count: Int, seed: Int) -> Chip {
+  var chip = Chip.new(sector_count, sector_size, seed)
+  with Flash = edit chip { _ = Settings.format(max_group_size) }
+  chip
+}
+
+fn contents_at_startup(edit chip: Chip) -> Contents {
+  with Flash = edit chip {
+    var settings = Settings.open(max_group_size)
+    load_all(edit settings)
+  }
+}
+
+fn start_and_save(edit chip: Chip, edits: [Edit]) {
+  with Flash = edit chip {
+    var settings = Settings.open(max_group_size)
+    refusal = save(edit settings, edits)
+    expect refusal is none
+  }
+}
+
+// Cuts the power during the first write of one startup, the second of the next, and so on.
+fn contents_after_cut_startups(edit chip: Chip, tear: Tear) -> Contents {
+  var allowed = 0
+  loop {
+    chip.restore_power()
+    chip.cut_power_after(allowed, tear)
+    allowed += 1
+    contents = contents_at_startup(edit chip) catch ChipFailed {} { continue }
+    chip.restore_power()
+    return contents
+  }
+}
+
+test "a group is entirely old or entirely new, wherever the power fails" {
+  set_time_limit(120s)
+  sector_count = each(2, 3, 4)
+  tear = each(Tear.all)
+  var rng = random.new(sector_count * 10 + Int(tear))
+  var chip = formatted_chip(sector_count, rng.below(1000))
+  var model = Model.new(sector_count, sector_size, max_group_size)
+
+  // This goes on until each sector has been reclaimed twice.
+  while chip.erase_counts.any(count => count < 4) {
+    edits = random_edits(edit rng)
+    old_contents = copy model.contents
+    if model.save(edits) is not none { continue }
+    before = copy chip
+    start_and_save(edit chip, edits)
+
+    var was_new = false
+    for operations in 0..writes(chip) - writes(before) {
+      var cut = copy before
+      cut.cut_power_after(operations, tear)
+      expect start_and_save(edit cut, edits) fails ChipFailed {}
+      found = contents_after_cut_startups(edit cut, tear)
+      expect found == model.contents or (found == old_contents and not was_new)
+      was_new = found == model.contents
+
+      // The outcome is settled, and the chip still takes the save.
+      writes_before = writes(cut)
+      expect contents_at_startup(edit cut) == found and writes(cut) == writes_before
+      start_and_save(edit cut, edits)
+      expect contents_at_startup(edit cut) == model.contents
+    }
+  }
+}
+
+test "cuts that pile up lose no settings and no room, with or without a restart" (seed: Int) {
+  var rng = random.new(seed)
+  sector_count = 2 + rng.below(3)
+  var chip = formatted_chip(sector_count, seed)
+  var model = Model.new(sector_count, sector_size, max_group_size)
+  var settings = with Flash = edit chip { Settings.open(max_group_size) }
+  for _ in 0..100 {
+    edits = random_edits(edit rng)
+    var next = copy model
+    refusal = next.save(edits)
+    chip.cut_power_after(rng.below(16), try rng.choice(Tear.all))
+    with Flash = edit chip {
+      {
+        answer = save(edit settings, edits)
+        expect answer == refusal
+        model = copy next
+      } catch ChipFailed {} {}
+    }
+
+    was_cut = not chip.has_power
+    chip.restore_power()
+    with Flash = edit chip {
+      if rng.chance(0.5) { settings = Settings.open(max_group_size) }
+      found = load_all(edit settings)
+      if was_cut and found == next.contents { model = next }
+      expect found == model.contents and settings.used_size() == model.used_size()
+    }
+  }
+}
+
+test "an interrupted format keeps all of the settings or none" {
+  sector_count = each(2, 3)
+  tear = each(Tear.all)
+  operations = each(0..sector_count + 2)
+  var chip = formatted_chip(sector_count, operations)
+  for n in 0..each(4, 10, 20) {
+    start_and_save(edit chip, [Edit { key: u16(n % 3), value: :int(n) }])
+  }
+
+  before = contents_at_startup(edit chip)
+  chip.cut_power_after(operations, tear)
+  with Flash = edit chip { expect Settings.format(max_group_size) fails ChipFailed {} }
+  chip.restore_power()
+
+  // The third operation writes the new header.
+  found = contents_at_startup(edit chip)
+  expect (operations <= 2 and found == before) or (operations >= 2 and found.is_empty())
+  for n in 0..20 { start_and_save(edit chip, [Edit { key: 7, value: :int(n) }]) }
+  var expected = found
+  expected[7] = :int(19)
+  expect contents_at_startup(edit chip) == expected
+}
+
+test "a new chip whose first format is interrupted is unformatted or empty" {
+  var chip = Chip.new(3, sector_size)
+  operations = each(0..4)
+  chip.cut_power_after(operations, each(Tear.all))
+  with Flash = edit chip { expect Settings.format(max_group_size) fails ChipFailed {} }
+  chip.restore_power()
+  with Flash = edit chip {
+    var settings = Settings.open(max_group_size) catch Unusable.unformatted {
+      expect operations <= 1
+      Settings.format(max_group_size)
+    }
+
+    expect load_all(edit settings).is_empty()
+    for n in 0..30 { settings.save(1, :int(n)) }
+    expect settings.get_int(1) == 29
+  }
+}
