@@ -20,7 +20,12 @@ pub fn Log.format() -> Log fails ChipFailed { Log { ring: Ring.format() } }
 
 // Works out the state from the chip alone, and finishes applying a group that was committed.
 pub fn Log.open() -> Log fails Unusable | ChipFailed {
-  var log = Log { ring: Ring.open() }
+  opened = Ring.open() catch Unusable.unformatted {
+    // A new ring has only one header, and losing it mustn't pass for a chip that was never used.
+    fail if has_any_record() { Unusable.damaged } else { Unusable.unformatted }
+  }
+
+  var log = Log { ring: opened }
   sector_size = log.ring.geometry.sector_size
   var head = Scan { sector: log.ring.head, offset: ring.header_size, end: sector_size }
   var unapplied: Size? = none
@@ -43,6 +48,17 @@ pub fn Log.open() -> Log fails Unusable | ChipFailed {
   }
 
   log
+}
+
+fn has_any_record() -> Bool fails ChipFailed {
+  geometry = Flash.geometry()
+  for sector in 0..geometry.sector_count {
+    var records = Scan { sector, offset: ring.header_size, end: geometry.sector_size }
+    first = records.next() catch Unusable(_) { continue }
+    if first is not none { return true }
+  }
+
+  false
 }
 
 // Retires what the group at `end` replaces. Unlike `append`, it may meet a record that was being

@@ -1,0 +1,105 @@
+import flashsettings { Settings, Unreadable, Unusable }
+import random
+import flashsettings/flash { Flash }
+import flashsettings/simulated { Chip }
+import ./model { Contents, Edit, Model, keys, load, load_all, random_edits, save }
+
+const sector_size = 128
+const max_group_size = 48
+
+// Returns a chip that has been through some saves, with what it holds.
+fn used_chip(sector_count: Int, saves: Int, edit rng: random.Rng) -> (Chip, Contents) {
+  var chip = Chip.new(sector_count, sector_size)
+  var model = Model.new(sector_count, sector_size, max_group_size)
+  with Flash = edit chip {
+    var settings = Settings.format(max_group_size)
+    for _ in 0..saves {
+      edits = random_edits(edit rng)
+      expect save(edit settings, edits) == model.save(edits)
+    }
+  }
+
+  (chip, model.contents)
+}
+
+fn expect_no_wrong_answer(edit settings: Settings, contents: Contents) {
+  for key in keys {
+    found = load(edit settings, key) catch e {
+      expect e is Unreadable.damaged_value | Unusable.damaged
+      continue
+    }
+
+    expect found == contents.get(key)
+  }
+}
+
+test "no flipped bit gives a wrong answer" {
+  set_time_limit(120s)
+  var rng = random.new(1)
+  (healthy, contents) = used_chip(each(2, 3), each(8, 60), edit rng)
+  expect not contents.is_empty()
+  is_running = each(false, true)
+  for address in 0..healthy.bytes.size {
+    for bit in 0..8 {
+      var chip = copy healthy
+      var settings = with Flash = edit chip { Settings.open(max_group_size) }
+      chip.flip_bits(address, u8(1) << bit)
+      with Flash = edit chip {
+        if not is_running {
+          settings = Settings.open(max_group_size) catch Unusable.damaged { continue }
+        }
+
+        expect_no_wrong_answer(edit settings, contents)
+      }
+    }
+  }
+}
+
+test "a damaged value spoils only its own setting, until it's saved again" {
+  var chip = Chip.new(2, sector_size)
+  with Flash = edit chip {
+    var settings = Settings.format(max_group_size)
+    settings.save_group([:set(1, :text("hello")), :set(2, :int(0))])
+  }
+
+  chip.flip_bits(try chip.bytes.find_bytes("hello"), 0x20)
+  with Flash = edit chip {
+    var settings = Settings.open(max_group_size)
+    for n in 1..=20 { settings.save(2, :int(n)) }
+    expect load(edit settings, 1) fails Unreadable.damaged_value
+    expect settings.get_int(2) == 20
+    settings.save(1, :text("hello"))
+    expect load(edit settings, 1) == :text("hello")
+  }
+}
+
+test "formatting mends any damage" (seed: Int, flips: List<(u16, u8)>) {
+  var rng = random.new(seed)
+  var chip = used_chip(3, rng.below(40), edit rng).0
+  for (address, mask) in flips { chip.flip_bits(Int(address) % chip.bytes.size, mask) }
+  with Flash = edit chip {
+    {
+      var settings = Settings.open(max_group_size)
+      _ = load_all(edit settings)
+    } catch e {
+      expect e is Unreadable.damaged_value | Unusable.damaged | Unusable.unformatted
+    }
+
+    var settings = Settings.format(max_group_size)
+    for n in 0..20 { settings.save(1, :int(n)) }
+    settings = Settings.open(max_group_size)
+    expect load_all(edit settings) == Map.of_pairs([(u16(1), model.Stored.int(19))])
+  }
+}
+
+test "a chip that holds something else is unformatted" {
+  var rng = random.new(1)
+  with Flash = Chip.new(3, sector_size) {
+    is_zeroed = each(false, true)
+    for sector in 0..3 {
+      Flash.program(sector, 0, rng.bytes(sector_size).map(byte => if is_zeroed { 0 } else { byte }))
+    }
+
+    expect Settings.open() fails Unusable.unformatted
+  }
+}
