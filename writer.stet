@@ -6,7 +6,7 @@ import ./flash { ChipFailed, Flash, erased }
 pub const buffer_size = 32
 
 // `start` is where the buffer's first byte belongs.
-pub type Writer { sector: Size, start: Size, buffer: [u8; buffer_size], filled: Size }
+pub unique type Writer { sector: Size, start: Size, buffer: [u8; buffer_size], filled: Size }
   where filled < buffer_size
 
 pub fn Writer.new(sector: Size, offset: Size) -> Writer {
