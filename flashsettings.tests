@@ -142,3 +142,35 @@ test "startup names the sector that was being moved, and the next save moves it"
     expect settings.get_int(3) == 3 and settings.get_int(4) == 99
   }
 }
+
+test "a setting that was used lately is read without a search" with Flash = Chip.new(4, 1024) {
+  var settings = Settings.format()
+  for n in 0..500 { settings.save(u16(n % 32), :int(n)) }
+  if each(false, true) { settings = Settings.open() }
+  before = Flash.read.calls.size
+  for key in 0..32 { expect settings.get_int(u16(key)) is not none }
+  expect Flash.read.calls.size == before + 32 * 2  // That's a header and a value for each.
+}
+
+test "a group may have more changes than there are hints" with Flash = Chip.new(3, 8192) {
+  var settings = Settings.format()
+  stride = each(1, 33, 512)
+  for round in 1..=16 {
+    // Every third value stays the same, and each round removes one.
+    settings.save_group(List.filled_by(100, n => {
+      key = u16(n * stride)
+      if n == round {
+        Change.remove(key)
+      } else {
+        :set(key, :int(if n % 3 == 0 { n } else { round }))
+      }
+    }))
+
+    for n in 0..100 {
+      expected: Int? = if n == round { none } else if n % 3 == 0 { n } else { round }
+      expect settings.get_int(u16(n * stride)) == expected
+    }
+  }
+
+  expect settings.used_size() == 99 * 16 and Settings.open().used_size() == 99 * 16
+}

@@ -1,6 +1,7 @@
 // The records in the ring's sectors. Each setting has at most one that's live.
 
 import ./flash { ChipFailed, Flash }
+import ./hints { Hints, Wanted }
 import ./problems { Unusable }
 import ./record { Header }
 import ./ring { Ring }
@@ -14,6 +15,7 @@ pub type Log {
   end: Size = ring.header_size,
   // The bytes that live records take up, in all sectors.
   pub readonly live_size: Int = 0,
+  hints: Hints = Hints.new(),
 }
 
 pub fn Log.format() -> Log fails ChipFailed { Log { ring: Ring.format() } }
@@ -41,9 +43,11 @@ pub fn Log.open() -> Log fails Unusable | ChipFailed {
   // Nothing can be written after a torn group, or while a turn is unfinished. The next save turns.
   can_append = not log.ring.is_turning() and head.is_rest_blank()
   log.end = if can_append { head.offset } else { sector_size }
-  for age in 0..log.ring.used {
+  for age in reverse 0..log.ring.used {
     for found in log.records(age) {
-      if found.is_live() { log.live_size += found.header.span() }
+      if not found.is_live() { continue }
+      log.live_size += found.header.span()
+      log.hints.note_at(found.header.key, found.sector, found.offset)
     }
   }
 
@@ -77,29 +81,68 @@ fn Log.finish_applying(self, group_end: Size) fails Unusable | ChipFailed {
   mark(@ring.head, @end, :applied)
 }
 
-// Returns a setting's live record.
-pub fn Log.find(self, key: u16) -> Record? fails Unusable | ChipFailed {
+// Returns a setting's live record. If that takes a search, it also looks for the keys of the
+// changes that are coming, so that a group doesn't need a pass over the chip for each change.
+pub fn Log.find(edit self, key: u16, coming: [Change] = []) -> Record? fails Unusable | ChipFailed {
+  if @hints.get(key) is :unknown {
+    var wanted = Wanted.new()
+    wanted.add(key)
+    for change in coming.first_items(hints.slot_count - 1) {
+      if @hints.get(change.key()) is :unknown { wanted.add(change.key()) }
+    }
+
+    @search(edit wanted)
+  }
+
+  :at(sector, offset) = @hints.get(key) else return none
+  var records = Scan { sector, offset, end: @ring.geometry.sector_size }
+  found = records.next() else fail Unusable.damaged
+  if found.header.key != key or not found.is_live() { fail Unusable.damaged }
+  found
+}
+
+// Leaves a hint for each key that's wanted.
+fn Log.search(edit self, edit wanted: Wanted) fails Unusable | ChipFailed {
   // The settings that change most are in the newest sectors.
   for age in 0..@ring.used {
     for found in @records(age) {
-      if found.header.key == key and found.is_live() { return found }
+      if not wanted.has(found.header.key) or not found.is_live() { continue }
+      @hints.note_at(found.header.key, found.sector, found.offset)
+      wanted.cross_off(found.header.key)
+      if wanted.is_empty() { return }
     }
   }
 
-  none
+  @hints.note_all_absent(wanted)
+}
+
+// What one of a group's changes would do.
+type Effect = nothing | adds | replaces(Record)
+
+fn Log.effect_of(edit self, changes: [Change], index: Size) -> Effect fails Unusable | ChipFailed {
+  require index < changes.size
+
+  change = changes[index]
+  later = changes[index + 1..]
+  if later.any(other => other.key() == change.key()) { return :nothing }
+  current = @find(change.key(), later) else {
+    return if change is :remove(_) { :nothing } else { :adds }
+  }
+
+  is_same = change.with_contents((kind, bytes) => current.holds(kind, bytes))
+  if is_same { :nothing } else { :replaces(current) }
 }
 
 // What `append` would write, and what `live_size` would be afterward.
 pub data Plan { size: Int, live_size: Int }
 
-pub fn Log.plan(self, changes: [Change]) -> Plan fails Unusable | ChipFailed {
+pub fn Log.plan(edit self, changes: [Change]) -> Plan fails Unusable | ChipFailed {
   var plan = Plan { size: 0, live_size: @live_size }
   for index, change in changes {
-    if is_overridden(changes, index) { continue }
-    current = @find(change.key())
-    if is_already_so(change, current) { continue }
+    effect = @effect_of(changes, index)
+    if effect is :nothing { continue }
     plan.size += change.span()
-    if current is some(replaced) { plan.live_size -= replaced.header.span() }
+    if effect is :replaces(replaced) { plan.live_size -= replaced.header.span() }
     if change is :set(_, _) { plan.live_size += change.span() }
   }
 
@@ -111,7 +154,7 @@ pub fn Log.plan(self, changes: [Change]) -> Plan fails Unusable | ChipFailed {
 pub fn Log.append(edit self, changes: [Change]) fails Unusable | ChipFailed {
   var group = Writer.new(@ring.head, @end)
   for index, change in changes {
-    if is_overridden(changes, index) or is_already_so(change, @find(change.key())) { continue }
+    if @effect_of(changes, index) is :nothing { continue }
     change.with_contents((kind, bytes) => {
       header = Header {
         status: if group.offset() == @end { :uncommitted } else { :applied },
@@ -129,14 +172,25 @@ pub fn Log.append(edit self, changes: [Change]) fails Unusable | ChipFailed {
   group_end = group.finish()
   mark(@ring.head, @end, :committed)
 
-  // The group is still beyond `end`, so `find` sees only what it replaces.
-  for added in Scan { sector: @ring.head, offset: @end, end: group_end } {
-    if @find(added.header.key) is some(replaced) {
+  // The group is still beyond `end`, so each change has the effect that it had above.
+  var offset = @end
+  for index, change in changes {
+    effect = @effect_of(changes, index)
+    if effect is :nothing { continue }
+    if effect is :replaces(replaced) {
       mark(replaced.sector, replaced.offset, :retired)
       @live_size -= replaced.header.span()
     }
 
-    if added.header.kind is not :removal { @live_size += added.header.span() }
+    match change {
+      :set(key, _) => {
+        @hints.note_at(key, @ring.head, offset)
+        @live_size += change.span()
+      }
+      :remove(key) => @hints.note_absent(key)
+    }
+
+    offset += change.span()
   }
 
   mark(@ring.head, @end, :applied)
@@ -164,9 +218,10 @@ fn Log.turn(edit self) fails Unusable | ChipFailed {
   var moved = Writer.new(@ring.spare(), ring.header_size)
   if @ring.due_for_reclaim() is not none {
     for found in @records(@ring.used - 1) {
-      if found.is_live() {
-        moved.add_from_flash(found.sector, found.offset, found.header.span())
-      }
+      if not found.is_live() { continue }
+      key = found.header.key
+      if @hints.get(key) is not :unknown { @hints.note_at(key, @ring.spare(), moved.offset()) }
+      moved.add_from_flash(found.sector, found.offset, found.header.span())
     }
   }
 
@@ -181,16 +236,4 @@ fn Log.records(self, age: Size) -> Scan {
 
   end = if age == 0 { @end } else { @ring.geometry.sector_size }
   Scan { sector: @ring.behind_head(age), offset: ring.header_size, end }
-}
-
-fn is_overridden(changes: [Change], index: Size) -> Bool {
-  require index < changes.size
-
-  key = changes[index].key()
-  changes[index + 1..].any(later => later.key() == key)
-}
-
-fn is_already_so(change: Change, current: Record?) -> Bool fails ChipFailed {
-  found = current else return change is :remove(_)
-  change.with_contents((kind, bytes) => found.holds(kind, bytes))
 }

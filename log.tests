@@ -1,6 +1,6 @@
 import ./simulated { Chip }
 
-fn Log.has_text(self, key: u16, text: Str) -> Bool {
+fn Log.has_text(edit self, key: u16, text: Str) -> Bool {
   @find(key) is some(found) and found.holds(:text, text)
 }
 
