@@ -8,6 +8,7 @@ import ./limits { Limits }
 import ./log { Log }
 import ./problems
 import ./record { Kind }
+import ./ring
 import ./value
 
 pub type Value = value.Value
@@ -34,6 +35,9 @@ pub unique type Settings {
 // refused as `:full` if the settings that are there would exceed that.
 pub fn Settings.open(max_group_size: Size? = none) -> Settings fails Refusal | Unusable | ChipFailed
     uses flash.Flash {
+  claim Flash.erase never called
+  claim if succeeds { result.used_size() <= result.capacity() }
+
   limits = Limits.of(Flash.geometry(), max_group_size) else fail Refusal.bad_max_group_size
   log = Log.open()
   if log.live_size > limits.capacity { fail Refusal.full }
@@ -110,6 +114,13 @@ pub fn Settings.remove(edit self, key: u16) fails Refusal | Unusable | ChipFaile
 // After `ChipFailed`, it may be either, and the next call finds out which as startup would.
 pub fn Settings.save_group(edit self, changes: [Change]) fails Refusal | Unusable | ChipFailed
     uses flash.Flash {
+  // A refused save writes nothing, unless it first has to clear up after one that failed.
+  claim if fails Refusal { Flash.erase never called }
+  claim if fails Refusal and not old @is_stale { Flash.program never called }
+
+  // This is the one way to erase, and it claims to spare the sectors that are in use.
+  claim never uses Flash.erase except [ring.Ring.start_turn]
+
   @check_sizes(changes)
   @refresh()
   plan = @log.plan(changes)
@@ -139,6 +150,9 @@ fn Settings.check_sizes(self, changes: [Change]) fails Refusal {
 
 fn Settings.read(edit self, key: u16, kind: Kind, edit buffer: [u8]) -> Size?
     fails Unreadable | Unusable | ChipFailed {
+  claim Flash.erase never called
+  claim if not old @is_stale { Flash.program never called }
+
   @refresh()
   found = try @log.find(key)
   size = found.header.size

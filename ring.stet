@@ -98,6 +98,12 @@ pub fn Ring.is_turning(self) -> Bool { (@status & closing_bit) == 0 }
 // Starts a turn, or starts it again, by erasing the spare. It's erased now and not when it was
 // emptied, since a sector that looks blank at startup may be only half erased.
 pub fn Ring.start_turn(edit self) fails ChipFailed {
+  // No sector that holds settings is erased. They're the head and those just before it.
+  claim before Flash.erase(sector) {
+    sector < old @geometry.sector_count
+      and (old @head - sector).floor_mod(old @geometry.sector_count) >= old @used
+  }
+
   if not @is_turning() {
     @status &= ~closing_bit
     mark(@head, @status)
@@ -108,6 +114,8 @@ pub fn Ring.start_turn(edit self) fails ChipFailed {
 
 // Makes the spare the head. What's live in `due_for_reclaim` must have been copied there.
 pub fn Ring.finish_turn(edit self) fails ChipFailed {
+  claim if succeeds { @head == (old @head + 1) % @geometry.sector_count }
+
   next = Ring {
     geometry: @geometry,
     head: @spare(),
