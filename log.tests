@@ -27,3 +27,10 @@ test "a reclaim moves live values, and leaves the rest behind" {
     expect log.room() == 256 - 24 - log.live_size
   }
 }
+
+test "a record that runs past its sector is reported" with Flash = Chip.new(2, 128) {
+  _ = Log.format()
+  header = Header { status: :applied, key: 1, kind: :bytes, size: 128 - 24 - 8 + 1, checksum: 0 }
+  Flash.program(0, 24, header.encode().le_bytes())
+  expect Log.open() fails Unusable.damaged
+}

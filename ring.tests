@@ -71,3 +71,12 @@ test "a ring of another geometry is reported, until it's formatted" {
     expect Ring.open() == ring
   }
 }
+
+test "a sector that's out of sequence is reported" {
+  stale = chip_after_turns(4, 1).bytes
+  with Flash = chip_after_turns(4, 6) {
+    Flash.erase(1)
+    Flash.program(1, 0, stale.chunk(1, 128))
+    expect Ring.open() fails Unusable.damaged
+  }
+}

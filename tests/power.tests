@@ -145,3 +145,36 @@ test "a new chip whose first format is interrupted is unformatted or empty" {
     expect settings.get_int(1) == 29
   }
 }
+
+// Fails one read, and passes every other call on.
+type FailingRead { reads_left: Int }
+
+FailingRead is Flash {
+  forward geometry, program, erase
+
+  fn read(edit self, sector: Size, offset: Size, edit into: [u8]) fails ChipFailed {
+    @reads_left -= 1
+    if @reads_left == -1 { fail ChipFailed {} }
+    Flash.read(sector, offset, edit into)
+  }
+}
+
+test "a read that fails during a save leaves the group old or new" (seed: Int) {
+  var rng = random.new(seed), model = Model.new(3, sector_size, max_group_size)
+  with Flash = formatted_chip(3, seed) {
+    var settings = Settings.open(max_group_size)
+    for _ in 0..60 {
+      edits = random_edits(edit rng)
+      var next = copy model
+      _ = next.save(edits)
+      var has_failed = false
+      with Flash = FailingRead { reads_left: rng.below(40) } {
+        _ = save(edit settings, edits) catch ChipFailed {} { has_failed = true }
+      }
+
+      found = load_all(edit settings)
+      if not has_failed or found == next.contents { model = next }
+      expect found == model.contents and settings.used_size() == model.used_size()
+    }
+  }
+}

@@ -1,0 +1,47 @@
+// Runs the most keys and the most sectors that the format allows through a reclaim and a restart.
+
+import flashsettings { Change, Settings }
+import flashsettings/flash { Flash }
+import flashsettings/simulated { Chip }
+
+fn confirm(holds: Bool, what: Str) {
+  if not holds { panic("expected {what}") }
+}
+
+fn every_key() {
+  var chip = Chip.new(3, 1 << 20)
+  with Flash = edit chip {
+    var settings = Settings.format()
+    for first in 0..0x10000 by 32 {
+      settings.save_group(List.filled_by(32, n => Change.set(u16(first + n), :int(first + n))))
+    }
+
+    for n in 0..600 {
+      settings.save(0, :bytes([u8.wrap(n); flashsettings.max_value_size]))
+    }
+
+    settings = Settings.open()
+    confirm(settings.used_size() == 0xffff * 16 + 8 + 4095, "every setting to be counted")
+    for key in 1..0x10000 by 1057 { confirm(settings.get_int(u16(key)) == key, "a key's value") }
+  }
+
+  confirm(chip.erase_counts.all(count => count > 1), "every sector to have been reclaimed")
+}
+
+fn every_sector() {
+  var chip = Chip.new(0xffff, 128)
+  with Flash = edit chip {
+    var settings = Settings.format()
+    settings.save(1, :int(-1))
+    for n in 0..400_000 { settings.save(2, :int(n)) }
+    settings = Settings.open()
+    confirm(settings.get_int(1) == -1 and settings.get_int(2) == 399_999, "both values")
+  }
+
+  confirm(chip.erase_counts.all(count => count > 1), "every sector to have been reclaimed")
+}
+
+fn main() {
+  every_key()
+  every_sector()
+}
