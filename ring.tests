@@ -80,3 +80,16 @@ test "a sector that's out of sequence is reported" {
     expect Ring.open() fails Unusable.damaged
   }
 }
+
+test "startup doesn't mark a half-erased spare whose header has survived" {
+  var chip = chip_after_turns(2, 1)
+  chip.cut_power_after(1, :nothing)
+  with Flash = edit chip {
+    var ring = Ring.open()
+    expect ring.start_turn() fails ChipFailed {}
+  }
+
+  chip.restore_power()
+  chip.flip_bits(0, closed_bit)  // The erase got only this far.
+  with Flash = edit chip { expect Ring.open().is_turning() }
+}
