@@ -19,3 +19,16 @@
    still remove a setting or replace it with one that's no larger.
 6. Sectors are erased in turn, so none wears out early.
 7. Working memory is small and fixed, whatever the size of the chip or the number of settings.
+
+## Other rules
+- If a group changes one key twice, the later change counts.
+- Every change counts toward `max_group_size`, even one that writes nothing.
+- Saving a value of another type replaces the old one.
+- Floats are compared by their bits, so -0.0 is a change from 0.0, and a NaN isn't one from a NaN.
+- `open` refuses a `max_group_size` whose capacity is less than the settings already take up.
+- A damaged value spoils only its own setting, until it's saved again or removed. A damaged header
+  makes `open` fail, and only `format` mends that.
+- A power cut during `format` leaves all of the old settings or none. If it leaves them all, startup
+  may report an interrupted move.
+- A value that's been replaced or removed stays in the flash until its sector is erased.
+- A chip has 2 to 65,535 sectors, of at least 128 bytes and less than 4 GiB.

@@ -2,7 +2,7 @@
 
 import ./flash { ChipFailed, Flash, erased }
 
-// The largest buffer that the package ever has.
+// The size of each buffer that the chip's bytes pass through.
 pub const buffer_size = 32
 
 // `start` is where the buffer's first byte belongs.
