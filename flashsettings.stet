@@ -34,7 +34,7 @@ pub unique type Settings {
 // `max_group_size` is a quarter of a sector by default. A larger one leaves less capacity, and is
 // refused as `:full` if the settings that are there would exceed that.
 pub fn Settings.open(max_group_size: Size? = none) -> Settings fails Refusal | Unusable | ChipFailed
-    uses flash.Flash {
+    uses Flash {
   claim Flash.erase never called
   claim if succeeds { result.used_size() <= result.capacity() }
 
@@ -46,7 +46,7 @@ pub fn Settings.open(max_group_size: Size? = none) -> Settings fails Refusal | U
 
 // Erases the chip's settings, or prepares a chip that has never had any.
 pub fn Settings.format(max_group_size: Size? = none) -> Settings fails Refusal | ChipFailed
-    uses flash.Flash {
+    uses Flash {
   limits = Limits.of(Flash.geometry(), max_group_size) else fail Refusal.bad_max_group_size
   Settings { log: Log.format(), limits }
 }
@@ -69,21 +69,21 @@ pub fn Settings.interrupted_move(self) -> Size? {
 
 // Each of these returns none if the setting isn't set.
 pub fn Settings.get_flag(edit self, key: u16) -> Bool? fails Unreadable | Unusable | ChipFailed
-    uses flash.Flash {
+    uses Flash {
   var buffer = [erased; 1]
   _ = try @read(key, :flag, edit buffer)
   value.flag_of(buffer)
 }
 
 pub fn Settings.get_int(edit self, key: u16) -> Int? fails Unreadable | Unusable | ChipFailed
-    uses flash.Flash {
+    uses Flash {
   var buffer = [erased; 8]
   _ = try @read(key, :int, edit buffer)
   value.int_of(buffer)
 }
 
 pub fn Settings.get_float(edit self, key: u16) -> F64? fails Unreadable | Unusable | ChipFailed
-    uses flash.Flash {
+    uses Flash {
   var buffer = [erased; 8]
   _ = try @read(key, :float, edit buffer)
   value.float_of(buffer)
@@ -91,29 +91,29 @@ pub fn Settings.get_float(edit self, key: u16) -> F64? fails Unreadable | Unusab
 
 // Reads the text's UTF-8 into the start of `buffer`, and returns its size.
 pub fn Settings.get_text(edit self, key: u16, edit buffer: [u8]) -> Size?
-    fails Unreadable | Unusable | ChipFailed uses flash.Flash {
+    fails Unreadable | Unusable | ChipFailed uses Flash {
   @read(key, :text, edit buffer)
 }
 
 // Reads the bytes into the start of `buffer`, and returns how many there are.
 pub fn Settings.get_bytes(edit self, key: u16, edit buffer: [u8]) -> Size?
-    fails Unreadable | Unusable | ChipFailed uses flash.Flash {
+    fails Unreadable | Unusable | ChipFailed uses Flash {
   @read(key, :bytes, edit buffer)
 }
 
 pub fn Settings.save(edit self, key: u16, setting: Value) fails Refusal | Unusable | ChipFailed
-    uses flash.Flash {
+    uses Flash {
   @save_group([:set(key, setting)])
 }
 
-pub fn Settings.remove(edit self, key: u16) fails Refusal | Unusable | ChipFailed uses flash.Flash {
+pub fn Settings.remove(edit self, key: u16) fails Refusal | Unusable | ChipFailed uses Flash {
   @save_group([:remove(key)])
 }
 
 // Makes all of the changes or none of them. If two have the same key, the later one counts.
 // After `ChipFailed`, it may be either, and the next call finds out which as startup would.
 pub fn Settings.save_group(edit self, changes: [Change]) fails Refusal | Unusable | ChipFailed
-    uses flash.Flash {
+    uses Flash {
   // A refused save writes nothing, unless it first has to clear up after one that failed.
   claim if fails Refusal { Flash.erase never called }
   claim if fails Refusal and not old @is_stale { Flash.program never called }

@@ -11,7 +11,7 @@ pub data Record { sector: Size, offset: Size, header: Header }
 pub data Scan { sector: Size, offset: Size, end: Size }
 
 pub Scan is Iterator {
-  fn next(edit self) -> Record? fails Unusable | ChipFailed {
+  fn next(edit self) -> Record? fails Unusable | ChipFailed uses Flash {
     if @end - @offset < record.header_size { return none }
     var bytes = [erased; record.header_size]
     Flash.read(@sector, @offset, edit bytes)
