@@ -1,4 +1,5 @@
 import ./simulated { Chip, Tear }
+import ./writer
 
 fn writes() -> Int { Flash.program.calls.size + Flash.erase.calls.size }
 
@@ -173,4 +174,31 @@ test "a group may have more changes than there are hints" with Flash = Chip.new(
   }
 
   expect settings.used_size() == 99 * 16 and Settings.open().used_size() == 99 * 16
+}
+
+fn save_hundred(edit settings: Settings, value: Int) {
+  settings.save_group(List.filled_by(100, key => Change.set(u16(key), :int(value))))
+}
+
+test "startup finishes a large group in a few passes" {
+  var chip = Chip.new(2, 8192)
+  with Flash = edit chip {
+    var settings = Settings.format()
+    save_hundred(edit settings, 1)
+  }
+
+  chip.cut_power_after(100 * 16 / writer.buffer_size + 1)  // That's the records and the commit.
+  with Flash = edit chip {
+    var settings = Settings.open()
+    expect save_hundred(edit settings, 2) fails ChipFailed {}
+  }
+
+  chip.restore_power()
+  before = chip.usage.reads
+  var settings = with Flash = edit chip { Settings.open() }
+  expect chip.usage.reads - before < 1500  // A pass for each key would take over 10,000.
+  expect settings.used_size() == 100 * 16
+  with Flash = edit chip {
+    for key in 0..100 { expect settings.get_int(u16(key)) == 2 }
+  }
 }

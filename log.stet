@@ -65,20 +65,30 @@ fn has_any_record() -> Bool fails ChipFailed {
   false
 }
 
-// Retires what the group at `end` replaces. Unlike `append`, it may meet a record that was being
-// retired when the power failed.
+// Retires what the group at `end` replaces, looking for many of its keys in each pass.
 fn Log.finish_applying(self, group_end: Size) fails Unusable | ChipFailed {
+  var wanted = Wanted.new()
   for added in Scan { sector: @ring.head, offset: @end, end: group_end } {
-    for age in 0..@ring.used {
-      for found in @records(age) {
-        if found.header.key == added.header.key and found.header.status is not :retired {
-          mark(found.sector, found.offset, :retired)
-        }
+    wanted.add(added.header.key)
+    if wanted.has(added.header.key) { continue }
+    @retire_all(wanted)
+    wanted = Wanted.new()
+    wanted.add(added.header.key)
+  }
+
+  @retire_all(wanted)
+  mark(@ring.head, @end, :applied)
+}
+
+// Unlike `search`, this may meet a record that was being retired when the power failed.
+fn Log.retire_all(self, wanted: Wanted) fails Unusable | ChipFailed {
+  for age in 0..@ring.used {
+    for found in @records(age) {
+      if wanted.has(found.header.key) and found.header.status is not :retired {
+        mark(found.sector, found.offset, :retired)
       }
     }
   }
-
-  mark(@ring.head, @end, :applied)
 }
 
 // Returns a setting's live record. If that takes a search, it also looks for the keys of the
