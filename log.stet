@@ -209,13 +209,20 @@ pub fn Log.append(edit self, changes: [Change]) fails Unusable | ChipFailed {
 
 // Reclaims sectors until the head has room. Within the limits, one round is always enough, unless
 // the chip has changed under us so that more is live than was counted.
-pub fn Log.make_room(edit self, size: Int) fails Unusable | ChipFailed {
+pub fn Log.make_room(edit self, size: Size) fails Unusable | ChipFailed {
+  if @room() >= size and @is_blank_ahead(size) { return }
   for _ in 1..@ring.geometry.sector_count {
-    if @room() >= size { return }
     @turn()
+    if @room() >= size { return }
   }
 
-  if @room() < size { fail Unusable.damaged }
+  fail Unusable.damaged
+}
+
+// Startup found the rest of the head blank, but that may have been long ago.
+fn Log.is_blank_ahead(self, size: Size) -> Bool fails ChipFailed {
+  ahead = Scan { sector: @ring.head, offset: @end, end: @end + size }
+  ahead.is_rest_blank()
 }
 
 // The bytes that can still be appended to the head.

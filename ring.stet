@@ -60,7 +60,7 @@ pub fn Ring.format() -> Ring fails ChipFailed {
   geometry = Flash.geometry()
   var ring = Ring { geometry, head: 0, used: 1, sequence: 0, status: erased }
   if survey(geometry).0 is some(previous) {
-    mark(previous.head, previous.status & ~closing_bit)
+    mark(previous.head, closing_bit)
 
     // The gap in the sequence keeps the old head from being taken for the sector behind the new
     // one.
@@ -106,7 +106,7 @@ pub fn Ring.start_turn(edit self) fails ChipFailed {
 
   if not @is_turning() {
     @status &= ~closing_bit
-    mark(@head, @status)
+    mark(@head, closing_bit)
   }
 
   Flash.erase(@spare())
@@ -125,7 +125,7 @@ pub fn Ring.finish_turn(edit self) fails ChipFailed {
   }
 
   next.write_header()
-  mark(@head, @status & ~closed_bit)
+  mark(@head, closed_bit)
   self = next
 }
 
@@ -135,7 +135,7 @@ fn Ring.close_previous(self) fails ChipFailed {
   if @is_turning() and @behind_head(1) == @spare() { return }
   header = read_header(@behind_head(1)) else return
   if header.sequence == @sequence - 1 and (header.status & closed_bit) != 0 {
-    mark(@behind_head(1), header.status & ~closed_bit)
+    mark(@behind_head(1), closed_bit)
   }
 }
 
@@ -161,7 +161,12 @@ fn survey(geometry: Geometry) -> (Ring?, Bool) fails ChipFailed {
   (newest, has_other_geometry)
 }
 
-fn mark(sector: Size, status: u8) fails ChipFailed { Flash.program(sector, 0, [status]) }
+// Clears a status bit. The others are read afresh, since one may have flipped since startup.
+fn mark(sector: Size, bit: u8) fails ChipFailed {
+  var status = [erased]
+  Flash.read(sector, 0, edit status)
+  if (status[0] & bit) != 0 { Flash.program(sector, 0, [status[0] & ~bit]) }
+}
 
 fn read_header(sector: Size) -> Header? fails ChipFailed {
   var bytes = [erased; header_size]

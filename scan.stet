@@ -18,7 +18,11 @@ pub Scan is Iterator {
 
     // The rest of an uncommitted header may be torn, so it can't be checked or skipped.
     if bytes[0] == Status.uncommitted.byte { return none }
-    header = Header.decode(bytes.load_le64(0)) else fail Unusable.damaged
+
+    // No header is this close to blank, so it's blank flash in which a status bit has flipped.
+    word = bytes.load_le64(0)
+    if (~word).count_ones() == 1 { return none }
+    header = Header.decode(word) else fail Unusable.damaged
     if header.span() > @end - @offset { fail Unusable.damaged }
     found = Record { sector: @sector, offset: @offset, header }
     @offset += header.span()

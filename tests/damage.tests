@@ -55,6 +55,70 @@ test "no flipped bit gives a wrong answer" {
   }
 }
 
+// Saves until every sector has been reclaimed, and then restarts. It may stop at damage that's
+// reported, but every answer until then has to be right.
+fn expect_no_wrong_save(edit chip: Chip, edit settings: Settings, take model: Model) {
+  var rng = random.new(2), expected = model
+  goal = chip.usage.erases + chip.erase_counts.size
+  while chip.usage.erases < goal {
+    edits = random_edits(edit rng)
+    with Flash = edit chip {
+      refusal = save(edit settings, edits) catch Unusable.damaged {
+        expect_no_wrong_answer(edit settings, expected.contents)
+        return
+      }
+
+      expect refusal == expected.save(edits)
+    }
+  }
+
+  with Flash = edit chip {
+    expect_no_wrong_answer(edit settings, expected.contents)
+    settings = Settings.open(max_group_size) catch Unusable.damaged { return }
+    expect_no_wrong_answer(edit settings, expected.contents)
+    expect settings.used_size() == expected.used_size()
+  }
+}
+
+test "no flipped bit spoils a later save" {
+  set_time_limit(120s)
+  var rng = random.new(1)
+  sector_count = each(2, 3)
+  (healthy, contents) = used_chip(sector_count, each(8, 60), edit rng)
+  model = Model { ..Model.new(sector_count, sector_size, max_group_size), contents }
+  is_running = each(false, true)
+  for address in 0..healthy.bytes.size {
+    for bit in 0..8 {
+      var chip = copy healthy
+      var settings = with Flash = edit chip { Settings.open(max_group_size) }
+      chip.flip_bits(address, u8(1) << bit)
+      if not is_running {
+        with Flash = edit chip {
+          settings = Settings.open(max_group_size) catch Unusable.damaged { continue }
+        }
+      }
+
+      expect_no_wrong_save(edit chip, edit settings, model)
+    }
+  }
+}
+
+test "a flipped bit in blank flash loses nothing, and isn't written over" {
+  var chip = Chip.new(4, 4096)
+  var settings = with Flash = edit chip { Settings.format() }
+  with Flash = edit chip { settings.save(1, :int(1)) }
+
+  // The next record belongs at 40, and its value at 48.
+  chip.flip_bits(each(40, 41, 47, 48, 49, 55, 56), each(0x01, 0x02, 0x80))
+  with Flash = edit chip {
+    if each(false, true) { settings = Settings.open() }
+    settings.save(2, :int(-1))
+    expect settings.get_int(1) == 1 and settings.get_int(2) == -1
+    settings = Settings.open()
+    expect settings.get_int(1) == 1 and settings.get_int(2) == -1
+  }
+}
+
 test "a damaged value spoils only its own setting, until it's saved again" {
   var chip = Chip.new(2, sector_size)
   with Flash = edit chip {
