@@ -20,6 +20,10 @@ const magic = "FS1"
 const closing_bit: u8 = 0x01
 const closed_bit: u8 = 0x02
 
+// This one is cleared in the first sector of a ring that replaces another, once its header is
+// whole.
+const confirmed_bit: u8 = 0x04
+
 // No chip survives this many erases, so a header that says it has isn't one of ours.
 const impossible_sequence = 1 << 62
 
@@ -42,15 +46,16 @@ pub fn Ring.open() -> Ring fails Unusable | ChipFailed {
   if has_other_geometry { fail Unusable.wrong_geometry }
   ring = newest else fail Unusable.unformatted
 
-  // A closed head means that the real one has lost its header. Going on would bring back old
+  // Either of these means that the real head has lost its header. Going on would bring back old
   // values.
   if (ring.status & closed_bit) == 0 { fail Unusable.damaged }
+  if ring.lost_successor() is not none { fail Unusable.damaged }
   for age in 1..ring.used {
     header = read_header(ring.behind_head(age)) else fail Unusable.damaged
     if header.sequence != ring.sequence - age { fail Unusable.damaged }
   }
 
-  ring.close_previous()
+  ring.finish_taking_over()
   ring
 }
 
@@ -59,17 +64,19 @@ pub fn Ring.open() -> Ring fails Unusable | ChipFailed {
 pub fn Ring.format() -> Ring fails ChipFailed {
   geometry = Flash.geometry()
   var ring = Ring { geometry, head: 0, used: 1, sequence: 0, status: erased }
-  if survey(geometry).0 is some(previous) {
+  newest = survey(geometry).0
+  if newest is some(found) {
+    previous = found.lost_successor() else found
     mark(previous.head, closing_bit)
-
-    // The gap in the sequence keeps the old head from being taken for the sector behind the new
-    // one.
-    ring = Ring { ..ring, head: previous.spare(), sequence: previous.sequence + 2 }
+    ring = previous.after_format()
   }
 
   Flash.erase(ring.head)
   ring.write_header()
-  for age in 1..geometry.sector_count { Flash.erase(ring.behind_head(age)) }
+  if newest is not none { mark(ring.head, confirmed_bit) }
+
+  // The old head goes last, so that no older one can ever be the newest that's left.
+  for age in reverse 1..geometry.sector_count { Flash.erase(ring.behind_head(age)) }
   ring
 }
 
@@ -116,27 +123,51 @@ pub fn Ring.start_turn(edit self) fails ChipFailed {
 pub fn Ring.finish_turn(edit self) fails ChipFailed {
   claim if succeeds { @head == (old @head + 1) % @geometry.sector_count }
 
-  next = Ring {
-    geometry: @geometry,
-    head: @spare(),
-    used: min(@used + 1, @geometry.sector_count - 1),
-    sequence: @sequence + 1,
-    status: erased,
-  }
-
+  next = @after_turn()
   next.write_header()
   mark(@head, closed_bit)
   self = next
 }
 
-// Makes the last mark of the latest turn, if the power failed before that.
-fn Ring.close_previous(self) fails ChipFailed {
+fn Ring.after_turn(self) -> Ring {
+  used = min(@used + 1, @geometry.sector_count - 1)
+  Ring { geometry: @geometry, head: @spare(), used, sequence: @sequence + 1, status: erased }
+}
+
+// The gap in the sequence keeps the old head from being taken for the sector behind the new one.
+fn Ring.after_format(self) -> Ring {
+  Ring { geometry: @geometry, head: @spare(), used: 1, sequence: @sequence + 2, status: erased }
+}
+
+// Returns the ring that has taken over from this one, if a byte of its header has been damaged
+// since. A closed bit can't always show that, as an erase that's cut short may set it again.
+fn Ring.lost_successor(self) -> Ring? fails ChipFailed {
+  var bytes = [erased; header_size]
+  Flash.read(@spare(), 0, edit bytes)
+
+  // A header that was never whole has no marks.
+  if bytes[0] == erased { return none }
+  for next in [@after_turn(), @after_format()] {
+    expected = next.header_bytes()
+    var differences = 0
+    for i in 1..header_size {
+      if bytes[i] != expected[i] { differences += 1 }
+    }
+
+    if differences <= 1 { return next }
+  }
+
+  none
+}
+
+// Makes the mark that follows the head's header, if the power failed before that.
+fn Ring.finish_taking_over(self) fails ChipFailed {
   // With two sectors, the previous one is also the spare, which a new turn may have half erased.
   if @is_turning() and @behind_head(1) == @spare() { return }
-  header = read_header(@behind_head(1)) else return
-  if header.sequence == @sequence - 1 and (header.status & closed_bit) != 0 {
-    mark(@behind_head(1), closed_bit)
-  }
+  previous = read_header(@behind_head(1)) else return
+  if previous.sequence == @sequence - 2 { mark(@head, confirmed_bit) }
+  is_still_closing = (previous.status & (closing_bit | closed_bit)) == closed_bit
+  if previous.sequence == @sequence - 1 and is_still_closing { mark(@behind_head(1), closed_bit) }
 }
 
 // Returns the ring that the newest header describes, and whether any is for another geometry.
@@ -182,7 +213,9 @@ fn read_header(sector: Size) -> Header? fails ChipFailed {
   Header { status: bytes[0], geometry, used: bytes.load_le16(10), sequence: Int(sequence) }
 }
 
-fn Ring.write_header(self) fails ChipFailed {
+fn Ring.write_header(self) fails ChipFailed { Flash.program(@head, 0, @header_bytes()) }
+
+fn Ring.header_bytes(self) -> [u8; header_size] {
   var bytes = [erased; header_size]
   bytes[1..4].copy_from(magic)
   bytes.store_le32(4, u32(@geometry.sector_size))
@@ -190,5 +223,5 @@ fn Ring.write_header(self) fails ChipFailed {
   bytes.store_le16(10, u16(@used))
   bytes.store_le64(12, u64(@sequence))
   bytes.store_le32(20, crc.crc32(0, bytes[1..20]))
-  Flash.program(@head, 0, bytes)
+  bytes
 }

@@ -81,7 +81,8 @@ test "a sector that's out of sequence is reported" {
   }
 }
 
-test "startup doesn't mark a half-erased spare whose header has survived" {
+// The erase of the old head sets its status bits again, and leaves the rest of its header.
+fn chip_with_reopened_spare(reopened_bits: u8) -> Chip {
   var chip = chip_after_turns(2, 1)
   chip.cut_power_after(1, :nothing)
   with Flash = edit chip {
@@ -90,6 +91,42 @@ test "startup doesn't mark a half-erased spare whose header has survived" {
   }
 
   chip.restore_power()
-  chip.flip_bits(0, closed_bit)  // The erase got only this far.
+  chip.flip_bits(0, reopened_bits)
+  chip
+}
+
+test "startup doesn't mark a half-erased spare whose header has survived" {
+  var chip = chip_with_reopened_spare(closed_bit)
   with Flash = edit chip { expect Ring.open().is_turning() }
+}
+
+test "a half-erased spare doesn't pass for a head whose header is lost" {
+  var chip = chip_with_reopened_spare(each(closed_bit, closed_bit | closing_bit))
+  chip.flip_bits(128 + each(1..24), each(0x01, 0xff))
+  with Flash = edit chip {
+    expect Ring.open() fails Unusable.damaged
+    ring = Ring.format()
+    expect Ring.open().sequence == ring.sequence
+  }
+}
+
+test "a half-erased spare isn't marked, even if the head has lost its mark" {
+  var chip = chip_with_reopened_spare(closed_bit | closing_bit)
+  chip.flip_bits(128, closing_bit)
+  with Flash = edit chip { expect Ring.open().head == 1 }
+}
+
+test "an erase that sets one bit of the spare's header doesn't pass for damage" {
+  var chip = chip_with_reopened_spare(0)
+  address = each(1..24)
+  chip.flip_bits(address, ~chip.bytes[address] & u8(1) << each(0..8))
+  with Flash = edit chip { expect Ring.open().head == 1 }
+}
+
+test "an interrupted format erases the old head last" {
+  var chip = chip_after_turns(4, 6)
+  chip.cut_power_after(each(4..7), :nothing)
+  with Flash = edit chip { expect Ring.format() fails ChipFailed {} }
+  chip.restore_power()
+  with Flash = edit chip { expect read_header(2)?.sequence == 6 }
 }

@@ -4,11 +4,11 @@ import flashsettings/flash { Flash }
 import flashsettings/simulated { Chip }
 import ./model { Contents, Edit, Model, keys, load, load_all, random_edits, save }
 
-const sector_size = 128
-const max_group_size = 48
+pub const sector_size = 128
+pub const max_group_size = 48
 
 // Returns a chip that has been through some saves, with what it holds.
-fn used_chip(sector_count: Int, saves: Int, edit rng: random.Rng) -> (Chip, Contents) {
+pub fn used_chip(sector_count: Int, saves: Int, edit rng: random.Rng) -> (Chip, Contents) {
   var chip = Chip.new(sector_count, sector_size)
   var model = Model.new(sector_count, sector_size, max_group_size)
   with Flash = edit chip {

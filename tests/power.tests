@@ -108,7 +108,7 @@ test "cuts that pile up lose no settings and no room, with or without a restart"
 test "an interrupted format keeps all of the settings or none" {
   sector_count = each(2, 3)
   tear = each(Tear.all)
-  operations = each(0..sector_count + 2)
+  operations = each(0..sector_count + 3)
   var chip = formatted_chip(sector_count, operations)
   for n in 0..each(4, 10, 20) {
     start_and_save(edit chip, [Edit { key: u16(n % 3), value: :int(n) }])
