@@ -1,6 +1,12 @@
 # Notes
 
 ## Open questions
+- **Should the format change, to protect an unfinished group from a flipped bit?** One bit commits a
+  group, and one says that it's been applied. If a power cut interrupts the save, and one of those
+  two then flips before the group is finished or left behind, the chip looks as if the save had
+  reached another stage. The group's own settings may then be mixed or missing, with no error, or
+  `open` may refuse the chip as `:full`. Mending that takes more status bits, with a meaning that
+  chips in the field don't have, so it's been left for the owner.
 - **Which chips?** SPEC.md doesn't say. This is for NOR flash that can program any byte, and can
   clear more of its bits later, as status bits need. Flash with ECC words can't.
 - **What does a power cut leave?** It's taken to leave any of a write's bits unwritten, or anything
