@@ -36,7 +36,7 @@ pub unique type Settings {
 pub fn Settings.open(max_group_size: Size? = none) -> Settings fails Refusal | Unusable | ChipFailed
     uses Flash {
   claim Flash.erase never called
-  claim if succeeds { result.used_size() <= result.capacity() }
+  claim if succeeds { result.log.live_size <= result.capacity() }
 
   limits = Limits.of(Flash.geometry(), max_group_size) else fail Refusal.bad_max_group_size
   log = Log.open()
@@ -56,14 +56,18 @@ pub fn Settings.format(max_group_size: Size? = none) -> Settings fails Refusal |
 pub fn Settings.capacity(self) -> Int { @limits.capacity }
 
 // The bytes that the settings take up now.
-pub fn Settings.used_size(self) -> Int { @log.live_size }
+pub fn Settings.used_size(edit self) -> Int fails Unusable | ChipFailed uses Flash {
+  @refresh()
+  @log.live_size
+}
 
 // The bytes that one group's changes may take up, counting a removal as 8.
 pub fn Settings.max_group_size(self) -> Size { @limits.max_group_size }
 
 // The sector whose values were being moved when the power failed. They can all still be read, and
 // the next save that writes anything moves them again.
-pub fn Settings.interrupted_move(self) -> Size? {
+pub fn Settings.interrupted_move(edit self) -> Size? fails Unusable | ChipFailed uses Flash {
+  @refresh()
   if @log.ring.is_turning() { @log.ring.due_for_reclaim() } else { none }
 }
 

@@ -99,7 +99,7 @@ test "a restart finds the settings, and goes on where it left off" with Flash = 
   for n in 0..40 {
     settings.save(u16(n % 5), :int(n))
     before = writes()
-    restarted = Settings.open()
+    var restarted = Settings.open()
     expect restarted.used_size() == settings.used_size() and writes() == before
     settings = restarted
     expect settings.get_int(u16(n % 5)) == n
@@ -144,6 +144,37 @@ test "startup names the sector that was being moved, and the next save moves it"
   }
 }
 
+test "any call after a failed save finds out how it ended" {
+  var chip = Chip.new(4, 4096)
+  var settings = with Flash = edit chip { Settings.format() }
+  tear = each(Tear.nothing, Tear.everything)
+  chip.cut_power_after(1, tear)  // The second write is the commit.
+  with Flash = edit chip {
+    expect settings.save(1, :int(1)) fails ChipFailed {}
+    expect settings.used_size() fails ChipFailed {}
+  }
+
+  chip.restore_power()
+  with Flash = edit chip {
+    expect settings.used_size() == if tear is :nothing { 0 } else { 16 }
+  }
+}
+
+test "a move that finished as the power failed isn't reported as interrupted" {
+  var chip = Chip.new(2, 128)
+  var settings = with Flash = edit chip { Settings.format() }
+  with Flash = edit chip {
+    for n in 0..6 { settings.save(1, :int(n)) }
+  }
+
+  tear = each(Tear.nothing, Tear.everything)
+  chip.cut_power_after(3, tear)  // The fourth operation writes the new header.
+  with Flash = edit chip { expect settings.save(1, :int(6)) fails ChipFailed {} }
+  chip.restore_power()
+  expected: Size? = if tear is :nothing { 0 } else { none }
+  with Flash = edit chip { expect settings.interrupted_move() == expected }
+}
+
 test "a setting that was used lately is read without a search" with Flash = Chip.new(4, 1024) {
   var settings = Settings.format()
   for n in 0..500 { settings.save(u16(n % 32), :int(n)) }
@@ -173,7 +204,9 @@ test "a group may have more changes than there are hints" with Flash = Chip.new(
     }
   }
 
-  expect settings.used_size() == 99 * 16 and Settings.open().used_size() == 99 * 16
+  expect settings.used_size() == 99 * 16
+  settings = Settings.open()
+  expect settings.used_size() == 99 * 16
 }
 
 fn save_hundred(edit settings: Settings, value: Int) {
@@ -197,8 +230,8 @@ test "startup finishes a large group in a few passes" {
   before = chip.usage.reads
   var settings = with Flash = edit chip { Settings.open() }
   expect chip.usage.reads - before < 1500  // A pass for each key would take over 10,000.
-  expect settings.used_size() == 100 * 16
   with Flash = edit chip {
+    expect settings.used_size() == 100 * 16
     for key in 0..100 { expect settings.get_int(u16(key)) == 2 }
   }
 }

@@ -124,9 +124,9 @@ test "the settings agree with a Map, and write only when it changes" (seed: Int)
       if rng.chance(0.1) { settings = Settings.open(max_group_size) }
       expect save(edit settings, edits) == model.save(edits)
       expect load_all(edit settings) == model.contents
+      expect settings.used_size() == model.used_size()
     }
 
-    expect settings.used_size() == model.used_size()
     expect (writes(chip) == writes_before) == (model.contents == contents_before)
   }
 }

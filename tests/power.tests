@@ -98,9 +98,11 @@ test "cuts that pile up lose no settings and no room, with or without a restart"
     chip.restore_power()
     with Flash = edit chip {
       if rng.chance(0.5) { settings = Settings.open(max_group_size) }
+      early_size: Int? = if rng.chance(0.5) { settings.used_size() } else { none }
       found = load_all(edit settings)
       if was_cut and found == next.contents { model = next }
       expect found == model.contents and settings.used_size() == model.used_size()
+      if early_size is some(size) { expect size == model.used_size() }
     }
   }
 }
