@@ -48,7 +48,12 @@ pub fn Model.save(edit self, edits: [Edit]) -> Refusal? {
 }
 
 pub fn random_edits(edit rng: random.Rng) -> List<Edit> {
-  List.filled_by(1 + rng.below(4), _ => {
+  count = 1 + rng.below(4)
+  random_edits_of(keys, count, edit rng)
+}
+
+pub fn random_edits_of(choices: [u16], count: Size, edit rng: random.Rng) -> List<Edit> {
+  List.filled_by(count, _ => {
     value: Stored? = match rng.below(7) {
       0 => none
       1 => :flag(rng.chance(0.5))
@@ -59,7 +64,7 @@ pub fn random_edits(edit rng: random.Rng) -> List<Edit> {
       else => :bytes(List.filled_by(rng.below(30), _ => [u8(0xff), 0xfe, 0xfc, 0][rng.below(4)]))
     }
 
-    Edit { key: keys[rng.below(keys.size)], value }
+    Edit { key: choices[rng.below(choices.size)], value }
   })
 }
 
@@ -97,13 +102,32 @@ pub fn load(edit settings: Settings, key: u16) -> Stored? {
   :bytes(copy buffer[..size])
 }
 
-pub fn load_all(edit settings: Settings) -> Contents {
+pub fn load_all(edit settings: Settings, wanted: [u16] = keys) -> Contents {
   var contents: Contents = Map()
-  for key in keys {
+  for key in wanted {
     if load(edit settings, key) is some(value) { contents[key] = value }
   }
 
   contents
+}
+
+pub fn contents_at_startup(
+  edit chip: Chip,
+  max_group_size: Size,
+  wanted: [u16] = keys,
+) -> Contents {
+  with Flash = edit chip {
+    var settings = Settings.open(max_group_size)
+    load_all(edit settings, wanted)
+  }
+}
+
+pub fn start_and_save(edit chip: Chip, max_group_size: Size, edits: [Edit]) {
+  with Flash = edit chip {
+    var settings = Settings.open(max_group_size)
+    refusal = save(edit settings, edits)
+    expect refusal is none
+  }
 }
 
 pub fn writes(chip: Chip) -> Int { chip.usage.programs + chip.usage.erases }

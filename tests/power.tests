@@ -2,7 +2,10 @@ import flashsettings { Settings, Unusable }
 import random
 import flashsettings/flash { ChipFailed, Flash }
 import flashsettings/simulated { Chip, Tear }
-import ./model { Contents, Edit, Model, load_all, random_edits, save, writes }
+import ./model {
+  Contents, Edit, Model, contents_at_startup, keys, load_all, random_edits, save, start_and_save,
+  writes,
+}
 
 const sector_size = 160
 const max_group_size = 60
@@ -13,21 +16,6 @@ fn formatted_chip(sector_count: Int, seed: Int) -> Chip {
   chip
 }
 
-fn contents_at_startup(edit chip: Chip) -> Contents {
-  with Flash = edit chip {
-    var settings = Settings.open(max_group_size)
-    load_all(edit settings)
-  }
-}
-
-fn start_and_save(edit chip: Chip, edits: [Edit]) {
-  with Flash = edit chip {
-    var settings = Settings.open(max_group_size)
-    refusal = save(edit settings, edits)
-    expect refusal is none
-  }
-}
-
 // Cuts the power during the first write of one startup, the second of the next, and so on.
 fn contents_after_cut_startups(edit chip: Chip, tear: Tear) -> Contents {
   var allowed = 0
@@ -35,7 +23,7 @@ fn contents_after_cut_startups(edit chip: Chip, tear: Tear) -> Contents {
     chip.restore_power()
     chip.cut_power_after(allowed, tear)
     allowed += 1
-    contents = contents_at_startup(edit chip) catch ChipFailed {} { continue }
+    contents = contents_at_startup(edit chip, max_group_size) catch ChipFailed {} { continue }
     chip.restore_power()
     return contents
   }
@@ -55,23 +43,55 @@ test "a group is entirely old or entirely new, wherever the power fails" {
     old_contents = copy model.contents
     if model.save(edits) is not none { continue }
     before = copy chip
-    start_and_save(edit chip, edits)
+    start_and_save(edit chip, max_group_size, edits)
 
     var was_new = false
     for operations in 0..writes(chip) - writes(before) {
       var cut = copy before
       cut.cut_power_after(operations, tear)
-      expect start_and_save(edit cut, edits) fails ChipFailed {}
+      expect start_and_save(edit cut, max_group_size, edits) fails ChipFailed {}
       found = contents_after_cut_startups(edit cut, tear)
       expect found == model.contents or (found == old_contents and not was_new)
       was_new = found == model.contents
 
       // The outcome is settled, and the chip still takes the save.
       writes_before = writes(cut)
-      expect contents_at_startup(edit cut) == found and writes(cut) == writes_before
-      start_and_save(edit cut, edits)
-      expect contents_at_startup(edit cut) == model.contents
+      expect contents_at_startup(edit cut, max_group_size) == found and writes(cut) == writes_before
+      start_and_save(edit cut, max_group_size, edits)
+      expect contents_at_startup(edit cut, max_group_size) == model.contents
     }
+  }
+}
+
+// Saves on a chip whose power may be about to fail, and brings the model up to date with how it
+// ended.
+pub fn expect_old_or_new(
+  edit chip: Chip,
+  edit settings: Settings,
+  edit model: Model,
+  edits: [Edit],
+  wanted: [u16],
+  edit rng: random.Rng,
+) {
+  var next = copy model
+  refusal = next.save(edits)
+  with Flash = edit chip {
+    {
+      answer = save(edit settings, edits)
+      expect answer == refusal
+      model = copy next
+    } catch ChipFailed {} {}
+  }
+
+  was_cut = not chip.has_power
+  chip.restore_power()
+  with Flash = edit chip {
+    if rng.chance(0.5) { settings = Settings.open(model.max_group_size) }
+    early_size: Int? = if rng.chance(0.5) { settings.used_size() } else { none }
+    found = load_all(edit settings, wanted)
+    if was_cut and found == next.contents { model = next }
+    expect found == model.contents and settings.used_size() == model.used_size()
+    if early_size is some(size) { expect size == model.used_size() }
   }
 }
 
@@ -83,27 +103,8 @@ test "cuts that pile up lose no settings and no room, with or without a restart"
   var settings = with Flash = edit chip { Settings.open(max_group_size) }
   for _ in 0..100 {
     edits = random_edits(edit rng)
-    var next = copy model
-    refusal = next.save(edits)
     chip.cut_power_after(rng.below(16), try rng.choice(Tear.all))
-    with Flash = edit chip {
-      {
-        answer = save(edit settings, edits)
-        expect answer == refusal
-        model = copy next
-      } catch ChipFailed {} {}
-    }
-
-    was_cut = not chip.has_power
-    chip.restore_power()
-    with Flash = edit chip {
-      if rng.chance(0.5) { settings = Settings.open(max_group_size) }
-      early_size: Int? = if rng.chance(0.5) { settings.used_size() } else { none }
-      found = load_all(edit settings)
-      if was_cut and found == next.contents { model = next }
-      expect found == model.contents and settings.used_size() == model.used_size()
-      if early_size is some(size) { expect size == model.used_size() }
-    }
+    expect_old_or_new(edit chip, edit settings, edit model, edits, keys, edit rng)
   }
 }
 
@@ -113,21 +114,24 @@ test "an interrupted format keeps all of the settings or none" {
   operations = each(0..sector_count + 3)
   var chip = formatted_chip(sector_count, operations)
   for n in 0..each(4, 10, 20) {
-    start_and_save(edit chip, [Edit { key: u16(n % 3), value: :int(n) }])
+    start_and_save(edit chip, max_group_size, [Edit { key: u16(n % 3), value: :int(n) }])
   }
 
-  before = contents_at_startup(edit chip)
+  before = contents_at_startup(edit chip, max_group_size)
   chip.cut_power_after(operations, tear)
   with Flash = edit chip { expect Settings.format(max_group_size) fails ChipFailed {} }
   chip.restore_power()
 
   // The third operation writes the new header.
-  found = contents_at_startup(edit chip)
+  found = contents_at_startup(edit chip, max_group_size)
   expect (operations <= 2 and found == before) or (operations >= 2 and found.is_empty())
-  for n in 0..20 { start_and_save(edit chip, [Edit { key: 7, value: :int(n) }]) }
+  for n in 0..20 {
+    start_and_save(edit chip, max_group_size, [Edit { key: 7, value: :int(n) }])
+  }
+
   var expected = found
   expected[7] = :int(19)
-  expect contents_at_startup(edit chip) == expected
+  expect contents_at_startup(edit chip, max_group_size) == expected
 }
 
 test "a new chip whose first format is interrupted is unformatted or empty" {

@@ -6,7 +6,7 @@ import random
 import flashsettings/flash { ChipFailed, Flash }
 import flashsettings/simulated { Chip, Tear }
 import ./damage { max_group_size, sector_size, used_chip }
-import ./model { Contents, Edit, keys, load, load_all, save, writes }
+import ./model { Contents, Edit, contents_at_startup, keys, load, save, writes }
 
 // Whether startup reports damage, or else finds one of these outcomes, apart from a single value
 // that it reports as damaged.
@@ -27,13 +27,6 @@ fn starts_up_with_one_of(edit chip: Chip, outcomes: [Contents]) -> Bool {
     }
 
     damaged_values <= 1 and not possible.is_empty()
-  }
-}
-
-fn contents_at_startup(edit chip: Chip) -> Contents {
-  with Flash = edit chip {
-    var settings = Settings.open(max_group_size)
-    load_all(edit settings)
   }
 }
 
@@ -89,7 +82,7 @@ test "no flipped bit undoes an interrupted format" {
     }
   }
 
-  if stage is not :still_off { outcomes = [contents_at_startup(edit chip)] }
+  if stage is not :still_off { outcomes = [contents_at_startup(edit chip, max_group_size)] }
   for sector in 0..sector_count {
     for (offset, mask) in header_flips() {
       var flipped = copy chip
@@ -160,7 +153,10 @@ test "a flipped bit after an interrupted save leaves the group old or new" {
   var before = chip_due_for_reclaim(each(2, 3))
   var after = after_cut_save(before, 1000, :nothing)
   expect after.usage.erases == before.usage.erases + 1
-  outcomes = [contents_at_startup(edit before), contents_at_startup(edit after)]
+  outcomes = [
+    contents_at_startup(edit before, max_group_size),
+    contents_at_startup(edit after, max_group_size),
+  ]
   status_address = try group_status_address(before, after)
   tear = each(Tear.all)
   for operations in 0..writes(after) - writes(before) {
