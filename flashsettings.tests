@@ -1,3 +1,4 @@
+import bytes as memory
 import ./simulated { Chip, Tear }
 import ./writer
 
@@ -235,3 +236,15 @@ test "startup finishes a large group in a few passes" {
     for key in 0..100 { expect settings.get_int(u16(key)) == 2 }
   }
 }
+
+test "the state is under 400 bytes, whatever the chip holds" {
+  with Flash = Chip.new(each(2, 64), each(128, 4096)) {
+    var settings = Settings.format()
+    size = memory.memory_size(settings) else panic("the state can be measured")
+    expect size < 400
+    for key in 0..min(200, settings.capacity() / 16) { settings.save(u16(key), :int(key)) }
+    expect memory.memory_size(settings) == size and memory.memory_size(Settings.open()) == size
+  }
+}
+
+expect writer.buffer_size == 32  // README.md gives this too.
