@@ -27,6 +27,7 @@ pub unique type Settings {
   // A save failed partway, so `log` may not match the chip.
   is_stale: Bool = false,
 }
+  claim @log.live_size <= @limits.capacity
 
 // Starts up from whatever the chip holds. It never erases, and writes only the status bits that a
 // power cut left unwritten.
@@ -36,7 +37,6 @@ pub unique type Settings {
 pub fn Settings.open(max_group_size: Size? = none) -> Settings fails Refusal | Unusable | ChipFailed
     uses Flash {
   claim Flash.erase never called
-  claim if succeeds { result.log.live_size <= result.capacity() }
 
   limits = Limits.of(Flash.geometry(), max_group_size) else fail Refusal.bad_max_group_size
   log = Log.open()
@@ -57,6 +57,8 @@ pub fn Settings.capacity(self) -> Int { @limits.capacity }
 
 // The bytes that the settings take up now.
 pub fn Settings.used_size(edit self) -> Int fails Unusable | ChipFailed uses Flash {
+  claim if succeeds { result <= @capacity() }
+
   @refresh()
   @log.live_size
 }
@@ -122,6 +124,26 @@ pub fn Settings.save_group(edit self, changes: [Change]) fails Refusal | Unusabl
   claim if fails Refusal { Flash.erase never called }
   claim if fails Refusal and not old @is_stale { Flash.program never called }
 
+  // A group is too large exactly when README.md says, whatever the chip holds.
+  claim (fails Refusal.value_too_large or fails Refusal.group_too_large)
+    == is_too_large(changes, old @limits)
+
+  // It's refused as `:full` exactly when its plan would exceed the capacity, and otherwise that's
+  // what it leaves.
+  claim fails Refusal.full == (last Log.plan returned planned and planned.live_size > @capacity())
+  claim if succeeds {
+    last Log.plan returned planned and @log.live_size == planned.live_size
+  }
+
+  // However full the chip is, it takes a group that removes settings or makes none larger.
+  claim if log.grows_nothing(changes) { never fails Refusal.full }
+
+  // Nor is one refused that would fit even if it replaced nothing.
+  claim if not old @is_stale
+      and old @log.live_size + changes.sum(change => log.stored_size(change)) <= @capacity() {
+    never fails Refusal.full
+  }
+
   // This is the one way to erase, and it claims to spare the sectors that are in use.
   claim never uses Flash.erase except [ring.Ring.start_turn]
 
@@ -132,18 +154,30 @@ pub fn Settings.save_group(edit self, changes: [Change]) fails Refusal | Unusabl
   if plan.live_size > @limits.capacity { fail Refusal.full }
   @is_stale = true
   @log.make_room(plan.size)
-  @log.append(changes)
+  @log.append(changes, plan)
   @is_stale = false
 }
 
 fn Settings.refresh(edit self) fails Unusable | ChipFailed {
   if not @is_stale { return }
-  @log = Log.open()
+  reopened = Log.open()
+
+  // No save that was let through can have led to this.
+  if reopened.live_size > @limits.capacity { fail Unusable.damaged }
+  @log = reopened
   @is_stale = false
+}
+
+spec fn is_too_large(changes: [Change], limits: Limits) -> Bool {
+  changes.sum(change => change.span()) > limits.max_group_size
+    or any change in changes { change.span() > 8 + 4095 }
 }
 
 // Changes that would write nothing count too, so that a group that fits once always does.
 fn Settings.check_sizes(self, changes: [Change]) fails Refusal {
+  claim fails == is_too_large(changes, @limits)
+  claim if fails { fails :value_too_large or fails :group_too_large }
+
   var room = @limits.max_group_size
   for change in changes {
     if change.span() > record.header_size + max_value_size { fail :value_too_large }

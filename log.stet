@@ -144,9 +144,31 @@ fn Log.effect_of(edit self, changes: [Change], index: Size) -> Effect fails Unus
 }
 
 // What `append` would write, and what `live_size` would be afterward.
-pub data Plan { size: Int, live_size: Int }
+pub data Plan { size: Size, live_size: Int }
+
+// The bytes that a change's setting takes up afterward.
+pub spec fn stored_size(change: Change) -> Int {
+  if change is :remove(_) { 0 } else { change.span() }
+}
+
+// Each lookup so far has found a record at least as large as any that the changes put in its place.
+pub spec fn grows_nothing(changes: [Change]) -> Bool {
+  every Log.find(_, key) returned found {
+    every change in changes {
+      if change.key() == key { stored_size(change) <= (found?.header.span() else 0) }
+    }
+  }
+}
 
 pub fn Log.plan(edit self, changes: [Change]) -> Plan fails Unusable | ChipFailed {
+  claim if succeeds { result.size <= changes.sum(change => change.span()) }
+  claim if succeeds {
+    result.live_size <= @live_size + changes.sum(change => stored_size(change))
+  }
+
+  claim if succeeds and grows_nothing(changes) { result.live_size <= @live_size }
+  claim if succeeds and result.size == 0 { result.live_size == @live_size }
+
   var plan = Plan { size: 0, live_size: @live_size }
   for index, change in changes {
     effect = @effect_of(changes, index)
@@ -161,7 +183,7 @@ pub fn Log.plan(edit self, changes: [Change]) -> Plan fails Unusable | ChipFaile
 
 // Writes the changes that make a difference, as one group. There must be some, and the head must
 // have room for them.
-pub fn Log.append(edit self, changes: [Change]) fails Unusable | ChipFailed {
+pub fn Log.append(edit self, changes: [Change], plan: Plan) fails Unusable | ChipFailed {
   var group = Writer.new(@ring.head, @end)
   for index, change in changes {
     if @effect_of(changes, index) is :nothing { continue }
@@ -187,16 +209,9 @@ pub fn Log.append(edit self, changes: [Change]) fails Unusable | ChipFailed {
   for index, change in changes {
     effect = @effect_of(changes, index)
     if effect is :nothing { continue }
-    if effect is :replaces(replaced) {
-      mark(replaced.sector, replaced.offset, :retired)
-      @live_size -= replaced.header.span()
-    }
-
+    if effect is :replaces(replaced) { mark(replaced.sector, replaced.offset, :retired) }
     match change {
-      :set(key, _) => {
-        @hints.note_at(key, @ring.head, offset)
-        @live_size += change.span()
-      }
+      :set(key, _) => @hints.note_at(key, @ring.head, offset)
       :remove(key) => @hints.note_absent(key)
     }
 
@@ -205,6 +220,7 @@ pub fn Log.append(edit self, changes: [Change]) fails Unusable | ChipFailed {
 
   mark(@ring.head, @end, :applied)
   @end = group_end
+  @live_size = plan.live_size
 }
 
 // Reclaims sectors until the head has room. Within the limits, one round is always enough, unless

@@ -4,10 +4,15 @@ fn Log.has_text(edit self, key: u16, text: Str) -> Bool {
   @find(key) is some(found) and found.holds(:text, text)
 }
 
+fn Log.save(edit self, changes: [Change]) {
+  plan = @plan(changes)
+  @append(changes, plan)
+}
+
 test "a new value replaces the old one" with Flash = Chip.new(3, 128) {
   var log = Log.format()
-  log.append([:set(1, :text("one")), :set(2, :text("two"))])
-  log.append([:set(1, :text("uno!")), :remove(2)])
+  log.save([:set(1, :text("one")), :set(2, :text("two"))])
+  log.save([:set(1, :text("uno!")), :remove(2)])
   expect log.has_text(1, "uno!") and not log.has_text(1, "uno?") and log.find(2) is none
   expect log.live_size == 12 and log.room() == 128 - 24 - 11 - 11 - 12 - 8
 }
@@ -16,8 +21,8 @@ test "a reclaim moves live values, and leaves the rest behind" {
   long = "a value that's longer than the buffer that it's moved through"
   with Flash = Chip.new(each(2, 3, 4), 256) {
     var log = Log.format()
-    log.append([:set(1, :text("stale")), :set(2, :text(long)), :set(3, :text("gone"))])
-    log.append([:set(1, :text("fresh")), :remove(3)])
+    log.save([:set(1, :text("stale")), :set(2, :text(long)), :set(3, :text("gone"))])
+    log.save([:set(1, :text("fresh")), :remove(3)])
     for _ in 0..6 {
       log.turn()
       expect log.has_text(1, "fresh") and log.has_text(2, long) and log.find(3) is none
