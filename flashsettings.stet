@@ -28,6 +28,7 @@ pub unique type Settings {
   is_stale: Bool = false,
 }
   claim @log.live_size <= @limits.capacity
+  claim Limits.of(@log.ring.geometry, @limits.max_group_size) == @limits
 
 // Starts up from whatever the chip holds. It never erases, and writes only the status bits that a
 // power cut left unwritten.
@@ -38,8 +39,9 @@ pub fn Settings.open(max_group_size: Size? = none) -> Settings fails Refusal | U
     uses Flash {
   claim Flash.erase never called
 
-  limits = Limits.of(Flash.geometry(), max_group_size) else fail Refusal.bad_max_group_size
-  log = Log.open()
+  geometry = Flash.geometry()
+  limits = Limits.of(geometry, max_group_size) else fail Refusal.bad_max_group_size
+  log = Log.open(geometry)
   if log.live_size > limits.capacity { fail Refusal.full }
   Settings { log, limits }
 }
@@ -47,8 +49,9 @@ pub fn Settings.open(max_group_size: Size? = none) -> Settings fails Refusal | U
 // Erases the chip's settings, or prepares a chip that has never had any.
 pub fn Settings.format(max_group_size: Size? = none) -> Settings fails Refusal | ChipFailed
     uses Flash {
-  limits = Limits.of(Flash.geometry(), max_group_size) else fail Refusal.bad_max_group_size
-  Settings { log: Log.format(), limits }
+  geometry = Flash.geometry()
+  limits = Limits.of(geometry, max_group_size) else fail Refusal.bad_max_group_size
+  Settings { log: Log.format(geometry), limits }
 }
 
 // The bytes that the settings may take up. Each takes 8 more than its value, where a flag's value
@@ -144,6 +147,11 @@ pub fn Settings.save_group(edit self, changes: [Change]) fails Refusal | Unusabl
     never fails Refusal.full
   }
 
+  // It only runs out of room if the reclaims found more that was live than the capacity allows.
+  claim if Log.make_room failed Unusable.damaged and Log.turn never failed {
+    log.moved_size() > @capacity()
+  }
+
   // This is the one way to erase, and it claims to spare the sectors that are in use.
   claim never uses Flash.erase except [ring.Ring.start_turn]
 
@@ -160,7 +168,7 @@ pub fn Settings.save_group(edit self, changes: [Change]) fails Refusal | Unusabl
 
 fn Settings.refresh(edit self) fails Unusable | ChipFailed {
   if not @is_stale { return }
-  reopened = Log.open()
+  reopened = Log.open(@log.ring.geometry)
 
   // No save that was let through can have led to this.
   if reopened.live_size > @limits.capacity { fail Unusable.damaged }

@@ -24,6 +24,7 @@ pub fn Limits.of(geometry: Geometry, max_group_size: Size?) -> Limits? {
 }
 
 // Whatever sectors the live records are in, one has room for the largest group once it's reclaimed.
+// `Settings.save_group` claims the same of the reclaims that it really makes.
 pub proof fn some_sector_has_room(geometry: Geometry, max_group_size: Size?, live_sizes: [Size]) {
   require live_sizes.size == geometry.sector_count - 1
 

@@ -1,6 +1,6 @@
 // The records in the ring's sectors. Each setting has at most one that's live.
 
-import ./flash { ChipFailed, Flash }
+import ./flash { ChipFailed, Flash, Geometry }
 import ./hints { Hints, Wanted }
 import ./problems { Unusable }
 import ./record { Header }
@@ -18,17 +18,21 @@ pub type Log {
   hints: Hints = Hints.new(),
 }
 
-pub fn Log.format() -> Log fails ChipFailed { Log { ring: Ring.format() } }
+pub fn Log.format(geometry: Geometry) -> Log fails ChipFailed {
+  Log { ring: Ring.format(geometry) }
+}
 
 // Works out the state from the chip alone, and finishes applying a group that was committed.
-pub fn Log.open() -> Log fails Unusable | ChipFailed {
-  opened = Ring.open() catch Unusable.unformatted {
+pub fn Log.open(geometry: Geometry) -> Log fails Unusable | ChipFailed {
+  claim if succeeds { result.ring.geometry == geometry }
+
+  opened = Ring.open(geometry) catch Unusable.unformatted {
     // A new ring has only one header, and losing it mustn't pass for a chip that was never used.
-    fail if has_any_record() { Unusable.damaged } else { Unusable.unformatted }
+    fail if has_any_record(geometry) { Unusable.damaged } else { Unusable.unformatted }
   }
 
   var log = Log { ring: opened }
-  sector_size = log.ring.geometry.sector_size
+  sector_size = geometry.sector_size
   var head = Scan { sector: log.ring.head, offset: ring.header_size, end: sector_size }
   var unapplied: Size? = none
   while head.next() is some(found) {
@@ -54,8 +58,7 @@ pub fn Log.open() -> Log fails Unusable | ChipFailed {
   log
 }
 
-fn has_any_record() -> Bool fails ChipFailed {
-  geometry = Flash.geometry()
+fn has_any_record(geometry: Geometry) -> Bool fails ChipFailed {
   for sector in 0..geometry.sector_count {
     var records = Scan { sector, offset: ring.header_size, end: geometry.sector_size }
     first = records.next() catch Unusable(_) { continue }
@@ -184,6 +187,8 @@ pub fn Log.plan(edit self, changes: [Change]) -> Plan fails Unusable | ChipFaile
 // Writes the changes that make a difference, as one group. There must be some, and the head must
 // have room for them.
 pub fn Log.append(edit self, changes: [Change], plan: Plan) fails Unusable | ChipFailed {
+  claim @live_size == if succeeds { plan.live_size } else { old @live_size }
+
   var group = Writer.new(@ring.head, @end)
   for index, change in changes {
     if @effect_of(changes, index) is :nothing { continue }
@@ -223,12 +228,26 @@ pub fn Log.append(edit self, changes: [Change], plan: Plan) fails Unusable | Chi
   @live_size = plan.live_size
 }
 
+// The bytes of live records that the turns so far have moved.
+pub spec fn moved_size() -> Int { Log.turn.calls.sum(call => call.result else 0) }
+
 // Reclaims sectors until the head has room. Within the limits, one round is always enough, unless
 // the chip has changed under us so that more is live than was counted.
 pub fn Log.make_room(edit self, size: Size) fails Unusable | ChipFailed {
+  claim @ring.geometry == old @ring.geometry
+  claim if succeeds { @room() >= size }
+  claim Log.turn.calls.size < @ring.geometry.sector_count
+  claim if fails Unusable and Log.turn never failed {
+    moved_size()
+      > (@ring.geometry.sector_count - 1) * (@ring.geometry.sector_size - ring.header_size - size)
+  }
+
   if @room() >= size and @is_blank_ahead(size) { return }
-  for _ in 1..@ring.geometry.sector_count {
-    @turn()
+  for turns in 0..@ring.geometry.sector_count - 1 {
+    invariant Log.turn.calls.size == turns and Log.turn never failed
+    invariant moved_size() >= turns * (@ring.geometry.sector_size - ring.header_size - size + 1)
+
+    _ = @turn()
     if @room() >= size { return }
   }
 
@@ -245,8 +264,11 @@ fn Log.is_blank_ahead(self, size: Size) -> Bool fails ChipFailed {
 fn Log.room(self) -> Int { @ring.geometry.sector_size - @end }
 
 // Starts a new head, and moves the oldest sector's live records there if no other would be spare.
-// They always fit, since they came from a sector of the same size.
-fn Log.turn(edit self) fails Unusable | ChipFailed {
+// They always fit, since they came from a sector of the same size. Returns their size.
+fn Log.turn(edit self) -> Int fails Unusable | ChipFailed {
+  claim @ring.geometry == old @ring.geometry
+  claim if succeeds { @end == ring.header_size + result }
+
   @ring.start_turn()
   var moved = Writer.new(@ring.spare(), ring.header_size)
   if @ring.due_for_reclaim() is not none {
@@ -261,6 +283,7 @@ fn Log.turn(edit self) fails Unusable | ChipFailed {
   end = moved.finish()
   @ring.finish_turn()
   @end = end
+  end - ring.header_size
 }
 
 // The records of the sector that was the head this many turns ago.

@@ -10,7 +10,7 @@ fn Log.save(edit self, changes: [Change]) {
 }
 
 test "a new value replaces the old one" with Flash = Chip.new(3, 128) {
-  var log = Log.format()
+  var log = Log.format(Flash.geometry())
   log.save([:set(1, :text("one")), :set(2, :text("two"))])
   log.save([:set(1, :text("uno!")), :remove(2)])
   expect log.has_text(1, "uno!") and not log.has_text(1, "uno?") and log.find(2) is none
@@ -20,11 +20,11 @@ test "a new value replaces the old one" with Flash = Chip.new(3, 128) {
 test "a reclaim moves live values, and leaves the rest behind" {
   long = "a value that's longer than the buffer that it's moved through"
   with Flash = Chip.new(each(2, 3, 4), 256) {
-    var log = Log.format()
+    var log = Log.format(Flash.geometry())
     log.save([:set(1, :text("stale")), :set(2, :text(long)), :set(3, :text("gone"))])
     log.save([:set(1, :text("fresh")), :remove(3)])
     for _ in 0..6 {
-      log.turn()
+      _ = log.turn()
       expect log.has_text(1, "fresh") and log.has_text(2, long) and log.find(3) is none
     }
 
@@ -34,8 +34,8 @@ test "a reclaim moves live values, and leaves the rest behind" {
 }
 
 test "a record that runs past its sector is reported" with Flash = Chip.new(2, 128) {
-  _ = Log.format()
+  _ = Log.format(Flash.geometry())
   header = Header { status: :applied, key: 1, kind: :bytes, size: 128 - 24 - 8 + 1, checksum: 0 }
   Flash.program(0, 24, header.encode().le_bytes())
-  expect Log.open() fails Unusable.damaged
+  expect Log.open(Flash.geometry()) fails Unusable.damaged
 }

@@ -40,8 +40,9 @@ pub type Ring {
 } where head < geometry.sector_count, 1 <= used < geometry.sector_count
 
 // Finds the head, and checks that the sectors behind it are all there.
-pub fn Ring.open() -> Ring fails Unusable | ChipFailed {
-  geometry = Flash.geometry()
+pub fn Ring.open(geometry: Geometry) -> Ring fails Unusable | ChipFailed {
+  claim if succeeds { result.geometry == geometry }
+
   (newest, has_other_geometry) = survey(geometry)
   if has_other_geometry { fail Unusable.wrong_geometry }
   ring = newest else fail Unusable.unformatted
@@ -61,8 +62,9 @@ pub fn Ring.open() -> Ring fails Unusable | ChipFailed {
 
 // Starts a ring with no records. That takes effect with one header's write, and only then are the
 // old sectors erased, so a power cut can't leave some of the old settings without the others.
-pub fn Ring.format() -> Ring fails ChipFailed {
-  geometry = Flash.geometry()
+pub fn Ring.format(geometry: Geometry) -> Ring fails ChipFailed {
+  claim if succeeds { result.geometry == geometry }
+
   var ring = Ring { geometry, head: 0, used: 1, sequence: 0, status: erased }
   newest = survey(geometry).0
   if newest is some(found) {
@@ -172,6 +174,8 @@ fn Ring.finish_taking_over(self) fails ChipFailed {
 
 // Returns the ring that the newest header describes, and whether any is for another geometry.
 fn survey(geometry: Geometry) -> (Ring?, Bool) fails ChipFailed {
+  claim if succeeds and result.0 is some(ring) { ring.geometry == geometry }
+
   var newest: Ring? = none, has_other_geometry = false
   for sector in 0..geometry.sector_count {
     header = read_header(sector) else continue

@@ -8,7 +8,7 @@ fn turn(edit ring: Ring) {
 fn chip_after_turns(sector_count: flash.SectorCount, turns: Size) -> Chip {
   var chip = Chip.new(sector_count, 128)
   with Flash = edit chip {
-    var ring = Ring.format()
+    var ring = Ring.format(Flash.geometry())
     for _ in 0..turns { turn(edit ring) }
   }
 
@@ -16,15 +16,15 @@ fn chip_after_turns(sector_count: flash.SectorCount, turns: Size) -> Chip {
 }
 
 test "a blank chip isn't taken for an empty ring" with Flash = Chip.new(3, 128) {
-  expect Ring.open() fails Unusable.unformatted
+  expect Ring.open(Flash.geometry()) fails Unusable.unformatted
 }
 
 test "the head goes round, and startup finds it" with Flash = Chip.new(4, 128) {
-  var ring = Ring.format()
+  var ring = Ring.format(Flash.geometry())
   expected: List<(Size, Size?)> = [(0, none), (1, none), (2, 0), (3, 1), (0, 2), (1, 3), (2, 0)]
   for (head, oldest) in expected {
     expect ring.head == head and ring.due_for_reclaim() == oldest
-    expect Ring.open() == ring
+    expect Ring.open(Flash.geometry()) == ring
     turn(edit ring)
   }
 }
@@ -37,20 +37,20 @@ test "an interrupted turn is either noticed or complete" {
   var chip = chip_after_turns(count, turns)
   chip.cut_power_after(operations, tear)
   with Flash = edit chip {
-    var ring = Ring.open()
+    var ring = Ring.open(Flash.geometry())
     expect turn(edit ring) fails ChipFailed {}
   }
 
   chip.restore_power()
   with Flash = edit chip {
-    var ring = Ring.open()
+    var ring = Ring.open(Flash.geometry())
     has_turned = ring.sequence == turns + 1
     expect has_turned or ring.sequence == turns
     if operations < 2 { expect not has_turned }
     if operations > 2 { expect has_turned }
     if operations > 0 { expect ring.is_turning() != has_turned }
     if not has_turned { turn(edit ring) }
-    expect ring.head == (turns + 1) % count and Ring.open() == ring
+    expect ring.head == (turns + 1) % count and Ring.open(Flash.geometry()) == ring
   }
 
   expect (chip.bytes[turns % count * 128] & closed_bit) == 0
@@ -59,16 +59,16 @@ test "an interrupted turn is either noticed or complete" {
 test "a lost header is reported, whichever sector in use it's in" {
   var chip = chip_after_turns(4, 6)
   chip.flip_bits(each(0, 1, 2) * 128 + each(1..24), 0x10)
-  with Flash = edit chip { expect Ring.open() fails Unusable.damaged }
+  with Flash = edit chip { expect Ring.open(Flash.geometry()) fails Unusable.damaged }
 }
 
 test "a ring of another geometry is reported, until it's formatted" {
   image = chip_after_turns(4, 5).bytes
   with Flash = Chip.new(2, 256) {
     for sector in 0..2 { Flash.program(sector, 0, image.chunk(sector, 256)) }
-    expect Ring.open() fails Unusable.wrong_geometry
-    ring = Ring.format()
-    expect Ring.open() == ring
+    expect Ring.open(Flash.geometry()) fails Unusable.wrong_geometry
+    ring = Ring.format(Flash.geometry())
+    expect Ring.open(Flash.geometry()) == ring
   }
 }
 
@@ -77,7 +77,7 @@ test "a sector that's out of sequence is reported" {
   with Flash = chip_after_turns(4, 6) {
     Flash.erase(1)
     Flash.program(1, 0, stale.chunk(1, 128))
-    expect Ring.open() fails Unusable.damaged
+    expect Ring.open(Flash.geometry()) fails Unusable.damaged
   }
 }
 
@@ -86,7 +86,7 @@ fn chip_with_reopened_spare(reopened_bits: u8) -> Chip {
   var chip = chip_after_turns(2, 1)
   chip.cut_power_after(1, :nothing)
   with Flash = edit chip {
-    var ring = Ring.open()
+    var ring = Ring.open(Flash.geometry())
     expect ring.start_turn() fails ChipFailed {}
   }
 
@@ -97,36 +97,36 @@ fn chip_with_reopened_spare(reopened_bits: u8) -> Chip {
 
 test "startup doesn't mark a half-erased spare whose header has survived" {
   var chip = chip_with_reopened_spare(closed_bit)
-  with Flash = edit chip { expect Ring.open().is_turning() }
+  with Flash = edit chip { expect Ring.open(Flash.geometry()).is_turning() }
 }
 
 test "a half-erased spare doesn't pass for a head whose header is lost" {
   var chip = chip_with_reopened_spare(each(closed_bit, closed_bit | closing_bit))
   chip.flip_bits(128 + each(1..24), each(0x01, 0xff))
   with Flash = edit chip {
-    expect Ring.open() fails Unusable.damaged
-    ring = Ring.format()
-    expect Ring.open().sequence == ring.sequence
+    expect Ring.open(Flash.geometry()) fails Unusable.damaged
+    ring = Ring.format(Flash.geometry())
+    expect Ring.open(Flash.geometry()).sequence == ring.sequence
   }
 }
 
 test "a half-erased spare isn't marked, even if the head has lost its mark" {
   var chip = chip_with_reopened_spare(closed_bit | closing_bit)
   chip.flip_bits(128, closing_bit)
-  with Flash = edit chip { expect Ring.open().head == 1 }
+  with Flash = edit chip { expect Ring.open(Flash.geometry()).head == 1 }
 }
 
 test "an erase that sets one bit of the spare's header doesn't pass for damage" {
   var chip = chip_with_reopened_spare(0)
   address = each(1..24)
   chip.flip_bits(address, ~chip.bytes[address] & u8(1) << each(0..8))
-  with Flash = edit chip { expect Ring.open().head == 1 }
+  with Flash = edit chip { expect Ring.open(Flash.geometry()).head == 1 }
 }
 
 test "an interrupted format erases the old head last" {
   var chip = chip_after_turns(4, 6)
   chip.cut_power_after(each(4..7), :nothing)
-  with Flash = edit chip { expect Ring.format() fails ChipFailed {} }
+  with Flash = edit chip { expect Ring.format(Flash.geometry()) fails ChipFailed {} }
   chip.restore_power()
   with Flash = edit chip { expect read_header(2)?.sequence == 6 }
 }
