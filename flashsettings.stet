@@ -9,6 +9,7 @@ import ./log { Log }
 import ./problems
 import ./record { Kind }
 import ./ring
+import ./terms
 import ./value
 
 pub type Value = value.Value
@@ -129,7 +130,7 @@ pub fn Settings.save_group(edit self, changes: [Change]) fails Refusal | Unusabl
 
   // A group is too large exactly when README.md says, whatever the chip holds.
   claim (fails Refusal.value_too_large or fails Refusal.group_too_large)
-    == is_too_large(changes, old @limits)
+    == terms.is_too_large(changes, old @limits)
 
   // It's refused as `:full` exactly when its plan would exceed the capacity, and otherwise that's
   // what it leaves.
@@ -139,17 +140,30 @@ pub fn Settings.save_group(edit self, changes: [Change]) fails Refusal | Unusabl
   }
 
   // However full the chip is, it takes a group that removes settings or makes none larger.
-  claim if log.grows_nothing(changes) { never fails Refusal.full }
+  claim if terms.grows_nothing(changes) { never fails Refusal.full }
 
   // Nor is one refused that would fit even if it replaced nothing.
   claim if not old @is_stale
-      and old @log.live_size + changes.sum(change => log.stored_size(change)) <= @capacity() {
+      and old @log.live_size + changes.sum(change => terms.stored_size(change)) <= @capacity() {
     never fails Refusal.full
   }
 
   // It only runs out of room if the reclaims found more that was live than the capacity allows.
   claim if Log.make_room failed Unusable.damaged and Log.turn never failed {
-    log.moved_size() > @capacity()
+    terms.moved_size() > @capacity()
+  }
+
+  // Nothing is written or erased unless a setting has been looked up, and isn't as it should be.
+  claim before Flash.program { old @is_stale or terms.has_seen_change(changes) }
+  claim before Flash.erase { old @is_stale or terms.has_seen_change(changes) }
+
+  // And a save that succeeds has appended its group, unless it found every change already made.
+  claim every image: List<List<u8>> {
+    if succeeds and Log.append never called and terms.chip_holds(image) {
+      every index in 0..changes.size {
+        if terms.counts(changes, index) { terms.was_found_done(changes[index], image) }
+      }
+    }
   }
 
   // This is the one way to erase, and it claims to spare the sectors that are in use.
@@ -176,14 +190,9 @@ fn Settings.refresh(edit self) fails Unusable | ChipFailed {
   @is_stale = false
 }
 
-spec fn is_too_large(changes: [Change], limits: Limits) -> Bool {
-  changes.sum(change => change.span()) > limits.max_group_size
-    or any change in changes { change.span() > 8 + 4095 }
-}
-
 // Changes that would write nothing count too, so that a group that fits once always does.
 fn Settings.check_sizes(self, changes: [Change]) fails Refusal {
-  claim fails == is_too_large(changes, @limits)
+  claim fails == terms.is_too_large(changes, @limits)
   claim if fails { fails :value_too_large or fails :group_too_large }
 
   var room = @limits.max_group_size

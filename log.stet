@@ -6,6 +6,10 @@ import ./problems { Unusable }
 import ./record { Header }
 import ./ring { Ring }
 import ./scan { Record, Scan, mark }
+import ./terms {
+  changes_nothing, chip_holds, counts, grows_nothing, is_within, moved_size, stored_size,
+  was_found_done,
+}
 import ./value { Change }
 import ./writer { Writer }
 
@@ -97,6 +101,16 @@ fn Log.retire_all(self, wanted: Wanted) fails Unusable | ChipFailed {
 // Returns a setting's live record. If that takes a search, it also looks for the keys of the
 // changes that are coming, so that a group doesn't need a pass over the chip for each change.
 pub fn Log.find(edit self, key: u16, coming: [Change] = []) -> Record? fails Unusable | ChipFailed {
+  claim if succeeds and result is some(found) {
+    found.header.key == key
+      and found.header.status is :applied
+      and found.header.kind is not :removal
+  }
+
+  claim every image: List<List<u8>> {
+    if succeeds and chip_holds(image) and result is some(found) { is_within(found, image) }
+  }
+
   if @hints.get(key) is :unknown {
     var wanted = Wanted.new()
     wanted.add(key)
@@ -134,6 +148,15 @@ type Effect = nothing | adds | replaces(Record)
 
 fn Log.effect_of(edit self, changes: [Change], index: Size) -> Effect fails Unusable | ChipFailed {
   require index < changes.size
+  claim every image: List<List<u8>> {
+    if succeeds and chip_holds(image) and changes_nothing(changes, image) { result is :nothing }
+  }
+
+  claim every image: List<List<u8>> {
+    if succeeds and chip_holds(image) and result is :nothing and counts(changes, index) {
+      was_found_done(changes[index], image)
+    }
+  }
 
   change = changes[index]
   later = changes[index + 1..]
@@ -149,20 +172,6 @@ fn Log.effect_of(edit self, changes: [Change], index: Size) -> Effect fails Unus
 // What `append` would write, and what `live_size` would be afterward.
 pub data Plan { size: Size, live_size: Int }
 
-// The bytes that a change's setting takes up afterward.
-pub spec fn stored_size(change: Change) -> Int {
-  if change is :remove(_) { 0 } else { change.span() }
-}
-
-// Each lookup so far has found a record at least as large as any that the changes put in its place.
-pub spec fn grows_nothing(changes: [Change]) -> Bool {
-  every Log.find(_, key) returned found {
-    every change in changes {
-      if change.key() == key { stored_size(change) <= (found?.header.span() else 0) }
-    }
-  }
-}
-
 pub fn Log.plan(edit self, changes: [Change]) -> Plan fails Unusable | ChipFailed {
   claim if succeeds { result.size <= changes.sum(change => change.span()) }
   claim if succeeds {
@@ -171,6 +180,17 @@ pub fn Log.plan(edit self, changes: [Change]) -> Plan fails Unusable | ChipFaile
 
   claim if succeeds and grows_nothing(changes) { result.live_size <= @live_size }
   claim if succeeds and result.size == 0 { result.live_size == @live_size }
+  claim every image: List<List<u8>> {
+    if succeeds and chip_holds(image) and changes_nothing(changes, image) { result.size == 0 }
+  }
+
+  claim every image: List<List<u8>> {
+    if succeeds and chip_holds(image) and result.size == 0 {
+      every index in 0..changes.size {
+        if counts(changes, index) { was_found_done(changes[index], image) }
+      }
+    }
+  }
 
   var plan = Plan { size: 0, live_size: @live_size }
   for index, change in changes {
@@ -227,9 +247,6 @@ pub fn Log.append(edit self, changes: [Change], plan: Plan) fails Unusable | Chi
   @end = group_end
   @live_size = plan.live_size
 }
-
-// The bytes of live records that the turns so far have moved.
-pub spec fn moved_size() -> Int { Log.turn.calls.sum(call => call.result else 0) }
 
 // Reclaims sectors until the head has room. Within the limits, one round is always enough, unless
 // the chip has changed under us so that more is live than was counted.

@@ -3,6 +3,7 @@
 import ./flash { ChipFailed, Flash, erased }
 import ./problems { Unusable }
 import ./record { Header, Kind, Status }
+import ./terms { chip_holds, is_within, stores }
 import ./writer { buffer_size }
 
 pub data Record { sector: Size, offset: Size, header: Header }
@@ -54,6 +55,12 @@ pub fn Record.value_offset(self) -> Size { @offset + record.header_size }
 
 // Whether the record holds exactly this. A damaged value doesn't, so saving it again mends it.
 pub fn Record.holds(self, kind: Kind, value: [u8]) -> Bool fails ChipFailed {
+  claim every image: List<List<u8>> {
+    if succeeds and chip_holds(image) and is_within(self, image) {
+      result == stores(self, image, kind, value)
+    }
+  }
+
   if @header.kind != kind or @header.size != value.size { return false }
   if @header.checksum != record.checksum(value) { return false }
   var buffer = [erased; buffer_size]

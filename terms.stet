@@ -1,0 +1,105 @@
+// The terms that the claims about a save are written in. Nothing here runs. Where one restates what
+// the code works out, that's on purpose, so that a slip in the code doesn't change both.
+
+import ./flash { Flash }
+import ./limits { Limits }
+import ./log { Log }
+import ./record { Kind }
+import ./scan { Record }
+import ./value { Change }
+
+// The bytes that README.md says a change takes up.
+pub spec fn size_of(change: Change) -> Int {
+  :set(_, wanted) = change else return 8
+  match wanted {
+    :flag(_) => 9
+    :int(_) | :float(_) => 16
+    :text(text) => 8 + text.size
+    :bytes(bytes) => 8 + bytes.size
+  }
+}
+
+pub spec fn is_too_large(changes: [Change], limits: Limits) -> Bool {
+  changes.sum(change => size_of(change)) > limits.max_group_size
+    or any change in changes { size_of(change) > 8 + 4095 }
+}
+
+// The bytes that a change's setting takes up afterward.
+pub spec fn stored_size(change: Change) -> Int {
+  if change is :remove(_) { 0 } else { size_of(change) }
+}
+
+// Each lookup so far has found a record at least as large as any that the changes put in its place.
+pub spec fn grows_nothing(changes: [Change]) -> Bool {
+  every Log.find(_, key) returned found {
+    every change in changes {
+      if change.key() == key { stored_size(change) <= (found?.header.span() else 0) }
+    }
+  }
+}
+
+// The bytes of live records that the turns so far have moved.
+pub spec fn moved_size() -> Int { Log.turn.calls.sum(call => call.result else 0) }
+
+// Every read so far has returned what's in `image`, which lists each sector's bytes.
+pub spec fn chip_holds(image: [List<u8>]) -> Bool {
+  every Flash.read(sector, offset, bytes) returned _ {
+    sector < image.size and appears_at(image[sector], bytes, offset)
+  }
+}
+
+// The record's header lies inside `image`.
+pub spec fn is_within(found: Record, image: [List<u8>]) -> Bool {
+  found.sector < image.size and found.offset + 8 <= image[found.sector].size
+}
+
+// The record's header describes this value, and the value follows it in `image`.
+pub spec fn stores(found: Record, image: [List<u8>], kind: Kind, value: [u8]) -> Bool {
+  found.header.kind == kind
+    and found.header.size == value.size
+    and found.header.checksum == record.checksum(value)
+    and found.sector < image.size
+    and appears_at(image[found.sector], value, found.offset + 8)
+}
+
+// A setting whose live record is `found` is already as the change would leave it.
+pub spec fn is_already(change: Change, found: Record?, image: [List<u8>]) -> Bool {
+  :set(_, wanted) = change else return found is none
+  current = found else return false
+  match wanted {
+    :flag(flag) => stores(current, image, :flag, [if flag { 1 } else { 0 }])
+    :int(int) => stores(current, image, :int, u64.wrap(int).le_bytes())
+    :float(float) => stores(current, image, :float, float.bits().le_bytes())
+    :text(text) => stores(current, image, :text, text.bytes)
+    :bytes(bytes) => stores(current, image, :bytes, bytes)
+  }
+}
+
+// No later change in the group has the same key.
+pub spec fn counts(changes: [Change], index: Int) -> Bool {
+  0 <= index < changes.size
+    and every later in index + 1..changes.size { changes[later].key() != changes[index].key() }
+}
+
+// Each lookup so far has found its setting as the group would leave it.
+pub spec fn changes_nothing(changes: [Change], image: [List<u8>]) -> Bool {
+  every Log.find(_, key) returned found {
+    every index in 0..changes.size {
+      if counts(changes, index) and changes[index].key() == key {
+        is_already(changes[index], found, image)
+      }
+    }
+  }
+}
+
+// The change's setting has been looked up, and found as the change would leave it.
+pub spec fn was_found_done(change: Change, image: [List<u8>]) -> Bool {
+  any Log.find(_, key) returned found { key == change.key() and is_already(change, found, image) }
+}
+
+// The lookups so far show that the group changes something, whatever else the chip holds.
+pub spec fn has_seen_change(changes: [Change]) -> Bool {
+  every image: List<List<u8>> {
+    if chip_holds(image) { not changes_nothing(changes, image) }
+  }
+}
