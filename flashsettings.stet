@@ -62,6 +62,7 @@ pub fn Settings.capacity(self) -> Int { @limits.capacity }
 // The bytes that the settings take up now.
 pub fn Settings.used_size(edit self) -> Int fails Unusable | ChipFailed uses Flash {
   claim if succeeds { result <= @capacity() }
+  claim if succeeds and old @is_stale { Log.open returned _ }
 
   @refresh()
   @log.live_size
@@ -73,6 +74,8 @@ pub fn Settings.max_group_size(self) -> Size { @limits.max_group_size }
 // The sector whose values were being moved when the power failed. They can all still be read, and
 // the next save that writes anything moves them again.
 pub fn Settings.interrupted_move(edit self) -> Size? fails Unusable | ChipFailed uses Flash {
+  claim if succeeds and old @is_stale { Log.open returned _ }
+
   @refresh()
   if @log.ring.is_turning() { @log.ring.due_for_reclaim() } else { none }
 }
@@ -166,6 +169,22 @@ pub fn Settings.save_group(edit self, changes: [Change]) fails Refusal | Unusabl
     }
   }
 
+  // A write or an erase that fails is reported, and the next call starts up again before it looks
+  // at anything.
+  claim if succeeds { not terms.has_write_failed() }
+  claim if fails and (Log.turn called or Log.append called) { @is_stale }
+  claim before Log.plan { not old @is_stale or Log.open returned _ }
+
+  // All of the changes go into one group, after room has been made for it.
+  claim before Log.append(_, group, planned) {
+    identical(group, changes)
+      and Log.append never called
+      and Log.make_room(size: planned.size) returned _
+  }
+
+  claim if succeeds { Log.append never failed }
+  claim never uses Flash.program except [Log.open, Log.turn, Log.append]
+
   // This is the one way to erase, and it claims to spare the sectors that are in use.
   claim never uses Flash.erase except [ring.Ring.start_turn]
 
@@ -207,6 +226,7 @@ fn Settings.read(edit self, key: u16, kind: Kind, edit buffer: [u8]) -> Size?
     fails Unreadable | Unusable | ChipFailed {
   claim Flash.erase never called
   claim if not old @is_stale { Flash.program never called }
+  claim before Log.find { not old @is_stale or Log.open returned _ }
 
   @refresh()
   found = try @log.find(key)

@@ -7,8 +7,8 @@ import ./record { Header }
 import ./ring { Ring }
 import ./scan { Record, Scan, mark }
 import ./terms {
-  changes_nothing, chip_holds, counts, grows_nothing, is_within, moved_size, stored_size,
-  was_found_done,
+  changes_nothing, chip_holds, counts, grows_nothing, has_write_failed, is_within, moved_size,
+  stored_size, was_encoded, was_found_done, written_size,
 }
 import ./value { Change }
 import ./writer { Writer }
@@ -29,6 +29,7 @@ pub fn Log.format(geometry: Geometry) -> Log fails ChipFailed {
 // Works out the state from the chip alone, and finishes applying a group that was committed.
 pub fn Log.open(geometry: Geometry) -> Log fails Unusable | ChipFailed {
   claim if succeeds { result.ring.geometry == geometry }
+  claim if succeeds { not has_write_failed() }
 
   opened = Ring.open(geometry) catch Unusable.unformatted {
     // A new ring has only one header, and losing it mustn't pass for a chip that was never used.
@@ -207,10 +208,60 @@ pub fn Log.plan(edit self, changes: [Change]) -> Plan fails Unusable | ChipFaile
 // Writes the changes that make a difference, as one group. There must be some, and the head must
 // have room for them.
 pub fn Log.append(edit self, changes: [Change], plan: Plan) fails Unusable | ChipFailed {
+  claim if succeeds { not has_write_failed() }
   claim @live_size == if succeeds { plan.live_size } else { old @live_size }
+
+  // The steps come in order, and each only starts once the one before it has finished.
+  claim before mark(sector, offset, status) {
+    is_group = sector == old @ring.head and offset == old @end
+    match status {
+      :committed => is_group and Log.write_group returned _ and mark never called
+      :retired => mark(status: :committed) returned _ and mark(status: :applied) never called
+      :applied =>
+        is_group and mark(status: :committed) returned _ and Log.retire_replaced returned _
+      :uncommitted | :half_retired | :half_retired_2 => false
+    }
+  }
+
+  claim before Log.write_group { mark never called and Log.write_group never called }
+  claim never uses Flash.program except [Log.write_group, mark]
+  claim if succeeds { mark(status: :applied) returned _ }
+
+  group_end = @write_group(changes)
+  mark(@ring.head, @end, :committed)
+  @retire_replaced(changes)
+  mark(@ring.head, @end, :applied)
+  @end = group_end
+  @live_size = plan.live_size
+}
+
+// Writes the group's records, where no reader sees them yet, and returns the offset after them.
+fn Log.write_group(edit self, changes: [Change]) -> Size fails Unusable | ChipFailed {
+  claim if succeeds { not has_write_failed() }
+
+  // Each write follows the one before, from the end of the head on, and the first leaves the
+  // group's status blank.
+  claim before Flash.program(sector, offset, bytes) {
+    sector == old @ring.head
+      and offset == old @end + written_size()
+      and if offset == old @end { bytes.first() == 0xff }
+  }
+
+  // Nothing is left in the buffer, and no change that makes a difference is left out.
+  claim if succeeds { result == @end + written_size() }
+  claim if succeeds {
+    every index in 0..changes.size {
+      any Log.effect_of(_, _, asked) returned effect {
+        asked == index and (effect is :nothing or was_encoded(changes[index]))
+      }
+    }
+  }
 
   var group = Writer.new(@ring.head, @end)
   for index, change in changes {
+    invariant group.sector == @ring.head and group.start == @end + written_size()
+    invariant if written_size() == 0 and group.filled > 0 { group.pending()[0] == 0xff }
+
     if @effect_of(changes, index) is :nothing { continue }
     change.with_contents((kind, bytes) => {
       header = Header {
@@ -226,10 +277,33 @@ pub fn Log.append(edit self, changes: [Change], plan: Plan) fails Unusable | Chi
     })
   }
 
-  group_end = group.finish()
-  mark(@ring.head, @end, :committed)
+  group.finish()
+}
 
-  // The group is still beyond `end`, so each change has the effect that it had above.
+// The group is still beyond `end`, so each change has the effect that it had when it was written.
+fn Log.retire_replaced(edit self, changes: [Change]) fails Unusable | ChipFailed {
+  claim if succeeds { not has_write_failed() }
+
+  // It retires the records of the group's own keys, and no others.
+  claim before mark(sector, offset, status) {
+    status is :retired
+      and last Log.find returned some(found)
+      and found.sector == sector
+      and found.offset == offset
+      and any change in changes { change.key() == found.header.key }
+  }
+
+  claim if succeeds {
+    every index in 0..changes.size {
+      any Log.effect_of(_, _, asked) returned effect {
+        asked == index
+          and if effect is :replaces(replaced) {
+            mark(replaced.sector, replaced.offset, :retired) returned _
+          }
+      }
+    }
+  }
+
   var offset = @end
   for index, change in changes {
     effect = @effect_of(changes, index)
@@ -242,15 +316,12 @@ pub fn Log.append(edit self, changes: [Change], plan: Plan) fails Unusable | Chi
 
     offset += change.span()
   }
-
-  mark(@ring.head, @end, :applied)
-  @end = group_end
-  @live_size = plan.live_size
 }
 
 // Reclaims sectors until the head has room. Within the limits, one round is always enough, unless
 // the chip has changed under us so that more is live than was counted.
 pub fn Log.make_room(edit self, size: Size) fails Unusable | ChipFailed {
+  claim if succeeds { not has_write_failed() }
   claim @ring.geometry == old @ring.geometry
   claim if succeeds { @room() >= size }
   claim Log.turn.calls.size < @ring.geometry.sector_count
@@ -283,6 +354,7 @@ fn Log.room(self) -> Int { @ring.geometry.sector_size - @end }
 // Starts a new head, and moves the oldest sector's live records there if no other would be spare.
 // They always fit, since they came from a sector of the same size. Returns their size.
 fn Log.turn(edit self) -> Int fails Unusable | ChipFailed {
+  claim if succeeds { not has_write_failed() }
   claim @ring.geometry == old @ring.geometry
   claim if succeeds { @end == ring.header_size + result }
 

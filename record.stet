@@ -36,6 +36,8 @@ pub data Header { status: Status, key: u16, kind: Kind, size: ValueSize, checksu
 pub fn Header.span(self) -> Size { header_size + @size }
 
 pub fn Header.encode(self) -> u64 {
+  claim result.le_bytes()[0] == @status.byte
+
   fields = u64(@key) | u64(@size) << 16 | u64(Int(@kind)) << 28 | u64(@checksum) << 32
   u64(@status.byte) | fields << 8 | u64(xor_of_bytes(fields)) << 56
 }

@@ -74,5 +74,12 @@ pub fn Record.holds(self, kind: Kind, value: [u8]) -> Bool fails ChipFailed {
 }
 
 pub fn mark(sector: Size, offset: Size, status: Status) fails ChipFailed {
+  // A mark is one write of one byte, and has been made if the call returns.
+  claim before Flash.program(to_sector, to_offset, bytes) {
+    to_sector == sector and to_offset == offset and bytes == [status.byte]
+  }
+
+  claim Flash.program.calls.size == 1 and succeeds == (Flash.program returned _)
+
   Flash.program(sector, offset, [status.byte])
 }

@@ -4,7 +4,7 @@
 import ./flash { Flash }
 import ./limits { Limits }
 import ./log { Log }
-import ./record { Kind }
+import ./record { Header, Kind }
 import ./scan { Record }
 import ./value { Change }
 
@@ -103,3 +103,15 @@ pub spec fn has_seen_change(changes: [Change]) -> Bool {
     if chip_holds(image) { not changes_nothing(changes, image) }
   }
 }
+
+// The bytes that have been sent to the chip so far.
+pub spec fn written_size() -> Int { Flash.program.calls.sum(call => call.args.bytes.size) }
+
+// A header has been made for the change.
+pub spec fn was_encoded(change: Change) -> Bool {
+  any Header.encode(header) returned _ {
+    header.key == change.key() and 8 + header.size == size_of(change)
+  }
+}
+
+pub spec fn has_write_failed() -> Bool { Flash.program failed _ or Flash.erase failed _ }
