@@ -46,6 +46,11 @@ pub fn Wanted.new() -> Wanted { Wanted { keys: [0; slot_count] } }
 
 // Adds a key, unless an earlier one has its slot.
 pub fn Wanted.add(edit self, key: u16) {
+  claim if (old self).is_empty() { @has(key) }
+  claim every other: u16 {
+    if (old self).has(other) { @has(other) }
+  }
+
   slot = slot_of(key)
   if (@taken & u32(1) << slot) != 0 { return }
   @keys[slot] = key

@@ -8,7 +8,7 @@ import ./ring { Ring }
 import ./scan { Record, Scan, mark }
 import ./terms {
   changes_nothing, chip_holds, counts, grows_nothing, has_write_failed, is_within, moved_size,
-  stored_size, was_encoded, was_found_done, written_size,
+  stored_size, was_encoded, was_found_done, was_retired, written_size,
 }
 import ./value { Change }
 import ./writer { Writer }
@@ -30,6 +30,19 @@ pub fn Log.format(geometry: Geometry) -> Log fails ChipFailed {
 pub fn Log.open(geometry: Geometry) -> Log fails Unusable | ChipFailed {
   claim if succeeds { result.ring.geometry == geometry }
   claim if succeeds { not has_write_failed() }
+
+  // It never commits a group or writes a record, and only touches a group that it has seen
+  // committed.
+  claim never uses Flash.program except [Ring.open, mark]
+  claim before mark(_, _, status) { status is :retired | :applied }
+  claim never uses mark except [Log.finish_applying]
+  claim before Log.finish_applying(log, _) {
+    any Scan.next returned some(found) {
+      found.header.status is :committed
+        and found.sector == log.ring.head
+        and found.offset == log.end
+    }
+  }
 
   opened = Ring.open(geometry) catch Unusable.unformatted {
     // A new ring has only one header, and losing it mustn't pass for a chip that was never used.
@@ -75,8 +88,24 @@ fn has_any_record(geometry: Geometry) -> Bool fails ChipFailed {
 
 // Retires what the group at `end` replaces, looking for many of its keys in each pass.
 fn Log.finish_applying(self, group_end: Size) fails Unusable | ChipFailed {
+  // The group is marked as applied last, once there's been a pass for each key that was read from
+  // it.
+  claim before mark { mark(status: :applied) never called }
+  claim before mark(sector, offset, status) {
+    status is :retired
+      or (status is :applied
+        and sector == @ring.head
+        and offset == @end
+        and every Wanted.add(_, key) returned _ { was_retired(key) })
+  }
+
+  claim if succeeds { mark(@ring.head, @end, :applied) returned _ }
+  claim if succeeds { not has_write_failed() }
+
   var wanted = Wanted.new()
   for added in Scan { sector: @ring.head, offset: @end, end: group_end } {
+    invariant every Wanted.add(_, key) returned _ { wanted.has(key) or was_retired(key) }
+
     wanted.add(added.header.key)
     if wanted.has(added.header.key) { continue }
     @retire_all(wanted)
@@ -90,6 +119,26 @@ fn Log.finish_applying(self, group_end: Size) fails Unusable | ChipFailed {
 
 // Unlike `search`, this may meet a record that was being retired when the power failed.
 fn Log.retire_all(self, wanted: Wanted) fails Unusable | ChipFailed {
+  // It retires the records that it reads with those keys, and never the group's own.
+  claim before mark(sector, offset, status) {
+    status is :retired
+      and (sector != @ring.head or offset < @end)
+      and last Scan.next returned some(found)
+      and found.sector == sector
+      and found.offset == offset
+      and wanted.has(found.header.key)
+  }
+
+  claim if succeeds {
+    after Scan.next returned next {
+      if next is some(found) and wanted.has(found.header.key) {
+        found.header.status is :retired or mark(found.sector, found.offset, :retired) returned _
+      }
+    }
+  }
+
+  claim if succeeds { not has_write_failed() }
+
   for age in 0..@ring.used {
     for found in @records(age) {
       if wanted.has(found.header.key) and found.header.status is not :retired {

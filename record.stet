@@ -101,3 +101,19 @@ pub proof fn flipped_status_bit_misleads_nobody(status: Status, bit: Int) {
 
   claim status_of(status.byte ^ u8(1) << bit) is not some(:applied | :retired | :uncommitted)
 }
+
+// What a cut can leave of a status that's being overwritten, where `done` has the bits it reached.
+spec fn torn(from: Status, to: Status, done: u8) -> Status? {
+  status_of(from.byte & (to.byte | ~done))
+}
+
+// A mark that's cut short never looks like damage. The commit and the last mark either happen or
+// don't, and a record that was being retired can be retired again.
+pub proof fn torn_mark_is_readable(retiring: Status, done: u8) {
+  require retiring is :applied | :half_retired | :half_retired_2
+
+  claim torn(:uncommitted, :committed, done) is some(:uncommitted | :committed)
+  claim torn(:committed, :applied, done) is some(:committed | :applied)
+  claim torn(retiring, :retired, done)
+    is some(:applied | :half_retired | :half_retired_2 | :retired)
+}

@@ -13,6 +13,13 @@ pub data Scan { sector: Size, offset: Size, end: Size }
 
 pub Scan is Iterator {
   fn next(edit self) -> Record? fails Unusable | ChipFailed uses Flash {
+    // Whatever follows a status that's still blank, no reader sees it or goes past it.
+    claim every image: List<List<u8>> {
+      if chip_holds(image) and image.get(old @sector)?.get(old @offset) == 0xff {
+        not fails Unusable and @offset == old @offset and if succeeds { result is none }
+      }
+    }
+
     if @end - @offset < record.header_size { return none }
     var bytes = [erased; record.header_size]
     Flash.read(@sector, @offset, edit bytes)

@@ -115,3 +115,8 @@ pub spec fn was_encoded(change: Change) -> Bool {
 }
 
 pub spec fn has_write_failed() -> Bool { Flash.program failed _ or Flash.erase failed _ }
+
+// Startup has been over the chip to retire this key's older records.
+pub spec fn was_retired(key: u16) -> Bool {
+  any Log.retire_all(_, wanted) returned _ { wanted.has(key) }
+}
