@@ -7,8 +7,8 @@ import ./record { Header }
 import ./ring { Ring }
 import ./scan { Record, Scan, mark }
 import ./terms {
-  changes_nothing, chip_holds, counts, grows_nothing, has_write_failed, is_within, moved_size,
-  stored_size, was_encoded, was_found_done, was_retired, written_size,
+  changes_nothing, chip_holds, counts, grows_nothing, has_copied_live_records, has_write_failed,
+  is_within, moved_size, stored_size, was_encoded, was_found_done, was_retired, written_size,
 }
 import ./value { Change }
 import ./writer { Writer }
@@ -406,6 +406,43 @@ fn Log.turn(edit self) -> Int fails Unusable | ChipFailed {
   claim if succeeds { not has_write_failed() }
   claim @ring.geometry == old @ring.geometry
   claim if succeeds { @end == ring.header_size + result }
+
+  // The sector that's being emptied is left as it is, until a later turn erases it. Values go only
+  // to the spare, after its erase, and behind the place for its header.
+  claim before Flash.program(sector, offset, bytes) {
+    if sector == old @ring.head {
+      offset == 0 and bytes.size == 1
+    } else {
+      sector == (old @ring).spare()
+        and Flash.erase(sector) returned _
+        and (offset >= ring.header_size or Writer.finish returned _)
+    }
+  }
+
+  // The header is written last, when that sector has been read to its end and all that's live in it
+  // has been copied.
+  claim before Ring.write_header {
+    Writer.finish returned _
+      and has_copied_live_records()
+      and ((old @ring).due_for_reclaim() is none or last Scan.next returned none)
+  }
+
+  claim before Scan.next(records) {
+    records.sector == (old @ring).due_for_reclaim()
+      and (Scan.next called or records.offset == ring.header_size)
+      and records.end
+        == if records.sector == old @ring.head { old @end } else { old @ring.geometry.sector_size }
+  }
+
+  // Nothing else is copied.
+  claim before Writer.add_from_flash(_, sector, offset, _) {
+    Writer.finish never called
+      and last Scan.next returned some(found)
+      and found.header.status is :applied
+      and found.header.kind is not :removal
+      and sector == found.sector
+      and offset == found.offset
+  }
 
   @ring.start_turn()
   var moved = Writer.new(@ring.spare(), ring.header_size)

@@ -65,6 +65,16 @@ pub fn Ring.open(geometry: Geometry) -> Ring fails Unusable | ChipFailed {
 pub fn Ring.format(geometry: Geometry) -> Ring fails ChipFailed {
   claim if succeeds { result.geometry == geometry }
 
+  // Until the new header has been written, it erases only the sector after the newest that it
+  // found.
+  claim before Flash.erase(sector) {
+    Ring.write_header returned _
+      or last survey returned (none, _)
+      or (Flash.erase never called
+        and last Ring.after_format(previous) returned _
+        and sector == previous.spare())
+  }
+
   var ring = Ring { geometry, head: 0, used: 1, sequence: 0, status: erased }
   newest = survey(geometry).0
   if newest is some(found) {
@@ -113,6 +123,16 @@ pub fn Ring.start_turn(edit self) fails ChipFailed {
       and (old @head - sector).floor_mod(old @geometry.sector_count) >= old @used
   }
 
+  // Each turn erases the sector after the head, and the head then moves there, so they wear evenly.
+  claim before Flash.erase(sector) {
+    sector == (old @head + 1) % old @geometry.sector_count and Flash.erase never called
+  }
+
+  // Startup can tell that the turn had begun.
+  claim before Flash.erase {
+    (old self).is_turning() or mark(old @head, closing_bit) returned _
+  }
+
   if not @is_turning() {
     @status &= ~closing_bit
     mark(@head, closing_bit)
@@ -124,6 +144,8 @@ pub fn Ring.start_turn(edit self) fails ChipFailed {
 // Makes the spare the head. What's live in `due_for_reclaim` must have been copied there.
 pub fn Ring.finish_turn(edit self) fails ChipFailed {
   claim if succeeds { @head == (old @head + 1) % @geometry.sector_count }
+  claim if succeeds { mark(old @head, closed_bit) returned _ }
+  claim before mark { Ring.write_header returned _ }
 
   next = @after_turn()
   next.write_header()

@@ -5,8 +5,9 @@ import ./flash { Flash }
 import ./limits { Limits }
 import ./log { Log }
 import ./record { Header, Kind }
-import ./scan { Record }
+import ./scan { Record, Scan }
 import ./value { Change }
+import ./writer { Writer }
 
 // The bytes that README.md says a change takes up.
 pub spec fn size_of(change: Change) -> Int {
@@ -119,4 +120,17 @@ pub spec fn has_write_failed() -> Bool { Flash.program failed _ or Flash.erase f
 // Startup has been over the chip to retire this key's older records.
 pub spec fn was_retired(key: u16) -> Bool {
   any Log.retire_all(_, wanted) returned _ { wanted.has(key) }
+}
+
+// Each live record that's been read so far has been copied whole.
+pub spec fn has_copied_live_records() -> Bool {
+  every Scan.next returned next {
+    if next is some(found)
+        and found.header.status is :applied
+        and found.header.kind is not :removal {
+      any Writer.add_from_flash(_, sector, offset, size) returned _ {
+        sector == found.sector and offset == found.offset and size == 8 + found.header.size
+      }
+    }
+  }
 }

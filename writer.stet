@@ -59,6 +59,14 @@ pub fn Writer.add(edit self, bytes: [u8]) fails ChipFailed {
 
 // Adds bytes from elsewhere on the chip.
 pub fn Writer.add_from_flash(edit self, sector: Size, offset: Size, size: Size) fails ChipFailed {
+  claim before Flash.program(to_sector, to_offset, _) {
+    to_sector == old @sector and to_offset >= old @start
+  }
+
+  claim if succeeds {
+    @start >= old @start and @start + @filled == old @start + old @filled + size
+  }
+
   claim if succeeds { not has_write_failed() }
 
   var done = 0
