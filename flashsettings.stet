@@ -224,6 +224,19 @@ fn Settings.check_sizes(self, changes: [Change]) fails Refusal {
 
 fn Settings.read(edit self, key: u16, kind: Kind, edit buffer: [u8]) -> Size?
     fails Unreadable | Unusable | ChipFailed {
+  // The answer is what the chip holds in the record that was found, and passes its checksum.
+  claim if succeeds {
+    last Log.find(_, key) returned found and (found is none) == (result is none)
+  }
+
+  claim every image: List<List<u8>> {
+    if succeeds and result is some(size) and terms.chip_holds(image) {
+      size <= buffer.size
+        and last Log.find(_, key) returned some(found)
+        and terms.stores(found, image, kind, buffer[..size])
+    }
+  }
+
   claim Flash.erase never called
   claim if not old @is_stale { Flash.program never called }
   claim before Log.find { not old @is_stale or Log.open returned _ }
