@@ -78,7 +78,9 @@ test "the largest value and group are taken, and no larger" with Flash = Chip.ne
 }
 
 test "a useless group size is refused before anything is erased" with Flash = Chip.new(2, 128) {
-  expect Settings.format(each(0, 8, 104, 5000)) fails Refusal.bad_max_group_size
+  size = each(0, 8, 104, 5000)
+  expect Settings.format(size) fails Refusal.bad_max_group_size
+  expect Settings.open(size) fails Refusal.bad_max_group_size
   expect writes() == 0
 }
 
@@ -248,3 +250,25 @@ test "the state is under 400 bytes, whatever the chip holds" {
 }
 
 expect writer.buffer_size == 32  // README.md gives this too.
+
+test "a chip that holds too much after a failed save is reported" {
+  var chip = Chip.new(2, 128)
+  var settings = with Flash = edit chip { Settings.format() }
+  chip.cut_power_after(0, :nothing)
+  with Flash = edit chip { expect settings.save(0, :int(0)) fails ChipFailed {} }
+  chip.restore_power()
+  with Flash = edit chip {
+    var other = Settings.open(max_group_size: 16)  // This leaves it more capacity.
+    for key in 0..5 { other.save(u16(key), :int(key)) }
+    expect settings.used_size() fails Unusable.damaged
+  }
+}
+
+test "a value of no type is reported, even if its checksum is right" with Flash = Chip.new(2, 128) {
+  _ = Settings.format()
+  checksum = record.checksum([2])
+  header = record.Header { status: :applied, key: 1, kind: :flag, size: 1, checksum }
+  Flash.program(0, 24, concat([header.encode().le_bytes(), [2]]))
+  var settings = Settings.open()
+  expect settings.get_flag(1) fails Unreadable.damaged_value
+}

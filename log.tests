@@ -39,3 +39,27 @@ test "a record that runs past its sector is reported" with Flash = Chip.new(2, 1
   Flash.program(0, 24, header.encode().le_bytes())
   expect Log.open(Flash.geometry()) fails Unusable.damaged
 }
+
+test "reclaiming stops after one round, and loses nothing" with Flash = Chip.new(3, 128) {
+  var log = Log.format(Flash.geometry())
+  text = "x".repeat(90)
+  for key in 0..2 {
+    log.make_room(98)
+    log.save([:set(u16(key), :text(text))])
+  }
+
+  before = Flash.erase.calls.size
+  expect log.make_room(9) fails Unusable.damaged
+  expect Flash.erase.calls.size == before + 2
+  expect log.has_text(0, text) and log.has_text(1, text)
+}
+
+test "a hint that leads to the wrong record is reported" with Flash = Chip.new(2, 128) {
+  var log = Log.format(Flash.geometry())
+  log.save([:set(1, :text("old")), :set(2, :text("two"))])
+  log.save([:set(1, :text("new"))])
+
+  // These are the retired record, another key's and blank flash.
+  log.hints.note_at(1, 0, each(24, 35, 57))
+  expect log.find(1) fails Unusable.damaged
+}
