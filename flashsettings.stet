@@ -57,7 +57,13 @@ pub fn Settings.format(max_group_size: Size? = none) -> Settings fails Refusal |
 
 // The bytes that the settings may take up. Each takes 8 more than its value, where a flag's value
 // is 1 byte and a number's is 8.
-pub fn Settings.capacity(self) -> Int { @limits.capacity }
+pub fn Settings.capacity(self) -> Int {
+  spec geometry = @log.ring.geometry
+
+  claim result == (geometry.sector_count - 1) * (geometry.sector_size - 24 - @max_group_size())
+
+  @limits.capacity
+}
 
 // The bytes that the settings take up now.
 pub fn Settings.used_size(edit self) -> Int fails Unusable | ChipFailed uses Flash {
