@@ -3,12 +3,12 @@
 import ./flash { ChipFailed, Flash, Geometry }
 import ./hints { Hints, Wanted }
 import ./problems { Unusable }
-import ./record { Header }
+import ./record { Header, Kind, Status }
 import ./ring { Ring }
 import ./scan { Record, Scan, mark }
 import ./terms {
   changes_nothing, chip_holds, counts, grows_nothing, has_copied_live_records, has_write_failed,
-  is_within, moved_size, stored_size, was_encoded, was_found_done, was_retired, written_size,
+  is_within, moved_size, stored_size, was_written, was_found_done, was_retired, written_size,
 }
 import ./value { Change }
 import ./writer { Writer }
@@ -301,7 +301,7 @@ fn Log.write_group(edit self, changes: [Change]) -> Size fails Unusable | ChipFa
   claim if succeeds {
     every index in 0..changes.size {
       any Log.effect_of(_, _, asked) returned effect {
-        asked == index and (effect is :nothing or was_encoded(changes[index]))
+        asked == index and (effect is :nothing or was_written(changes[index]))
       }
     }
   }
@@ -309,24 +309,53 @@ fn Log.write_group(edit self, changes: [Change]) -> Size fails Unusable | ChipFa
   var group = Writer.new(@ring.head, @end)
   for index, change in changes {
     invariant group.sector == @ring.head and group.start == @end + written_size()
+    invariant written_size() >= 0
     invariant if written_size() == 0 and group.filled > 0 { group.pending()[0] == 0xff }
+    invariant every done in 0..index {
+      any Log.effect_of(_, _, asked) returned effect {
+        asked == done and (effect is :nothing or was_written(changes[done]))
+      }
+    }
 
     if @effect_of(changes, index) is :nothing { continue }
-    change.with_contents((kind, bytes) => {
-      header = Header {
-        status: if group.offset() == @end { :uncommitted } else { :applied },
-        key: change.key(),
-        kind,
-        size: bytes.size,
-        checksum: record.checksum(bytes),
-      }
-
-      group.add(header.encode().le_bytes())
-      group.add(bytes)
-    })
+    status: Status = if group.offset() == @end { :uncommitted } else { :applied }
+    change.with_contents((kind, bytes) => add_record(edit group, status, change.key(), kind, bytes))
   }
 
   group.finish()
+}
+
+fn add_record(edit group: Writer, status: Status, key: u16, kind: Kind, value: [u8])
+    fails ChipFailed {
+  // It adds a header that describes the value, and then the value.
+  claim before Writer.add(_, bytes) {
+    if Writer.add called {
+      bytes == value
+    } else {
+      last Header.encode(header) returned word
+        and bytes == word.le_bytes()
+        and header.status == status
+        and header.key == key
+        and header.kind == kind
+        and header.size == value.size
+        and header.checksum == record.checksum(value)
+    }
+  }
+
+  claim if succeeds { Writer.add.calls.size == 2 and not has_write_failed() }
+  claim if succeeds {
+    group.start == old group.start + written_size() and written_size() >= 0
+  }
+
+  claim if succeeds and written_size() == 0 {
+    group.filled > 0
+      and group.pending()[0]
+        == if old group.filled > 0 { (old group).pending()[0] } else { status.byte }
+  }
+
+  header = Header { status, key, kind, size: value.size, checksum: record.checksum(value) }
+  group.add(header.encode().le_bytes())
+  group.add(value)
 }
 
 // The group is still beyond `end`, so each change has the effect that it had when it was written.

@@ -71,8 +71,9 @@ pub fn Ring.format(geometry: Geometry) -> Ring fails ChipFailed {
     Ring.write_header returned _
       or last survey returned (none, _)
       or (Flash.erase never called
-        and last Ring.after_format(previous) returned _
-        and sector == previous.spare())
+        and last survey returned (some(found), _)
+        and last Ring.lost_successor(found) returned lost
+        and sector == (lost else found).spare())
   }
 
   var ring = Ring { geometry, head: 0, used: 1, sequence: 0, status: erased }

@@ -4,7 +4,7 @@
 import ./flash { Flash }
 import ./limits { Limits }
 import ./log { Log }
-import ./record { Header, Kind }
+import ./record { Kind }
 import ./scan { Record, Scan }
 import ./value { Change }
 import ./writer { Writer }
@@ -108,10 +108,22 @@ pub spec fn has_seen_change(changes: [Change]) -> Bool {
 // The bytes that have been sent to the chip so far.
 pub spec fn written_size() -> Int { Flash.program.calls.sum(call => call.args.bytes.size) }
 
-// A header has been made for the change.
-pub spec fn was_encoded(change: Change) -> Bool {
-  any Header.encode(header) returned _ {
-    header.key == change.key() and 8 + header.size == size_of(change)
+// These are the kind and the bytes of the change's record.
+spec fn is_contents(change: Change, kind: Kind, value: [u8]) -> Bool {
+  match change {
+    :remove(_) => kind is :removal and value.size == 0
+    :set(_, :flag(flag)) => kind is :flag and value == [if flag { 1 } else { 0 }]
+    :set(_, :int(int)) => kind is :int and value == u64.wrap(int).le_bytes()
+    :set(_, :float(float)) => kind is :float and value == float.bits().le_bytes()
+    :set(_, :text(text)) => kind is :text and value == text.bytes
+    :set(_, :bytes(bytes)) => kind is :bytes and value == bytes
+  }
+}
+
+// A record has been written for the change.
+pub spec fn was_written(change: Change) -> Bool {
+  any log.add_record(_, _, key, kind, value) returned _ {
+    key == change.key() and is_contents(change, kind, value)
   }
 }
 
