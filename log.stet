@@ -254,11 +254,24 @@ pub fn Log.plan(edit self, changes: [Change]) -> Plan fails Unusable | ChipFaile
   plan
 }
 
-// Writes the changes that make a difference, as one group. There must be some, and the head must
-// have room for them.
+// Writes the changes that make a difference, as one group.
 pub fn Log.append(edit self, changes: [Change], plan: Plan) fails Unusable | ChipFailed {
+  proved require 0 < plan.size <= @room()
   claim if succeeds { not has_write_failed() }
   claim @live_size == if succeeds { plan.live_size } else { old @live_size }
+
+  // Whatever the reads return, the records stay inside the place that was planned for them, and
+  // they're only committed if they fill it.
+  claim before Flash.program(sector, offset, bytes) {
+    Log.write_group returned _
+      or (sector == old @ring.head
+        and offset >= old @end
+        and offset + bytes.size <= old @end + plan.size)
+  }
+
+  claim before mark {
+    last Log.write_group returned end and end == old @end + plan.size
+  }
 
   // The steps come in order, and each only starts once the one before it has finished.
   claim before mark(sector, offset, status) {
