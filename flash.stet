@@ -12,7 +12,8 @@ pub data Geometry { sector_count: SectorCount, sector_size: SectorSize }
 // What every byte of a sector holds after an erase.
 pub const erased: u8 = 0xff
 
-// The chip didn't finish an operation. A write or an erase may have been partly done.
+// The chip didn't finish an operation. A write or an erase may have been partly done. A save also
+// fails with this if the chip's bytes change under it.
 pub data ChipFailed {}
 
 pub ChipFailed is Shown {

@@ -289,7 +289,7 @@ pub fn Log.append(edit self, changes: [Change], plan: Plan) fails Unusable | Chi
   claim never uses Flash.program except [Log.write_group, mark]
   claim if succeeds { mark(status: :applied) returned _ }
 
-  group_end = @write_group(changes)
+  group_end = @write_group(changes, plan.size)
   mark(@ring.head, @end, :committed)
   @retire_replaced(changes)
   mark(@ring.head, @end, :applied)
@@ -298,7 +298,10 @@ pub fn Log.append(edit self, changes: [Change], plan: Plan) fails Unusable | Chi
 }
 
 // Writes the group's records, where no reader sees them yet, and returns the offset after them.
-fn Log.write_group(edit self, changes: [Change]) -> Size fails Unusable | ChipFailed {
+//
+// There's no memory to keep the plan's decisions in, so they're made again. If a bit has flipped
+// since, they may not add up to `size`, and then the save fails before it's committed.
+fn Log.write_group(edit self, changes: [Change], size: Size) -> Size fails Unusable | ChipFailed {
   claim if succeeds { not has_write_failed() }
 
   // Each write follows the one before, from the end of the head on, and the first leaves the
@@ -306,11 +309,12 @@ fn Log.write_group(edit self, changes: [Change]) -> Size fails Unusable | ChipFa
   claim before Flash.program(sector, offset, bytes) {
     sector == old @ring.head
       and offset == old @end + written_size()
+      and written_size() + bytes.size <= size
       and if offset == old @end { bytes.first() == 0xff }
   }
 
   // Nothing is left in the buffer, and no change that makes a difference is left out.
-  claim if succeeds { result == @end + written_size() }
+  claim if succeeds { result == @end + size and written_size() == size }
   claim if succeeds {
     every index in 0..changes.size {
       any Log.effect_of(_, _, asked) returned effect {
@@ -322,7 +326,7 @@ fn Log.write_group(edit self, changes: [Change]) -> Size fails Unusable | ChipFa
   var group = Writer.new(@ring.head, @end)
   for index, change in changes {
     invariant group.sector == @ring.head and group.start == @end + written_size()
-    invariant written_size() >= 0
+    invariant written_size() >= 0 and written_size() + group.filled <= size
     invariant if written_size() == 0 and group.filled > 0 { group.pending()[0] == 0xff }
     invariant every done in 0..index {
       any Log.effect_of(_, _, asked) returned effect {
@@ -331,10 +335,12 @@ fn Log.write_group(edit self, changes: [Change]) -> Size fails Unusable | ChipFa
     }
 
     if @effect_of(changes, index) is :nothing { continue }
+    if group.offset() + change.span() > @end + size { fail ChipFailed {} }
     status: Status = if group.offset() == @end { :uncommitted } else { :applied }
     change.with_contents((kind, bytes) => add_record(edit group, status, change.key(), kind, bytes))
   }
 
+  if group.offset() != @end + size { fail ChipFailed {} }
   group.finish()
 }
 
@@ -356,14 +362,25 @@ fn add_record(edit group: Writer, status: Status, key: u16, kind: Kind, value: [
   }
 
   claim if succeeds { Writer.add.calls.size == 2 and not has_write_failed() }
+
+  // Its writes carry on from where the group had got to, and stop at the end of the record.
+  spec first_byte = if old group.filled > 0 { (old group).pending()[0] } else { status.byte }
+
+  claim before Flash.program(sector, offset, bytes) {
+    sector == old group.sector
+      and offset == old group.start + written_size()
+      and written_size() + bytes.size <= old group.filled + 8 + value.size
+      and if written_size() == 0 { bytes.first() == first_byte }
+  }
+
   claim if succeeds {
-    group.start == old group.start + written_size() and written_size() >= 0
+    group.start == old group.start + written_size()
+      and written_size() >= 0
+      and written_size() + group.filled == old group.filled + 8 + value.size
   }
 
   claim if succeeds and written_size() == 0 {
-    group.filled > 0
-      and group.pending()[0]
-        == if old group.filled > 0 { (old group).pending()[0] } else { status.byte }
+    group.filled > 0 and group.pending()[0] == first_byte
   }
 
   header = Header { status, key, kind, size: value.size, checksum: record.checksum(value) }
