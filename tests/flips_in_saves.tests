@@ -1,7 +1,7 @@
 // Bits that flip while a save is running, which is when writes to their neighbors disturb them. A
 // save looks at a setting more than once, and mustn't count on finding it the same.
 
-import flashsettings { Settings }
+import flashsettings { Settings, Unreadable }
 import flashsettings/flash { ChipFailed, Flash, Geometry }
 import flashsettings/simulated { Chip }
 import ./damage { max_group_size, sector_size }
@@ -51,5 +51,19 @@ test "a value that's damaged during a save doesn't push the group past its secto
     var expected = 9
     settings.save_group([:set(2, :int(9)), :set(1, :int(1))]) catch ChipFailed {} { expected = 3 }
     expect settings.get_int(2) == expected
+  }
+}
+
+test "a value that's damaged after its group is written isn't removed" {
+  var chip = Chip.new(2, sector_size)
+  var settings = with Flash = edit chip { Settings.format(max_group_size) }
+  with Flash = edit chip { settings.save_group([:set(1, :int(1)), :set(2, :int(2))]) }
+
+  // The bit flips just before the commit.
+  with Flash = LateFlip { chip, calls_left: 8, address: first_value, mask: 0x04 } {
+    settings.save_group([:set(1, :int(1)), :set(2, :int(9))])
+    if each(true, false) { settings = Settings.open(max_group_size) }
+    expect settings.get_int(1) fails Unreadable.damaged_value
+    expect settings.get_int(2) == 9
   }
 }
