@@ -1,10 +1,11 @@
 // Bits that flip while a save is running, which is when writes to their neighbors disturb them. A
 // save looks at a setting more than once, and mustn't count on finding it the same.
 
-import flashsettings { Settings, Unreadable }
+import flashsettings { Settings, Unreadable, Unusable }
 import flashsettings/flash { ChipFailed, Flash, Geometry }
 import flashsettings/simulated { Chip }
 import ./damage { max_group_size, sector_size }
+import ./model { Edit, Model, contents_at_startup, load, save }
 
 // Lets some reads, writes and erases through to the chip, and flips a bit before the next.
 type LateFlip { chip: Chip, calls_left: Int, address: Size, mask: u8 }
@@ -26,7 +27,15 @@ LateFlip is Flash {
 
   fn program(edit self, sector: Size, offset: Size, bytes: [u8]) fails ChipFailed {
     @count_call()
-    with Flash = edit @chip { Flash.program(sector, offset, bytes) }
+
+    // No save can know of a bit that was cleared after its last look. It stays clear, as it would
+    // on a real chip, where `Chip` would panic.
+    var sent = copy bytes
+    if edit sent.get(@address - sector * sector_size - offset) is some(byte) {
+      byte &= @chip.bytes[@address] | ~@mask
+    }
+
+    with Flash = edit @chip { Flash.program(sector, offset, sent) }
   }
 
   fn erase(edit self, sector: Size) fails ChipFailed {
@@ -65,5 +74,77 @@ test "a value that's damaged after its group is written isn't removed" {
     if each(true, false) { settings = Settings.open(max_group_size) }
     expect settings.get_int(1) fails Unreadable.damaged_value
     expect settings.get_int(2) == 9
+  }
+}
+
+// Whether the size, and each setting that isn't reported as damaged, fit one of these outcomes.
+fn agrees_with_one_of(edit settings: Settings, outcomes: [Model]) -> Bool {
+  size = settings.used_size() catch Unusable.damaged { return true }
+  var possible = outcomes.filter(model => model.used_size() == size)
+  for key in u16(1)..=4 {
+    found = load(edit settings, key) catch e {
+      expect e is Unreadable.damaged_value | Unusable.damaged
+      continue
+    }
+
+    possible.retain(model => model.contents.get(key) == found)
+  }
+
+  not possible.is_empty()
+}
+
+fn expect_old_or_new(edit flip: LateFlip, was_flipped: Bool, before: Model, edits: [Edit]) {
+  var after = copy before
+  expect after.save(edits) is none
+  var outcomes: List<Model> = [after]
+  var settings = with Flash = edit flip.chip { Settings.open(max_group_size) }
+  if was_flipped { flip.chip.flip_bits(flip.address, flip.mask) }
+  with Flash = edit flip {
+    refusal = save(edit settings, edits) catch e {
+      expect e is ChipFailed {} | Unusable.damaged
+      outcomes.push(before)
+      none
+    }
+
+    expect refusal is none
+  }
+
+  with Flash = edit flip.chip {
+    expect agrees_with_one_of(edit settings, outcomes)
+    settings = Settings.open(max_group_size) catch Unusable.damaged { return }
+    expect agrees_with_one_of(edit settings, outcomes)
+  }
+}
+
+test "a bit that flips, or flips back, at any point of a save gives no wrong answer" {
+  set_time_limit(120s)
+  var chip = Chip.new(2, sector_size)
+  with Flash = edit chip {
+    var settings = Settings.format(max_group_size)
+    settings.save_group([:set(1, :text("same")), :set(2, :text("old")), :set(3, :flag(true))])
+
+    // With three more, the group has to reclaim the sector.
+    for n in 0..each(0, 3) { settings.save(3, :int(n)) }
+  }
+
+  contents = contents_at_startup(edit chip, max_group_size)
+  before = Model { ..Model.new(2, sector_size, max_group_size), contents }
+  edits = [
+    Edit { key: 1, value: :text("same") },
+    Edit { key: 2, value: :text("newer") },
+    Edit { key: 3, value: none },
+    Edit { key: 4, value: :flag(true) },
+  ]
+  was_flipped = each(false, true)
+  for address in 0..chip.bytes.size {
+    // Each byte is tried before each call, until the save runs out of them. The bits take turns.
+    var calls = 0
+    loop {
+      mask = u8(1) << ((address + calls) % 8)
+      var flip = LateFlip { chip, calls_left: calls, address, mask }
+      expect_old_or_new(edit flip, was_flipped, before, edits)
+      if flip.calls_left >= 0 { break }
+      calls += 1
+    }
   }
 }
