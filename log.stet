@@ -7,8 +7,9 @@ import ./record { Header, Kind, Status }
 import ./ring { Ring }
 import ./scan { Record, Scan, mark }
 import ./terms {
-  changes_nothing, chip_holds, counts, grows_nothing, has_copied_live_records, has_write_failed,
-  is_within, moved_size, stored_size, was_written, was_found_done, was_retired, written_size,
+  changes_nothing, chip_holds, counts, grows_nothing, has_copied_live_records, has_switched_up_to,
+  has_write_failed, is_within, moved_size, stored_size, was_written, was_found_done, was_retired,
+  written_size,
 }
 import ./value { Change }
 import ./writer { Writer }
@@ -291,7 +292,7 @@ pub fn Log.append(edit self, changes: [Change], plan: Plan) fails Unusable | Chi
 
   group_end = @write_group(changes, plan.size)
   mark(@ring.head, @end, :committed)
-  @retire_replaced(changes)
+  @retire_replaced(changes, group_end)
   mark(@ring.head, @end, :applied)
   @end = group_end
   @live_size = plan.live_size
@@ -388,41 +389,61 @@ fn add_record(edit group: Writer, status: Status, key: u16, kind: Kind, value: [
   group.add(value)
 }
 
-// The group is still beyond `end`, so each change has the effect that it had when it was written.
-fn Log.retire_replaced(edit self, changes: [Change]) fails Unusable | ChipFailed {
+// This goes by the records that were written, as startup does. Comparing the values again could
+// give another answer, if a bit has flipped.
+fn Log.retire_replaced(edit self, changes: [Change], group_end: Size) fails Unusable | ChipFailed {
+  claim if succeeds { not has_write_failed() }
+  claim before mark(_, _, status) { status is :retired }
+  claim never uses mark except [Log.switch_to]
+
+  // It switches to each of the group's records in turn, and to nothing else.
+  claim before Log.switch_to(_, added, _) {
+    added.sector == old @ring.head and has_switched_up_to(added.offset, old @end)
+  }
+
+  claim if succeeds { has_switched_up_to(group_end, @end) }
+
+  var group = Scan { sector: @ring.head, offset: @end, end: group_end }
+  while group.next() is some(added) {
+    invariant has_switched_up_to(group.offset, @end)
+
+    @switch_to(added, changes)
+  }
+
+  // The commit didn't stick, so no reader would see the group.
+  if group.offset != group_end { fail ChipFailed {} }
+}
+
+// Makes one of a group's records its setting's current one. The group is still beyond `end`, so a
+// lookup finds the record from before it.
+fn Log.switch_to(edit self, added: Record, changes: [Change]) fails Unusable | ChipFailed {
   claim if succeeds { not has_write_failed() }
 
-  // It retires the records of the group's own keys, and no others.
+  // It retires the record that it finds for the same key, and no other.
   claim before mark(sector, offset, status) {
     status is :retired
       and last Log.find returned some(found)
       and found.sector == sector
       and found.offset == offset
+      and found.header.key == added.header.key
       and any change in changes { change.key() == found.header.key }
   }
 
   claim if succeeds {
-    every index in 0..changes.size {
-      any Log.effect_of(_, _, asked) returned effect {
-        asked == index
-          and if effect is :replaces(replaced) {
-            mark(replaced.sector, replaced.offset, :retired) returned _
-          }
-      }
-    }
+    last Log.find(_, added.header.key) returned found
+      and if found is some(replaced) { mark(replaced.sector, replaced.offset, :retired) returned _ }
   }
 
-  var offset = @end
-  for index, change in changes {
-    effect = @effect_of(changes, index)
-    if effect is :nothing { continue }
-    if effect is :replaces(replaced) { mark(replaced.sector, replaced.offset, :retired) }
-    match change {
-      :set(key, _) => @hints.note_at(key, @ring.head, offset)
-      :remove(key) => @hints.note_absent(key)
-    }
+  key = added.header.key
+  index = changes.find_last_where(change => change.key() == key) else fail Unusable.damaged
+  if @find(key, changes[index + 1..]) is some(replaced) {
+    mark(replaced.sector, replaced.offset, :retired)
+  }
 
-    offset += change.span()
+  if added.header.kind is :removal {
+    @hints.note_absent(key)
+  } else {
+    @hints.note_at(key, added.sector, added.offset)
   }
 }
 

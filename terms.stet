@@ -127,6 +127,15 @@ pub spec fn was_written(change: Change) -> Bool {
   }
 }
 
+// The last record that a save switched to ends at `offset`. If there's none yet, that's `start`.
+pub spec fn has_switched_up_to(offset: Int, start: Int) -> Bool {
+  if Log.switch_to called {
+    last Log.switch_to(_, added, _) returned _ and offset == added.offset + 8 + added.header.size
+  } else {
+    offset == start
+  }
+}
+
 pub spec fn has_write_failed() -> Bool { Flash.program failed _ or Flash.erase failed _ }
 
 // Startup has been over the chip to retire this key's older records.

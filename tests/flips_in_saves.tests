@@ -77,6 +77,18 @@ test "a value that's damaged after its group is written isn't removed" {
   }
 }
 
+test "a commit that doesn't stick leaves the group old" {
+  var chip = Chip.new(2, sector_size)
+  var settings = with Flash = edit chip { Settings.format(max_group_size) }
+  with Flash = edit chip { settings.save(1, :int(1)) }
+
+  // The fifth call commits the group, whose status follows the first value.
+  with Flash = LateFlip { chip, calls_left: 5, address: first_value + 8, mask: 0x01 } {
+    expect settings.save(1, :int(2)) fails ChipFailed {}
+    expect settings.get_int(1) == 1 and settings.used_size() == 16
+  }
+}
+
 // Whether the size, and each setting that isn't reported as damaged, fit one of these outcomes.
 fn agrees_with_one_of(edit settings: Settings, outcomes: [Model]) -> Bool {
   size = settings.used_size() catch Unusable.damaged { return true }
