@@ -177,3 +177,33 @@ test "a flipped bit after an interrupted save leaves the group old or new" {
     }
   }
 }
+
+// Leaves a group that sets keys 1 and 2, and was never committed, at the start of sector 0.
+fn abandon_group(edit chip: Chip) -> Settings {
+  var settings = with Flash = edit chip { Settings.format() }
+  chip.cut_power_after(1, :nothing)  // The second write is the commit.
+  with Flash = edit chip {
+    expect settings.save_group([:set(1, :int(1)), :set(2, :int(2))]) fails ChipFailed {}
+  }
+
+  chip.restore_power()
+  with Flash = edit chip { settings.save(3, :int(3)) }
+  settings
+}
+
+test "a read doesn't take a value from an abandoned group whose commit bit has flipped" {
+  var chip = Chip.new(4, 4096)
+  var settings = abandon_group(edit chip)
+  chip.flip_bits(24, 0x01)
+  with Flash = edit chip { expect settings.get_int(2) fails Unusable.damaged }
+}
+
+test "startup doesn't bring in an abandoned group as it finishes a later one" {
+  var chip = Chip.new(4, 4096)
+  var settings = abandon_group(edit chip)
+  chip.cut_power_after(1, :everything)
+  with Flash = edit chip { expect settings.save(1, :int(9)) fails ChipFailed {} }
+  chip.restore_power()
+  chip.flip_bits(24, 0x01)
+  with Flash = edit chip { expect Settings.open() fails Unusable.damaged }
+}
