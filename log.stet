@@ -7,9 +7,9 @@ import ./record { Header, Kind, Status }
 import ./ring { Ring }
 import ./scan { Record, Scan, mark }
 import ./terms {
-  changes_nothing, chip_holds, counts, grows_nothing, has_copied_live_records, has_switched_up_to,
-  has_write_failed, is_within, moved_size, stored_size, was_written, was_found_done, was_retired,
-  written_size,
+  changes_nothing, chip_holds, counts, grows_nothing, has_copied_live_records,
+  has_met_unapplied_group, has_switched_up_to, has_write_failed, is_within, moved_size, stored_size,
+  was_written, was_found_done, was_retired, written_size,
 }
 import ./value { Change }
 import ./writer { Writer }
@@ -139,6 +139,7 @@ fn Log.retire_all(self, wanted: Wanted) fails Unusable | ChipFailed {
   }
 
   claim if succeeds { not has_write_failed() }
+  claim before mark { not has_met_unapplied_group() }
 
   for age in 0..@ring.used {
     for found in @records(age) {
@@ -161,6 +162,8 @@ pub fn Log.find(edit self, key: u16, coming: [Change] = []) -> Record? fails Unu
   claim every image: List<List<u8>> {
     if succeeds and chip_holds(image) and result is some(found) { is_within(found, image) }
   }
+
+  claim if succeeds { not has_met_unapplied_group() }
 
   if @hints.get(key) is :unknown {
     var wanted = Wanted.new()

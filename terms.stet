@@ -138,6 +138,12 @@ pub spec fn has_switched_up_to(offset: Int, start: Int) -> Bool {
 
 pub spec fn has_write_failed() -> Bool { Flash.program failed _ or Flash.erase failed _ }
 
+// The first record of a group that hasn't been applied has been read. The records behind it look
+// live, though it may be only a flipped bit that committed them.
+pub spec fn has_met_unapplied_group() -> Bool {
+  any Scan.next returned some(found) { found.header.status is :committed }
+}
+
 // Startup has been over the chip to retire this key's older records.
 pub spec fn was_retired(key: u16) -> Bool {
   any Log.retire_all(_, wanted) returned _ { wanted.has(key) }
