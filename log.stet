@@ -143,6 +143,7 @@ fn Log.retire_all(self, wanted: Wanted) fails Unusable | ChipFailed {
 
   for age in 0..@ring.used {
     for found in @records(age) {
+      found.check_group_applied()
       if wanted.has(found.header.key) and found.header.status is not :retired {
         mark(found.sector, found.offset, :retired)
       }
@@ -187,6 +188,7 @@ fn Log.search(edit self, edit wanted: Wanted) fails Unusable | ChipFailed {
   // The settings that change most are in the newest sectors.
   for age in 0..@ring.used {
     for found in @records(age) {
+      found.check_group_applied()
       if not wanted.has(found.header.key) or not found.is_live() { continue }
       @hints.note_at(found.header.key, found.sector, found.offset)
       wanted.cross_off(found.header.key)

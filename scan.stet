@@ -58,6 +58,12 @@ pub fn Record.is_live(self) -> Bool fails Unusable {
   }
 }
 
+// Only the newest group can be committed and not yet applied. An older one may have been abandoned,
+// and committed since by a flipped bit, so even a reader that wants other keys mustn't go past it.
+pub fn Record.check_group_applied(self) fails Unusable {
+  if @header.status is :committed { fail Unusable.damaged }
+}
+
 pub fn Record.value_offset(self) -> Size { @offset + record.header_size }
 
 // Whether the record holds exactly this. A damaged value doesn't, so saving it again mends it.
