@@ -167,3 +167,8 @@ test "a chip that holds something else is unformatted" {
     expect Settings.open() fails Unusable.unformatted
   }
 }
+
+test "a chip that holds a table of numbers is unformatted" with Flash = Chip.new(3, sector_size) {
+  for n in 0..8 { Flash.program(1, n * 8, u64(n * 80).le_bytes()) }
+  expect Settings.open() fails Unusable.unformatted
+}

@@ -152,6 +152,14 @@ test "a new chip whose first format is interrupted is unformatted or empty" {
   }
 }
 
+test "a new chip is unformatted, even if a cut erase leaves what looks like a record's header" {
+  var chip = Chip.new(2, 4096, seed: 3545)  // About one seed in 30,000 does that.
+  chip.cut_power_after(0, :noise)
+  with Flash = edit chip { expect Settings.format() fails ChipFailed {} }
+  chip.restore_power()
+  with Flash = edit chip { expect Settings.open() fails Unusable.unformatted }
+}
+
 // Fails one read, and passes every other call on.
 type FailingRead { reads_left: Int }
 
