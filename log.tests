@@ -1,3 +1,4 @@
+import random
 import ./simulated { Chip }
 
 fn Log.has_text(edit self, key: u16, text: Str) -> Bool {
@@ -62,4 +63,25 @@ test "a hint that leads to the wrong record is reported" with Flash = Chip.new(2
   // These are the retired record, another key's and blank flash.
   log.hints.note_at(1, 0, each(24, 35, 57))
   expect log.find(1) fails Unusable.damaged
+}
+
+test "a chip with no ring is damaged only if it holds a whole record" (header: Header, seed: Int) {
+  var rng = random.new(seed)
+  contents = rng.bytes(header.size)
+  checksum = if rng.chance(0.5) { record.checksum(contents) } else { header.checksum }
+  removal = Header { status: :applied, key: 1, kind: :removal, size: 0, checksum: 0xffff }
+  is_followed = rng.chance(0.3)
+  var bytes = concat([Header { ..header, checksum }.encode().le_bytes(), contents])
+  if is_followed { bytes.extend(removal.encode().le_bytes()) }
+
+  is_whole = checksum == record.checksum(contents)
+  was_used = header.status is not :uncommitted and (is_whole or is_followed)
+  with Flash = Chip.new(2, 8192) {
+    Flash.program(rng.below(2), 24, bytes)
+    if was_used {
+      expect Log.open(Flash.geometry()) fails Unusable.damaged
+    } else {
+      expect Log.open(Flash.geometry()) fails Unusable.unformatted
+    }
+  }
 }
