@@ -34,6 +34,7 @@
 - `open` refuses a `max_group_size` whose capacity is less than the settings already take up.
 - A damaged value spoils only its own setting, until it's saved again or removed. A damaged header
   makes `open` fail, and only `format` mends that.
+- A chip with no sector's header is `:damaged` if it holds a whole record, and else `:unformatted`.
 - A flipped bit in blank flash loses nothing. A save that would cover it goes to the next sector.
 - A power cut during `format` leaves all of the old settings or none. If it leaves them all, startup
   may report an interrupted move.

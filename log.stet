@@ -77,11 +77,15 @@ pub fn Log.open(geometry: Geometry) -> Log fails Unusable | ChipFailed {
   log
 }
 
+// A record's header has only one check byte, which other data can match by chance. So a record
+// counts only if its value is intact too.
 fn has_any_record(geometry: Geometry) -> Bool fails ChipFailed {
   for sector in 0..geometry.sector_count {
-    var records = Scan { sector, offset: ring.header_size, end: geometry.sector_size }
-    first = records.next() catch Unusable(_) { continue }
-    if first is not none { return true }
+    {
+      for found in Scan { sector, offset: ring.header_size, end: geometry.sector_size } {
+        if found.is_intact() { return true }
+      }
+    } catch Unusable(_) {}
   }
 
   false

@@ -82,7 +82,12 @@ fn xor_of_bytes(word: u64) -> u8 {
 
 const crc16 = crc.Crc.of(0x8408)  // The catalog calls it CRC-16/MCRF4XX.
 
-pub fn checksum(value: [u8]) -> u16 { u16.wrap(crc16.update_raw(0xffff, value)) }
+pub fn checksum(value: [u8]) -> u16 { extend_checksum(0xffff, value) }
+
+// For a value that's read in pieces.
+pub fn extend_checksum(so_far: u16, piece: [u8]) -> u16 {
+  u16.wrap(crc16.update_raw(so_far, piece))
+}
 
 // A header is read back as it was written.
 pub proof fn header_round_trips(header: Header) { claim Header.decode(header.encode()) == header }

@@ -86,6 +86,18 @@ pub fn Record.holds(self, kind: Kind, value: [u8]) -> Bool fails ChipFailed {
   true
 }
 
+// Whether the value passes its checksum.
+pub fn Record.is_intact(self) -> Bool fails ChipFailed {
+  var buffer = [erased; buffer_size], checksum = record.checksum([])
+  for at in 0..@header.size by buffer_size {
+    size = min(buffer_size, @header.size - at)
+    Flash.read(@sector, @value_offset() + at, edit buffer[..size])
+    checksum = record.extend_checksum(checksum, buffer[..size])
+  }
+
+  checksum == @header.checksum
+}
+
 pub fn mark(sector: Size, offset: Size, status: Status) fails ChipFailed {
   // A mark is one write of one byte, and has been made if the call returns.
   claim before Flash.program(to_sector, to_offset, bytes) {
