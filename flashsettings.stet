@@ -206,6 +206,9 @@ pub fn Settings.save_group(edit self, changes: [Change]) fails Refusal | Unusabl
 }
 
 fn Settings.refresh(edit self) fails Unusable | ChipFailed {
+  // However many calls fail, the state isn't trusted again until one has started up.
+  claim @is_stale == fails
+
   if not @is_stale { return }
   reopened = Log.open(@log.ring.geometry)
 

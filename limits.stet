@@ -12,8 +12,13 @@ pub data Limits { max_group_size: Size, capacity: Int }
 const smallest_group = record.header_size + 1
 
 // By default, a group may take up a quarter of a sector. Returns none if the size that's asked for
-// would leave nothing that could be saved.
+// wouldn't hold a flag, or would leave no capacity.
 pub fn Limits.of(geometry: Geometry, max_group_size: Size?) -> Limits? {
+  spec asked = max_group_size else { (geometry.sector_size - 24) / 4 }
+
+  claim (result is not none) == (9 <= asked < geometry.sector_size - 24)
+  claim if result is some(limits) { limits.max_group_size == asked }
+
   sector_room = geometry.sector_size - ring.header_size
   group_size = max_group_size else { sector_room / 4 }
   if not (smallest_group <= group_size < sector_room) { return none }

@@ -109,6 +109,12 @@ pub fn Ring.spare(self) -> Size {
 
 // The oldest sector, if the next turn has to empty it to keep one spare.
 pub fn Ring.due_for_reclaim(self) -> Size? {
+  // It's the sector that the turn after would erase, whenever that one holds settings.
+  spec next_spare = (@head + 2) % @geometry.sector_count
+  spec is_in_use = (@head - next_spare).floor_mod(@geometry.sector_count) < @used
+
+  claim if is_in_use { result == next_spare } else { result is none }
+
   if @used == @geometry.sector_count - 1 { @behind_head(@used - 1) } else { none }
 }
 
@@ -147,6 +153,11 @@ pub fn Ring.finish_turn(edit self) fails ChipFailed {
   claim if succeeds { @head == (old @head + 1) % @geometry.sector_count }
   claim if succeeds { mark(old @head, closed_bit) returned _ }
   claim before mark { Ring.write_header returned _ }
+
+  // No sector drops out of use, except the one that was due to be emptied.
+  claim if succeeds {
+    @used == old @used + if (old self).due_for_reclaim() is none { 1 } else { 0 }
+  }
 
   next = @after_turn()
   next.write_header()
