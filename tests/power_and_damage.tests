@@ -58,6 +58,27 @@ test "a lost header doesn't bring back the settings from before a format" {
   with Flash = edit chip { expect Settings.open() fails Unusable.damaged }
 }
 
+test "damage from before an interrupted format doesn't cost the settings saved after it" {
+  var chip = Chip.new(3, sector_size)
+  with Flash = edit chip {
+    var settings = Settings.format(max_group_size)
+    for n in 0..7 { settings.save(1, :int(n)) }
+    _ = Settings.format(max_group_size)  // This leaves one header, in sector 2.
+  }
+
+  chip.flip_bits(2 * sector_size + 1, 0x01)
+  cut_format(edit chip, 3, :nothing)
+  with Flash = edit chip {
+    var settings = Settings.open(max_group_size) catch Unusable(_) {
+      Settings.format(max_group_size)
+    }
+
+    for n in 0..7 { settings.save(1, :int(n)) }
+    settings = Settings.open(max_group_size)
+    expect settings.get_int(1) == 6
+  }
+}
+
 // Each bit of a sector's status, and one of each other byte of its header.
 fn header_flips() -> List<(Int, u8)> {
   List.filled_by(8, bit => (0, u8(1) << bit)) + List.filled_by(23, n => (n + 1, u8(1) << (n % 8)))
