@@ -131,6 +131,29 @@ test "an interrupted format erases the old head last" {
   with Flash = edit chip { expect read_header(2)?.sequence == 6 }
 }
 
+test "a ring that opens after an interrupted format goes on opening, whatever was damaged before" {
+  count = each(2, 3, 4)
+  var chip = chip_after_turns(count, each(0..=count))
+  if each(false, true) {
+    with Flash = edit chip { _ = Ring.format(Flash.geometry()) }
+  }
+
+  chip.flip_bits(each(0..count) * 128 + 1, 0x01)
+  chip.cut_power_after(each(0..count + 3), each(Tear.all))
+  with Flash = edit chip {
+    _ = Ring.format(Flash.geometry()) catch ChipFailed {} {}
+  }
+
+  chip.restore_power()
+  with Flash = edit chip {
+    var ring = Ring.open(Flash.geometry()) catch Unusable(_) { Ring.format(Flash.geometry()) }
+    for _ in 0..count {
+      turn(edit ring)
+      expect Ring.open(Flash.geometry()) == ring
+    }
+  }
+}
+
 // Chips in the field hold these bytes, so they mustn't change.
 test "a sector's header has the documented layout" {
   chip = chip_after_turns(3, 1)
