@@ -77,7 +77,16 @@ pub fn Ring.format(geometry: Geometry) -> Ring fails ChipFailed {
   }
 
   var ring = Ring { geometry, head: 0, used: 1, sequence: 0, status: erased }
-  newest = survey(geometry).0
+  (newest, has_other_geometry) = survey(geometry)
+
+  // With no header, there are no settings to keep, and the sequence starts again. So the erases
+  // come first, or a damaged header that's left could pass for this ring's lost successor.
+  if newest is none and not has_other_geometry {
+    for sector in 0..geometry.sector_count { Flash.erase(sector) }
+    ring.write_header()
+    return ring
+  }
+
   if newest is some(found) {
     previous = found.lost_successor() else found
     mark(previous.head, closing_bit)

@@ -137,12 +137,18 @@ test "an interrupted format keeps all of the settings or none" {
 test "a new chip whose first format is interrupted is unformatted or empty" {
   var chip = Chip.new(3, sector_size)
   operations = each(0..4)
-  chip.cut_power_after(operations, each(Tear.all))
+  tear = each(Tear.all)
+  chip.cut_power_after(operations, tear)
   with Flash = edit chip { expect Settings.format(max_group_size) fails ChipFailed {} }
   chip.restore_power()
   with Flash = edit chip {
+    // The header is written last, after three erases.
+    if operations < 3 {
+      expect Settings.open(max_group_size) fails Unusable.unformatted
+    }
+
     var settings = Settings.open(max_group_size) catch Unusable.unformatted {
-      expect operations <= 1
+      expect operations < 3 or tear is not :everything
       Settings.format(max_group_size)
     }
 
