@@ -116,6 +116,25 @@ test "a half-erased spare isn't marked, even if the head has lost its mark" {
   with Flash = edit chip { expect Ring.open(Flash.geometry()).head == 1 }
 }
 
+test "a format doesn't mark a half-erased spare that passes for a lost head" {
+  var chip = chip_after_turns(3, 0)
+  chip.cut_power_after(3, :nothing)
+  with Flash = edit chip {
+    // One turn stops a byte short of its header's end, and the next in its erase.
+    var ring = Ring.open(Flash.geometry())
+    ring.start_turn()
+    Flash.program(1, 0, ring.after_turn().header_bytes()[..header_size - 1])
+    expect ring.start_turn() fails ChipFailed {}
+  }
+
+  chip.restore_power()
+  chip.flip_bits(128, confirmed_bit)
+  with Flash = edit chip {
+    ring = Ring.format(Flash.geometry())
+    expect Ring.open(Flash.geometry()).sequence == ring.sequence
+  }
+}
+
 test "an erase that sets one bit of the spare's header doesn't pass for damage" {
   var chip = chip_with_reopened_spare(0)
   address = each(1..24)
