@@ -76,13 +76,24 @@ pub fn Ring.format(geometry: Geometry) -> Ring fails ChipFailed {
         and sector == (lost else found).spare())
   }
 
+  // Any sector may be half erased, apart from the newest whose header is whole.
+  claim before Flash.program(sector, _, _) {
+    Flash.erase(sector) returned _
+      or (last survey returned (some(found), _) and sector == found.head)
+  }
+
   var ring = Ring { geometry, head: 0, used: 1, sequence: 0, status: erased }
   (newest, has_other_geometry) = survey(geometry)
 
   // With no header, there are no settings to keep, and the sequence starts again. So the erases
   // come first, or a damaged header that's left could pass for this ring's lost successor.
   if newest is none and not has_other_geometry {
-    for sector in 0..geometry.sector_count { Flash.erase(sector) }
+    for sector in 0..geometry.sector_count {
+      invariant sector == 0 or Flash.erase(0) returned _
+
+      Flash.erase(sector)
+    }
+
     ring.write_header()
     return ring
   }
