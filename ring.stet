@@ -99,9 +99,9 @@ pub fn Ring.format(geometry: Geometry) -> Ring fails ChipFailed {
   }
 
   if newest is some(found) {
-    previous = found.lost_successor() else found
-    mark(previous.head, closing_bit)
-    ring = previous.after_format()
+    successor = found.lost_successor()
+    if successor is none { mark(found.head, closing_bit) }
+    ring = (successor else found).after_format()
   }
 
   Flash.erase(ring.head)
