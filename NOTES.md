@@ -5,8 +5,17 @@
   group, and one says that it's been applied. If a power cut interrupts the save, and one of those
   two then flips before the group is finished or left behind, the chip looks as if the save had
   reached another stage. The group's own settings may then be mixed or missing, with no error, or
-  `open` may refuse the chip as `:full`. Mending that takes more status bits, with a meaning that
-  chips in the field don't have, so it's been left for the owner.
+  `open` may refuse the chip as `:full`. An old value may also stay live beside the new one, and
+  come back after that setting is next saved or removed. Mending that takes more status bits, with a
+  meaning that chips in the field don't have, so it's been left for the owner.
+- **Should a `Settings` notice that its chip has been formatted?** It doesn't, so firmware that goes
+  on with its old one after a failed `format` can lose saves with no error. Each save could read the
+  newest sector's header first, or a reset could be a method of the `Settings` that's in use.
+- **Should `open` refuse a `max_group_size` that's smaller than a stored setting?** It doesn't, so
+  that the other settings stay usable. Saving that one at its old size is refused, even unchanged.
+- **Can firmware go back to its old sector size or count after a format was cut short?** It's taken
+  not to. A format can't tell which sectors of another geometry are in use, so the old firmware may
+  find only some of its settings, with no error. The new firmware never sees any of them.
 - **Which chips?** SPEC.md doesn't say. This is for NOR flash that can program any byte, and can
   clear more of its bits later, as status bits need. Flash with ECC words can't.
 - **What does a power cut leave?** It's taken to leave any of a write's bits unwritten, or anything
@@ -22,7 +31,7 @@
 3. Saving a value that hasn't changed writes nothing.
 4. A save that would leave too little room to reclaim a sector is refused, and writes nothing.
 5. The chip never gets stuck: however full it is, and however often the power has failed, I can
-   still remove a setting or replace it with one that's no larger.
+   still remove a setting or replace it with one that's no larger and fits `max_group_size`.
 6. Sectors are erased in turn, so none wears out early.
 7. Working memory is small and fixed, whatever the size of the chip or the number of settings.
 
@@ -38,5 +47,6 @@
 - A flipped bit in blank flash loses nothing. A save that would cover it goes to the next sector.
 - A power cut during `format` leaves all of the old settings or none. If it leaves them all, startup
   may report an interrupted move.
+- A flipped bit in the newest sector's status may be reported as an interrupted move.
 - A value that's been replaced or removed stays in the flash until its sector is erased.
 - A chip has 2 to 65,535 sectors, of at least 128 bytes and less than 4 GiB.

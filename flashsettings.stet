@@ -47,7 +47,8 @@ pub fn Settings.open(max_group_size: Size? = none) -> Settings fails Refusal | U
   Settings { log, limits }
 }
 
-// Erases the chip's settings, or prepares a chip that has never had any.
+// Erases the chip's settings, or prepares a chip that has never had any. Even if it fails, any
+// earlier `Settings` for the chip mustn't be used again.
 pub fn Settings.format(max_group_size: Size? = none) -> Settings fails Refusal | ChipFailed
     uses Flash {
   geometry = Flash.geometry()
