@@ -107,6 +107,15 @@ pub proof fn flipped_status_bit_misleads_nobody(status: Status, bit: Int) {
   claim status_of(status.byte ^ u8(1) << bit) is not some(:applied | :retired | :uncommitted)
 }
 
+// Nor can it commit a group that may be torn, hide one that has begun to retire values, or make
+// that one look finished.
+pub proof fn flipped_bit_keeps_group_stage(bit: Int) {
+  require 0 <= bit < 8
+
+  claim status_of(Status.uncommitted.byte ^ u8(1) << bit) is none | some(:uncommitted)
+  claim status_of(Status.committed.byte ^ u8(1) << bit) is none | some(:committed)
+}
+
 // What a cut can leave of a status that's being overwritten, where `done` has the bits it reached.
 spec fn torn(from: Status, to: Status, done: u8) -> Status? {
   status_of(from.byte & (to.byte | ~done))

@@ -4,6 +4,9 @@
 import flashsettings { Settings, Unreadable, Unusable }
 import flashsettings/flash { ChipFailed, Flash }
 import flashsettings/simulated { Chip, Tear }
+import ./damage { max_group_size }
+import ./model { Contents, contents_at_startup, load_all, start_and_save, writes }
+import ./power_and_damage { chip_due_for_reclaim, mixed_group }
 
 // Saves settings 1 and 2 as 1, and then as 2 with a power cut. The second group begins at 56.
 fn chip_after_cut(operations: Size, tear: Tear) -> Chip {
@@ -63,4 +66,82 @@ test "after a cut and a flip, both settings are old or both are new, and can be 
       }
     }
   }
+}
+
+// Returns what a power cut can leave of some work. Each operation is stopped before it has begun,
+// and a write of one byte also with each choice of its bits done.
+fn cut_chips<E>(before: Chip, work: fn(edit Chip) fails E) -> List<Chip> fails E {
+  var chips = List<Chip>(), operations = 0
+  loop {
+    var undone = copy before, done = copy before
+    undone.cut_power_after(operations, :nothing)
+    done.cut_power_after(operations, :everything)
+    work(edit undone)
+    if undone.has_power { return chips }
+    work(edit done)
+    undone.restore_power()
+    chips.push(undone)
+    operations += 1
+
+    changed = List.filled_by(done.bytes.size, n => n).filter(n => done.bytes[n] != undone.bytes[n])
+    [address] = changed else continue
+    bits = done.bytes[address] ^ undone.bytes[address]
+    for some_bits in u8(1)..=bits {
+      if (some_bits & ~bits) != 0 { continue }
+      var torn = copy undone
+      torn.flip_bits(address, some_bits)
+      chips.push(torn)
+    }
+  }
+}
+
+fn start_up(edit chip: Chip) {
+  _ = contents_at_startup(edit chip, max_group_size) catch ChipFailed {} {}
+}
+
+// Unless damage is reported, startup has to find one of the outcomes, with no older value hidden
+// behind it.
+fn expect_one_of(edit chip: Chip, outcomes: [Contents]) {
+  with Flash = edit chip {
+    var settings = Settings.open(max_group_size) catch Unusable.damaged { return }
+    found = load_all(edit settings) catch Unreadable.damaged_value { return }
+    expect outcomes.has(found)
+    for key, _ in found { settings.remove(key) }
+    settings = Settings.open(max_group_size)
+    expect load_all(edit settings).is_empty() and settings.used_size() == 0
+  }
+}
+
+fn expect_flips_leave_one_of(chip: Chip, outcomes: [Contents]) {
+  for address in 0..chip.bytes.size {
+    for bit in 0..8 {
+      var flipped = copy chip
+      flipped.flip_bits(address, u8(1) << bit)
+      expect_one_of(edit flipped, outcomes)
+    }
+  }
+}
+
+test "no flipped bit spoils a group, or changes what a startup has made of it" {
+  set_time_limit(120s)
+  var before = chip_due_for_reclaim(each(2, 3))
+  var after = copy before
+  start_and_save(edit after, max_group_size, mixed_group())
+  outcomes = [
+    contents_at_startup(edit before, max_group_size),
+    contents_at_startup(edit after, max_group_size),
+  ]
+  cuts = cut_chips(before, (edit chip) => {
+    start_and_save(edit chip, max_group_size, mixed_group()) catch ChipFailed {} {}
+  })
+
+  expect cuts.size > writes(after) - writes(before)
+  var cut = copy cuts[each(0..cuts.size)]
+  expect_flips_leave_one_of(cut, outcomes)
+  for cut_again in cut_chips(cut, start_up) { expect_flips_leave_one_of(cut_again, outcomes) }
+
+  // A save of what's been read writes nothing, so that answer has to last as a saved one would.
+  found = contents_at_startup(edit cut, max_group_size)
+  expect outcomes.has(found)
+  expect_flips_leave_one_of(cut, [found])
 }

@@ -118,7 +118,7 @@ test "no flipped bit undoes an interrupted format" {
 }
 
 // It replaces one setting, removes another and adds a third.
-fn mixed_group() -> List<Edit> {
+pub fn mixed_group() -> List<Edit> {
   [
     Edit { key: 1, value: :int(-1) },
     Edit { key: 2, value: none },
@@ -127,7 +127,7 @@ fn mixed_group() -> List<Edit> {
 }
 
 // Returns a chip whose sectors are all full, so that `mixed_group` has to reclaim one.
-fn chip_due_for_reclaim(sector_count: Int) -> Chip {
+pub fn chip_due_for_reclaim(sector_count: Int) -> Chip {
   var chip = Chip.new(sector_count, sector_size)
   with Flash = edit chip {
     var settings = Settings.format(max_group_size)
@@ -150,25 +150,6 @@ fn after_cut_save(take chip: Chip, operations: Size, tear: Tear) -> Chip {
   cut
 }
 
-// A save's last write changes only the status of its group.
-fn group_status_address(before: Chip, after: Chip) -> Size? {
-  almost = after_cut_save(before, writes(after) - writes(before) - 1, :nothing)
-  for address, byte in after.bytes {
-    if almost.bytes[address] != byte { return address }
-  }
-
-  none
-}
-
-// Whether startup reports damage, or else finds this setting as it was. It asks for the most
-// capacity, since a spoiled group may count both its old and its new values.
-fn keeps_setting(edit chip: Chip, key: u16, contents: Contents) -> Bool {
-  with Flash = edit chip {
-    var settings = Settings.open(max_group_size: 9) catch Unusable.damaged { return true }
-    load(edit settings, key) == contents.get(key)
-  }
-}
-
 test "a flipped bit after an interrupted save leaves the group old or new" {
   set_time_limit(120s)
   var before = chip_due_for_reclaim(each(2, 3))
@@ -178,7 +159,6 @@ test "a flipped bit after an interrupted save leaves the group old or new" {
     contents_at_startup(edit before, max_group_size),
     contents_at_startup(edit after, max_group_size),
   ]
-  status_address = try group_status_address(before, after)
   tear = each(Tear.all)
   for operations in 0..writes(after) - writes(before) {
     cut = after_cut_save(before, operations, tear)
@@ -186,14 +166,7 @@ test "a flipped bit after an interrupted save leaves the group old or new" {
       for bit in 0..8 {
         var flipped = copy cut
         flipped.flip_bits(address, u8(1) << bit)
-
-        // The two bits that say how far an unfinished group got have no backup (NOTES.md). A flip
-        // there looks like another stage of the save, so it can spoil the group, but nothing else.
-        if address == status_address and byte is 0xff | 0xfe and bit < 2 {
-          expect keeps_setting(edit flipped, 4, outcomes[0])
-        } else {
-          expect starts_up_with_one_of(edit flipped, outcomes)
-        }
+        expect starts_up_with_one_of(edit flipped, outcomes)
       }
     }
   }
