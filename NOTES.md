@@ -1,13 +1,6 @@
 # Notes
 
 ## Open questions
-- **Should the format change, to protect an unfinished group from a flipped bit?** One bit commits a
-  group, and one says that it's been applied. If a power cut interrupts the save, and one of those
-  two then flips before the group is finished or left behind, the chip looks as if the save had
-  reached another stage. The group's own settings may then be mixed or missing, with no error, or
-  `open` may refuse the chip as `:full`. An old value may also stay live beside the new one, and
-  come back after that setting is next saved or removed. Mending that takes more status bits, with a
-  meaning that chips in the field don't have, so it's been left for the owner.
 - **Should a `Settings` notice that its chip has been formatted?** It doesn't, so firmware that goes
   on with its old one after a failed `format` can lose saves with no error. Each save could read the
   newest sector's header first, or a reset could be a method of the `Settings` that's in use.
@@ -27,7 +20,8 @@
 ## Rules that must always hold
 1. I read back what I last saved, with its type, however many restarts and reclaims came between.
 2. After a power cut, the group that I was saving is entirely old or entirely new, and nothing else
-   has changed. That holds if the power fails again during startup.
+   has changed. That holds if the power fails again during startup. It also holds if one bit flips,
+   unless I'm told of damage, and a flip doesn't change which of the two a startup has found.
 3. Saving a value that hasn't changed writes nothing.
 4. A save that would leave too little room to reclaim a sector is refused, and writes nothing.
 5. The chip never gets stuck: however full it is, and however often the power has failed, I can
@@ -44,6 +38,7 @@
 - A damaged value spoils only its own setting, until it's saved again or removed. A damaged header
   makes `open` fail, and only `format` mends that.
 - A chip with no sector's header is `:damaged` if it holds a whole record, and else `:unformatted`.
+- A chip in the first format, "FS1", counts as having no header, so it has to be formatted again.
 - A flipped bit in blank flash loses nothing. A save that would cover it goes to the next sector.
 - A power cut during `format` leaves all of the old settings or none. If it leaves them all, startup
   may report an interrupted move.

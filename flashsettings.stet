@@ -31,8 +31,8 @@ pub unique type Settings {
   claim @log.live_size <= @limits.capacity
   claim Limits.of(@log.ring.geometry, @limits.max_group_size) == @limits
 
-// Starts up from whatever the chip holds. It never erases, and writes only the status bits that a
-// power cut left unwritten.
+// Starts up from whatever the chip holds. It never erases, and writes only status bits, to settle
+// what a power cut left unfinished.
 //
 // `max_group_size` is a quarter of a sector by default. A larger one leaves less capacity, and is
 // refused as `:full` if the settings that are there would exceed that.

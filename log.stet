@@ -5,7 +5,7 @@ import ./hints { Hints, Wanted }
 import ./problems { Unusable }
 import ./record { Header, Kind, Status }
 import ./ring { Ring }
-import ./scan { Record, Scan, mark }
+import ./scan { Record, Scan, mark, settle }
 import ./terms {
   changes_nothing, chip_holds, counts, grows_nothing, has_copied_live_records,
   has_met_unapplied_group, has_switched_up_to, has_write_failed, is_within, moved_size, stored_size,
@@ -32,9 +32,8 @@ pub fn Log.open(geometry: Geometry) -> Log fails Unusable | ChipFailed {
   claim if succeeds { result.ring.geometry == geometry }
   claim if succeeds { not has_write_failed() }
 
-  // It never commits a group or writes a record, and only touches a group that it has seen
-  // committed.
-  claim never uses Flash.program except [Ring.open, mark]
+  // It never writes a record, and only finishes a group that it has seen committed.
+  claim never uses Flash.program except [Ring.open, mark, settle]
   claim before mark(_, _, status) { status is :retired | :applied }
   claim never uses mark except [Log.finish_applying]
   claim before Log.finish_applying(log, _) {
@@ -44,6 +43,18 @@ pub fn Log.open(geometry: Geometry) -> Log fails Unusable | ChipFailed {
         and found.offset == log.end
     }
   }
+
+  // It settles a group as committed only if it read it so, and does that before it retires
+  // anything.
+  claim before settle(sector, offset, is_committed) {
+    if is_committed {
+      any Scan.next returned some(found) {
+        found.header.status is :committed and found.sector == sector and found.offset == offset
+      }
+    }
+  }
+
+  claim before Log.finish_applying(log, _) { settle(log.ring.head, log.end, true) returned _ }
 
   opened = Ring.open(geometry) catch Unusable.unformatted {
     // A new ring has only one header, and losing it mustn't pass for a chip that was never used.
@@ -55,16 +66,28 @@ pub fn Log.open(geometry: Geometry) -> Log fails Unusable | ChipFailed {
   var head = Scan { sector: log.ring.head, offset: ring.header_size, end: sector_size }
   var unapplied: Size? = none
   while head.next() is some(found) {
+    invariant head.sector == log.ring.head
+    invariant if unapplied is some(start) {
+      any Scan.next returned some(seen) {
+        seen.header.status is :committed and seen.sector == head.sector and seen.offset == start
+      }
+    }
+
     if found.header.status is :committed { unapplied = found.offset }
   }
 
   if unapplied is some(start) {
+    settle(head.sector, start, is_committed: true)
     log.end = start
     log.finish_applying(head.offset)
   }
 
   // Nothing can be written after a torn group, or while a turn is unfinished. The next save turns.
   can_append = not log.ring.is_turning() and head.is_rest_blank()
+  if not can_append and head.offset < sector_size {
+    settle(head.sector, head.offset, is_committed: false)
+  }
+
   log.end = if can_append { head.offset } else { sector_size }
   for age in reverse 0..log.ring.used {
     for found in log.records(age) {

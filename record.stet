@@ -17,18 +17,22 @@ pub type Kind = removal | flag | int | float | text | bytes
 // A record's status byte, which only ever loses bits.
 //
 // A group's first record is written as `uncommitted`, and the rest as `applied`. Readers stop at
-// an uncommitted record, as they do at blank flash, so clearing one bit commits the whole group.
-// The first record becomes `applied` once the values that the group replaces are `retired`.
+// an uncommitted record, as they do at blank flash, so one write commits the whole group. The first
+// record becomes `applied` once the values that the group replaces are `retired`.
 //
-// Retiring clears two bits, so that one bit that flips with age can't pass for it, or undo it.
+// Each step clears several bits, so that one bit that flips with age can't pass for it, or undo it.
+// The commit clears three, since a reader has to decide on a torn one, and goes by the majority.
 pub table Status | byte: u8 {
   uncommitted    | 0xff
-  committed      | 0xfe
-  applied        | 0xfc
-  half_retired   | 0xf8
-  half_retired_2 | 0xf4
-  retired        | 0xf0
+  committed      | 0xf8
+  applied        | 0xe0
+  half_retired   | 0xc0
+  half_retired_2 | 0xa0
+  retired        | 0x80
 }
+
+// Startup clears this in a group whose commit got only as far as one bit, and so didn't count.
+const abandoned_bit: u8 = 0x80
 
 pub data Header { status: Status, key: u16, kind: Kind, size: ValueSize, checksum: u16 }
 
@@ -42,7 +46,7 @@ pub fn Header.encode(self) -> u64 {
   u64(@status.byte) | fields << 8 | u64(xor_of_bytes(fields)) << 56
 }
 
-// Returns none if the word isn't a header that `encode` could have made.
+// Returns none if the word isn't a header that `encode` and later marks could have made.
 pub fn Header.decode(word: u64) -> Header? {
   if xor_of_bytes(word >> 8) != 0 { return none }
   Header {
@@ -54,14 +58,30 @@ pub fn Header.decode(word: u64) -> Header? {
   }
 }
 
-table status_of(byte: u8) -> Status? {
-  0xff => :uncommitted
-  0xfe => :committed
-  0xfc => :applied
-  0xf8 => :half_retired
-  0xf4 => :half_retired_2
-  0xf0 => :retired
-  else => none
+// A torn or flipped byte counts as the status that it's safe to go on from.
+pub table status_of(byte: u8) -> Status? {
+  // Blank, or with any one bit cleared.
+  0xff or 0xfe or 0xfd or 0xfb or 0xf7 or 0xef or 0xdf or 0xbf or 0x7f => :uncommitted
+
+  // Abandoned, with one of the commit's bits, or with a second that has flipped since.
+  0x7e or 0x7d or 0x7b or 0x7c or 0x7a or 0x79 => :uncommitted
+
+  // Two of the commit's bits, or all three, or those and half of the next mark.
+  0xfc or 0xfa or 0xf9 or 0xf8 or 0xf0 or 0xe8 => :committed
+
+  0xe0                                         => :applied
+  0xc0                                         => :half_retired
+  0xa0                                         => :half_retired_2
+  0x80                                         => :retired
+  else                                         => none
+}
+
+// A torn commit is one flipped bit away from meaning the opposite. This is what startup writes over
+// a group's status, so that its decision lasts.
+pub fn settled(byte: u8, is_committed: Bool) -> u8 {
+  if is_committed { return byte & Status.committed.byte }
+  has_begun_commit = (~byte & ~Status.committed.byte) != 0
+  if has_begun_commit { byte & ~abandoned_bit } else { byte }
 }
 
 table kind_of(number: u8) -> Kind? {
@@ -114,6 +134,26 @@ pub proof fn flipped_bit_keeps_group_stage(bit: Int) {
 
   claim status_of(Status.uncommitted.byte ^ u8(1) << bit) is none | some(:uncommitted)
   claim status_of(Status.committed.byte ^ u8(1) << bit) is none | some(:committed)
+}
+
+// Settling a group only clears bits, and doesn't change what its status means, even if it's torn.
+pub proof fn settling_keeps_group_stage(byte: u8, done: u8) {
+  require status_of(byte) is some(:uncommitted | :committed)
+
+  spec written = settled(byte, status_of(byte) is some(:committed))
+
+  claim (written & ~byte) == 0
+  claim status_of(byte & (written | ~done)) == status_of(byte)
+}
+
+// However a commit was torn, one flipped bit can't reverse it once it's been settled.
+pub proof fn settled_commit_lasts(done: u8, bit: Int) {
+  require 0 <= bit < 8
+
+  spec byte = Status.committed.byte | ~done
+  spec flipped = status_of(settled(byte, status_of(byte) is some(:committed)) ^ u8(1) << bit)
+
+  claim flipped is none or flipped == status_of(byte)
 }
 
 // What a cut can leave of a status that's being overwritten, where `done` has the bits it reached.

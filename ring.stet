@@ -4,7 +4,7 @@
 // A sector begins with this header. Numbers are little-endian.
 //
 //     0   status          4   sector size (4)    10  sectors in use (2)    20  CRC-32 of 1..20
-//     1   "FS1"           8   sector count (2)   12  sequence (8)
+//     1   "FS2"           8   sector count (2)   12  sequence (8)
 //
 // The header is written after the values that were moved into the sector, so a move counts only
 // once it's complete. An interrupted one starts again from an erase, and so costs no room.
@@ -14,7 +14,9 @@ import ./flash { ChipFailed, Flash, Geometry, erased }
 import ./problems { Unusable }
 
 pub const header_size = 24
-const magic = "FS1"
+
+// The records of "FS1" had other status bits, so its sectors mustn't be taken for ours.
+const magic = "FS2"
 
 // These status bits are cleared before the next sector is erased, and after it has taken over.
 const closing_bit: u8 = 0x01

@@ -3,7 +3,7 @@
 import ./flash { ChipFailed, Flash, erased }
 import ./problems { Unusable }
 import ./record { Header, Kind, Status }
-import ./terms { chip_holds, is_within, stores }
+import ./terms { chip_holds, has_write_failed, is_within, stores }
 import ./writer { buffer_size }
 
 pub data Record { sector: Size, offset: Size, header: Header }
@@ -25,12 +25,8 @@ pub Scan is Iterator {
     Flash.read(@sector, @offset, edit bytes)
 
     // The rest of an uncommitted header may be torn, so it can't be checked or skipped.
-    if bytes[0] == Status.uncommitted.byte { return none }
-
-    // No header is this close to blank, so it's blank flash in which a status bit has flipped.
-    word = bytes.load_le64(0)
-    if (~word).count_ones() == 1 { return none }
-    header = Header.decode(word) else fail Unusable.damaged
+    if record.status_of(bytes[0]) is some(:uncommitted) { return none }
+    header = Header.decode(bytes.load_le64(0)) else fail Unusable.damaged
     if header.span() > @end - @offset { fail Unusable.damaged }
     found = Record { sector: @sector, offset: @offset, header }
     @offset += header.span()
@@ -107,4 +103,21 @@ pub fn mark(sector: Size, offset: Size, status: Status) fails ChipFailed {
   claim Flash.program.calls.size == 1 and succeeds == (Flash.program returned _)
 
   Flash.program(sector, offset, [status.byte])
+}
+
+// Makes startup's decision on the group at this offset last, if its commit was torn.
+pub fn settle(sector: Size, offset: Size, is_committed: Bool) fails ChipFailed {
+  claim before Flash.program(to_sector, to_offset, bytes) {
+    to_sector == sector
+      and to_offset == offset
+      and last Flash.read(sector, offset, status) returned _
+      and bytes == [record.settled(status[0], is_committed)]
+  }
+
+  claim if succeeds { not has_write_failed() }
+
+  var status = [erased]
+  Flash.read(sector, offset, edit status)
+  settled = record.settled(status[0], is_committed)
+  if settled != status[0] { Flash.program(sector, offset, [settled]) }
 }

@@ -1,3 +1,4 @@
+import codec
 import flashsettings { Settings, Unreadable, Unusable }
 import random
 import flashsettings/flash { Flash }
@@ -171,4 +172,18 @@ test "a chip that holds something else is unformatted" {
 test "a chip that holds a table of numbers is unformatted" with Flash = Chip.new(3, sector_size) {
   for n in 0..8 { Flash.program(1, n * 8, u64(n * 80).le_bytes()) }
   expect Settings.open() fails Unusable.unformatted
+}
+
+test "a chip in the first format is refused, and left as it is" with Flash = Chip.new(2, 128) {
+  // The first version wrote these to save setting 1 as 1, and then as 2.
+  header = try codec.from_hex("ff46533180000000020001000000000000000000dfa72495")
+  records = try codec.from_hex("f00100082033fde70100000000000000fc01000820e377bd0200000000000000")
+  Flash.program(0, 0, header + records)
+  expect Settings.open() fails Unusable.damaged
+  expect Flash.program.calls.size == 1 and Flash.erase never called
+
+  var settings = Settings.format()
+  settings.save(1, :int(3))
+  settings = Settings.open()
+  expect settings.get_int(1) == 3
 }

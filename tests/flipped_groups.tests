@@ -69,7 +69,7 @@ test "after a cut and a flip, both settings are old or both are new, and can be 
 }
 
 // Returns what a power cut can leave of some work. Each operation is stopped before it has begun,
-// and a write of one byte also with each choice of its bits done.
+// and a write of one byte also in each way that it can be partly done.
 fn cut_chips<E>(before: Chip, work: fn(edit Chip) fails E) -> List<Chip> fails E {
   var chips = List<Chip>(), operations = 0
   loop {
@@ -86,7 +86,7 @@ fn cut_chips<E>(before: Chip, work: fn(edit Chip) fails E) -> List<Chip> fails E
     changed = List.filled_by(done.bytes.size, n => n).filter(n => done.bytes[n] != undone.bytes[n])
     [address] = changed else continue
     bits = done.bytes[address] ^ undone.bytes[address]
-    for some_bits in u8(1)..=bits {
+    for some_bits in u8(1)..bits {
       if (some_bits & ~bits) != 0 { continue }
       var torn = copy undone
       torn.flip_bits(address, some_bits)
@@ -99,16 +99,19 @@ fn start_up(edit chip: Chip) {
   _ = contents_at_startup(edit chip, max_group_size) catch ChipFailed {} {}
 }
 
+// These are all the settings that the chip has ever held.
+const keys: [u16] = [1, 2, 3, 4]
+
 // Unless damage is reported, startup has to find one of the outcomes, with no older value hidden
 // behind it.
 fn expect_one_of(edit chip: Chip, outcomes: [Contents]) {
   with Flash = edit chip {
     var settings = Settings.open(max_group_size) catch Unusable.damaged { return }
-    found = load_all(edit settings) catch Unreadable.damaged_value { return }
+    found = load_all(edit settings, keys) catch Unreadable.damaged_value { return }
     expect outcomes.has(found)
     for key, _ in found { settings.remove(key) }
     settings = Settings.open(max_group_size)
-    expect load_all(edit settings).is_empty() and settings.used_size() == 0
+    expect load_all(edit settings, keys).is_empty() and settings.used_size() == 0
   }
 }
 

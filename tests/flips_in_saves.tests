@@ -83,7 +83,7 @@ test "a commit that doesn't stick leaves the group old" {
   with Flash = edit chip { settings.save(1, :int(1)) }
 
   // The fifth call commits the group, whose status follows the first value.
-  with Flash = LateFlip { chip, calls_left: 5, address: first_value + 8, mask: 0x01 } {
+  with Flash = LateFlip { chip, calls_left: 5, address: first_value + 8, mask: each(0x03, 0x07) } {
     expect settings.save(1, :int(2)) fails ChipFailed {}
     expect settings.get_int(1) == 1 and settings.used_size() == 16
   }

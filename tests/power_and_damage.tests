@@ -185,10 +185,20 @@ fn abandon_group(edit chip: Chip) -> Settings {
   settings
 }
 
-test "a read doesn't take a value from an abandoned group whose commit bit has flipped" {
+test "one flipped bit leaves an abandoned group as it was" {
   var chip = Chip.new(4, 4096)
   var settings = abandon_group(edit chip)
-  chip.flip_bits(24, 0x01)
+  chip.flip_bits(24, u8(1) << each(0..8))
+  with Flash = edit chip {
+    if each(false, true) { settings = Settings.open() }
+    expect settings.get_int(2) is none and settings.used_size() == 16
+  }
+}
+
+test "a read doesn't take a value from an abandoned group whose commit bits have flipped" {
+  var chip = Chip.new(4, 4096)
+  var settings = abandon_group(edit chip)
+  chip.flip_bits(24, each(0x03, 0x07))
   with Flash = edit chip { expect settings.get_int(2) fails Unusable.damaged }
 }
 
@@ -198,6 +208,6 @@ test "startup doesn't bring in an abandoned group as it finishes a later one" {
   chip.cut_power_after(1, :everything)
   with Flash = edit chip { expect settings.save(1, :int(9)) fails ChipFailed {} }
   chip.restore_power()
-  chip.flip_bits(24, 0x01)
+  chip.flip_bits(24, each(0x03, 0x07))
   with Flash = edit chip { expect Settings.open() fails Unusable.damaged }
 }
