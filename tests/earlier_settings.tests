@@ -1,9 +1,13 @@
 // Firmware may log a failed reset and carry on with the `Settings` that it had.
 
-import flashsettings { Settings }
+import flashsettings { Settings, Unusable }
+import random
 import flashsettings/flash { ChipFailed, Flash }
 import flashsettings/simulated { Chip, Tear }
-import ./model { writes }
+import ./damage { max_group_size, sector_size, used_chip }
+import ./model {
+  Contents, Edit, Model, contents_at_startup, keys, load, random_edits, save, writes,
+}
 
 fn format_with_cut(edit chip: Chip, operations: Size, tear: Tear) {
   chip.cut_power_after(operations, tear)
@@ -31,5 +35,74 @@ test "a save through an earlier Settings lasts, or else writes nothing" {
   with Flash = edit chip {
     settings = Settings.open()
     expect settings.get_int(key) == Int(key)
+  }
+}
+
+// Returns what a restart would find, or none if it would report damage. The chip is left as it is.
+fn contents_after_restart(chip: Chip) -> Contents? {
+  var restarted = copy chip
+  contents_at_startup(edit restarted, max_group_size) catch Unusable.damaged { return none }
+}
+
+// A save has to leave what it would have through a new `Settings`, or else fail and write nothing.
+fn expect_lasts_or_writes_nothing(edit chip: Chip, edit settings: Settings, edits: [Edit]) {
+  before = copy chip
+  has_saved = with Flash = edit chip {
+    (save(edit settings, edits) is none) catch _ { false }
+  }
+
+  if not has_saved {
+    expect writes(chip) == writes(before)
+    return
+  }
+
+  // A save needn't notice damage to a sector that it doesn't use.
+  contents = contents_after_restart(before) else return
+  var model = Model { ..Model.new(chip.erase_counts.size, sector_size, max_group_size), contents }
+  expect model.save(edits) is none
+  expect contents_after_restart(chip) == model.contents
+}
+
+fn flip_in_header(edit chip: Chip, edit rng: random.Rng) {
+  address = rng.below(chip.erase_counts.size) * sector_size + rng.below(24)
+  chip.flip_bits(address, u8(1) << rng.below(8))
+}
+
+test "no save through an earlier Settings is lost, whatever formats came between" (seed: Int) {
+  set_time_limit(120s)
+  var rng = random.new(seed)
+  for _ in 0..20 {
+    sector_count = 2 + rng.below(3)
+    var chip = used_chip(sector_count, rng.below(try rng.choice([4, 40])), edit rng).0
+
+    // A save may have been interrupted, perhaps while it was moving values.
+    var settings = with Flash = edit chip { Settings.open(max_group_size) }
+    chip.cut_power_after(rng.below(12), try rng.choice(Tear.all))
+    with Flash = edit chip {
+      _ = save(edit settings, random_edits(edit rng)) catch ChipFailed {} {}
+    }
+
+    chip.restore_power()
+    with Flash = edit chip { settings = Settings.open(max_group_size) }
+    unchanged = (try contents_after_restart(chip)).map((key, value) => Edit { key, value })
+
+    // A header is sometimes damaged, which may be why the chip is being formatted.
+    formats = 1 + rng.below(3)
+    flip_after = rng.below(2 * formats + 2)
+    for done in 0..=formats {
+      if done == flip_after { flip_in_header(edit chip, edit rng) }
+      if done == formats { break }
+      format_with_cut(edit chip, rng.below(sector_count + 4), try rng.choice(Tear.all))
+    }
+
+    for _ in 0..4 {
+      // Whatever a read returns, it mustn't mislead the save.
+      with Flash = edit chip {
+        _ = load(edit settings, try rng.choice(keys)) catch _ {}
+      }
+
+      edits = if rng.chance(0.3) { copy unchanged.first_items(1) } else { random_edits(edit rng) }
+      expect_lasts_or_writes_nothing(edit chip, edit settings, edits)
+    }
   }
 }
