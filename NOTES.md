@@ -1,9 +1,6 @@
 # Notes
 
 ## Open questions
-- **Should a `Settings` notice that its chip has been formatted?** It doesn't, so firmware that goes
-  on with its old one after a failed `format` can lose saves with no error. Each save could read the
-  newest sector's header first, or a reset could be a method of the `Settings` that's in use.
 - **Should `open` refuse a `max_group_size` that's smaller than a stored setting?** It doesn't, so
   that the other settings stay usable. Saving that one at its old size is refused, even unchanged.
 - **Can firmware go back to its old sector size or count after a format was cut short?** It's taken
@@ -28,6 +25,8 @@
    still remove a setting or replace it with one that's no larger and fits `max_group_size`.
 6. Sectors are erased in turn, so none wears out early.
 7. Working memory is small and fixed, whatever the size of the chip or the number of settings.
+8. A save or a removal that succeeded is there after a restart, even if it changed nothing. Through
+   a `Settings` from before a format, finished or not, it does that or fails and writes nothing.
 
 ## Other rules
 - If a group changes one key twice, the later change counts.
@@ -36,7 +35,9 @@
 - Floats are compared by their bits, so -0.0 is a change from 0.0, and a NaN isn't one from a NaN.
 - `open` refuses a `max_group_size` whose capacity is less than the settings already take up.
 - A damaged value spoils only its own setting, until it's saved again or removed. A damaged header
-  makes `open` fail, and only `format` mends that.
+  makes `open` fail, and only `format` mends that. If it's the newest sector's, saves fail too.
+- The call after a `ChipFailed` save starts up again first, so it may write status bits as `open`
+  would, even if it then changes nothing or fails.
 - A chip with no sector's header is `:damaged` if it holds a whole record, and else `:unformatted`.
 - A chip in the first format, "FS1", counts as having no header, so it has to be formatted again.
 - A flipped bit in blank flash loses nothing. A save that would cover it goes to the next sector.

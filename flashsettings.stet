@@ -47,8 +47,8 @@ pub fn Settings.open(max_group_size: Size? = none) -> Settings fails Refusal | U
   Settings { log, limits }
 }
 
-// Erases the chip's settings, or prepares a chip that has never had any. Even if it fails, any
-// earlier `Settings` for the chip mustn't be used again.
+// Erases the chip's settings, or prepares a chip that has never had any. That may take effect even
+// if it fails. An earlier `Settings` then fails to save, and its reads are out of date.
 pub fn Settings.format(max_group_size: Size? = none) -> Settings fails Refusal | ChipFailed
     uses Flash {
   geometry = Flash.geometry()
@@ -182,6 +182,12 @@ pub fn Settings.save_group(edit self, changes: [Change]) fails Refusal | Unusabl
   claim if fails and (Log.turn called or Log.append called) { @is_stale }
   claim before Log.plan { not old @is_stale or Log.open returned _ }
 
+  // No save succeeds, even an unchanged one, until the chip has been checked for a format. One that
+  // fails that check writes nothing, unless it first has to clear up after one that failed.
+  claim if succeeds { Log.check_is_current returned _ }
+  claim before Flash.program { old @is_stale or Log.check_is_current returned _ }
+  claim before Flash.erase { Log.check_is_current returned _ }
+
   // All of the changes go into one group, after room has been made for it.
   claim before Log.append(_, group, planned) {
     identical(group, changes)
@@ -196,7 +202,9 @@ pub fn Settings.save_group(edit self, changes: [Change]) fails Refusal | Unusabl
   claim never uses Flash.erase except [ring.Ring.start_turn]
 
   @check_sizes(changes)
+  if Flash.geometry() != @log.ring.geometry { fail Unusable.wrong_geometry }
   @refresh()
+  @log.check_is_current()
   plan = @log.plan(changes)
   if plan.size == 0 { return }
   if plan.live_size > @limits.capacity { fail Refusal.full }

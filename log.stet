@@ -114,6 +114,24 @@ fn has_any_record(geometry: Geometry) -> Bool fails ChipFailed {
   false
 }
 
+// Checks that the chip hasn't been formatted since the log was opened.
+pub fn Log.check_is_current(edit self) fails Unusable | ChipFailed {
+  claim @live_size == old @live_size and @ring.geometry == old @ring.geometry
+
+  @ring.check_is_current()
+
+  // A format that finds no header starts the sequence again, so it may have written this very
+  // header. Then only the missing records give it away.
+  sector_size = @ring.geometry.sector_size
+  if @ring.used == 1 and (@live_size > 0 or ring.header_size < @end < sector_size) {
+    first_header = Scan { ..@records(0), end: ring.header_size + record.header_size }
+    if first_header.is_rest_blank() { fail Unusable.reformatted }
+  }
+
+  // As at startup, nothing is appended while a turn is unfinished.
+  if @ring.is_turning() { @end = sector_size }
+}
+
 // Retires what the group at `end` replaces, looking for many of its keys in each pass.
 fn Log.finish_applying(self, group_end: Size) fails Unusable | ChipFailed {
   // The group is marked as applied last, once there's been a pass for each key that was read from

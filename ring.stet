@@ -52,7 +52,7 @@ pub fn Ring.open(geometry: Geometry) -> Ring fails Unusable | ChipFailed {
   // Either of these means that the real head has lost its header. Going on would bring back old
   // values.
   if (ring.status & closed_bit) == 0 { fail Unusable.damaged }
-  if ring.lost_successor() is not none { fail Unusable.damaged }
+  if ring.successor() is not none { fail Unusable.damaged }
   for age in 1..ring.used {
     header = read_header(ring.behind_head(age)) else fail Unusable.damaged
     if header.sequence != ring.sequence - age { fail Unusable.damaged }
@@ -60,6 +60,25 @@ pub fn Ring.open(geometry: Geometry) -> Ring fails Unusable | ChipFailed {
 
   ring.finish_taking_over()
   ring
+}
+
+// Checks that no format has taken effect since the ring was opened. Sectors are erased in turn, so
+// the new header stays in the spare until this head's is gone.
+pub fn Ring.check_is_current(edit self) fails Unusable | ChipFailed {
+  claim @geometry == old @geometry
+
+  if @successor() is not none {
+    fail if read_header(@spare()) is none { Unusable.damaged } else { Unusable.reformatted }
+  }
+
+  var bytes = [erased; header_size]
+  Flash.read(@head, 0, edit bytes)
+  differences = @differences_from(bytes)
+  if differences == 1 { fail Unusable.damaged }
+  if differences > 1 { fail Unusable.reformatted }
+
+  // A format that stopped before its header has left what an interrupted turn would.
+  if (bytes[0] & closing_bit) == 0 { @status &= ~closing_bit }
 }
 
 // Starts a ring with no records. That takes effect with one header's write, and only then are the
@@ -74,7 +93,7 @@ pub fn Ring.format(geometry: Geometry) -> Ring fails ChipFailed {
       or last survey returned (none, _)
       or (Flash.erase never called
         and last survey returned (some(found), _)
-        and last Ring.lost_successor(found) returned lost
+        and last Ring.successor(found) returned lost
         and sector == (lost else found).spare())
   }
 
@@ -101,7 +120,7 @@ pub fn Ring.format(geometry: Geometry) -> Ring fails ChipFailed {
   }
 
   if newest is some(found) {
-    successor = found.lost_successor()
+    successor = found.successor()
     if successor is none { mark(found.head, closing_bit) }
     ring = (successor else found).after_format()
   }
@@ -197,25 +216,30 @@ fn Ring.after_format(self) -> Ring {
   Ring { geometry: @geometry, head: @spare(), used: 1, sequence: @sequence + 2, status: erased }
 }
 
-// Returns the ring that has taken over from this one, if a byte of its header has been damaged
+// Returns the ring that has taken over from this one, even if a byte of its header has been damaged
 // since. A closed bit can't always show that, as an erase that's cut short may set it again.
-fn Ring.lost_successor(self) -> Ring? fails ChipFailed {
+fn Ring.successor(self) -> Ring? fails ChipFailed {
   var bytes = [erased; header_size]
   Flash.read(@spare(), 0, edit bytes)
 
   // A header that was never whole has no marks.
-  if bytes[0] == erased { return none }
+  damage_allowed = if bytes[0] == erased { 0 } else { 1 }
   for next in [@after_turn(), @after_format()] {
-    expected = next.header_bytes()
-    var differences = 0
-    for i in 1..header_size {
-      if bytes[i] != expected[i] { differences += 1 }
-    }
-
-    if differences <= 1 { return next }
+    if next.differences_from(bytes) <= damage_allowed { return next }
   }
 
   none
+}
+
+// Counts the bytes of a header, after its status, that aren't as this ring would write them.
+fn Ring.differences_from(self, bytes: [u8; header_size]) -> Int {
+  expected = @header_bytes()
+  var differences = 0
+  for i in 1..header_size {
+    if bytes[i] != expected[i] { differences += 1 }
+  }
+
+  differences
 }
 
 // Makes the mark that follows the head's header, if the power failed before that.

@@ -24,7 +24,7 @@ test "a save through an earlier Settings lasts, or else writes nothing" {
   with Flash = edit chip { settings.save(1, :int(1)) }
 
   // A format takes seven operations, so the last of these doesn't cut it short.
-  format_with_cut(edit chip, each(0..=7), :nothing)
+  format_with_cut(edit chip, each(0..=7), each(Tear.all))
   key = each(u16(2), u16(1))
   before = writes(chip)
   with Flash = edit chip { settings.save(key, :int(key)) } catch _ {
@@ -104,5 +104,75 @@ test "no save through an earlier Settings is lost, whatever formats came between
       edits = if rng.chance(0.3) { copy unchanged.first_items(1) } else { random_edits(edit rng) }
       expect_lasts_or_writes_nothing(edit chip, edit settings, edits)
     }
+  }
+}
+
+test "a format that took effect is reported, and one that didn't is no hindrance" {
+  var chip = Chip.new(4, 4096)
+  var settings = with Flash = edit chip { Settings.format() }
+  with Flash = edit chip { settings.save(1, :int(1)) }
+  operations = each(0..=7)
+  format_with_cut(edit chip, operations, :nothing)
+  with Flash = edit chip {
+    // The third operation writes the new header.
+    if operations >= 3 {
+      for _ in 0..2 { expect settings.remove(1) fails Unusable.reformatted }
+      settings = Settings.open()
+    }
+
+    settings.save(2, :int(2))
+    settings = Settings.open()
+    expect settings.get_int(1) == if operations < 3 { 1 } else { none }
+    expect settings.get_int(2) == 2 and settings.interrupted_move() is none
+  }
+}
+
+test "a format is noticed even if it writes the header that was there before" {
+  var chip = Chip.new(4, 4096)
+  var settings = with Flash = edit chip { Settings.format() }
+  with Flash = edit chip {
+    settings.save(1, :int(1))
+    if each(false, true) { settings.remove(1) }
+  }
+
+  header = copy chip.bytes[..24]
+  chip.flip_bits(5, 0x01)
+  with Flash = edit chip {
+    expect settings.save(2, :int(2)) fails Unusable.damaged
+    _ = Settings.format()
+    expect settings.save(2, :int(2)) fails Unusable.reformatted
+  }
+
+  expect chip.bytes[..24] == header
+}
+
+test "a format is noticed even if a cut erase leaves the old head as it was before" {
+  var chip = Chip.new(2, 128)
+  var settings = with Flash = edit chip { Settings.format() }
+  format_with_cut(edit chip, 4, :nothing)
+  chip.flip_bits(0, ~chip.bytes[0])  // The erase reached only the status.
+  with Flash = edit chip { expect settings.save(1, :int(1)) fails Unusable.reformatted }
+}
+
+test "an earlier Settings doesn't write through a driver that has other sectors" {
+  var settings = with Flash = Chip.new(4, 128) { Settings.format() }
+  with Flash = Chip.new(2, 256) {
+    _ = Settings.format()
+    expect settings.save(1, :int(1)) fails Unusable.wrong_geometry
+  }
+}
+
+test "an earlier Settings whose last save failed goes on with the formatted chip" {
+  var chip = Chip.new(4, 4096)
+  var settings = with Flash = edit chip { Settings.format() }
+  with Flash = edit chip { settings.save(1, :int(1)) }
+  chip.cut_power_after(each(0..4), :everything)
+  with Flash = edit chip { expect settings.save(1, :int(2)) fails ChipFailed {} }
+  chip.restore_power()
+  format_with_cut(edit chip, each(0..=7), each(Tear.all))
+  with Flash = edit chip {
+    settings.save(1, :int(1))
+    settings = Settings.open()
+    expect settings.get_int(1) == 1 and settings.used_size() == 16
   }
 }

@@ -55,7 +55,7 @@ test "a value that's damaged during a save doesn't push the group past its secto
     for n in 0..4 { settings.save(2, :int(n)) }  // This leaves room for one more.
   }
 
-  var flip = LateFlip { chip, calls_left: each(0..16), address: first_value, mask: 0x04 }
+  var flip = LateFlip { chip, calls_left: each(0..19), address: first_value, mask: 0x04 }
   with Flash = edit flip {
     var expected = 9
     settings.save_group([:set(2, :int(9)), :set(1, :int(1))]) catch ChipFailed {} { expected = 3 }
@@ -69,7 +69,7 @@ test "a value that's damaged after its group is written isn't removed" {
   with Flash = edit chip { settings.save_group([:set(1, :int(1)), :set(2, :int(2))]) }
 
   // The bit flips just before the commit.
-  with Flash = LateFlip { chip, calls_left: 8, address: first_value, mask: 0x04 } {
+  with Flash = LateFlip { chip, calls_left: 11, address: first_value, mask: 0x04 } {
     settings.save_group([:set(1, :int(1)), :set(2, :int(9))])
     if each(true, false) { settings = Settings.open(max_group_size) }
     expect settings.get_int(1) fails Unreadable.damaged_value
@@ -82,8 +82,8 @@ test "a commit that doesn't stick leaves the group old" {
   var settings = with Flash = edit chip { Settings.format(max_group_size) }
   with Flash = edit chip { settings.save(1, :int(1)) }
 
-  // The fifth call commits the group, whose status follows the first value.
-  with Flash = LateFlip { chip, calls_left: 5, address: first_value + 8, mask: each(0x03, 0x07) } {
+  // The eighth call commits the group, whose status follows the first value.
+  with Flash = LateFlip { chip, calls_left: 8, address: first_value + 8, mask: each(0x03, 0x07) } {
     expect settings.save(1, :int(2)) fails ChipFailed {}
     expect settings.get_int(1) == 1 and settings.used_size() == 16
   }
