@@ -272,3 +272,25 @@ test "a value of no type is reported, even if its checksum is right" with Flash 
   var settings = Settings.open()
   expect settings.get_flag(1) fails Unreadable.damaged_value
 }
+
+test "a group size that would strand a setting is refused" with Flash = Chip.new(4, 4096) {
+  var settings = Settings.format(), buffer = [u8(0); 500]
+  settings.save(1, :bytes([1; 500]))
+  before = writes()
+  expect Settings.open(each(100, 507)) fails Refusal.bad_max_group_size
+  expect writes() == before
+
+  settings = Settings.open(508)
+  expect settings.get_bytes(1, edit buffer) == 500 and buffer == [1; 500]
+  expect settings.capacity() == 10_692
+  settings.save(1, :bytes([2; 500]))
+  expect settings.get_bytes(1, edit buffer) == 500 and buffer == [2; 500]
+}
+
+test "a value that's been replaced doesn't limit the group size" with Flash = Chip.new(4, 4096) {
+  var settings = Settings.format()
+  settings.save(1, :bytes([1; 500]))
+  settings.save(1, :int(7))
+  settings = Settings.open(100)
+  expect settings.get_int(1) == 7 and settings.used_size() == 16
+}
