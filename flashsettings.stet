@@ -40,6 +40,9 @@ pub fn Settings.open(max_group_size: Size? = none) -> Settings fails Refusal | U
     uses Flash {
   claim Flash.erase never called
 
+  // Each setting that it has found can be saved again at its own size.
+  claim if succeeds { terms.live_records_fit(result.max_group_size()) }
+
   geometry = Flash.geometry()
   limits = Limits.of(geometry, max_group_size) else fail Refusal.bad_max_group_size
   log = Log.open(geometry)

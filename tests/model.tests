@@ -21,7 +21,7 @@ pub fn Model.new(sector_count: Int, sector_size: Int, max_group_size: Int) -> Mo
   Model { max_group_size, capacity: (sector_count - 1) * (sector_size - 24 - max_group_size) }
 }
 
-fn size_of(value: Stored?) -> Int {
+pub fn size_of(value: Stored?) -> Int {
   8 + match value {
     none => 0
     some(:flag(_)) => 1
