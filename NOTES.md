@@ -1,8 +1,6 @@
 # Notes
 
 ## Open questions
-- **Should `open` refuse a `max_group_size` that's smaller than a stored setting?** It doesn't, so
-  that the other settings stay usable. Saving that one at its old size is refused, even unchanged.
 - **Can firmware go back to its old sector size or count after a format was cut short?** It's taken
   not to. A format can't tell which sectors of another geometry are in use, so the old firmware may
   find only some of its settings, with no error. The new firmware never sees any of them.
@@ -22,7 +20,7 @@
 3. Saving a value that hasn't changed writes nothing.
 4. A save that would leave too little room to reclaim a sector is refused, and writes nothing.
 5. The chip never gets stuck: however full it is, and however often the power has failed, I can
-   still remove a setting or replace it with one that's no larger and fits `max_group_size`.
+   still remove a setting or replace it with one that's no larger.
 6. Sectors are erased in turn, so none wears out early.
 7. Working memory is small and fixed, whatever the size of the chip or the number of settings.
 8. A save or a removal that succeeded is there after a restart, even if it changed nothing. Through
@@ -34,6 +32,7 @@
 - Saving a value of another type replaces the old one.
 - Floats are compared by their bits, so -0.0 is a change from 0.0, and a NaN isn't one from a NaN.
 - `open` refuses a `max_group_size` whose capacity is less than the settings already take up.
+- A damaged value still counts toward the least `max_group_size` that `open` takes.
 - A damaged value spoils only its own setting, until it's saved again or removed. A damaged header
   makes `open` fail, and only `format` mends that. If it's the newest sector's, saves fail too.
 - The call after a `ChipFailed` save starts up again first, so it may write status bits as `open`

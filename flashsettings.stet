@@ -35,7 +35,8 @@ pub unique type Settings {
 // what a power cut left unfinished.
 //
 // `max_group_size` is a quarter of a sector by default. A larger one leaves less capacity, and is
-// refused as `:full` if the settings that are there would exceed that.
+// refused as `:full` if the settings that are there would exceed that. One that's less than a
+// setting takes up is refused as `:bad_max_group_size`, since that setting couldn't be saved again.
 pub fn Settings.open(max_group_size: Size? = none) -> Settings fails Refusal | Unusable | ChipFailed
     uses Flash {
   claim Flash.erase never called
@@ -46,6 +47,7 @@ pub fn Settings.open(max_group_size: Size? = none) -> Settings fails Refusal | U
   geometry = Flash.geometry()
   limits = Limits.of(geometry, max_group_size) else fail Refusal.bad_max_group_size
   log = Log.open(geometry)
+  if log.largest_at_startup > limits.max_group_size { fail Refusal.bad_max_group_size }
   if log.live_size > limits.capacity { fail Refusal.full }
   Settings { log, limits }
 }
@@ -224,8 +226,9 @@ fn Settings.refresh(edit self) fails Unusable | ChipFailed {
   if not @is_stale { return }
   reopened = Log.open(@log.ring.geometry)
 
-  // No save that was let through can have led to this.
+  // No save that was let through can have led to either of these.
   if reopened.live_size > @limits.capacity { fail Unusable.damaged }
+  if reopened.largest_at_startup > @limits.max_group_size { fail Unusable.damaged }
   @log = reopened
   @is_stale = false
 }

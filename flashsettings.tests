@@ -264,6 +264,19 @@ test "a chip that holds too much after a failed save is reported" {
   }
 }
 
+test "a chip that holds too large a setting after a failed save is reported" {
+  var chip = Chip.new(2, 128)
+  var settings = with Flash = edit chip { Settings.format(max_group_size: 16) }
+  chip.cut_power_after(0, :nothing)
+  with Flash = edit chip { expect settings.save(0, :int(0)) fails ChipFailed {} }
+  chip.restore_power()
+  with Flash = edit chip {
+    var other = Settings.format(max_group_size: 17)
+    other.save(0, :text("nine long"))
+    expect settings.used_size() fails Unusable.damaged
+  }
+}
+
 test "a value of no type is reported, even if its checksum is right" with Flash = Chip.new(2, 128) {
   _ = Settings.format()
   checksum = record.checksum([2])

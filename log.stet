@@ -8,8 +8,8 @@ import ./ring { Ring }
 import ./scan { Record, Scan, mark, settle }
 import ./terms {
   changes_nothing, chip_holds, counts, grows_nothing, has_copied_live_records,
-  has_met_unapplied_group, has_switched_up_to, has_write_failed, is_within, moved_size, stored_size,
-  was_written, was_found_done, was_retired, written_size,
+  has_met_unapplied_group, has_switched_up_to, has_write_failed, is_within, live_records_fit,
+  moved_size, stored_size, was_written, was_found_done, was_retired, written_size,
 }
 import ./value { Change }
 import ./writer { Writer }
@@ -20,6 +20,8 @@ pub type Log {
   end: Size = ring.header_size,
   // The bytes that live records take up, in all sectors.
   pub readonly live_size: Int = 0,
+  // The bytes that the largest of them took up when the log was opened.
+  pub readonly largest_at_startup: Size = 0,
   hints: Hints = Hints.new(),
 }
 
@@ -30,6 +32,7 @@ pub fn Log.format(geometry: Geometry) -> Log fails ChipFailed {
 // Works out the state from the chip alone, and finishes applying a group that was committed.
 pub fn Log.open(geometry: Geometry) -> Log fails Unusable | ChipFailed {
   claim if succeeds { result.ring.geometry == geometry }
+  claim if succeeds { live_records_fit(result.largest_at_startup) }
   claim if succeeds { not has_write_failed() }
 
   // It never writes a record, and only finishes a group that it has seen committed.
@@ -93,6 +96,7 @@ pub fn Log.open(geometry: Geometry) -> Log fails Unusable | ChipFailed {
     for found in log.records(age) {
       if not found.is_live() { continue }
       log.live_size += found.header.span()
+      log.largest_at_startup = max(log.largest_at_startup, found.header.span())
       log.hints.note_at(found.header.key, found.sector, found.offset)
     }
   }

@@ -23,7 +23,7 @@ pub type Refusal =
   | full                // The settings would leave too little room to reclaim a sector.
   | group_too_large     // The changes take up more than `max_group_size`.
   | value_too_large     // A value has more than `max_value_size` bytes.
-  | bad_max_group_size  // It has to hold a flag, and be less than a sector holds.
+  | bad_max_group_size  // It has to hold a flag and each setting, and be less than a sector holds.
 
 pub Refusal is Shown {
   fn text(self) -> Text {
@@ -31,7 +31,8 @@ pub Refusal is Shown {
       :full => "the settings would leave too little room to reclaim a sector"
       :group_too_large => "the changes take up more than max_group_size"
       :value_too_large => "a value has more than max_value_size bytes"
-      :bad_max_group_size => "max_group_size has to hold a flag, and be less than a sector holds"
+      :bad_max_group_size =>
+        "max_group_size has to hold a flag and each setting, and be less than a sector holds"
     }
   }
 }

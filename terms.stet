@@ -164,5 +164,7 @@ pub spec fn has_copied_live_records() -> Bool {
 
 // No record that's been found to be live takes up more than this.
 pub spec fn live_records_fit(size: Int) -> Bool {
-  every Record.is_live(found) returned is_live { if is_live { 8 + found.header.size <= size } }
+  every Record.is_live(found) returned is_live {
+    if is_live { 8 + found.header.size <= size }
+  }
 }
