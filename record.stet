@@ -58,8 +58,17 @@ pub fn Header.decode(word: u64) -> Header? {
   }
 }
 
+// A search asks this of every record, and an index is much quicker than the table's comparisons.
+pub fn status_of(byte: u8) -> Status? {
+  claim result == meaning_of(byte)
+
+  statuses[byte]
+}
+
+const statuses: List<Status?> = List.filled_by(256, byte => meaning_of(u8(byte)))
+
 // A torn or flipped byte counts as the status that it's safe to go on from.
-pub table status_of(byte: u8) -> Status? {
+table meaning_of(byte: u8) -> Status? {
   // Blank, or with any one bit cleared.
   0xff or 0xfe or 0xfd or 0xfb or 0xf7 or 0xef or 0xdf or 0xbf or 0x7f => :uncommitted
 
