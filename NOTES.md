@@ -22,7 +22,8 @@
 5. The chip never gets stuck: however full it is, and however often the power has failed, I can
    still remove a setting or replace it with one that's no larger.
 6. Sectors are erased in turn, so none wears out early.
-7. Working memory is small and fixed, whatever the size of the chip or the number of settings.
+7. Working memory is small and fixed, whatever the size of the chip or the number of settings. That
+   includes the stack, whose limit is in README.md.
 8. A save or a removal that succeeded is there after a restart, even if it changed nothing. Through
    a `Settings` from before a format, finished or not, it does that or fails and writes nothing.
 
