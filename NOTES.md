@@ -1,16 +1,7 @@
 # Notes
 
 ## Open questions
-- **Can firmware go back to its old sector size or count after a format was cut short?** It's taken
-  not to. A format can't tell which sectors of another geometry are in use, so the old firmware may
-  find only some of its settings, with no error. The new firmware never sees any of them.
-- **Which chips?** SPEC.md doesn't say. This is for NOR flash that can program any byte, and can
-  clear more of its bits later, as status bits need. Flash with ECC words can't.
-- **What does a power cut leave?** It's taken to leave any of a write's bits unwritten, or anything
-  at all in a sector that was being erased. A bit is then taken to read the same way each time.
-- **How much room is "too little to reclaim a sector"?** One sector is kept spare, and each of the
-  others holds back room for the largest group, which the firmware chooses. That gives up some
-  space, so that a refusal never depends on where earlier values happened to land.
+None.
 
 ## Rules that must always hold
 1. I read back what I last saved, with its type, however many restarts and reclaims came between.
@@ -28,6 +19,12 @@
    a `Settings` from before a format, finished or not, it does that or fails and writes nothing.
 
 ## Other rules
+- Firmware doesn't go back to its old sector size or count after a format was cut short.
+- The chip is NOR flash that can program any byte, and can clear more of its bits later.
+- A power cut may leave any of a write's bits unwritten, or anything at all in a sector that was
+  being erased. A bit then reads the same way each time.
+- Room to reclaim a sector means that one sector is kept spare, and that each of the others holds
+  back room for the largest group. So a refusal never depends on where earlier values landed.
 - If a group changes one key twice, the later change counts.
 - Every change counts toward `max_group_size`, even one that writes nothing.
 - Saving a value of another type replaces the old one.
