@@ -1,7 +1,9 @@
 # Notes
 
 ## Open questions
-None.
+- **May the save after a failed save write status bits, even if it's refused?** It may, with or
+  without a format in between, which is an exception to rules 3, 4 and 8. After `ChipFailed`, a
+  `Settings` has to start up again to learn what the chip holds, so it writes what `open` would.
 
 ## Rules that must always hold
 1. I read back what I last saved, with its type, however many restarts and reclaims came between.
@@ -33,13 +35,12 @@ None.
 - A damaged value still counts toward the least `max_group_size` that `open` takes.
 - A damaged value spoils only its own setting, until it's saved again or removed. A damaged header
   makes `open` fail, and only `format` mends that. If it's the newest sector's, saves fail too.
-- The call after a `ChipFailed` save starts up again first, so it may write status bits as `open`
-  would, even if it then changes nothing or fails.
 - A chip with no sector's header is `:damaged` if it holds a whole record, and else `:unformatted`.
 - A chip in the first format, "FS1", counts as having no header, so it has to be formatted again.
 - A flipped bit in blank flash loses nothing. A save that would cover it goes to the next sector.
 - A power cut during `format` leaves all of the old settings or none. If it leaves them all, startup
-  may report an interrupted move.
+  may report an interrupted move. If it stopped one bit short of its header, and that bit flips
+  before the next save that writes anything, the format takes effect then.
 - A flipped bit in the newest sector's status may be reported as an interrupted move.
 - A value that's been replaced or removed stays in the flash until its sector is erased.
 - A chip has 2 to 65,535 sectors, of at least 128 bytes and less than 4 GiB.

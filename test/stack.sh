@@ -38,4 +38,4 @@ cp hosts/stack.stet "$work/enlarged/hosts"
 sed '/^pub fn Scan.is_rest_blank/,/^}/s/\[erased; buffer_size\]/[erased; 4096]/' scan.stet \
   > "$work/enlarged/scan.stet"
 (cd "$work/enlarged" && measure library) > "$work/enlarged_sizes"
-over_limit "$work/enlarged_sizes" | grep -q '^open ' || fail "a buffer of 4,096 bytes went unnoticed"
+over_limit "$work/enlarged_sizes" | grep -q '^open ' || fail "a large buffer went unnoticed"
