@@ -43,12 +43,14 @@ test "a chip opens with just the group sizes that strand no setting" (seed: Int)
   saved = chip_with_history(sector_count, edit rng)
   var restarted = copy saved
   contents = contents_at_startup(edit restarted, first_group_size)
-  largest = contents.values().map(value => size_of(value)).max() else 9
-  for size in [largest - 1, largest, 9 + rng.below(sector_size - 24 - 9)] {
+
+  // A group has to hold a flag, even if no setting is as large as one.
+  least = max(9, contents.values().map(value => size_of(value)).max() else 0)
+  for size in [least - 1, least, 9 + rng.below(sector_size - 24 - 9)] {
     var chip = copy saved
     model = Model { ..Model.new(sector_count, sector_size, size), contents }
     with Flash = edit chip {
-      if size < largest {
+      if size < least {
         expect Settings.open(size) fails Refusal.bad_max_group_size
       } else if model.used_size() > model.capacity {
         expect Settings.open(size) fails Refusal.full
