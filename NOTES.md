@@ -1,9 +1,7 @@
 # Notes
 
 ## Open questions
-- **May the save after a failed save write status bits, even if it's refused?** It may, with or
-  without a format in between, which is an exception to rules 3, 4 and 8. After `ChipFailed`, a
-  `Settings` has to start up again to learn what the chip holds, so it writes what `open` would.
+None.
 
 ## Rules that must always hold
 1. I read back what I last saved, with its type, however many restarts and reclaims came between.
@@ -14,11 +12,18 @@
 4. A save that would leave too little room to reclaim a sector is refused, and writes nothing.
 5. The chip never gets stuck: however full it is, and however often the power has failed, I can
    still remove a setting or replace it with one that's no larger.
-6. Sectors are erased in turn, so none wears out early.
+6. Sectors are erased in turn, so none wears out early. One repair erases none twice.
 7. Working memory is small and fixed, whatever the size of the chip or the number of settings. That
    includes the stack, whose limit is in README.md.
 8. A save or a removal that succeeded is there after a restart, even if it changed nothing. Through
-   a `Settings` from before a format, finished or not, it does that or fails and writes nothing.
+   a `Settings` from before a format, finished or not, it does that or fails and writes nothing. Through
+   one from before a repair, finished or not, it does that or fails and changes no setting.
+9. After a repair, a setting has the value that I last saved, reads as damaged, or isn't set. A
+   value that I replaced or removed never comes back, and none appears that I didn't save.
+10. A repair loses no setting unless I allowed it, even if the power fails during it.
+
+There's one exception to rules 3, 4 and 8. After `ChipFailed`, the next call may write the status
+bits that `open` would, even if it's then refused.
 
 ## Other rules
 - Firmware doesn't go back to its old sector size or count after a format was cut short.
@@ -34,9 +39,17 @@
 - `open` refuses a `max_group_size` whose capacity is less than the settings already take up.
 - A damaged value still counts toward the least `max_group_size` that `open` takes.
 - A damaged value spoils only its own setting, until it's saved again or removed. A damaged header
-  makes `open` fail, and only `format` mends that. If it's the newest sector's, saves fail too.
+  makes `open` fail until `repair` or `format`. If it's the newest sector's, saves fail too.
+- Where `open` wouldn't fail as `:damaged`, `repair` does just what `open` does.
+- `repair` loses nothing to one flipped bit, even after an interrupted save or move.
+- A repair that's refused erases nothing, and writes no more than `open` would.
+- With `allow_loss`, if the damage is within one sector and no save or move was interrupted, `repair`
+  keeps each setting that lies in another sector, or wholly ahead of the first damaged byte. An
+  interrupted group may lose settings, but never mixes old values with new.
+- After a power cut during a repair, `open` reports damage or finds the repaired settings. The same
+  repair then ends as an uncut one would have.
 - A chip with no sector's header is `:damaged` if it holds a whole record, and else `:unformatted`.
-- A chip in the first format, "FS1", counts as having no header, so it has to be formatted again.
+- A chip in an older format, "FS1" or "FS2", is `:damaged`, and a repair can keep nothing of it.
 - A flipped bit in blank flash loses nothing. A save that would cover it goes to the next sector.
 - A power cut during `format` leaves all of the old settings or none. If it leaves them all, startup
   may report an interrupted move. If it stopped one bit short of its header, and that bit flips
