@@ -61,7 +61,7 @@ pub fn Log.open(geometry: Geometry) -> Log fails Unusable | ChipFailed {
 
   opened = Ring.open(geometry) catch Unusable.unformatted {
     // A new ring has only one header, and losing it mustn't pass for a chip that was never used.
-    fail if has_any_record(geometry) { Unusable.damaged } else { Unusable.unformatted }
+    fail if was_used(geometry) { Unusable.damaged } else { Unusable.unformatted }
   }
 
   var log = Log { ring: opened }
@@ -106,8 +106,9 @@ pub fn Log.open(geometry: Geometry) -> Log fails Unusable | ChipFailed {
 
 // A record's header has only one check byte, which other data can match by chance. So a record
 // counts only if its value is intact too.
-fn has_any_record(geometry: Geometry) -> Bool fails ChipFailed {
+fn was_used(geometry: Geometry) -> Bool fails ChipFailed {
   for sector in 0..geometry.sector_count {
+    if ring.has_older_header(sector) { return true }
     {
       for found in Scan { sector, offset: ring.header_size, end: geometry.sector_size } {
         if found.is_intact() { return true }

@@ -1,8 +1,11 @@
 // A record holds one value of one setting, or says that the setting was removed. Its value follows
 // this header, whose numbers are little-endian.
 //
-//     0  status     3  size (12 bits), then kind (4 bits)     7  XOR of bytes 1 to 6
-//     1  key (2)    5  CRC-16 of the value (2)
+//     0  status     3  size (12 bits), then kind (4 bits)               7  CRC-8 of 1..7
+//     1  key (2)    5  CRC-16 of the value, XOR a digest of 1..5 (2)
+//
+// The CRC-8 says which bit of a header has flipped. Worse damage can pass for one flip, but then
+// the digest comes out wrong, and the value fails its checksum.
 
 import crc
 
@@ -42,19 +45,20 @@ pub fn Header.span(self) -> Size { header_size + @size }
 pub fn Header.encode(self) -> u64 {
   claim result.le_bytes()[0] == @status.byte
 
-  fields = u64(@key) | u64(@size) << 16 | u64(Int(@kind)) << 28 | u64(@checksum) << 32
-  u64(@status.byte) | fields << 8 | u64(xor_of_bytes(fields)) << 56
+  label = u32(@key) | u32(@size) << 16 | u32(Int(@kind)) << 28
+  fields = u64(label) | u64(@checksum ^ digest(label)) << 32
+  u64(@status.byte) | fields << 8 | u64(syndrome(fields << 8) ^ intact_syndrome) << 56
 }
 
 // Returns none if the word isn't a header that `encode` and later marks could have made.
 pub fn Header.decode(word: u64) -> Header? {
-  if xor_of_bytes(word >> 8) != 0 { return none }
+  if quick_syndrome(word) != intact_syndrome { return none }
   Header {
     status: try status_of(u8.wrap(word)),
     key: u16.wrap(word >> 8),
     size: Int((word >> 24) & 0xfff),
     kind: try kind_of(u8((word >> 36) & 0xf)),
-    checksum: u16.wrap(word >> 40),
+    checksum: u16.wrap(word >> 40) ^ digest(u32.wrap(word >> 8)),
   }
 }
 
@@ -103,11 +107,50 @@ table kind_of(number: u8) -> Kind? {
   else => none
 }
 
-fn xor_of_bytes(word: u64) -> u8 {
-  halves = word ^ word >> 32
-  quarters = halves ^ halves >> 16
-  u8.wrap(quarters ^ quarters >> 8)
+// With these rotations, damage to one byte or to three bits of a header never passes for one flip.
+fn digest(label: u32) -> u16 {
+  u16.wrap(label ^ label.rotate_right(13) ^ label.rotate_right(24))
 }
+
+// It isn't 0, so that a header of zeros doesn't pass.
+const intact_syndrome: u8 = 0x55
+
+// The CRC-8 of a header's fields, by x^8 + x^2 + x + 1, XOR its last byte. Each step folds the high
+// bits into the low ones.
+fn syndrome(word: u64) -> u8 {
+  a = (word >> 32) & 0xff_ffff
+  b = (word & 0xffff_ff00) ^ a << 4 ^ a << 2 ^ a << 1
+  c = (b & 0xffff) ^ (b >> 16) << 4 ^ (b >> 16) << 2 ^ b >> 16
+  d = (c & 0xff) ^ (c >> 8) << 2 ^ (c >> 8) << 1 ^ c >> 8
+  u8.wrap(d ^ (d >> 8) << 2 ^ (d >> 8) << 1 ^ d >> 8 ^ word >> 56)
+}
+
+// A search works this out for every record, and it's much quicker to look each byte's share up.
+fn quick_syndrome(word: u64) -> u8 {
+  claim result == syndrome(word)
+
+  var sum = u8(word >> 56)
+  for position in 1..7 {
+    invariant sum == syndrome(word & (0xff00_0000_0000_0000 | ((u64(1) << (8 * position)) - 1)))
+
+    spec done = word & (0xff00_0000_0000_0000 | ((u64(1) << (8 * position)) - 1))
+    byte = u8.wrap(word >> (8 * position))
+    proof syndromes_add(done, u64(byte) << (8 * position))
+    sum ^= shares[position - 1].of_byte[byte]
+  }
+
+  sum
+}
+
+// The syndrome of each byte, at one position in a word that's otherwise 0.
+type Shares { position: Int, of_byte: List<u8> } where 1 <= position < 7, of_byte.size == 256
+  claim every byte in 0..256 { @of_byte[byte] == syndrome(u64(byte) << (8 * @position)) }
+
+fn Shares.at(position: Int) -> Shares {
+  Shares { position, of_byte: List.filled_by(256, byte => syndrome(u64(byte) << (8 * position))) }
+}
+
+const shares: List<Shares> = List.filled_by(6, n => Shares.at(n + 1))
 
 const crc16 = crc.Crc.of(0x8408)  // The catalog calls it CRC-16/MCRF4XX.
 
@@ -119,13 +162,38 @@ pub fn extend_checksum(so_far: u16, piece: [u8]) -> u16 {
 }
 
 // A header is read back as it was written.
-pub proof fn header_round_trips(header: Header) { claim Header.decode(header.encode()) == header }
+pub proof fn header_round_trips(header: Header) {
+  claim Header.decode(header.encode()) == header
+
+  encoded_header_passes(header)
+}
 
 // Damage to any one byte of a header, after its status, is noticed.
 pub proof fn damaged_byte_is_noticed(header: Header, position: Int, flips: u8) {
   require 1 <= position < header_size, flips != 0
 
   claim Header.decode(header.encode() ^ u64(flips) << (8 * position)) is none
+
+  syndromes_add(header.encode(), u64(flips) << (8 * position))
+  encoded_header_passes(header)
+}
+
+// So are any two flipped bits there. A header with one is then a bit away from no other header.
+pub proof fn two_flipped_bits_are_noticed(header: Header, first: Int, second: Int) {
+  require 8 <= first < second < 64
+
+  claim Header.decode(header.encode() ^ (u64(1) << first ^ u64(1) << second)) is none
+
+  syndromes_add(header.encode(), u64(1) << first ^ u64(1) << second)
+  encoded_header_passes(header)
+}
+
+proof fn encoded_header_passes(header: Header) {
+  claim syndrome(header.encode()) == intact_syndrome
+}
+
+proof fn syndromes_add(word: u64, damage: u64) {
+  claim syndrome(word ^ damage) == syndrome(word) ^ syndrome(damage) by bits
 }
 
 // One flipped bit can't turn a live value into a retired one, or the other way, or hide either from

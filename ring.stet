@@ -4,7 +4,7 @@
 // A sector begins with this header. Numbers are little-endian.
 //
 //     0   status          4   sector size (4)    10  sectors in use (2)    20  CRC-32 of 1..20
-//     1   "FS2"           8   sector count (2)   12  sequence (8)
+//     1   "FS3"           8   sector count (2)   12  sequence (8)
 //
 // The header is written after the values that were moved into the sector, so a move counts only
 // once it's complete. An interrupted one starts again from an erase, and so costs no room.
@@ -15,8 +15,10 @@ import ./problems { Unusable }
 
 pub const header_size = 24
 
-// The records of "FS1" had other status bits, so its sectors mustn't be taken for ours.
-const magic = "FS2"
+// The records of the older formats had other status bits or checks, so their sectors mustn't be
+// taken for ours.
+const magic = "FS3"
+const older_magics: [Str] = ["FS1", "FS2"]
 
 // These status bits are cleared before the next sector is erased, and after it has taken over.
 const closing_bit: u8 = 0x01
@@ -283,10 +285,21 @@ fn mark(sector: Size, bit: u8) fails ChipFailed {
   if (status[0] & bit) != 0 { Flash.program(sector, 0, [status[0] & ~bit]) }
 }
 
+// Whether a sector has a whole header in an older format.
+pub fn has_older_header(sector: Size) -> Bool fails ChipFailed {
+  var bytes = [erased; header_size]
+  Flash.read(sector, 0, edit bytes)
+  older_magics.any(older => bytes[1..4] == older.bytes) and passes_checksum(bytes)
+}
+
+fn passes_checksum(bytes: [u8; header_size]) -> Bool {
+  bytes.load_le32(20) == crc.crc32(0, bytes[1..20])
+}
+
 fn read_header(sector: Size) -> Header? fails ChipFailed {
   var bytes = [erased; header_size]
   Flash.read(sector, 0, edit bytes)
-  if bytes[1..4] != magic.bytes or bytes.load_le32(20) != crc.crc32(0, bytes[1..20]) { return none }
+  if bytes[1..4] != magic.bytes or not passes_checksum(bytes) { return none }
   sequence = bytes.load_le64(12)
   if sequence >= impossible_sequence { return none }
   geometry = Geometry {

@@ -178,7 +178,7 @@ test "a sector's header has the documented layout" {
   chip = chip_after_turns(3, 1)
   expect chip.bytes[0] == 0xfc
   expect chip.bytes[128..128 + header_size] == [
-    0xff, 0x46, 0x53, 0x32, 0x80, 0x00, 0x00, 0x00, 0x03, 0x00, 0x02, 0x00, 0x01, 0x00, 0x00, 0x00,
-    0x00, 0x00, 0x00, 0x00, 0xa9, 0x0b, 0x86, 0x7a,
+    0xff, 0x46, 0x53, 0x33, 0x80, 0x00, 0x00, 0x00, 0x03, 0x00, 0x02, 0x00, 0x01, 0x00, 0x00, 0x00,
+    0x00, 0x00, 0x00, 0x00, 0xea, 0xc0, 0x20, 0xfd,
   ]
 }

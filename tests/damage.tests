@@ -174,11 +174,21 @@ test "a chip that holds a table of numbers is unformatted" with Flash = Chip.new
   expect Settings.open() fails Unusable.unformatted
 }
 
-test "a chip in the first format is refused, and left as it is" with Flash = Chip.new(2, 128) {
-  // The first version wrote these to save setting 1 as 1, and then as 2.
-  header = try codec.from_hex("ff46533180000000020001000000000000000000dfa72495")
-  records = try codec.from_hex("f00100082033fde70100000000000000fc01000820e377bd0200000000000000")
-  Flash.program(0, 0, header + records)
+// The first two versions wrote these to save setting 1 as 1, and then as 2.
+pub const older_sectors: [(Str, Str)] = [
+  (
+    "ff46533180000000020001000000000000000000dfa72495",
+    "f00100082033fde70100000000000000fc01000820e377bd0200000000000000",
+  ),
+  (
+    "ff465332800000000200010000000000000000005bfcbec6",
+    "800100082033fde70100000000000000e001000820e377bd0200000000000000",
+  ),
+]
+
+test "a chip in an older format is refused, and left as it is" with Flash = Chip.new(2, 128) {
+  (header, records) = each(older_sectors)
+  Flash.program(0, 0, try codec.from_hex(header + records))
   expect Settings.open() fails Unusable.damaged
   expect Flash.program.calls.size == 1 and Flash.erase never called
 
