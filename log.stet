@@ -542,10 +542,10 @@ fn Log.turn(edit self) -> Int fails Unusable | ChipFailed {
   claim @ring.geometry == old @ring.geometry
   claim if succeeds { @end == ring.header_size + result }
 
-  // The sector that's being emptied is left as it is, until a later turn erases it. Values go only
+  // The sector that's being emptied keeps its records, until a later turn erases it. Values go only
   // to the spare, after its erase, and behind the place for its header.
   claim before Flash.program(sector, offset, bytes) {
-    if sector == old @ring.head {
+    if sector == old @ring.head or sector == (old @ring).due_for_reclaim() {
       offset == 0 and bytes.size == 1
     } else {
       sector == (old @ring).spare()

@@ -20,13 +20,21 @@ pub const header_size = 24
 const magic = "FS3"
 const older_magics: [Str] = ["FS1", "FS2"]
 
-// These status bits are cleared before the next sector is erased, and after it has taken over.
+// This status bit is cleared in the head before the next sector is erased.
 const closing_bit: u8 = 0x01
-const closed_bit: u8 = 0x02
 
 // This one is cleared in the first sector of a ring that replaces another, once its header is
 // whole.
-const confirmed_bit: u8 = 0x04
+const confirmed_bit: u8 = 0x02
+
+// A turn clears both, so that no one flip can make a sector look as if none had begun.
+const closing_bits = closing_bit | confirmed_bit
+
+// Once the next sector has taken over, the one whose records it took is marked as emptied. If there
+// was none, the old head is marked as closed. Either shows if the new header is lost later, and an
+// emptied sector's records are known to be out of date. They're read by majority.
+const closed_bits: u8 = 0x1c
+const emptied_bits: u8 = 0xe0
 
 // No chip survives this many erases, so a header that says it has isn't one of ours.
 const impossible_sequence = 1 << 62
@@ -51,17 +59,28 @@ pub fn Ring.open(geometry: Geometry) -> Ring fails Unusable | ChipFailed {
   if has_other_geometry { fail Unusable.wrong_geometry }
   ring = newest else fail Unusable.unformatted
 
-  // Either of these means that the real head has lost its header. Going on would bring back old
+  // Any of these may mean that the real head has lost its header. Going on would bring back old
   // values.
-  if (ring.status & closed_bit) == 0 { fail Unusable.damaged }
+  if has_mark(ring.status, closed_bits) or has_mark(ring.status, emptied_bits) {
+    fail Unusable.damaged
+  }
+
   if ring.successor() is not none { fail Unusable.damaged }
   for age in 1..ring.used {
     header = read_header(ring.behind_head(age)) else fail Unusable.damaged
-    if header.sequence != ring.sequence - age { fail Unusable.damaged }
+    if not ring.still_uses(header, age) { fail Unusable.damaged }
   }
 
   ring.finish_taking_over()
   ring
+}
+
+// Whether this header is that of the sector that was the head this many turns ago, and its records
+// haven't been moved since. An erase that's cut short may wipe a status, and leave the rest.
+fn Ring.still_uses(self, header: Header, age: Size) -> Bool {
+  header.sequence == @sequence - age
+    and not has_mark(header.status, emptied_bits)
+    and (age == 0 or header.status != erased)
 }
 
 // Checks that no format has taken effect since the ring was opened. Sectors are erased in turn, so
@@ -123,7 +142,7 @@ pub fn Ring.format(geometry: Geometry) -> Ring fails ChipFailed {
 
   if newest is some(found) {
     successor = found.successor()
-    if successor is none { mark(found.head, closing_bit) }
+    if successor is none { mark(found.head, closing_bits) }
     ring = (successor else found).after_format()
   }
 
@@ -180,12 +199,12 @@ pub fn Ring.start_turn(edit self) fails ChipFailed {
 
   // Startup can tell that the turn had begun.
   claim before Flash.erase {
-    (old self).is_turning() or mark(old @head, closing_bit) returned _
+    (old self).is_turning() or mark(old @head, closing_bits) returned _
   }
 
-  if not @is_turning() {
-    @status &= ~closing_bit
-    mark(@head, closing_bit)
+  if (@status & closing_bits) != 0 {
+    @status &= ~closing_bits
+    mark(@head, closing_bits)
   }
 
   Flash.erase(@spare())
@@ -194,7 +213,13 @@ pub fn Ring.start_turn(edit self) fails ChipFailed {
 // Makes the spare the head. What's live in `due_for_reclaim` must have been copied there.
 pub fn Ring.finish_turn(edit self) fails ChipFailed {
   claim if succeeds { @head == (old @head + 1) % @geometry.sector_count }
-  claim if succeeds { mark(old @head, closed_bit) returned _ }
+  claim if succeeds {
+    match (old self).due_for_reclaim() {
+      some(emptied) => mark(emptied, emptied_bits) returned _
+      none => mark(old @head, closed_bits) returned _
+    }
+  }
+
   claim before mark { Ring.write_header returned _ }
 
   // No sector drops out of use, except the one that was due to be emptied.
@@ -204,7 +229,11 @@ pub fn Ring.finish_turn(edit self) fails ChipFailed {
 
   next = @after_turn()
   next.write_header()
-  mark(@head, closed_bit)
+  match @due_for_reclaim() {
+    some(emptied) => mark(emptied, emptied_bits)
+    none => mark(@head, closed_bits)
+  }
+
   self = next
 }
 
@@ -219,7 +248,7 @@ fn Ring.after_format(self) -> Ring {
 }
 
 // Returns the ring that has taken over from this one, even if a byte of its header has been damaged
-// since. A closed bit can't always show that, as an erase that's cut short may set it again.
+// since. A mark can't always show that, as an erase that's cut short may set it again.
 fn Ring.successor(self) -> Ring? fails ChipFailed {
   var bytes = [erased; header_size]
   Flash.read(@spare(), 0, edit bytes)
@@ -246,12 +275,23 @@ fn Ring.differences_from(self, bytes: [u8; header_size]) -> Int {
 
 // Makes the mark that follows the head's header, if the power failed before that.
 fn Ring.finish_taking_over(self) fails ChipFailed {
-  // With two sectors, the previous one is also the spare, which a new turn may have half erased.
+  if @due_for_reclaim() is not none
+      and read_header(@spare()) is some(emptied)
+      and emptied.sequence == @sequence - @used {
+    // A new turn may have half erased it.
+    if not @is_turning() and lacks_mark(emptied.status, emptied_bits) {
+      mark(@spare(), emptied_bits)
+    }
+
+    return
+  }
+
+  // With two sectors, the previous one is also the spare.
   if @is_turning() and @behind_head(1) == @spare() { return }
   previous = read_header(@behind_head(1)) else return
   if previous.sequence == @sequence - 2 { mark(@head, confirmed_bit) }
-  is_still_closing = (previous.status & (closing_bit | closed_bit)) == closed_bit
-  if previous.sequence == @sequence - 1 and is_still_closing { mark(@behind_head(1), closed_bit) }
+  has_grown = previous.sequence == @sequence - 1 and previous.used < @used
+  if has_grown and lacks_mark(previous.status, closed_bits) { mark(@behind_head(1), closed_bits) }
 }
 
 // Returns the ring that the newest header describes, and whether any is for another geometry.
@@ -278,11 +318,19 @@ fn survey(geometry: Geometry) -> (Ring?, Bool) fails ChipFailed {
   (newest, has_other_geometry)
 }
 
-// Clears a status bit. The others are read afresh, since one may have flipped since startup.
-fn mark(sector: Size, bit: u8) fails ChipFailed {
+fn has_mark(status: u8, bits: u8) -> Bool { (~status & bits).count_ones() >= 2 }
+
+// Whether a sector that's been the head still needs some of these bits cleared. If its closing bits
+// are set, an erase has reached it, and it mustn't be written to.
+fn lacks_mark(status: u8, bits: u8) -> Bool {
+  (status & closing_bits) != closing_bits and (status & bits) != 0
+}
+
+// Clears status bits. The others are read afresh, since one may have flipped since startup.
+fn mark(sector: Size, bits: u8) fails ChipFailed {
   var status = [erased]
   Flash.read(sector, 0, edit status)
-  if (status[0] & bit) != 0 { Flash.program(sector, 0, [status[0] & ~bit]) }
+  if (status[0] & bits) != 0 { Flash.program(sector, 0, [status[0] & ~bits]) }
 }
 
 // Whether a sector has a whole header in an older format.

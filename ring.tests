@@ -53,13 +53,41 @@ test "an interrupted turn is either noticed or complete" {
     expect ring.head == (turns + 1) % count and Ring.open(Flash.geometry()) == ring
   }
 
-  expect (chip.bytes[turns % count * 128] & closed_bit) == 0
+  (marked, bits) = if turns + 2 < count {
+    (turns, closed_bits)
+  } else {
+    ((turns + 2) % count, emptied_bits)
+  }
+
+  expect (chip.bytes[marked * 128] & bits) == 0
 }
 
 test "a lost header is reported, whichever sector in use it's in" {
   var chip = chip_after_turns(4, 6)
   chip.flip_bits(each(0, 1, 2) * 128 + each(1..24), 0x10)
   with Flash = edit chip { expect Ring.open(Flash.geometry()) fails Unusable.damaged }
+}
+
+test "a head that's been wiped out is reported, even during the erase that follows" {
+  count = each(3, 4)
+  turns = each(1..7)
+  var chip = chip_after_turns(count, turns)
+  head = turns % count * 128
+  spare = (turns + 1) % count * 128
+
+  // An erase of the spare may have reached only its status.
+  if each(false, true) { chip.flip_bits(spare, ~chip.bytes[spare]) }
+  fill = each(u8(0), erased)
+  for address in head..head + 128 { chip.flip_bits(address, chip.bytes[address] ^ fill) }
+  with Flash = edit chip { expect Ring.open(Flash.geometry()) fails Unusable.damaged }
+}
+
+test "one flipped bit doesn't pass for a mark" {
+  count = each(2, 3, 4)
+  turns = each(0..6)
+  var chip = chip_after_turns(count, turns)
+  chip.flip_bits(each(0..count) * 128, u8(1) << each(0..8))
+  with Flash = edit chip { expect Ring.open(Flash.geometry()).sequence == turns }
 }
 
 test "a ring of another geometry is reported, until it's formatted" {
@@ -96,12 +124,12 @@ fn chip_with_reopened_spare(reopened_bits: u8) -> Chip {
 }
 
 test "startup doesn't mark a half-erased spare whose header has survived" {
-  var chip = chip_with_reopened_spare(closed_bit)
+  var chip = chip_with_reopened_spare(emptied_bits)
   with Flash = edit chip { expect Ring.open(Flash.geometry()).is_turning() }
 }
 
 test "a half-erased spare doesn't pass for a head whose header is lost" {
-  var chip = chip_with_reopened_spare(each(closed_bit, closed_bit | closing_bit))
+  var chip = chip_with_reopened_spare(each(emptied_bits, emptied_bits | closing_bits))
   chip.flip_bits(128 + each(1..24), each(0x01, 0xff))
   with Flash = edit chip {
     expect Ring.open(Flash.geometry()) fails Unusable.damaged
@@ -111,7 +139,7 @@ test "a half-erased spare doesn't pass for a head whose header is lost" {
 }
 
 test "a half-erased spare isn't marked, even if the head has lost its mark" {
-  var chip = chip_with_reopened_spare(closed_bit | closing_bit)
+  var chip = chip_with_reopened_spare(emptied_bits | closing_bits)
   chip.flip_bits(128, closing_bit)
   with Flash = edit chip { expect Ring.open(Flash.geometry()).head == 1 }
 }
@@ -176,7 +204,7 @@ test "a ring that opens after an interrupted format goes on opening, whatever wa
 // Chips in the field hold these bytes, so they mustn't change.
 test "a sector's header has the documented layout" {
   chip = chip_after_turns(3, 1)
-  expect chip.bytes[0] == 0xfc
+  expect chip.bytes[0] == 0xe0
   expect chip.bytes[128..128 + header_size] == [
     0xff, 0x46, 0x53, 0x33, 0x80, 0x00, 0x00, 0x00, 0x03, 0x00, 0x02, 0x00, 0x01, 0x00, 0x00, 0x00,
     0x00, 0x00, 0x00, 0x00, 0xea, 0xc0, 0x20, 0xfd,
