@@ -62,6 +62,15 @@ pub fn Header.decode(word: u64) -> Header? {
   }
 }
 
+// Returns the header that this word was, if one bit after its status has flipped since.
+pub fn Header.mend(word: u64) -> Header? {
+  for bit in 8..64 {
+    if Header.decode(word ^ u64(1) << bit) is some(header) { return header }
+  }
+
+  none
+}
+
 // A search asks this of every record, and an index is much quicker than the table's comparisons.
 pub fn status_of(byte: u8) -> Status? {
   claim result == meaning_of(byte)

@@ -83,7 +83,10 @@ pub fn Record.holds(self, kind: Kind, value: [u8]) -> Bool fails ChipFailed {
 }
 
 // Whether the value passes its checksum.
-pub fn Record.is_intact(self) -> Bool fails ChipFailed {
+pub fn Record.is_intact(self) -> Bool fails ChipFailed { @value_checksum() == @header.checksum }
+
+// The checksum of the value that's on the chip now.
+pub fn Record.value_checksum(self) -> u16 fails ChipFailed {
   var buffer = [erased; buffer_size], checksum = record.checksum([])
   for at in 0..@header.size by buffer_size {
     size = min(buffer_size, @header.size - at)
@@ -91,7 +94,7 @@ pub fn Record.is_intact(self) -> Bool fails ChipFailed {
     checksum = record.extend_checksum(checksum, buffer[..size])
   }
 
-  checksum == @header.checksum
+  checksum
 }
 
 pub fn mark(sector: Size, offset: Size, status: Status) fails ChipFailed {
