@@ -9,6 +9,8 @@
 // The header is written after the values that were moved into the sector, so a move counts only
 // once it's complete. An interrupted one starts again from an erase, and so costs no room.
 
+part recovery
+
 import crc
 import ./flash { ChipFailed, Flash, Geometry, erased }
 import ./problems { Unusable }
@@ -273,10 +275,11 @@ fn Ring.differences_from(self, bytes: [u8; header_size]) -> Int {
   differences
 }
 
-// Makes the mark that follows the head's header, if the power failed before that.
+// Makes the mark that follows the head's header, if the power failed before that. A repair would
+// believe a header with a flipped bit, so that one needs its mark too.
 fn Ring.finish_taking_over(self) fails ChipFailed {
   if @due_for_reclaim() is not none
-      and read_header(@spare()) is some(emptied)
+      and read_mended_header(@spare()) is some(emptied)
       and emptied.sequence == @sequence - @used {
     // A new turn may have half erased it.
     if not @is_turning() and lacks_mark(emptied.status, emptied_bits) {
@@ -288,7 +291,7 @@ fn Ring.finish_taking_over(self) fails ChipFailed {
 
   // With two sectors, the previous one is also the spare.
   if @is_turning() and @behind_head(1) == @spare() { return }
-  previous = read_header(@behind_head(1)) else return
+  previous = read_mended_header(@behind_head(1)) else return
   if previous.sequence == @sequence - 2 { mark(@head, confirmed_bit) }
   has_grown = previous.sequence == @sequence - 1 and previous.used < @used
   if has_grown and lacks_mark(previous.status, closed_bits) { mark(@behind_head(1), closed_bits) }
@@ -303,19 +306,19 @@ fn survey(geometry: Geometry) -> (Ring?, Bool) fails ChipFailed {
     header = read_header(sector) else continue
     if header.geometry != geometry {
       has_other_geometry = true
-    } else if 1 <= header.used < geometry.sector_count {
+    } else if header.ring_at(sector) is some(found) {
       if newest is some(ring) and ring.sequence >= header.sequence { continue }
-      newest = Ring {
-        geometry,
-        head: sector,
-        used: header.used,
-        sequence: header.sequence,
-        status: header.status,
-      }
+      newest = found
     }
   }
 
   (newest, has_other_geometry)
+}
+
+// The ring whose head has this header.
+fn Header.ring_at(self, head: Size) -> Ring? {
+  if not (1 <= @used < @geometry.sector_count) { return none }
+  Ring { geometry: @geometry, head, used: @used, sequence: @sequence, status: @status }
 }
 
 fn has_mark(status: u8, bits: u8) -> Bool { (~status & bits).count_ones() >= 2 }
@@ -347,6 +350,10 @@ fn passes_checksum(bytes: [u8; header_size]) -> Bool {
 fn read_header(sector: Size) -> Header? fails ChipFailed {
   var bytes = [erased; header_size]
   Flash.read(sector, 0, edit bytes)
+  decode_header(bytes)
+}
+
+fn decode_header(bytes: [u8; header_size]) -> Header? {
   if bytes[1..4] != magic.bytes or not passes_checksum(bytes) { return none }
   sequence = bytes.load_le64(12)
   if sequence >= impossible_sequence { return none }

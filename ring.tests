@@ -201,6 +201,53 @@ test "a ring that opens after an interrupted format goes on opening, whatever wa
   }
 }
 
+test "the ring is recovered through a flipped bit in any header" {
+  count = each(2, 3, 4)
+  turns = each(0..6)
+  healthy = chip_after_turns(count, turns)
+  for sector in 0..count {
+    for bit in 0..8 * header_size {
+      var chip = copy healthy
+      chip.flip_bits(sector * 128 + bit / 8, u8(1) << (bit % 8))
+      with Flash = edit chip {
+        expect recover(Flash.geometry()) is some(:current(ring))
+          and ring.sequence == turns
+          and ring.is_whole()
+      }
+    }
+  }
+}
+
+test "a header that's a bit short isn't recovered, since an erase may have followed it" {
+  with Flash = chip_after_turns(each(2, 3), each(0..4)) {
+    var ring = Ring.open(Flash.geometry())
+    ring.start_turn()
+    var bytes = ring.after_turn().header_bytes()
+    bytes[1] |= 0x01
+    Flash.program(ring.spare(), 0, bytes)
+    expect recover(Flash.geometry()) == :current(ring)
+  }
+}
+
+test "a head that's been wiped out leaves the ring headless" {
+  count = each(2, 3, 4)
+  turns = each(1..7)
+  var chip = chip_after_turns(count, turns)
+  head = turns % count * 128
+  for address in head..head + 128 { chip.flip_bits(address, chip.bytes[address]) }
+  with Flash = edit chip {
+    expect recover(Flash.geometry()) is some(:headless(ring)) and ring.sequence == turns - 1
+  }
+}
+
+test "startup marks a sector as emptied even if a bit of its header has flipped" {
+  var chip = chip_after_turns(2, 1)
+  chip.flip_bits(0, emptied_bits)
+  chip.flip_bits(5, 0x01)
+  with Flash = edit chip { _ = Ring.open(Flash.geometry()) }
+  expect (chip.bytes[0] & emptied_bits) == 0
+}
+
 // Chips in the field hold these bytes, so they mustn't change.
 test "a sector's header has the documented layout" {
   chip = chip_after_turns(3, 1)

@@ -1,0 +1,121 @@
+// Works out the ring on a chip that startup has refused, for a repair.
+
+part of ring
+
+pub type Recovery =
+  | current(Ring)   // No later sector has taken over, though some of these may be unreadable.
+  | headless(Ring)  // A later sector may have taken over, and been lost.
+  | unknown(Ring)   // No sector can be vouched for. This is the empty ring to start again with.
+
+// Returns none if there's no header for this geometry, even with one bit flipped back.
+pub fn recover(geometry: Geometry) -> Recovery? fails ChipFailed {
+  claim if succeeds and result is some(:current(ring) | :headless(ring) | :unknown(ring)) {
+    ring.geometry == geometry
+  }
+
+  var ring = try newest_mended(geometry, none)
+
+  // A header that's a bit short may be a torn one, in a spare that's been half erased since.
+  if read_header(ring.head) is none
+      and newest_mended(geometry, ring.head) is some(previous)
+      and previous.spare() == ring.head
+      and not previous.has_handed_over(ring)
+      and previous.is_whole() {
+    ring = previous
+  }
+
+  oldest = ring.condition_of(ring.used - 1)
+  may_have_turned = ring.has_begun_erase() and not ring.is_vouched_for()
+  is_emptied = has_mark(ring.status, emptied_bits)
+  is_headless = if ring.due_for_reclaim() is none {
+    is_emptied or has_mark(ring.status, closed_bits)
+  } else {
+    oldest is not :in_use and (is_emptied or may_have_turned)
+  }
+
+  // The next header is past mending, but shows that these sectors may all be out of date.
+  if ring.successor() is some(next) and ring.has_handed_over(next) {
+    is_format = next.sequence != ring.sequence + 1
+    is_outdated = if is_format { next.has_first_record() } else { not is_headless }
+    if is_outdated { return :unknown(next.after_format()) }
+  }
+
+  // This is also what's left if a format was cut short in its erases, and then lost its header.
+  if oldest is :lost and may_have_turned { return :unknown(ring.after_format()) }
+  if is_headless { :headless(ring) } else { :current(ring) }
+}
+
+// Whether the sector that was the head this many turns ago can be trusted to hold its records.
+pub fn Ring.is_readable(self, age: Size) -> Bool fails ChipFailed { @condition_of(age) is :in_use }
+
+type Condition = in_use | emptied | lost
+
+fn Ring.condition_of(self, age: Size) -> Condition fails ChipFailed {
+  header = read_mended_header(@behind_head(age)) else return :lost
+  if header.geometry != @geometry or header.sequence != @sequence - age { return :lost }
+  if has_mark(header.status, emptied_bits) { return :emptied }
+  if @still_uses(header, age) { :in_use } else { :lost }
+}
+
+fn Ring.is_whole(self) -> Bool fails ChipFailed {
+  for age in 0..@used {
+    if not @is_readable(age) { return false }
+  }
+
+  not has_mark(@status, closed_bits)
+}
+
+// Whether the next head has marks that are only made once its header is whole.
+fn Ring.has_handed_over(self, next: Ring) -> Bool fails ChipFailed {
+  var status = [erased]
+  Flash.read(next.head, 0, edit status)
+  marks = if next.sequence == @sequence + 1 { closing_bits } else { confirmed_bit }
+  (status[0] & marks) == 0
+}
+
+fn Ring.has_first_record(self) -> Bool fails ChipFailed {
+  var status = [erased]
+  Flash.read(@head, header_size, edit status)
+  status[0] != erased
+}
+
+fn Ring.has_begun_erase(self) -> Bool { (@status & closing_bits) == 0 }
+
+// Whether a repair found the oldest sector unreadable before this head began its turn. It says so
+// with one of the closed bits, which is too few to close it.
+fn Ring.is_vouched_for(self) -> Bool { (@status & closed_bits) != closed_bits }
+
+fn newest_mended(geometry: Geometry, skipped: Size?) -> Ring? fails ChipFailed {
+  claim if succeeds and result is some(ring) { ring.geometry == geometry }
+
+  var newest: Ring? = none
+  for sector in 0..geometry.sector_count {
+    header = read_mended_header(sector) else continue
+    if sector == skipped or header.geometry != geometry { continue }
+    if newest is some(ring) and ring.sequence >= header.sequence { continue }
+    if header.ring_at(sector) is some(found) { newest = found }
+  }
+
+  newest
+}
+
+fn read_mended_header(sector: Size) -> Header? fails ChipFailed {
+  decode_header(try read_mended_bytes(sector))
+}
+
+// Returns a header's bytes, if they pass their checksum with at most one bit flipped back.
+fn read_mended_bytes(sector: Size) -> [u8; header_size]? fails ChipFailed {
+  var bytes = [erased; header_size]
+  Flash.read(sector, 0, edit bytes)
+  if bytes[1] != magic[0] and bytes[2] != magic[1] { return none }
+  if passes_checksum(bytes) { return bytes }
+  for position in 1..header_size {
+    for bit in 0..8 {
+      bytes[position] ^= u8(1) << bit
+      if passes_checksum(bytes) { return bytes }
+      bytes[position] ^= u8(1) << bit
+    }
+  }
+
+  none
+}
