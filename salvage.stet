@@ -1,0 +1,135 @@
+// Decides which records of a damaged chip are settings' current values. It only reads.
+//
+// A record's replacement always comes after it, and sectors are reclaimed from the oldest. So a
+// verdict depends only on what follows the record, and a repair that's cut short doesn't change it.
+
+import ./flash { ChipFailed, Flash }
+import ./hints { Wanted }
+import ./mending { Mended, Mending }
+import ./problems { Unusable }
+import ./record { Status }
+import ./ring { Ring }
+import ./scan { Record }
+
+pub type Salvage {
+  pub readonly ring: Ring,
+  pub readonly is_headless: Bool,
+  pub readonly allow_loss: Bool,
+  // Where the head has a whole group that's committed and hasn't been applied.
+  pub readonly group_start: Size? = none,
+  // Some status was taken for a torn commit. If it's really damage, it may be hiding records.
+  has_torn_commit: Bool = false,
+}
+
+pub fn Salvage.of(ring: Ring, is_headless: Bool, allow_loss: Bool) -> Salvage
+    fails Unusable | ChipFailed {
+  if is_headless and not allow_loss { fail Unusable.damaged }
+  var salvage = Salvage { ring, is_headless, allow_loss }
+  if not is_headless {
+    salvage.group_start = salvage.records(0).unapplied_group()?.record.offset
+  }
+
+  for age in 0..ring.used {
+    if salvage.end_of(age).ending is :torn_commit { salvage.has_torn_commit = true }
+  }
+
+  salvage
+}
+
+// The records of the sector that was the head this many turns ago.
+fn Salvage.records(self, age: Size) -> Mending fails ChipFailed {
+  is_readable = @ring.is_readable(age)
+  Mending {
+    sector: @ring.behind_head(age),
+    offset: ring.header_size,
+    end: if is_readable { @ring.geometry.sector_size } else { ring.header_size },
+    may_hold_group: age == 0 and @group_start is not none,
+    ending: if is_readable { :clean } else { :damaged },
+  }
+}
+
+// Says where and why they end.
+pub fn Salvage.end_of(self, age: Size) -> Mending fails ChipFailed {
+  var records = @records(age)
+  while records.next() is not none {}
+  records
+}
+
+pub type Verdict =
+  | current(Record)
+  | replaced(Record)  // Its status says that it's live, but there's a later one.
+
+// The verdicts on one sector's records. It fails where a setting may be lost, unless that's
+// allowed.
+pub type Verdicts {
+  salvage: read Salvage,
+  age: Size,
+  records: Mending,
+  // One pass over the later records serves all of those before this offset.
+  batch_end: Size = 0,
+  // The batch's keys that have no later record, and whether damage could be hiding one.
+  unreplaced: Wanted = Wanted.new(),
+  may_be_hidden: Bool = false,
+}
+
+pub fn Salvage.verdicts(self, age: Size) -> Verdicts fails ChipFailed {
+  Verdicts { salvage: self, age, records: @records(age) }
+}
+
+pub Verdicts is Iterator {
+  fn next(edit self) -> Verdict? fails Unusable | ChipFailed uses Flash {
+    loop {
+      if @records.offset >= @batch_end { @start_batch() }
+      found = @records.next() else break
+      if not @salvage.needs_verdict(found) { continue }
+      is_last = @unreplaced.has(found.record.header.key)
+      match found.standing {
+        :applied => return if is_last { :current(found.record) } else { :replaced(found.record) }
+        :committed | :doubtful if is_last and not @may_be_hidden => return :current(found.record)
+        else => if is_last and not @salvage.allow_loss { fail Unusable.damaged }
+      }
+    }
+
+    if @records.ending is :damaged and not @salvage.allow_loss { fail Unusable.damaged }
+    none
+  }
+}
+
+// A retired record with no replacement shows that what passed for a torn commit wasn't one.
+fn Salvage.needs_verdict(self, found: Mended) -> Bool {
+  found.record.header.kind is not :removal
+    and (found.status != Status.retired.byte or @has_torn_commit)
+}
+
+fn Verdicts.start_batch(edit self) fails ChipFailed {
+  @unreplaced = Wanted.new()
+  @batch_end = @records.offset
+  var later = copy @records
+  while later.next() is some(found) {
+    key = found.record.header.key
+    if @unreplaced.has(key) { break }
+    if @salvage.needs_verdict(found) {
+      @unreplaced.add(key)
+      if not @unreplaced.has(key) { break }
+    }
+
+    @batch_end = later.offset
+  }
+
+  @may_be_hidden = @salvage.is_headless
+  for age in reverse 0..@age + 1 {
+    later = if age == @age {
+      Mending { ..@records, offset: @batch_end }
+    } else {
+      @salvage.records(age)
+    }
+
+    while not @unreplaced.is_empty() and later.next() is some(found) {
+      key = found.record.header.key
+      if @unreplaced.has(key) { @unreplaced.cross_off(key) }
+    }
+
+    if @unreplaced.is_empty() { return }
+    if later.ending is :damaged { @may_be_hidden = true }
+  }
+}
