@@ -8,6 +8,7 @@ import ./limits { Limits }
 import ./log { Log }
 import ./problems
 import ./record { Kind }
+import ./repair
 import ./ring
 import ./terms
 import ./value
@@ -50,6 +51,20 @@ pub fn Settings.open(max_group_size: Size? = none) -> Settings fails Refusal | U
   if log.largest_at_startup > limits.max_group_size { fail Refusal.bad_max_group_size }
   if log.live_size > limits.capacity { fail Refusal.full }
   Settings { log, limits }
+}
+
+// Starts up as `open` does, and if that finds the chip damaged, rewrites it first. One flipped bit
+// loses nothing. If a setting might be lost, it fails as `:damaged`, unless `allow_loss` lets it
+// keep just those that it can vouch for. If the power fails, call it again. An earlier `Settings`
+// may then fail to save, and its reads are out of date.
+pub fn Settings.repair(max_group_size: Size? = none, allow_loss: Bool = false) -> Settings
+    fails Refusal | Unusable | ChipFailed uses Flash {
+  { return Settings.open(max_group_size) } catch Unusable.damaged {}
+
+  geometry = Flash.geometry()
+  limits = Limits.of(geometry, max_group_size) else fail Refusal.bad_max_group_size
+  repair.rewrite(geometry, limits, allow_loss)
+  Settings.open(max_group_size)
 }
 
 // Erases the chip's settings, or prepares a chip that has never had any. That may take effect even

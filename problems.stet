@@ -1,11 +1,12 @@
 // The ways in which a call can fail, apart from the chip's own failure.
 
-// Why the chip's contents can't be used. Opening it again mends the last, and formatting the rest.
+// Why the chip's contents can't be used. Opening it again mends the last. Formatting mends the
+// rest, but try `repair` first on one that's damaged.
 pub type Unusable =
   | unformatted
   | wrong_geometry  // It was formatted with another size or number of sectors.
   | damaged         // A header has changed in a way that no power cut explains.
-  | reformatted     // It's been formatted since this `Settings` was made.
+  | reformatted     // It's been formatted or repaired since this `Settings` was made.
 
 pub Unusable is Shown {
   fn text(self) -> Text {
@@ -13,7 +14,7 @@ pub Unusable is Shown {
       :unformatted => "the flash hasn't been formatted for settings"
       :wrong_geometry => "the flash was formatted with another size or number of sectors"
       :damaged => "a header in the flash is damaged"
-      :reformatted => "the flash has been formatted since these settings were opened"
+      :reformatted => "the flash has been formatted or repaired since these settings were opened"
     }
   }
 }

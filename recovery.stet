@@ -48,6 +48,27 @@ pub fn recover(geometry: Geometry) -> Recovery? fails ChipFailed {
 // Whether the sector that was the head this many turns ago can be trusted to hold its records.
 pub fn Ring.is_readable(self, age: Size) -> Bool fails ChipFailed { @condition_of(age) is :in_use }
 
+// Starts a turn, though the oldest sector may be unreadable.
+pub fn Ring.start_repair_turn(edit self) fails ChipFailed {
+  if not @has_begun_erase() and not @is_vouched_for() and not @is_readable(@used - 1) {
+    mark(@head, vouching_bit)
+  }
+
+  @start_turn()
+}
+
+// Finishes it. An unreadable sector isn't marked as emptied, since it may be half erased.
+pub fn Ring.finish_repair_turn(edit self) fails ChipFailed {
+  next = @after_turn()
+  next.write_header()
+  match @due_for_reclaim() {
+    some(emptied) => if @is_readable(@used - 1) { mark(emptied, emptied_bits) }
+    none => mark(@head, closed_bits)
+  }
+
+  self = next
+}
+
 type Condition = in_use | emptied | lost
 
 fn Ring.condition_of(self, age: Size) -> Condition fails ChipFailed {
@@ -81,8 +102,10 @@ fn Ring.has_first_record(self) -> Bool fails ChipFailed {
 
 fn Ring.has_begun_erase(self) -> Bool { (@status & closing_bits) == 0 }
 
-// Whether a repair found the oldest sector unreadable before this head began its turn. It says so
-// with one of the closed bits, which is too few to close it.
+// A repair clears this if the oldest sector is unreadable before the head's turn begins, so that it
+// won't be taken for the work of a later head. It's one of the closed bits, and too few to count.
+const vouching_bit: u8 = 0x04
+
 fn Ring.is_vouched_for(self) -> Bool { (@status & closed_bits) != closed_bits }
 
 fn newest_mended(geometry: Geometry, skipped: Size?) -> Ring? fails ChipFailed {

@@ -7,6 +7,11 @@ export fn open(max_group_size: Size?) -> Settings fails Refusal | Unusable | Chi
   Settings.open(max_group_size)
 }
 
+export fn repair(max_group_size: Size?, allow_loss: Bool) -> Settings
+    fails Refusal | Unusable | ChipFailed {
+  Settings.repair(max_group_size, allow_loss)
+}
+
 export fn format(max_group_size: Size?) -> Settings fails Refusal | ChipFailed {
   Settings.format(max_group_size)
 }

@@ -1,0 +1,77 @@
+// Rewrites a damaged chip. That's one round of turns, which move only what `Salvage` vouches for.
+// Each takes effect with its header, as any turn does, and startup goes on reporting damage for as
+// long as a damaged sector is in use.
+
+import ./flash { ChipFailed, Flash, Geometry }
+import ./limits { Limits }
+import ./mending
+import ./problems { Refusal, Unusable }
+import ./record { Status }
+import ./ring { Ring }
+import ./salvage { Salvage }
+import ./scan { mark, settle }
+import ./writer { Writer }
+
+pub fn rewrite(geometry: Geometry, limits: Limits, allow_loss: Bool)
+    fails Refusal | Unusable | ChipFailed {
+  some(:current(found)) = ring.recover(geometry) else fail Unusable.damaged
+  salvaged = Salvage.of(found, false, allow_loss)
+  check_limits(salvaged, limits)
+  settle_head(salvaged)
+  var turning = copy salvaged.ring
+  for turns_left in reverse 0..geometry.sector_count - 1 {
+    turning.start_repair_turn()
+
+    // The last turn empties the old head.
+    if turns_left < salvaged.ring.used { move_current(salvaged, turns_left, turning.spare()) }
+    turning.finish_repair_turn()
+  }
+}
+
+// This reads every verdict, so a loss that isn't allowed is refused here too, before any write.
+fn check_limits(salvaged: Salvage, limits: Limits) fails Refusal | Unusable | ChipFailed {
+  var kept_size = 0, largest = 0
+  for age in 0..salvaged.ring.used {
+    for verdict in salvaged.verdicts(age) {
+      :current(found) = verdict else continue
+      kept_size += found.header.span()
+      largest = max(largest, found.header.span())
+    }
+  }
+
+  if largest > limits.max_group_size { fail Refusal.bad_max_group_size }
+  if kept_size > limits.capacity { fail Refusal.full }
+}
+
+// Makes the marks that startup would have. If the power fails once the damage is gone, startup will
+// take these sectors as they are, and no longer look for an unfinished group in them.
+fn settle_head(salvaged: Salvage) fails Unusable | ChipFailed {
+  head = salvaged.end_of(0)
+  if head.ending is not :damaged and head.offset < head.end {
+    settle(head.sector, head.offset, is_committed: false)
+  }
+
+  if salvaged.group_start is some(start) { settle(head.sector, start, is_committed: true) }
+  for age in 0..salvaged.ring.used {
+    for verdict in salvaged.verdicts(age) {
+      if verdict is :replaced(found) { mark(found.sector, found.offset, :retired) }
+    }
+  }
+
+  // A bit of this status may have flipped to 0, and can't be set again.
+  start = salvaged.group_start else return
+  var status = [flash.erased]
+  Flash.read(head.sector, start, edit status)
+  Flash.program(head.sector, start, [status[0] & Status.applied.byte])
+}
+
+fn move_current(salvaged: Salvage, age: Size, spare: Size) fails Unusable | ChipFailed {
+  var moved = Writer.new(spare, ring.header_size)
+  for verdict in salvaged.verdicts(age) {
+    :current(found) = verdict else continue
+    moved.add(mending.header_for_copy(found).encode().le_bytes())
+    moved.add_from_flash(found.sector, found.value_offset(), found.header.size)
+  }
+
+  _ = moved.finish()
+}

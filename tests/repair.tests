@@ -1,0 +1,227 @@
+// The cases that a repair was specified with. Each begins with four sectors of 256 bytes.
+
+import flashsettings { Refusal, Settings, Unreadable, Unusable }
+import flashsettings/flash { ChipFailed, Flash }
+import flashsettings/simulated { Chip, Tear }
+import ./model { writes }
+
+pub fn chip_after(saves: [(u16, Int)], removed: u16? = none) -> Chip {
+  var chip = Chip.new(4, 256)
+  with Flash = edit chip {
+    var settings = Settings.format()
+    for (key, value) in saves { settings.save(key, :int(value)) }
+    if removed is some(key) { settings.remove(key) }
+  }
+
+  chip
+}
+
+// Each key is saved as its own number.
+pub fn numbered(first: Int, last: Int) -> List<(u16, Int)> {
+  List.filled_by(last - first + 1, n => (u16(first + n), first + n))
+}
+
+// Key 0 is saved as each number.
+pub fn counted(first: Int, last: Int) -> List<(u16, Int)> {
+  List.filled_by(last - first + 1, n => (u16(0), first + n))
+}
+
+// Returns the chip as each power cut during a repair leaves it, and last as an uncut one does.
+pub fn cut_repairs(damaged: Chip, allow_loss: Bool, max_group_size: Size? = none) -> List<Chip> {
+  var repaired = copy damaged, chips = List<Chip>()
+  with Flash = edit repaired { _ = Settings.repair(max_group_size, allow_loss) }
+  for sector, count in repaired.erase_counts { expect count <= damaged.erase_counts[sector] + 1 }
+  for operations in 0..writes(repaired) - writes(damaged) {
+    for tear in Tear.all {
+      var chip = copy damaged
+      chip.cut_power_after(operations, tear)
+      with Flash = edit chip {
+        expect Settings.repair(max_group_size, allow_loss) fails ChipFailed {}
+      }
+
+      chip.restore_power()
+      chips.push(chip)
+    }
+  }
+
+  chips + [repaired]
+}
+
+test "no flipped bit loses a setting" {
+  set_time_limit(120s)
+  healthy = chip_after(numbered(1, 2) + counted(1, 50), removed: 1)
+  bit = each(0..8)
+  var damaged_values = 0
+  for address in 0..1024 {
+    var chip = copy healthy
+    chip.flip_bits(address, u8(1) << bit)
+    with Flash = edit chip {
+      var settings = Settings.repair()
+      for _ in 0..2 {
+        expect settings.get_int(1) is none and settings.used_size() == 32
+        for (key, value) in [(u16(0), 50), (u16(2), 2)] {
+          found = settings.get_int(key) catch Unreadable.damaged_value {
+            expect healthy.bytes.load_le64(address - address % 8) == u64(value)
+            damaged_values += 1
+            continue
+          }
+
+          expect found == value
+        }
+
+        settings = Settings.open()
+      }
+
+      for n in 51..=100 { settings.save(0, :int(n)) }
+    }
+  }
+
+  expect damaged_values == 2 * 16
+}
+
+test "a sound chip, a blank one and one of another geometry are left as they are" {
+  allow_loss = each(false, true)
+  var chip = chip_after(numbered(1, 1))
+  before = writes(chip)
+  with Flash = edit chip {
+    var settings = Settings.repair(allow_loss: allow_loss)
+    expect settings.get_int(1) == 1
+  }
+
+  expect writes(chip) == before
+
+  var other = Chip.new(2, 512)
+  with Flash = edit other {
+    expect Settings.repair(allow_loss: allow_loss) fails Unusable.unformatted
+    Flash.program(0, 0, chip.bytes[..512])
+    expect Settings.repair(allow_loss: allow_loss) fails Unusable.wrong_geometry
+  }
+
+  expect writes(other) == 1
+}
+
+test "a repair refuses a group size that won't do, before it writes" {
+  (count, size, refusal) = each(
+    (1, 15, Refusal.bad_max_group_size),
+    (1, 232, Refusal.bad_max_group_size),
+    (32, 62, Refusal.full),
+  )
+  var chip = chip_after(numbered(1, count))
+  chip.flip_bits(25, 0x01)
+  before = writes(chip)
+  with Flash = edit chip {
+    _ = Settings.repair(size, each(false, true)) catch Refusal(given) { expect given == refusal }
+  }
+
+  expect writes(chip) == before
+  with Flash = edit chip {
+    var settings = Settings.repair(16)
+    expect settings.get_int(1) == 1
+  }
+}
+
+test "a full chip is repaired, wherever the power fails" {
+  set_time_limit(120s)
+  var damaged = chip_after(numbered(1, 32))
+  damaged.flip_bits(537, 0x01)
+  for chip in cut_repairs(damaged, allow_loss: false) {
+    with Flash = copy chip {
+      {
+        var opened = Settings.open()
+        for (key, value) in numbered(1, 32) { expect opened.get_int(key) == value }
+      } catch Unusable.damaged {}
+
+      var settings = Settings.repair()
+      for (key, value) in numbered(1, 32) { expect settings.get_int(key) == value }
+      expect settings.used_size() == 512 and settings.capacity() == 522
+      expect settings.save(33, :int(33)) fails Refusal.full
+      settings.save(1, :int(7))
+    }
+  }
+}
+
+test "an interrupted group is old or new after a flipped bit is repaired" {
+  set_time_limit(120s)
+  var cut = chip_after([])
+  var earlier = with Flash = edit cut { Settings.open() }
+  with Flash = edit cut { earlier.save_group([:set(1, :int(1)), :set(2, :int(1))]) }
+  cut.cut_power_after(each(0..5), each(Tear.all))
+  with Flash = edit cut {
+    expect earlier.save_group([:set(1, :int(2)), :set(2, :int(2))]) fails ChipFailed {}
+  }
+
+  cut.restore_power()
+  for bit in 0..8 * 128 {
+    var chip = copy cut
+    chip.flip_bits(bit / 8, u8(1) << (bit % 8))
+    with Flash = edit chip {
+      var settings = Settings.repair(), values = List<Int?>()
+      for key in u16(1)..=2 {
+        values.push(settings.get_int(key) catch Unreadable.damaged_value {
+          expect (bit / 64) % 4 == 2 * (Int(key) - 1)
+          if bit / 8 < 56 { 1 } else { 2 }
+        })
+      }
+
+      expect values is [some(1), some(1)] | [some(2), some(2)]
+      settings.remove(1)
+      settings.remove(2)
+      settings = Settings.open()
+      expect settings.get_int(1) is none and settings.get_int(2) is none
+    }
+  }
+}
+
+test "a save through a Settings from before a repair lasts, or changes nothing" {
+  var damaged = chip_after(numbered(1, 2))
+  healthy = copy damaged
+  damaged.flip_bits(25, 0x01)
+  for chip in cut_repairs(damaged, allow_loss: false) {
+    var earlier = with Flash = copy healthy { Settings.open() }
+    with Flash = copy chip {
+      var expected = 5
+      earlier.save(2, :int(5)) catch Unusable(_) { expected = 2 }
+      var settings = Settings.repair()
+      expect settings.get_int(1) == 1 and settings.get_int(2) == expected
+    }
+  }
+}
+
+pub fn fill(edit chip: Chip, start: Size, end: Size, byte: u8) {
+  for address in start..end { chip.flip_bits(address, chip.bytes[address] ^ byte) }
+}
+
+pub fn expect_needs_consent(damaged: Chip) {
+  var chip = copy damaged
+  with Flash = edit chip { expect Settings.repair() fails Unusable.damaged }
+  expect writes(chip) == writes(damaged)
+}
+
+test "a header that's been wiped out costs only the settings from there to its sector's end" {
+  var chip = chip_after(numbered(1, 3) + counted(1, 20))
+  fill(edit chip, 40, 48, 0)
+  expect_needs_consent(chip)
+  with Flash = edit chip {
+    var settings = Settings.repair(allow_loss: true)
+    for _ in 0..2 {
+      expect settings.get_int(0) == 20 and settings.get_int(1) == 1
+      expect settings.get_int(2) is none and settings.get_int(3) is none
+      settings = Settings.open()
+    }
+  }
+}
+
+test "a value that looks like a record isn't taken for one" {
+  lookalike = copy chip_after(numbered(9, 9)).bytes[24..40]
+  var chip = chip_after(numbered(1, 1))
+  with Flash = edit chip {
+    var settings = Settings.open()
+    settings.save(2, :bytes(lookalike))
+  }
+
+  fill(edit chip, 40, 48, 0)
+  with Flash = edit chip {
+    var settings = Settings.repair(allow_loss: true)
+    expect settings.get_int(1) == 1 and settings.get_int(2) is none and settings.get_int(9) is none
+  }
+}
