@@ -61,7 +61,7 @@ pub fn Log.open(geometry: Geometry) -> Log fails Unusable | ChipFailed {
 
   opened = Ring.open(geometry) catch Unusable.unformatted {
     // A new ring has only one header, and losing it mustn't pass for a chip that was never used.
-    fail if was_used(geometry) { Unusable.damaged } else { Unusable.unformatted }
+    fail if find_used_sector(geometry) is none { Unusable.unformatted } else { Unusable.damaged }
   }
 
   var log = Log { ring: opened }
@@ -104,19 +104,19 @@ pub fn Log.open(geometry: Geometry) -> Log fails Unusable | ChipFailed {
   log
 }
 
-// A record's header has only one check byte, which other data can match by chance. So a record
-// counts only if its value is intact too.
-fn was_used(geometry: Geometry) -> Bool fails ChipFailed {
+// Returns a sector that shows that the chip has held settings. A record's header has only one check
+// byte, which other data can match by chance. So a record counts only if its value is intact too.
+pub fn find_used_sector(geometry: Geometry) -> Size? fails ChipFailed {
   for sector in 0..geometry.sector_count {
-    if ring.has_older_header(sector) { return true }
+    if ring.has_older_header(sector) or ring.was_turning(sector) { return sector }
     {
       for found in Scan { sector, offset: ring.header_size, end: geometry.sector_size } {
-        if found.is_intact() { return true }
+        if found.is_intact() { return sector }
       }
     } catch Unusable(_) {}
   }
 
-  false
+  none
 }
 
 // Checks that the chip hasn't been formatted since the log was opened.

@@ -57,9 +57,15 @@ pub fn Ring.start_repair_turn(edit self) fails ChipFailed {
   @start_turn()
 }
 
-// Finishes it. An unreadable sector isn't marked as emptied, since it may be half erased.
-pub fn Ring.finish_repair_turn(edit self) fails ChipFailed {
-  next = @after_turn()
+// Finishes it. An unreadable sector isn't marked as emptied, since it may be half erased. With
+// `is_closing`, nothing can ever be appended to the new head.
+pub fn Ring.finish_repair_turn(edit self, is_closing: Bool) fails ChipFailed {
+  var next = @after_turn()
+  if is_closing {
+    next.status &= ~closing_bit
+    mark(next.head, closing_bit)
+  }
+
   next.write_header()
   match @due_for_reclaim() {
     some(emptied) => if @is_readable(@used - 1) { mark(emptied, emptied_bits) }
@@ -67,6 +73,44 @@ pub fn Ring.finish_repair_turn(edit self) fails ChipFailed {
   }
 
   self = next
+}
+
+// Makes this empty ring take over from whatever the chip holds, and then erases the rest.
+pub fn Ring.start_afresh(self) fails ChipFailed {
+  Flash.erase(@head)
+  @write_header()
+  mark(@head, confirmed_bit)
+  for age in reverse 1..@geometry.sector_count { Flash.erase(@behind_head(age)) }
+}
+
+// An empty ring for a chip with no header left. The old sequence is unknown, and an earlier
+// `Settings` mustn't meet its own header again, so the new one is a large digest of the sector.
+pub fn Ring.first_after(geometry: Geometry, sector: Size) -> Ring fails ChipFailed {
+  var buffer = [erased; header_size], digest: u32 = 0
+  for at in 0..geometry.sector_size by header_size {
+    size = min(header_size, geometry.sector_size - at)
+    Flash.read(sector, at, edit buffer[..size])
+    digest = crc.crc32(digest, buffer[..size])
+  }
+
+  head = (sector + 1) % geometry.sector_count
+  Ring { geometry, head, used: 1, sequence: (Int(digest) + 1) << 28, status: erased }
+}
+
+// Whether a header of any format is for another geometry, even if one of its bits has flipped.
+pub fn names_other_geometry(geometry: Geometry) -> Bool fails ChipFailed {
+  for sector in 0..geometry.sector_count {
+    bytes = read_mended_bytes(sector) else continue
+    if geometry_in(bytes) != geometry { return true }
+  }
+
+  false
+}
+
+// Whether a head had begun to erase the next sector, even if a bit of its header has flipped.
+pub fn was_turning(sector: Size) -> Bool fails ChipFailed {
+  header = read_mended_header(sector) else return false
+  (header.status & closing_bits) == 0 and not has_mark(header.status, emptied_bits)
 }
 
 type Condition = in_use | emptied | lost

@@ -4,6 +4,7 @@
 
 import ./flash { ChipFailed, Flash, Geometry }
 import ./limits { Limits }
+import ./log
 import ./mending
 import ./problems { Refusal, Unusable }
 import ./record { Status }
@@ -14,17 +15,49 @@ import ./writer { Writer }
 
 pub fn rewrite(geometry: Geometry, limits: Limits, allow_loss: Bool)
     fails Refusal | Unusable | ChipFailed {
-  some(:current(found)) = ring.recover(geometry) else fail Unusable.damaged
-  salvaged = Salvage.of(found, false, allow_loss)
-  check_limits(salvaged, limits)
-  settle_head(salvaged)
+  recovery = ring.recover(geometry) else :unknown(ring_without_header(geometry))
+  match recovery {
+    :current(found) | :headless(found) => {
+      salvaged = Salvage.of(found, recovery is :headless(_), allow_loss)
+      check_limits(salvaged, limits)
+      settle_head(salvaged)
+      turn_every_sector(salvaged)
+    }
+
+    :unknown(empty) => {
+      if not allow_loss { fail Unusable.damaged }
+      empty.start_afresh()
+    }
+  }
+}
+
+// The sector that shows that the chip was used is erased last, so it never passes for a new one.
+fn ring_without_header(geometry: Geometry) -> Ring fails Unusable | ChipFailed {
+  if ring.names_other_geometry(geometry) { fail Unusable.wrong_geometry }
+  Ring.first_after(geometry, log.find_used_sector(geometry) else fail Unusable.unformatted)
+}
+
+fn turn_every_sector(salvaged: Salvage) fails Unusable | ChipFailed {
   var turning = copy salvaged.ring
-  for turns_left in reverse 0..geometry.sector_count - 1 {
+
+  // The lost head's turn is made again, since erasing the sector after it would destroy the sign
+  // that it's lost. A header of zeros then stands for its records, until it's emptied in its turn.
+  if salvaged.is_headless {
+    turning.start_repair_turn()
+    Flash.program(turning.spare(), ring.header_size, [u8(0); record.header_size])
+    turning.finish_repair_turn(is_closing: true)
+  }
+
+  for turns_left in reverse 0..turning.geometry.sector_count - 1 {
     turning.start_repair_turn()
 
-    // The last turn empties the old head.
-    if turns_left < salvaged.ring.used { move_current(salvaged, turns_left, turning.spare()) }
-    turning.finish_repair_turn()
+    // The last turn empties the old head, or what stands for it.
+    age = if salvaged.is_headless { turns_left - 1 } else { turns_left }
+    if 0 <= age < salvaged.ring.used { move_current(salvaged, age, turning.spare()) }
+
+    // A lost header may be written again just as it was. An earlier `Settings` would take that head
+    // for its own, so it mustn't be open for appending.
+    turning.finish_repair_turn(is_closing: salvaged.is_headless and turns_left > 0)
   }
 }
 

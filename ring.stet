@@ -357,18 +357,22 @@ fn decode_header(bytes: [u8; header_size]) -> Header? {
   if bytes[1..4] != magic.bytes or not passes_checksum(bytes) { return none }
   sequence = bytes.load_le64(12)
   if sequence >= impossible_sequence { return none }
-  geometry = Geometry {
+  geometry = try geometry_in(bytes)
+  Header { status: bytes[0], geometry, used: bytes.load_le16(10), sequence: Int(sequence) }
+}
+
+fn geometry_in(bytes: [u8; header_size]) -> Geometry? {
+  Geometry {
     sector_size: try flash.SectorSize.of(bytes.load_le32(4)),
     sector_count: try flash.SectorCount.of(bytes.load_le16(8)),
   }
-
-  Header { status: bytes[0], geometry, used: bytes.load_le16(10), sequence: Int(sequence) }
 }
 
 fn Ring.write_header(self) fails ChipFailed { Flash.program(@head, 0, @header_bytes()) }
 
 fn Ring.header_bytes(self) -> [u8; header_size] {
   var bytes = [erased; header_size]
+  bytes[0] = @status
   bytes[1..4].copy_from(magic)
   bytes.store_le32(4, u32(@geometry.sector_size))
   bytes.store_le16(8, u16(@geometry.sector_count))

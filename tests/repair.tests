@@ -1,8 +1,10 @@
 // The cases that a repair was specified with. Each begins with four sectors of 256 bytes.
 
+import codec
 import flashsettings { Refusal, Settings, Unreadable, Unusable }
 import flashsettings/flash { ChipFailed, Flash }
 import flashsettings/simulated { Chip, Tear }
+import ./damage { older_sectors }
 import ./model { writes }
 
 pub fn chip_after(saves: [(u16, Int)], removed: u16? = none) -> Chip {
@@ -223,5 +225,86 @@ test "a value that looks like a record isn't taken for one" {
   with Flash = edit chip {
     var settings = Settings.repair(allow_loss: true)
     expect settings.get_int(1) == 1 and settings.get_int(2) is none and settings.get_int(9) is none
+  }
+}
+
+// Wherever the power fails, startup reports damage or finds just these, and so does another repair.
+fn expect_repairs_keep(damaged: Chip, allow_loss: Bool, kept: [(u16, Int)]) {
+  for chip in cut_repairs(damaged, allow_loss) {
+    with Flash = copy chip {
+      { expect_holds(Settings.open(), kept) } catch Unusable.damaged {}
+      expect_holds(Settings.repair(allow_loss: allow_loss), kept)
+    }
+  }
+}
+
+fn expect_holds(take opened: Settings, kept: [(u16, Int)]) {
+  var settings = opened
+  expect settings.used_size() == 16 * kept.size
+  for key in u16(0)..3 { expect settings.get_int(key) == Map.of_pairs(kept).get(key) }
+}
+
+test "losing the newest sector doesn't bring back what the spare holds" {
+  var chip = chip_after(numbered(1, 1) + counted(1, 20) + numbered(2, 2) + counted(21, 45), 1)
+  fill(edit chip, 768, 1024, each(0, 0xff))
+  expect_needs_consent(chip)
+  expect_repairs_keep(chip, allow_loss: true, kept: numbered(2, 2))
+}
+
+test "a chip with no header left is emptied, and never passes for a new one" {
+  var chip = chip_after(numbered(1, 2))
+  fill(edit chip, 0, 24, 0)
+  expect_needs_consent(chip)
+  expect_repairs_keep(chip, allow_loss: true, kept: [])
+}
+
+test "nothing is kept of an older format" {
+  (header, records) = each(older_sectors)
+  var chip = Chip.new(2, 128)
+  with Flash = edit chip { Flash.program(0, 0, try codec.from_hex(header + records)) }
+  expect_needs_consent(chip)
+  expect_repairs_keep(chip, allow_loss: true, kept: [])
+}
+
+test "a flipped bit doesn't get a chip of another geometry erased" {
+  var other = chip_after(numbered(1, 2)), chip = Chip.new(2, 512)
+  other.flip_bits(each(1..24), 0x04)
+  with Flash = edit chip {
+    Flash.program(0, 0, other.bytes[..512])
+    expect Settings.repair(allow_loss: true) fails Unusable.wrong_geometry
+  }
+
+  expect writes(chip) == 1
+}
+
+test "a cut repair of two sectors doesn't pass for a new chip, even if the head has no record" {
+  var chip = Chip.new(2, 128)
+  var settings = with Flash = edit chip { Settings.format() }
+  with Flash = edit chip {
+    for n in 0..6 { settings.save(1, :int(n)) }
+    settings.remove(1)
+  }
+
+  chip.cut_power_after(4, :nothing)  // The turn takes four operations.
+  with Flash = edit chip { expect settings.save(1, :int(1)) fails ChipFailed {} }
+  chip.restore_power()
+  chip.flip_bits(128 + 12, 0x01)
+  expect_repairs_keep(chip, allow_loss: false, kept: [])
+}
+
+test "an earlier Settings doesn't append to a head that's been written again" {
+  healthy = chip_after(numbered(1, 2) + counted(1, each(20, 30, 45)))
+  var damaged = copy healthy
+  head = (try healthy.bytes.find_last_where(byte => byte != 0xff)) / 256
+  fill(edit damaged, 256 * max(1, head - each(0, 1)), 256 * (head + 1), 0)
+  for chip in cut_repairs(damaged, allow_loss: true) {
+    var earlier = with Flash = copy healthy { Settings.open() }
+    with Flash = copy healthy { expect earlier.get_int(7) is none }
+    with Flash = copy chip {
+      var expected: Int? = 7
+      earlier.save(7, :int(7)) catch Unusable(_) { expected = none }
+      var settings = Settings.repair(allow_loss: true)
+      expect settings.get_int(7) == expected
+    }
   }
 }
