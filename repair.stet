@@ -19,6 +19,7 @@ pub fn rewrite(geometry: Geometry, limits: Limits, allow_loss: Bool)
   match recovery {
     :current(found) | :headless(found) => {
       salvaged = Salvage.of(found, recovery is :headless(_), allow_loss)
+      if not allow_loss { salvaged.check_nothing_is_hidden() }
       check_limits(salvaged, limits)
       settle_head(salvaged)
       turn_every_sector(salvaged)

@@ -17,8 +17,6 @@ pub type Salvage {
   pub readonly allow_loss: Bool,
   // Where the head has a whole group that's committed and hasn't been applied.
   pub readonly group_start: Size? = none,
-  // Some status was taken for a torn commit. If it's really damage, it may be hiding records.
-  has_torn_commit: Bool = false,
 }
 
 pub fn Salvage.of(ring: Ring, is_headless: Bool, allow_loss: Bool) -> Salvage
@@ -29,11 +27,15 @@ pub fn Salvage.of(ring: Ring, is_headless: Bool, allow_loss: Bool) -> Salvage
     salvage.group_start = salvage.records(0).unapplied_group()?.record.offset
   }
 
-  for age in 0..ring.used {
-    if salvage.end_of(age).ending is :torn_commit { salvage.has_torn_commit = true }
-  }
-
   salvage
+}
+
+// Damage can pass for the end of a sector's records. A retired one with no replacement gives it
+// away.
+pub fn Salvage.check_nothing_is_hidden(self) fails Unusable | ChipFailed {
+  for age in 0..@ring.used {
+    for _ in Verdicts { ..@verdicts(age), is_for_retired: true } {}
+  }
 }
 
 // The records of the sector that was the head this many turns ago.
@@ -57,7 +59,7 @@ pub fn Salvage.end_of(self, age: Size) -> Mending fails ChipFailed {
 
 pub type Verdict =
   | current(Record)
-  | replaced(Record)  // Its status says that it's live, but there's a later one.
+  | replaced(Record)  // Startup could take it for live, but there's a later one.
 
 // The verdicts on one sector's records. It fails where a setting may be lost, unless that's
 // allowed.
@@ -65,6 +67,8 @@ pub type Verdicts {
   salvage: read Salvage,
   age: Size,
   records: Mending,
+  // Retired records are judged separately, since their repeated keys would keep the batches small.
+  is_for_retired: Bool = false,
   // One pass over the later records serves all of those before this offset.
   batch_end: Size = 0,
   // The batch's keys that have no later record, and whether damage could be hiding one.
@@ -81,13 +85,20 @@ pub Verdicts is Iterator {
     loop {
       if @records.offset >= @batch_end { @start_batch() }
       found = @records.next() else break
-      if not @salvage.needs_verdict(found) { continue }
-      is_last = @unreplaced.has(found.record.header.key)
-      match found.standing {
-        :applied => return if is_last { :current(found.record) } else { :replaced(found.record) }
-        :committed | :doubtful if is_last and not @may_be_hidden => return :current(found.record)
-        else => if is_last and not @salvage.allow_loss { fail Unusable.damaged }
+      if not @is_wanted(found) { continue }
+      if not @unreplaced.has(found.record.header.key) {
+        if @salvage.would_look_live(found) { return :replaced(found.record) }
+        continue
       }
+
+      is_sure = match found.standing {
+        :applied => true
+        :committed | :doubtful => not @may_be_hidden
+        :retired => false
+      }
+
+      if is_sure { return :current(found.record) }
+      if not @salvage.allow_loss { fail Unusable.damaged }
     }
 
     if @records.ending is :damaged and not @salvage.allow_loss { fail Unusable.damaged }
@@ -95,10 +106,16 @@ pub Verdicts is Iterator {
   }
 }
 
-// A retired record with no replacement shows that what passed for a torn commit wasn't one.
-fn Salvage.needs_verdict(self, found: Mended) -> Bool {
+// Once the real group is applied, startup would take a status that's flipped to `committed` for
+// one.
+fn Salvage.would_look_live(self, found: Mended) -> Bool {
+  found.standing is :applied
+    or (@group_start is not none and record.status_of(found.status) is some(:committed))
+}
+
+fn Verdicts.is_wanted(self, found: Mended) -> Bool {
   found.record.header.kind is not :removal
-    and (found.status != Status.retired.byte or @has_torn_commit)
+    and (found.status == Status.retired.byte) == @is_for_retired
 }
 
 fn Verdicts.start_batch(edit self) fails ChipFailed {
@@ -108,7 +125,7 @@ fn Verdicts.start_batch(edit self) fails ChipFailed {
   while later.next() is some(found) {
     key = found.record.header.key
     if @unreplaced.has(key) { break }
-    if @salvage.needs_verdict(found) {
+    if @is_wanted(found) {
       @unreplaced.add(key)
       if not @unreplaced.has(key) { break }
     }

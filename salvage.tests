@@ -16,6 +16,7 @@ fn chip_after_saving(keys: [u16]) -> Chip {
 fn kept(chip: Chip, allow_loss: Bool = false) -> List<Int> {
   with Flash = copy chip {
     salvage = Salvage.of(Ring.open(Flash.geometry()), is_headless: false, allow_loss: allow_loss)
+    salvage.check_nothing_is_hidden()
     var addresses = List<Int>()
     for age in reverse 0..salvage.ring.used {
       for verdict in salvage.verdicts(age) {

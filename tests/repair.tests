@@ -308,3 +308,21 @@ test "an earlier Settings doesn't append to a head that's been written again" {
     }
   }
 }
+
+test "an old value whose status has flipped to committed doesn't outlive a cut repair" {
+  var chip = chip_after(numbered(1, 1))
+  var settings = with Flash = edit chip { Settings.open() }
+  chip.cut_power_after(2, :nothing)  // The second write is the commit.
+  with Flash = edit chip { expect settings.save(1, :int(2)) fails ChipFailed {} }
+  chip.restore_power()
+  chip.flip_bits(24, each(0x08, 0x10))
+  expect_repairs_keep(chip, allow_loss: false, kept: [(1, 2)])
+}
+
+test "records that have been blanked are missed, if they had replaced others" {
+  var chip = chip_after(numbered(1, 2) + counted(1, 2))
+  chip.flip_bits(25, 0x01)
+  fill(edit chip, 72, 88, 0xff)
+  expect_needs_consent(chip)
+  expect_repairs_keep(chip, allow_loss: true, kept: numbered(1, 2))
+}

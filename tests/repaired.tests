@@ -1,0 +1,270 @@
+// Repairs chips with random histories, and compares what's kept with what the saves left.
+
+import flashsettings { Settings, Unreadable, Unusable }
+import random
+import flashsettings/flash { ChipFailed, Flash }
+import flashsettings/simulated { Chip, Tear }
+import ./damage { max_group_size, sector_size }
+import ./model {
+  Contents, Edit, Model, contents_at_startup, load, random_edits_of, save, size_of, writes,
+}
+
+// Two of them share a slot.
+const keys: [u16] = [0, 1, 2, 3, 32, 0xffff]
+
+// The outcomes are the settings before and after a save that was interrupted. If none was, there's
+// only one.
+data History { chip: Chip, outcomes: List<Contents> }
+
+fn random_tear(edit rng: random.Rng) -> Tear { Tear.all[rng.below(Tear.all.size)] }
+
+fn random_history(is_interrupted: Bool, edit rng: random.Rng) -> History {
+  sector_count = 2 + rng.below(4)
+  var chip = Chip.new(sector_count, sector_size, rng.below(1 << 30))
+  var model = Model.new(sector_count, sector_size, max_group_size)
+  for _ in 0..=rng.below(2) {
+    with Flash = edit chip { _ = Settings.format(max_group_size) }
+  }
+
+  saves = 1 + rng.below(if rng.chance(0.5) { 6 } else { 40 })
+  for n in 0..=saves {
+    // The first and the last always write something, and so finish any move.
+    edits = if n == 0 or (n == saves and not is_interrupted) {
+      List.filled(1, Edit { key: 0, value: :int(100 + n) })
+    } else {
+      random_edits_of(keys, 1 + rng.below(3), edit rng)
+    }
+
+    before = copy model.contents
+    _ = model.save(edits)
+    is_cut = if n == saves { is_interrupted } else { n > 0 and rng.chance(0.2) }
+    if is_cut { chip.cut_power_after(rng.below(10), random_tear(edit rng)) }
+    with Flash = edit chip {
+      var settings = Settings.open(max_group_size)
+      _ = save(edit settings, edits) catch ChipFailed {} {}
+    }
+
+    chip.restore_power()
+    if is_cut and n == saves { return History { chip, outcomes: [before, model.contents] } }
+    if is_cut {
+      model.contents = contents_at_startup(edit chip, max_group_size, keys)
+    }
+  }
+
+  History { chip, outcomes: [model.contents] }
+}
+
+data Found { contents: Contents = Map(), damaged: List<u16> = [], used_size: Int }
+
+fn read_all(take opened: Settings) -> Found {
+  var settings = opened
+  var found = Found { used_size: settings.used_size() }
+  for key in keys {
+    value = load(edit settings, key) catch Unreadable.damaged_value {
+      found.damaged.push(key)
+      continue
+    }
+
+    if value is some(stored) { found.contents[key] = stored }
+  }
+
+  found
+}
+
+// What a restart would find, or none if it would report damage.
+fn found_at_startup(chip: Chip) -> Found? {
+  with Flash = copy chip {
+    read_all(Settings.open(max_group_size) catch Unusable.damaged { return none })
+  }
+}
+
+fn Found.is_part_of(self, outcome: Contents) -> Bool {
+  @contents.all((key, value) => outcome.get(key) == value)
+    and @damaged.all(key => outcome.has(key))
+    and @used_size == (@contents.keys() + @damaged).sum(key => size_of(outcome.get(key)))
+}
+
+fn Found.is_all_of(self, outcome: Contents) -> Bool {
+  @is_part_of(outcome) and @contents.size + @damaged.size == outcome.size
+}
+
+// Repairs the chip and returns what was kept, or none if it's refused. Copies of it are repaired
+// with power cuts, which have to end the same way.
+fn repair(edit chip: Chip, allow_loss: Bool, edit rng: random.Rng) -> Found? {
+  damaged = copy chip
+  kept = repair_once(edit chip, allow_loss) catch Unusable.damaged {
+    var opened = copy damaged
+    with Flash = edit opened { expect Settings.open(max_group_size) fails Unusable.damaged }
+    expect chip.bytes == opened.bytes and writes(chip) == writes(opened)
+    return none
+  }
+
+  for sector, count in chip.erase_counts { expect count <= damaged.erase_counts[sector] + 1 }
+  if chip.usage.erases == damaged.usage.erases { return kept }
+  expect_flip_is_repaired(chip, kept, edit rng)
+  for _ in 0..3 {
+    var cut = copy damaged
+    for _ in 0..=rng.below(3) {
+      cut.cut_power_after(rng.below(writes(chip) - writes(damaged)), random_tear(edit rng))
+      _ = repair_once(edit cut, allow_loss) catch ChipFailed {} {}
+      cut.restore_power()
+      if found_at_startup(cut) is some(found) { expect found == kept }
+    }
+
+    expect repair_once(edit cut, allow_loss) == kept
+    expect_flip_is_repaired(cut, kept, edit rng)
+  }
+
+  kept
+}
+
+fn repair_once(edit chip: Chip, allow_loss: Bool) -> Found {
+  with Flash = edit chip { read_all(Settings.repair(max_group_size, allow_loss)) }
+}
+
+// Half of the flips are in a sector's header, or the first record's.
+fn flip_one_bit(edit chip: Chip, edit rng: random.Rng) {
+  offset = rng.below(if rng.chance(0.5) { 32 } else { sector_size })
+  chip.flip_bits(rng.below(chip.erase_counts.size) * sector_size + offset, u8(1) << rng.below(8))
+}
+
+// A repaired chip takes a removal, and then survives another flipped bit.
+fn expect_flip_is_repaired(repaired: Chip, kept: Found, edit rng: random.Rng) {
+  var chip = copy repaired
+  key = keys[rng.below(keys.size)]
+  with Flash = edit chip {
+    var settings = Settings.open(max_group_size)
+    settings.remove(key)
+  }
+
+  before = repair_once(edit chip, false)
+  expect keys.all(other => {
+    before.contents.get(other) == if other == key { none } else { kept.contents.get(other) }
+  })
+
+  flip_one_bit(edit chip, edit rng)
+  after = repair_once(edit chip, false) catch Unusable.unformatted {
+    // That's what startup makes of a chip with no header and no whole record.
+    expect before.contents.is_empty()
+    return
+  }
+
+  expect after.used_size == before.used_size and after.damaged.size <= before.damaged.size + 1
+  for other, value in before.contents {
+    expect after.contents.get(other) == value or after.damaged.has(other)
+  }
+}
+
+test "one flipped bit loses nothing, whatever was interrupted" (seed: Int) {
+  set_time_limit(120s)
+  var rng = random.new(seed)
+  history = random_history(rng.chance(0.8), edit rng)
+  for _ in 0..20 {
+    var chip = copy history.chip
+    flip_one_bit(edit chip, edit rng)
+    kept = try repair(edit chip, rng.chance(0.2), edit rng)
+    expect kept.damaged.size <= 1 and history.outcomes.any(outcome => kept.is_all_of(outcome))
+  }
+}
+
+// Spoils some bytes of one sector.
+fn damage_sector(edit chip: Chip, edit rng: random.Rng) {
+  base = rng.below(chip.erase_counts.size) * sector_size
+  start = if rng.chance(0.3) { 0 } else { rng.below(sector_size) }
+  end = min(sector_size, start + [1, 2, 8, 30, sector_size][rng.below(5)])
+  way = rng.below(4)
+  for address in base + start..base + end {
+    chip.flip_bits(address, match way {
+      0 => chip.bytes[address]
+      1 => ~chip.bytes[address]
+      2 => u8.wrap(rng.next())
+      else => if rng.chance(3.0 / F64(end - start)) { u8(1) << rng.below(8) } else { 0 }
+    })
+  }
+}
+
+fn is_damaged(chip: Chip) -> Bool {
+  with Flash = copy chip {
+    _ = Settings.open(max_group_size) catch e { return e is Unusable.damaged }
+  }
+
+  false
+}
+
+// This is README.md's limit. Apart from one flipped bit, the damage begins by making a record's
+// status look as if its commit had been cut short.
+fn ends_records_early(healthy: Chip, damaged: Chip, first_damaged: Int) -> Bool {
+  var at = first_damaged / sector_size * sector_size
+  end = at + sector_size
+  var flips = flips_between(healthy, damaged, at + 1, at + 24)
+  at += 24
+  while flips <= 1 and at + 8 <= end and (healthy.bytes[at] & 0x07).count_ones() < 2 {
+    if (damaged.bytes[at] & 0x7f).count_ones() >= 5 { return true }
+    flips = flips_between(healthy, damaged, at + 1, at + 8)
+    at += 8 + Int(healthy.bytes.load_le16(at + 3) & 0xfff)
+  }
+
+  false
+}
+
+fn flips_between(healthy: Chip, damaged: Chip, start: Int, end: Int) -> Int {
+  List
+    .filled_by(end - start, n => healthy.bytes[start + n] ^ damaged.bytes[start + n])
+    .sum(bits => Int(bits.count_ones()))
+}
+
+// Notes where the last read ended, which for a lookup is the end of the setting's value.
+type LastRead { end: Int = 0 }
+
+LastRead is Flash {
+  forward geometry, program, erase
+
+  fn read(edit self, sector: Size, offset: Size, edit into: [u8]) fails ChipFailed {
+    @end = sector * sector_size + offset + into.size
+    Flash.read(sector, offset, edit into)
+  }
+}
+
+fn last_address_of(chip: Chip, key: u16) -> Int {
+  var last_read = LastRead {}
+  with Flash = copy chip {
+    var settings = Settings.open(max_group_size)
+    with Flash = edit last_read { _ = load(edit settings, key) }
+  }
+
+  last_read.end - 1
+}
+
+test "worse damage in a sector needs consent, and spares the settings elsewhere" (seed: Int) {
+  set_time_limit(120s)
+  var rng = random.new(seed)
+  history = random_history(rng.chance(0.5), edit rng)
+  for _ in 0..20 {
+    var chip = copy history.chip
+    damage_sector(edit chip, edit rng)
+    if not is_damaged(chip) { continue }
+    first_damaged = try List
+      .filled_by(chip.bytes.size, n => n)
+      .find_where(n => chip.bytes[n] != history.chip.bytes[n])
+
+    damaged = copy chip
+    if repair(edit chip, false, edit rng) is some(kept) {
+      may_hide = ends_records_early(history.chip, damaged, first_damaged)
+      expect history.outcomes.any(outcome => {
+        if may_hide { kept.is_part_of(outcome) } else { kept.is_all_of(outcome) }
+      })
+
+      continue
+    }
+
+    kept = try repair(edit chip, true, edit rng)
+    expect history.outcomes.any(outcome => kept.is_part_of(outcome))
+    [saved] = history.outcomes else continue
+    for key, _ in saved {
+      address = last_address_of(history.chip, key)
+      if address < first_damaged or address / sector_size != first_damaged / sector_size {
+        expect kept.contents.has(key)
+      }
+    }
+  }
+}
