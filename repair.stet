@@ -18,9 +18,10 @@ pub fn rewrite(geometry: Geometry, limits: Limits, allow_loss: Bool)
   recovery = ring.recover(geometry) else :unknown(ring_without_header(geometry))
   match recovery {
     :current(found) | :headless(found) => {
-      salvaged = Salvage.of(found, recovery is :headless(_), allow_loss)
+      var salvaged = Salvage.of(found, recovery is :headless(_), allow_loss)
       if not allow_loss { salvaged.check_nothing_is_hidden() }
       check_limits(salvaged, limits)
+      wipe_false_starts(edit salvaged, limits)
       settle_head(salvaged)
       turn_every_sector(salvaged)
     }
@@ -75,6 +76,18 @@ fn check_limits(salvaged: Salvage, limits: Limits) fails Refusal | Unusable | Ch
 
   if largest > limits.max_group_size { fail Refusal.bad_max_group_size }
   if kept_size > limits.capacity { fail Refusal.full }
+}
+
+// Spoils the header at each cutoff, before the records that gave it away are marked or moved. A
+// sector has at most one.
+fn wipe_false_starts(edit salvaged: Salvage, limits: Limits) fails Refusal | Unusable | ChipFailed {
+  for _ in 0..salvaged.ring.used {
+    cutoff = salvaged.cutoff else return
+    sector = salvaged.ring.behind_head(cutoff.age)
+    Flash.program(sector, cutoff.offset + 1, [u8(0); record.header_size - 1])
+    salvaged = Salvage.of(salvaged.ring, salvaged.is_headless, salvaged.allow_loss)
+    check_limits(salvaged, limits)
+  }
 }
 
 // Makes the marks that startup would have. If the power fails once the damage is gone, startup will

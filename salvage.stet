@@ -2,10 +2,11 @@
 //
 // A record's replacement always comes after it, and sectors are reclaimed from the oldest. So a
 // verdict depends only on what follows the record, and a repair that's cut short doesn't change it.
+// A cutoff does depend on earlier records, so a repair has to make that one last first.
 
 import ./flash { ChipFailed, Flash }
 import ./hints { Wanted }
-import ./mending { Mended, Mending }
+import ./mending { Ending, Mended, Mending }
 import ./problems { Unusable }
 import ./record { Status }
 import ./ring { Ring }
@@ -17,17 +18,80 @@ pub type Salvage {
   pub readonly allow_loss: Bool,
   // Where the head has a whole group that's committed and hasn't been applied.
   pub readonly group_start: Size? = none,
+  // Where one sector's records are taken to end, though more can be read. See `find_false_start`.
+  pub readonly cutoff: Cutoff? = none,
 }
+
+pub data Cutoff { age: Size, offset: Size, ending: Ending }
 
 pub fn Salvage.of(ring: Ring, is_headless: Bool, allow_loss: Bool) -> Salvage
     fails Unusable | ChipFailed {
   if is_headless and not allow_loss { fail Unusable.damaged }
   var salvage = Salvage { ring, is_headless, allow_loss }
-  if not is_headless {
-    salvage.group_start = salvage.records(0).unapplied_group()?.record.offset
+  salvage.group_start = salvage.find_group_start()
+  salvage.cutoff = salvage.find_false_start()
+
+  // The cutoff may have hidden the group.
+  salvage.group_start = salvage.find_group_start()
+  salvage
+}
+
+fn Salvage.find_group_start(self) -> Size? fails ChipFailed {
+  if @is_headless { none } else { @records(0).unapplied_group()?.record.offset }
+}
+
+// A group that never counted is hidden only by its first status, and damage to that can pass for a
+// flipped bit in a true record's. But such a group has retired nothing, and nothing has replaced
+// it. This returns the first status that may be one, in the newest sector that has any.
+fn Salvage.find_false_start(self) -> Cutoff? fails Unusable | ChipFailed {
+  has_duplicates = @without_pending_group().has_duplicates()
+  for age in 0..@ring.used {
+    for found in @records(age) {
+      if found.status == Status.applied.byte or found.status == Status.retired.byte { continue }
+      if has_duplicates or (found.standing is :retired and not @has_later(age, found.record)) {
+        return Cutoff { age, offset: found.record.offset, ending: :damaged }
+      }
+    }
   }
 
-  salvage
+  none
+}
+
+// Leaves out a group in the head that may not have retired what it replaces yet.
+fn Salvage.without_pending_group(self) -> Salvage fails ChipFailed {
+  for found in @records(0) {
+    if found.standing is :committed or record.status_of(found.status) is some(:committed) {
+      return Salvage {
+        ..self,
+        cutoff: Cutoff { age: 0, offset: found.record.offset, ending: :clean },
+      }
+    }
+  }
+
+  self
+}
+
+// Whether a value is marked as live, though there's a later record with its key.
+fn Salvage.has_duplicates(self) -> Bool fails Unusable | ChipFailed {
+  lenient = Salvage { ..self, allow_loss: true }
+  for age in 0..@ring.used {
+    for verdict in lenient.verdicts(age) {
+      if verdict is :replaced(_) { return true }
+    }
+  }
+
+  false
+}
+
+fn Salvage.has_later(self, age: Size, earlier: Record) -> Bool fails ChipFailed {
+  for later_age in reverse 0..age + 1 {
+    for found in @records(later_age) {
+      is_later = later_age < age or found.record.offset > earlier.offset
+      if is_later and found.record.header.key == earlier.header.key { return true }
+    }
+  }
+
+  false
 }
 
 // Damage can pass for the end of a sector's records. A retired one with no replacement gives it
@@ -40,13 +104,20 @@ pub fn Salvage.check_nothing_is_hidden(self) fails Unusable | ChipFailed {
 
 // The records of the sector that was the head this many turns ago.
 fn Salvage.records(self, age: Size) -> Mending fails ChipFailed {
-  is_readable = @ring.is_readable(age)
+  (end, ending) = if not @ring.is_readable(age) {
+    (ring.header_size, Ending.damaged)
+  } else if @cutoff is some(cutoff) and cutoff.age == age {
+    (cutoff.offset, cutoff.ending)
+  } else {
+    (@ring.geometry.sector_size, Ending.clean)
+  }
+
   Mending {
     sector: @ring.behind_head(age),
     offset: ring.header_size,
-    end: if is_readable { @ring.geometry.sector_size } else { ring.header_size },
+    end,
     may_hold_group: age == 0 and @group_start is not none,
-    ending: if is_readable { :clean } else { :damaged },
+    ending,
   }
 }
 

@@ -326,3 +326,86 @@ test "records that have been blanked are missed, if they had replaced others" {
   expect_needs_consent(chip)
   expect_repairs_keep(chip, allow_loss: true, kept: numbered(1, 2))
 }
+
+// After these saves, a group that would make 0 to 2 all 7 is whole, but hasn't been committed.
+fn chip_with_abandoned_group(saves: [(u16, Int)]) -> Chip {
+  var chip = chip_after(saves)
+  var settings = with Flash = edit chip { Settings.open() }
+  chip.cut_power_after(2, :nothing)  // The records take two writes.
+  with Flash = edit chip {
+    expect settings.save_group([
+      :set(0, :int(7)),
+      :set(1, :int(7)),
+      :set(2, :int(7)),
+    ]) fails ChipFailed {}
+  }
+
+  chip.restore_power()
+  chip
+}
+
+test "damage to the status of a group that never counted doesn't bring it to life" {
+  var chip = chip_with_abandoned_group(numbered(0, 1))
+  is_saved_again = each(false, true)
+  if is_saved_again {
+    with Flash = edit chip {
+      var settings = Settings.open()
+      settings.save(0, :int(5))
+    }
+  }
+
+  // Each of these is one flipped bit away from applied or retired.
+  fill(edit chip, 56, 57, each(0x00, 0x81, 0x60, 0xe1, 0xc0))
+  expect_needs_consent(chip)
+  expect_repairs_keep(chip, allow_loss: true, kept: [
+    (0, if is_saved_again { 5 } else { 0 }),
+    (1, 1),
+  ])
+}
+
+test "nor does it if the group's settings were all new" {
+  var chip = chip_with_abandoned_group([])
+  fill(edit chip, 24, 25, 0)
+  expect_needs_consent(chip)
+  expect_repairs_keep(chip, allow_loss: true, kept: [])
+}
+
+// This is README.md's limit, and why a repair can't do better.
+test "a group that never counted can be damaged into one that did, with a flipped bit" {
+  var abandoned = chip_with_abandoned_group([]), counted_group = chip_after([])
+  with Flash = edit abandoned {
+    var settings = Settings.open()
+    settings.save(0, :int(5))
+  }
+
+  with Flash = edit counted_group {
+    var settings = Settings.open()
+    settings.save_group([:set(0, :int(7)), :set(1, :int(7)), :set(2, :int(7))])
+    Flash.program(0, 255, [0x7f])  // This sends the next save to the next sector.
+    settings = Settings.open()
+    settings.save(0, :int(5))
+  }
+
+  fill(edit abandoned, 24, 25, 0)
+  counted_group.flip_bits(24, 0x80)
+  expect abandoned.bytes[..255] == counted_group.bytes[..255]
+  expect abandoned.bytes[256..] == counted_group.bytes[256..]
+}
+
+test "a zeroed status inside a committed group costs the same, wherever the power fails" {
+  var chip = chip_after([(0, 0)])
+  var settings = with Flash = edit chip { Settings.open() }
+  chip.cut_power_after(3, :nothing)  // The third write is the commit.
+  with Flash = edit chip {
+    expect settings.save_group([
+      :set(0, :int(7)),
+      :set(1, :int(7)),
+      :set(2, :int(7)),
+    ]) fails ChipFailed {}
+  }
+
+  chip.restore_power()
+  fill(edit chip, 56, 57, 0)
+  expect_needs_consent(chip)
+  expect_repairs_keep(chip, allow_loss: true, kept: [(0, 0)])
+}

@@ -89,8 +89,8 @@ fn Found.is_all_of(self, outcome: Contents) -> Bool {
 }
 
 // Repairs the chip and returns what was kept, or none if it's refused. Copies of it are repaired
-// with power cuts, which have to end the same way.
-fn repair(edit chip: Chip, allow_loss: Bool, edit rng: random.Rng) -> Found? {
+// with power cuts, which have to end the same way. Those may leave damage that startup can't see.
+fn repair(edit chip: Chip, allow_loss: Bool, edit rng: random.Rng, is_disguised: Bool = false) -> Found? {
   damaged = copy chip
   kept = repair_once(edit chip, allow_loss) catch Unusable.damaged {
     var opened = copy damaged
@@ -112,7 +112,7 @@ fn repair(edit chip: Chip, allow_loss: Bool, edit rng: random.Rng) -> Found? {
     }
 
     expect repair_once(edit cut, allow_loss) == kept
-    expect_flip_is_repaired(cut, kept, edit rng)
+    if not is_disguised { expect_flip_is_repaired(cut, kept, edit rng) }
   }
 
   kept
@@ -191,20 +191,45 @@ fn is_damaged(chip: Chip) -> Bool {
   false
 }
 
-// This is README.md's limit. Apart from one flipped bit, the damage begins by making a record's
-// status look as if its commit had been cut short.
-fn ends_records_early(healthy: Chip, damaged: Chip, first_damaged: Int) -> Bool {
-  var at = first_damaged / sector_size * sector_size
-  end = at + sector_size
-  var flips = flips_between(healthy, damaged, at + 1, at + 24)
-  at += 24
-  while flips <= 1 and at + 8 <= end and (healthy.bytes[at] & 0x07).count_ones() < 2 {
-    if (damaged.bytes[at] & 0x7f).count_ones() >= 5 { return true }
-    flips = flips_between(healthy, damaged, at + 1, at + 8)
-    at += 8 + Int(healthy.bytes.load_le16(at + 3) & 0xfff)
+// The address of each record that counts in a sector, and last the one where they end.
+fn record_addresses(chip: Chip, sector: Int) -> List<Int> {
+  var at = sector * sector_size + 24
+  var addresses: List<Int> = [at]
+  while at + 8 <= (sector + 1) * sector_size and (chip.bytes[at] & 0x07).count_ones() < 2 {
+    at += 8 + Int(chip.bytes.load_le16(at + 3) & 0xfff)
+    addresses.push(at)
   }
 
-  false
+  addresses
+}
+
+// These are README.md's limits.
+type Disguise =
+  | ends_records   // A record's status now looks as if its commit had been cut short.
+  | splits_group   // The same, inside a group that's committed and hasn't been applied.
+  | revives_group  // The status of a group that never counted now looks like a true record's.
+
+// Apart from one flipped bit in each header, the damage has to begin with the disguise.
+fn disguise_of(healthy: Chip, damaged: Chip, sector: Int) -> Disguise? {
+  base = sector * sector_size
+  var flips = flips_between(healthy, damaged, base + 1, base + 24), is_in_group = false
+  for at in record_addresses(healthy, sector) {
+    if flips > 1 or at + 8 > base + sector_size { break }
+    flips = flips_between(healthy, damaged, at + 1, at + 8)
+    if (healthy.bytes[at] & 0x07).count_ones() >= 2 {
+      is_written = healthy.bytes.load_le64(at) != u64.max_value()
+      if is_written and flips <= 1 and (damaged.bytes[at] & 0x07).count_ones() < 2 {
+        return :revives_group
+      }
+    } else if damaged.bytes[at] != healthy.bytes[at]
+        and (damaged.bytes[at] & 0x7f).count_ones() >= 5 {
+      return if is_in_group { :splits_group } else { :ends_records }
+    }
+
+    if (healthy.bytes[at] & 0x18) != 0 { is_in_group = true }
+  }
+
+  none
 }
 
 fn flips_between(healthy: Chip, damaged: Chip, start: Int, end: Int) -> Int {
@@ -247,9 +272,11 @@ test "worse damage in a sector needs consent, and spares the settings elsewhere"
       .filled_by(chip.bytes.size, n => n)
       .find_where(n => chip.bytes[n] != history.chip.bytes[n])
 
+    disguise = disguise_of(history.chip, chip, first_damaged / sector_size)
+    if disguise is some(:splits_group | :revives_group) { continue }
     damaged = copy chip
-    if repair(edit chip, false, edit rng) is some(kept) {
-      may_hide = ends_records_early(history.chip, damaged, first_damaged)
+    may_hide = disguise is some(:ends_records)
+    if repair(edit chip, false, edit rng, may_hide) is some(kept) {
       expect history.outcomes.any(outcome => {
         if may_hide { kept.is_part_of(outcome) } else { kept.is_all_of(outcome) }
       })
@@ -257,7 +284,7 @@ test "worse damage in a sector needs consent, and spares the settings elsewhere"
       continue
     }
 
-    kept = try repair(edit chip, true, edit rng)
+    kept = try repair(edit chip, true, edit rng, may_hide)
     expect history.outcomes.any(outcome => kept.is_part_of(outcome))
     [saved] = history.outcomes else continue
     for key, _ in saved {
