@@ -63,6 +63,13 @@ pub fn Mending.unapplied_group(self) -> Mended? fails ChipFailed {
   if records.ending is :clean { group } else { none }
 }
 
+// Whether the record that was just read may be where the damage begins. A header that's passed its
+// check by chance may have any size, which could leave the settings too large to open.
+pub fn Mending.casts_doubt_on(self, latest: Record) -> Bool fails ChipFailed {
+  var rest = copy self
+  rest.next() is none and rest.ending is :damaged and not is_confirmed(latest)
+}
+
 // Reads one record, without looking beyond it.
 fn Mending.step(edit self) -> Mended? fails ChipFailed {
   if @end - @offset < record.header_size { return none }
@@ -91,8 +98,15 @@ fn Mending.mend(self, word: u64) -> Mended? fails ChipFailed {
 }
 
 fn Mending.record_of(self, header: Header) -> Record? {
-  if header.span() > @end - @offset { return none }
+  if header.span() > @end - @offset or not has_possible_size(header) { return none }
   Record { sector: @sector, offset: @offset, header }
+}
+
+fn has_possible_size(header: Header) -> Bool {
+  (header.kind, header.size) is (:removal, 0)
+    | (:flag, 1)
+    | (:int | :float, 8)
+    | (:text | :bytes, _)
 }
 
 // Says what to make of a word that isn't a record's header.
@@ -103,7 +117,7 @@ fn Mending.ending_at(self, word: u64) -> Ending fails ChipFailed {
   if after_status.is_rest_blank() { return :clean }
 
   // Behind a torn commit, the group is whole, and nothing has been retired from it.
-  if is_near(status, :committed) or (~status & ~Status.committed.byte) == 0 { return :damaged }
+  if not record.is_flipped_torn_commit(status) { return :damaged }
   header = Header.decode(as_applied(word)) else return :damaged
   first = @record_of(header) else return :damaged
   if not first.is_intact() { return :damaged }

@@ -30,6 +30,10 @@ test "a flipped status leaves it to the later records to say whether a value is 
   expect read_back([header_of(1, :retired).encode() ^ bit]) is ([(1, :doubtful | :retired)], :clean)
 }
 
+test "a flag of another size isn't a record" {
+  expect read_back([Header { ..header_of(1), kind: :flag }.encode()]) == ([], :damaged)
+}
+
 test "a group that's committed counts only if it's whole" {
   first = header_of(1, :committed).encode()
   expect read_back([first, header_of(2).encode()]) == ([(1, :committed), (2, :applied)], :clean)
@@ -42,6 +46,7 @@ test "a torn commit with a flipped bit hides its group, if that's all that it ca
   expect read_back([torn, header_of(2).encode()]) == ([], :torn_commit)
   expect read_back([torn, header_of(2, :retired).encode()]) == ([], :damaged)
   expect read_back([torn ^ 0x300]) == ([], :damaged)
+  expect read_back([header_of(1, :uncommitted).encode() ^ 0xc5]) == ([], :damaged)
 }
 
 // The checks are linear, so what holds of one header holds of all, while its size is unchanged.

@@ -106,6 +106,14 @@ pub fn settled(byte: u8, is_committed: Bool) -> u8 {
   if has_begun_commit { byte & ~abandoned_bit } else { byte }
 }
 
+// Whether this is a commit that got as far as one bit, and has had one of the later marks' bits
+// flip.
+pub fn is_flipped_torn_commit(byte: u8) -> Bool {
+  commit_bits = ~Status.committed.byte
+  (~byte & commit_bits).count_ones() == 1
+    and (~byte & ~commit_bits & ~abandoned_bit).count_ones() == 1
+}
+
 table kind_of(number: u8) -> Kind? {
   0    => :removal
   1    => :flag

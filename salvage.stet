@@ -168,7 +168,7 @@ pub Verdicts is Iterator {
         :retired => false
       }
 
-      if is_sure { return :current(found.record) }
+      if is_sure and not @records.casts_doubt_on(found.record) { return :current(found.record) }
       if not @salvage.allow_loss { fail Unusable.damaged }
     }
 

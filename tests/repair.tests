@@ -409,3 +409,20 @@ test "a zeroed status inside a committed group costs the same, wherever the powe
   expect_needs_consent(chip)
   expect_repairs_keep(chip, allow_loss: true, kept: [(0, 0)])
 }
+
+test "a damaged size that passes its header's check doesn't get a repair refused" {
+  var chip = chip_after(numbered(1, 1))
+  with Flash = edit chip {
+    var settings = Settings.open()
+    settings.save(2, :bytes([0; 8]))
+    for n in 1..=20 { settings.save(0, :int(n)) }
+  }
+
+  // Setting 2 now takes up 72 bytes, and one of these checks fits that.
+  fill(edit chip, 43, 44, 64)
+  fill(edit chip, 47, 48, u8(each(0..256)))
+  with Flash = edit chip {
+    var settings = Settings.repair(allow_loss: true)
+    expect settings.get_int(0) == 20 and settings.get_int(1) == 1
+  }
+}

@@ -90,7 +90,12 @@ fn Found.is_all_of(self, outcome: Contents) -> Bool {
 
 // Repairs the chip and returns what was kept, or none if it's refused. Copies of it are repaired
 // with power cuts, which have to end the same way. Those may leave damage that startup can't see.
-fn repair(edit chip: Chip, allow_loss: Bool, edit rng: random.Rng, is_disguised: Bool = false) -> Found? {
+fn repair(
+  edit chip: Chip,
+  allow_loss: Bool,
+  edit rng: random.Rng,
+  is_disguised: Bool = false,
+) -> Found? {
   damaged = copy chip
   kept = repair_once(edit chip, allow_loss) catch Unusable.damaged {
     var opened = copy damaged
@@ -112,7 +117,9 @@ fn repair(edit chip: Chip, allow_loss: Bool, edit rng: random.Rng, is_disguised:
     }
 
     expect repair_once(edit cut, allow_loss) == kept
-    if not is_disguised { expect_flip_is_repaired(cut, kept, edit rng) }
+
+    // A damaged value that it hasn't rewritten may not bear out its own header.
+    if not is_disguised and kept.damaged.is_empty() { expect_flip_is_repaired(cut, kept, edit rng) }
   }
 
   kept
