@@ -42,6 +42,9 @@ pub fn recover(geometry: Geometry) -> Recovery? fails ChipFailed {
 
   // This is also what's left if a format was cut short in its erases, and then lost its header.
   if oldest is :lost and may_have_turned { return :unknown(ring.after_format()) }
+
+  // A repair makes the lost turns again. If it were cut short, it would then meet that header.
+  if is_headless and ring.has_distant_successor() { return :unknown(ring.after_format()) }
   if is_headless { :headless(ring) } else { :current(ring) }
 }
 
@@ -136,6 +139,17 @@ fn Ring.has_handed_over(self, next: Ring) -> Bool fails ChipFailed {
   Flash.read(next.head, 0, edit status)
   marks = if next.sequence == @sequence + 1 { closing_bits } else { confirmed_bit }
   (status[0] & marks) == 0
+}
+
+// Whether a header that's past mending follows on from this one, with lost ones between.
+fn Ring.has_distant_successor(self) -> Bool fails ChipFailed {
+  var later = copy self
+  for _ in 1..@geometry.sector_count {
+    later = later.after_turn()
+    if later.successor() is some(next) and later.has_handed_over(next) { return true }
+  }
+
+  false
 }
 
 fn Ring.has_first_record(self) -> Bool fails ChipFailed {

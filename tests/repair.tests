@@ -426,3 +426,17 @@ test "a damaged size that passes its header's check doesn't get a repair refused
     expect settings.get_int(0) == 20 and settings.get_int(1) == 1
   }
 }
+
+test "a repair ends the same after a cut, with a damaged header beyond a lost one" {
+  var chip = Chip.new(5, 256)
+  with Flash = edit chip {
+    var settings = Settings.format()
+    for (key, value) in numbered(1, 1) + counted(1, 45) { settings.save(key, :int(value)) }
+  }
+
+  fill(edit chip, 256, 512, 0)
+  chip.flip_bits(512 + 20, 0xff)
+  fill(edit chip, 768, 1024, 0)
+  expect_needs_consent(chip)
+  expect_repairs_keep(chip, allow_loss: true, kept: [])
+}

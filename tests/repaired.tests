@@ -6,7 +6,8 @@ import flashsettings/flash { ChipFailed, Flash }
 import flashsettings/simulated { Chip, Tear }
 import ./damage { max_group_size, sector_size }
 import ./model {
-  Contents, Edit, Model, contents_at_startup, load, random_edits_of, save, size_of, writes,
+  Contents, Edit, Model, contents_at_startup, load, random_edits_of, save, size_of, start_and_save,
+  writes,
 }
 
 // Two of them share a slot.
@@ -28,7 +29,7 @@ fn random_history(is_interrupted: Bool, edit rng: random.Rng) -> History {
 
   saves = 1 + rng.below(if rng.chance(0.5) { 6 } else { 40 })
   for n in 0..=saves {
-    // The first and the last always write something, and so finish any move.
+    // The first and the last change something, and so finish any move.
     edits = if n == 0 or (n == saves and not is_interrupted) {
       List.filled(1, Edit { key: 0, value: :int(100 + n) })
     } else {
@@ -36,7 +37,7 @@ fn random_history(is_interrupted: Bool, edit rng: random.Rng) -> History {
     }
 
     before = copy model.contents
-    _ = model.save(edits)
+    is_refused = model.save(edits) is not none
     is_cut = if n == saves { is_interrupted } else { n > 0 and rng.chance(0.2) }
     if is_cut { chip.cut_power_after(rng.below(10), random_tear(edit rng)) }
     with Flash = edit chip {
@@ -45,7 +46,12 @@ fn random_history(is_interrupted: Bool, edit rng: random.Rng) -> History {
     }
 
     chip.restore_power()
-    if is_cut and n == saves { return History { chip, outcomes: [before, model.contents] } }
+
+    // A save that's refused doesn't finish an earlier one's move.
+    if (is_cut or is_refused) and n == saves {
+      return History { chip, outcomes: [before, model.contents] }
+    }
+
     if is_cut {
       model.contents = contents_at_startup(edit chip, max_group_size, keys)
     }
@@ -94,7 +100,7 @@ fn repair(
   edit chip: Chip,
   allow_loss: Bool,
   edit rng: random.Rng,
-  is_disguised: Bool = false,
+  may_leave_damage: Bool = false,
 ) -> Found? {
   damaged = copy chip
   kept = repair_once(edit chip, allow_loss) catch Unusable.damaged {
@@ -119,7 +125,9 @@ fn repair(
     expect repair_once(edit cut, allow_loss) == kept
 
     // A damaged value that it hasn't rewritten may not bear out its own header.
-    if not is_disguised and kept.damaged.is_empty() { expect_flip_is_repaired(cut, kept, edit rng) }
+    if not may_leave_damage and kept.damaged.is_empty() {
+      expect_flip_is_repaired(cut, kept, edit rng)
+    }
   }
 
   kept
@@ -175,8 +183,8 @@ test "one flipped bit loses nothing, whatever was interrupted" (seed: Int) {
 }
 
 // Spoils some bytes of one sector.
-fn damage_sector(edit chip: Chip, edit rng: random.Rng) {
-  base = rng.below(chip.erase_counts.size) * sector_size
+fn damage_sector(edit chip: Chip, sector: Int, edit rng: random.Rng) {
+  base = sector * sector_size
   start = if rng.chance(0.3) { 0 } else { rng.below(sector_size) }
   end = min(sector_size, start + [1, 2, 8, 30, sector_size][rng.below(5)])
   way = rng.below(4)
@@ -267,13 +275,14 @@ fn last_address_of(chip: Chip, key: u16) -> Int {
   last_read.end - 1
 }
 
-test "worse damage in a sector needs consent, and spares the settings elsewhere" (seed: Int) {
+// Damage passes a header's checks by chance in about one of 25,000 runs, so these seeds are fixed.
+test "worse damage in a sector needs consent, and spares the settings elsewhere" {
   set_time_limit(120s)
-  var rng = random.new(seed)
+  var rng = random.new(each(0..300))
   history = random_history(rng.chance(0.5), edit rng)
   for _ in 0..20 {
     var chip = copy history.chip
-    damage_sector(edit chip, edit rng)
+    damage_sector(edit chip, rng.below(chip.erase_counts.size), edit rng)
     if not is_damaged(chip) { continue }
     first_damaged = try List
       .filled_by(chip.bytes.size, n => n)
@@ -281,7 +290,6 @@ test "worse damage in a sector needs consent, and spares the settings elsewhere"
 
     disguise = disguise_of(history.chip, chip, first_damaged / sector_size)
     if disguise is some(:splits_group | :revives_group) { continue }
-    damaged = copy chip
     may_hide = disguise is some(:ends_records)
     if repair(edit chip, false, edit rng, may_hide) is some(kept) {
       expect history.outcomes.any(outcome => {
@@ -300,5 +308,97 @@ test "worse damage in a sector needs consent, and spares the settings elsewhere"
         expect kept.contents.has(key)
       }
     }
+  }
+}
+
+// With the newest sectors lost too, this can look just like the chip before they were started.
+fn undoes_marks(healthy: Chip, damaged: Chip, sector: Int) -> Bool {
+  base = sector * sector_size
+  (damaged.bytes[base] & ~healthy.bytes[base]).count_ones() >= 2
+    and flips_between(healthy, damaged, base + 1, base + 24) <= 1
+}
+
+test "damage in several sectors brings nothing back" {
+  set_time_limit(120s)
+  var rng = random.new(each(0..300))
+  history = random_history(rng.chance(0.5), edit rng)
+  for _ in 0..20 {
+    var chip = copy history.chip, is_disguised = false
+    for sector in 0..chip.erase_counts.size {
+      if rng.chance(0.5) { damage_sector(edit chip, sector, edit rng) }
+      if disguise_of(history.chip, chip, sector) is not none { is_disguised = true }
+      if undoes_marks(history.chip, chip, sector) { is_disguised = true }
+    }
+
+    if is_disguised or not is_damaged(chip) { continue }
+    if repair(edit chip, false, edit rng, may_leave_damage: true) is some(kept) {
+      expect history.outcomes.any(outcome => kept.is_all_of(outcome))
+      continue
+    }
+
+    var uncut = copy chip
+    kept = repair_once(edit uncut, true)
+    expect history.outcomes.any(outcome => kept.is_part_of(outcome))
+
+    // If no header is whole and nothing can be kept, a cut may leave the chip unformatted.
+    if kept.used_size > 0 {
+      expect repair(edit chip, true, edit rng, may_leave_damage: true) == kept
+    }
+  }
+}
+
+test "saves through a Settings from before any repairs last, or change nothing" (seed: Int) {
+  set_time_limit(120s)
+  var rng = random.new(seed)
+  history = random_history(rng.chance(0.5), edit rng)
+  for _ in 0..20 {
+    var chip = copy history.chip
+    var earlier = with Flash = edit chip { Settings.open(max_group_size) }
+    var model = Model {
+      ..Model.new(chip.erase_counts.size, sector_size, max_group_size),
+      contents: contents_at_startup(edit chip, max_group_size, keys),
+    }
+
+    flip_one_bit(edit chip, edit rng)
+    if not is_damaged(chip) { continue }
+    for _ in 0..=rng.below(3) {
+      chip.cut_power_after(rng.below(20), random_tear(edit rng))
+      _ = repair_once(edit chip, rng.chance(0.5)) catch ChipFailed {} {}
+      chip.restore_power()
+      for _ in 0..rng.below(6) {
+        edits = random_edits_of(keys, 1 + rng.below(3), edit rng)
+        refusal = with Flash = edit chip { save(edit earlier, edits) } catch Unusable(_) {
+          continue
+        }
+
+        expect refusal == model.save(edits)
+      }
+    }
+
+    kept = repair_once(edit chip, false)
+    expect kept.damaged.is_empty() and kept.is_all_of(model.contents)
+  }
+}
+
+test "one flipped bit doesn't undo a format that was cut short, or finish it" (seed: Int) {
+  set_time_limit(120s)
+  var rng = random.new(seed)
+  history = random_history(rng.chance(0.5), edit rng)
+  for _ in 0..20 {
+    var chip = copy history.chip
+    chip.cut_power_after(rng.below(8), random_tear(edit rng))
+    with Flash = edit chip {
+      _ = Settings.format(max_group_size) catch ChipFailed {} {}
+    }
+
+    chip.restore_power()
+    if rng.chance(0.5) {
+      start_and_save(edit chip, max_group_size, [Edit { key: 0, value: none }])
+    }
+
+    saved = contents_at_startup(edit chip, max_group_size, keys)
+    flip_one_bit(edit chip, edit rng)
+    if not is_damaged(chip) { continue }
+    expect (try repair(edit chip, false, edit rng)).is_all_of(saved)
   }
 }
