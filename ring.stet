@@ -63,10 +63,7 @@ pub fn Ring.open(geometry: Geometry) -> Ring fails Unusable | ChipFailed {
 
   // Any of these may mean that the real head has lost its header. Going on would bring back old
   // values.
-  if has_mark(ring.status, closed_bits) or has_mark(ring.status, emptied_bits) {
-    fail Unusable.damaged
-  }
-
+  if is_superseded(ring.status) { fail Unusable.damaged }
   if ring.successor() is not none { fail Unusable.damaged }
   for age in 1..ring.used {
     header = read_header(ring.behind_head(age)) else fail Unusable.damaged
@@ -99,6 +96,7 @@ pub fn Ring.check_is_current(edit self) fails Unusable | ChipFailed {
   differences = @differences_from(bytes)
   if differences == 1 { fail Unusable.damaged }
   if differences > 1 { fail Unusable.reformatted }
+  if is_superseded(bytes[0]) { fail Unusable.damaged }
 
   // A format that stopped before its header has left what an interrupted turn would.
   if (bytes[0] & closing_bit) == 0 { @status &= ~closing_bit }
@@ -322,6 +320,11 @@ fn Header.ring_at(self, head: Size) -> Ring? {
 }
 
 fn has_mark(status: u8, bits: u8) -> Bool { (~status & bits).count_ones() >= 2 }
+
+// Whether a status says that a later sector has taken over.
+fn is_superseded(status: u8) -> Bool {
+  has_mark(status, closed_bits) or has_mark(status, emptied_bits)
+}
 
 // Whether a sector that's been the head still needs some of these bits cleared. If its closing bits
 // are set, an erase has reached it, and it mustn't be written to.

@@ -440,3 +440,10 @@ test "a repair ends the same after a cut, with a damaged header beyond a lost on
   expect_needs_consent(chip)
   expect_repairs_keep(chip, allow_loss: true, kept: [])
 }
+
+test "an earlier Settings doesn't append to a head that a repair will take for emptied" {
+  var chip = chip_after(numbered(1, 2))
+  var earlier = with Flash = edit chip { Settings.open() }
+  chip.flip_bits(0, 0xc0)
+  with Flash = edit chip { expect earlier.save(2, :int(5)) fails Unusable.damaged }
+}
