@@ -59,6 +59,16 @@ pub fn Settings.open(max_group_size: Size? = none) -> Settings fails Refusal | U
 // may then fail to save, and its reads are out of date.
 pub fn Settings.repair(max_group_size: Size? = none, allow_loss: Bool = false) -> Settings
     fails Refusal | Unusable | ChipFailed uses Flash {
+  // It does no more than `open`, unless that finds damage, and it ends with a startup that
+  // succeeds.
+  claim never uses Flash.program except [Settings.open, repair.rewrite]
+  claim never uses Flash.erase except [repair.rewrite]
+  claim before repair.rewrite(_, _, may_lose) {
+    Settings.open(max_group_size) failed Unusable.damaged and may_lose == allow_loss
+  }
+
+  claim if succeeds { last Settings.open(max_group_size) returned _ }
+
   { return Settings.open(max_group_size) } catch Unusable.damaged {}
 
   geometry = Flash.geometry()

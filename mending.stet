@@ -33,6 +33,9 @@ pub data Mending {
 
 pub Mending is Iterator {
   fn next(edit self) -> Mended? fails ChipFailed uses Flash {
+    claim @end == old @end
+    claim if succeeds and result is not none { old @offset < @offset <= @end }
+
     start = @offset
     found = try @step()
     if record.status_of(found.status) is not none | some(:committed) { return found }

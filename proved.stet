@@ -14,6 +14,13 @@ pub fn start_up(edit chip: Chip, should_format: Bool, max_group_size: Size?) -> 
   }
 }
 
+pub fn repair(edit chip: Chip, max_group_size: Size?, allow_loss: Bool) -> Settings {
+  claim never allocates
+  claim terminates
+
+  with Flash = edit chip { Settings.repair(max_group_size, allow_loss) }
+}
+
 pub type Call =
   | save(u16, Value)
   | save_group([Change])

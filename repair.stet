@@ -15,6 +15,15 @@ import ./writer { Writer }
 
 pub fn rewrite(geometry: Geometry, limits: Limits, allow_loss: Bool)
     fails Refusal | Unusable | ChipFailed {
+  // Without consent, nothing is written or erased until every record has been judged strictly.
+  claim before Flash.program { allow_loss or has_vouched_for_all() }
+  claim before Flash.erase { allow_loss or has_vouched_for_all() }
+
+  // A refusal erases nothing. It writes nothing either, unless it comes from a later check, after a
+  // wipe.
+  claim if fails Refusal { Flash.erase never called }
+  claim if fails Refusal { Flash.program never called or wipe_false_starts called }
+
   recovery = ring.recover(geometry) else :unknown(ring_without_header(geometry))
   match recovery {
     :current(found) | :headless(found) => {
@@ -30,6 +39,12 @@ pub fn rewrite(geometry: Geometry, limits: Limits, allow_loss: Bool)
       if not allow_loss { fail Unusable.damaged }
       empty.start_afresh()
     }
+  }
+}
+
+spec fn has_vouched_for_all() -> Bool {
+  Salvage.check_nothing_is_hidden returned _ and any check_limits(salvaged, _) returned _ {
+    not salvaged.allow_loss and not salvaged.is_headless
   }
 }
 
@@ -68,6 +83,8 @@ fn check_limits(salvaged: Salvage, limits: Limits) fails Refusal | Unusable | Ch
   var kept_size = 0, largest = 0
   for age in 0..salvaged.ring.used {
     for verdict in salvaged.verdicts(age) {
+      decreases _rest.bytes_left()
+
       :current(found) = verdict else continue
       kept_size += found.header.span()
       largest = max(largest, found.header.span())
@@ -115,6 +132,8 @@ fn settle_head(salvaged: Salvage) fails Unusable | ChipFailed {
 fn move_current(salvaged: Salvage, age: Size, spare: Size) fails Unusable | ChipFailed {
   var moved = Writer.new(spare, ring.header_size)
   for verdict in salvaged.verdicts(age) {
+    decreases _rest.bytes_left()
+
     :current(found) = verdict else continue
     moved.add(mending.header_for_copy(found).encode().le_bytes())
     moved.add_from_flash(found.sector, found.value_offset(), found.header.size)

@@ -153,6 +153,21 @@ pub fn Salvage.verdicts(self, age: Size) -> Verdicts fails ChipFailed {
 
 pub Verdicts is Iterator {
   fn next(edit self) -> Verdict? fails Unusable | ChipFailed uses Flash {
+    // Without consent, a sector's verdicts never just stop at damage.
+    claim if succeeds and result is none and not @salvage.allow_loss {
+      @records.ending is not :damaged
+    }
+
+    // A record whose status says retired is never current, and nor is a removal.
+    claim if succeeds and result is some(:current(kept)) {
+      kept.header.kind is not :removal
+        and any Mending.next returned some(found) {
+          found.record == kept and found.standing is not :retired
+        }
+    }
+
+    claim if succeeds and result is not none { 0 <= @bytes_left() < (old self).bytes_left() }
+
     loop {
       if @records.offset >= @batch_end { @start_batch() }
       found = @records.next() else break
@@ -176,6 +191,8 @@ pub Verdicts is Iterator {
     none
   }
 }
+
+pub spec fn Verdicts.bytes_left(self) -> Int { @records.end - @records.offset }
 
 // Once the real group is applied, startup would take a status that's flipped to `committed` for
 // one.
