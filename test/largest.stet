@@ -1,4 +1,5 @@
-// Runs the most keys and the most sectors that the format allows through a reclaim and a restart.
+// Runs the most keys and the most sectors that the format allows through a reclaim, a restart and a
+// repair.
 
 import flashsettings { Change, Settings }
 import flashsettings/flash { Flash }
@@ -6,6 +7,15 @@ import flashsettings/simulated { Chip }
 
 fn confirm(holds: Bool, what: Str) {
   if not holds { panic("expected {what}") }
+}
+
+// Only one sector is spare, so at least one of these flips is in a header that startup needs.
+fn repair_flipped_bit(edit chip: Chip, sector_size: Size) -> Settings {
+  for sector in 0..2 { chip.flip_bits(sector * sector_size + 12, 0x01) }
+  before = chip.usage.erases
+  settings = with Flash = edit chip { Settings.repair() }
+  confirm(chip.usage.erases - before == chip.erase_counts.size - 1, "one round of reclaims")
+  settings
 }
 
 fn every_key() {
@@ -26,6 +36,11 @@ fn every_key() {
   }
 
   confirm(chip.erase_counts.all(count => count > 1), "every sector to have been reclaimed")
+  var repaired = repair_flipped_bit(edit chip, 1 << 20)
+  with Flash = edit chip {
+    confirm(repaired.used_size() == 0xffff * 16 + 8 + 4095, "every setting to be kept")
+    for key in 1..0x10000 by 1057 { confirm(repaired.get_int(u16(key)) == key, "a kept value") }
+  }
 }
 
 fn every_sector() {
@@ -39,6 +54,10 @@ fn every_sector() {
   }
 
   confirm(chip.erase_counts.all(count => count > 1), "every sector to have been reclaimed")
+  var repaired = repair_flipped_bit(edit chip, 128)
+  with Flash = edit chip {
+    confirm(repaired.get_int(1) == -1 and repaired.get_int(2) == 399_999, "both to be kept")
+  }
 }
 
 fn main() {
