@@ -10,8 +10,12 @@ const boot_count = 0
 const network_name = 1
 const network_password = 2
 
+// A repair that loses nothing comes first, and only a chip that's never been used is formatted.
 fn start_up() -> Settings {
-  Settings.open() catch Unusable.unformatted { Settings.format() }
+  (Settings.repair() catch Unusable.unformatted { Settings.format() }) catch Unusable.damaged {
+    Console.print("Some settings may have been lost")
+    Settings.repair(allow_loss: true)
+  }
 }
 
 fn text_of(edit settings: Settings, key: u16) -> Text {
