@@ -29,7 +29,7 @@ pub fn Salvage.of(ring: Ring, is_headless: Bool, allow_loss: Bool) -> Salvage
   if is_headless and not allow_loss { fail Unusable.damaged }
   var salvage = Salvage { ring, is_headless, allow_loss }
   salvage.group_start = salvage.find_group_start()
-  salvage.cutoff = salvage.find_false_start()
+  salvage.cutoff = salvage.find_false_start(salvage.without_pending_group().has_duplicates())
 
   // The cutoff may have hidden the group.
   salvage.group_start = salvage.find_group_start()
@@ -43,8 +43,7 @@ fn Salvage.find_group_start(self) -> Size? fails ChipFailed {
 // A group that never counted is hidden only by its first status, and damage to that can pass for a
 // flipped bit in a true record's. But such a group has retired nothing, and nothing has replaced
 // it. This returns the first status that may be one, in the newest sector that has any.
-fn Salvage.find_false_start(self) -> Cutoff? fails Unusable | ChipFailed {
-  has_duplicates = @without_pending_group().has_duplicates()
+fn Salvage.find_false_start(self, has_duplicates: Bool) -> Cutoff? fails ChipFailed {
   for age in 0..@ring.used {
     for found in @records(age) {
       if found.status == Status.applied.byte or found.status == Status.retired.byte { continue }
