@@ -1,7 +1,14 @@
 # Notes
 
 ## Open questions
-None.
+- An earlier `Settings` can't see worse damage among the newest sector's records without reading
+  more than a save may. So until a repair has marked that sector, as a refused one never does, a
+  save can land behind the damage, and `allow_loss` then gives it up. Is that exception to rule 8
+  all right?
+- `open` doesn't notice a flipped bit in a value, so `repair` doesn't rewrite the chip for one. If a
+  second bit then flips in that same record's header, and the value is text or bytes, the repair
+  needs `allow_loss`. Believing that header could lose a setting unasked, so rule 10 won. Is that
+  right?
 
 ## Rules that must always hold
 1. I read back what I last saved, with its type, however many restarts and reclaims came between.
@@ -16,11 +23,13 @@ None.
 7. Working memory is small and fixed, whatever the size of the chip or the number of settings. That
    includes the stack, whose limit is in README.md.
 8. A save or a removal that succeeded is there after a restart, even if it changed nothing. Through
-   a `Settings` from before a format, finished or not, it does that or fails and writes nothing. Through
-   one from before a repair, finished or not, it does that or fails and changes no setting.
+   a `Settings` from before a format, finished or not, it does that or fails and writes nothing.
+   Through one from before a repair, finished or not, it does that or fails and changes no setting.
 9. After a repair, a setting has the value that I last saved, reads as damaged, or isn't set. A
    value that I replaced or removed never comes back, and none appears that I didn't save.
 10. A repair loses no setting unless I allowed it, even if the power fails during it.
+
+Rules 9 and 10 can't cover the damage that README.md says can't be noticed.
 
 There's one exception to rules 3, 4 and 8. After `ChipFailed`, the next call may write the status
 bits that `open` would, even if it's then refused.
@@ -40,16 +49,13 @@ bits that `open` would, even if it's then refused.
 - A damaged value still counts toward the least `max_group_size` that `open` takes.
 - A damaged value spoils only its own setting, until it's saved again or removed. A damaged header
   makes `open` fail until `repair` or `format`. If it's the newest sector's, saves fail too.
-- Where `open` wouldn't fail as `:damaged`, `repair` does just what `open` does.
-- `repair` loses nothing to one flipped bit, even after an interrupted save or move.
-- A repair that's refused erases nothing, and writes no more than `open` would.
-- With `allow_loss`, if the damage is within one sector and no save or move was interrupted, `repair`
-  keeps each setting that lies in another sector, or wholly ahead of the first damaged byte. An
-  interrupted group may lose settings, but never mixes old values with new.
-- After a power cut during a repair, `open` reports damage or finds the repaired settings. The same
-  repair then ends as an uncut one would have.
-- A chip with no sector's header is `:damaged` if it holds a whole record, and else `:unformatted`.
-- A chip in an older format, "FS1" or "FS2", is `:damaged`, and a repair can keep nothing of it.
+- `repair` refuses a `max_group_size` as `open` does, going by the settings that it would keep.
+- A repair keeps nothing if it can't tell which sectors are out of date. That's so if the oldest is
+  lost while a move is interrupted, or if no header is left.
+- A repair that's cut short once `open` accepts the chip isn't resumed, and may be reported as an
+  interrupted move.
+- A chip with no whole sector header is `:damaged` if it holds a whole record, or a header with one
+  flipped bit whose move had begun. Otherwise it's `:unformatted`.
 - A flipped bit in blank flash loses nothing. A save that would cover it goes to the next sector.
 - A power cut during `format` leaves all of the old settings or none. If it leaves them all, startup
   may report an interrupted move. If it stopped one bit short of its header, and that bit flips
