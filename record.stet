@@ -150,9 +150,7 @@ fn quick_syndrome(word: u64) -> u8 {
   for position in 1..7 {
     invariant sum == syndrome(word & (0xff00_0000_0000_0000 | ((u64(1) << (8 * position)) - 1)))
 
-    spec done = word & (0xff00_0000_0000_0000 | ((u64(1) << (8 * position)) - 1))
     byte = u8.wrap(word >> (8 * position))
-    proof syndromes_add(done, u64(byte) << (8 * position))
     sum ^= shares[position - 1].of_byte[byte]
   }
 
