@@ -1,14 +1,7 @@
 # Notes
 
 ## Open questions
-- An earlier `Settings` can't see worse damage among the newest sector's records without reading
-  more than a save may. So until a repair has marked that sector, as a refused one never does, a
-  save can land behind the damage, and `allow_loss` then gives it up. Is that exception to rule 8
-  all right?
-- `open` doesn't notice a flipped bit in a value, so `repair` doesn't rewrite the chip for one. If a
-  second bit then flips in that same record's header, and the value is text or bytes, the repair
-  needs `allow_loss`. Believing that header could lose a setting unasked, so rule 10 won. Is that
-  right?
+None.
 
 ## Rules that must always hold
 1. I read back what I last saved, with its type, however many restarts and reclaims came between.
@@ -28,11 +21,19 @@
 9. After a repair, a setting has the value that I last saved, reads as damaged, or isn't set. A
    value that I replaced or removed never comes back, and none appears that I didn't save.
 10. A repair loses no setting unless I allowed it, even if the power fails during it.
+11. Once `remove_range` has succeeded, no key in its range is set until I save it again.
+12. `remove_range` never changes a setting outside its range.
 
-Rules 9 and 10 can't cover the damage that README.md says can't be noticed.
+A `remove_range` counts as saving one group, in all of these rules. One call is enough, whatever the
+range holds, and it writes nothing if no key in the range is set.
+
+Rules 9 to 12 can't cover the damage that README.md says can't be noticed.
 
 There's one exception to rules 3, 4 and 8. After `ChipFailed`, the next call may write the status
 bits that `open` would, even if it's then refused.
+
+Rule 8 has another. Until a repair has marked the newest sector, a save through an earlier
+`Settings` may land behind worse damage that it can't see, and `allow_loss` may then give it up.
 
 ## Other rules
 - Firmware doesn't go back to its old sector size or count after a format was cut short.
@@ -49,13 +50,17 @@ bits that `open` would, even if it's then refused.
 - A damaged value still counts toward the least `max_group_size` that `open` takes.
 - A damaged value spoils only its own setting, until it's saved again or removed. A damaged header
   makes `open` fail until `repair` or `format`. If it's the newest sector's, saves fail too.
+- If a record's text or bytes are already damaged, a second flipped bit in that record may need
+  `allow_loss`.
+- `remove_range` reads every record's header, so it reports a damaged one even outside its range.
+  If `first` is above `last`, it only checks the chip as an empty group would.
 - `repair` refuses a `max_group_size` as `open` does, going by the settings that it would keep.
 - A repair keeps nothing if it can't tell which sectors are out of date. That's so if the oldest is
   lost while a move is interrupted, or if no header is left.
 - A repair that's cut short once `open` accepts the chip isn't resumed, and may be reported as an
   interrupted move.
-- A chip with no whole sector header is `:damaged` if it holds a whole record, or a header with one
-  flipped bit whose move had begun. Otherwise it's `:unformatted`.
+- A chip with no whole sector header is `:damaged` if it holds a whole record, a header in an older
+  format, or one with a flipped bit whose move had begun. Otherwise it's `:unformatted`.
 - A flipped bit in blank flash loses nothing. A save that would cover it goes to the next sector.
 - A power cut during `format` leaves all of the old settings or none. If it leaves them all, startup
   may report an interrupted move. If it stopped one bit short of its header, and that bit flips
