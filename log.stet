@@ -207,7 +207,7 @@ pub fn Log.find(edit self, key: u16, coming: [Change] = []) -> Record? fails Unu
   claim if succeeds and result is some(found) {
     found.header.key == key
       and found.header.status is :applied
-      and found.header.kind is not :removal
+      and found.header.kind is not :removal | :range_removal(_)
   }
 
   claim every image: List<List<u8>> {
@@ -574,7 +574,7 @@ fn Log.turn(edit self) -> Int fails Unusable | ChipFailed {
     Writer.finish never called
       and last Scan.next returned some(found)
       and found.header.status is :applied
-      and found.header.kind is not :removal
+      and found.header.kind is not :removal | :range_removal(_)
       and sector == found.sector
       and offset == found.offset
   }

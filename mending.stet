@@ -106,7 +106,7 @@ fn Mending.record_of(self, header: Header) -> Record? {
 }
 
 fn has_possible_size(header: Header) -> Bool {
-  (header.kind, header.size) is (:removal, 0)
+  (header.kind, header.size) is (:removal | :range_removal(_), 0)
     | (:flag, 1)
     | (:int | :float, 8)
     | (:text | :bytes, _)

@@ -49,8 +49,8 @@ test "a torn commit with a flipped bit hides its group, if that's all that it ca
   expect read_back([header_of(1, :uncommitted).encode() ^ 0xc5]) == ([], :damaged)
 }
 
-// The checks are linear, so what holds of one header holds of all, while its size is unchanged.
-test "damage to one byte or to three bits never passes for one flipped bit" {
+// Every way to damage one byte or three bits of a header, after its status.
+fn small_damages() -> List<u64> {
   var damages = List<u64>()
   for position in 1..8 {
     for flips in u64(1)..256 { damages.push(flips << (8 * position)) }
@@ -62,9 +62,22 @@ test "damage to one byte or to three bits never passes for one flipped bit" {
     }
   }
 
+  damages
+}
+
+// The checks are linear, so what holds of one header holds of all, while its size is unchanged.
+test "damage to one byte or to three bits never passes for one flipped bit" {
   header = header_of(1)
-  for damage in damages {
+  for damage in small_damages() {
     mended = Header.mend(header.encode() ^ damage) else continue
     expect mended == header or not is_explained(header, mended.checksum ^ header.checksum)
+  }
+}
+
+test "nor does it turn one range into another" {
+  header = Header { ..header_of(100), kind: :range_removal(200), size: 0, checksum: 0xffff }
+  for damage in small_damages() {
+    mended = Header.mend(header.encode() ^ damage) else continue
+    expect mended == header or mended.kind is not :range_removal(_)
   }
 }

@@ -6,6 +6,10 @@
 //
 // The CRC-8 says which bit of a header has flipped. Worse damage can pass for one flip, but then
 // the digest comes out wrong, and the value fails its checksum.
+//
+// A record may also say that every key from its own to a last one was removed. That has no value,
+// so it fits in the smallest group. The last key takes the place of the value's CRC, and a digest
+// of both keys takes that of the size.
 
 import crc
 
@@ -14,8 +18,10 @@ pub const max_value_size = 0xfff
 
 pub type ValueSize = Int where 0 <= it <= max_value_size
 
-// A kind is stored as its position here, so new ones go at the end.
-pub type Kind = removal | flag | int | float | text | bytes
+// A range removal holds its last key.
+pub type Kind = removal | flag | int | float | text | bytes | range_removal(u16)
+
+pub fn Kind.is_removal(self) -> Bool { self is :removal | :range_removal(_) }
 
 // A record's status byte, which only ever loses bits.
 //
@@ -38,6 +44,7 @@ pub table Status | byte: u8 {
 const abandoned_bit: u8 = 0x80
 
 pub data Header { status: Status, key: u16, kind: Kind, size: ValueSize, checksum: u16 }
+  where kind is not :range_removal(_) or (size == 0 and checksum == empty_checksum)
 
 // The bytes that the record takes up.
 pub fn Header.span(self) -> Size { header_size + @size }
@@ -45,21 +52,30 @@ pub fn Header.span(self) -> Size { header_size + @size }
 pub fn Header.encode(self) -> u64 {
   claim result.le_bytes()[0] == @status.byte
 
-  label = u32(@key) | u32(@size) << 16 | u32(Int(@kind)) << 28
-  fields = u64(label) | u64(@checksum ^ digest(label)) << 32
+  (size_bits, checksum_bits) = if @kind is :range_removal(last) {
+    (range_digest(@key, last), last)
+  } else {
+    (@size, @checksum)
+  }
+
+  label = u32(@key) | u32(size_bits) << 16 | number_of(@kind) << 28
+  fields = u64(label) | u64(checksum_bits ^ digest(label)) << 32
   u64(@status.byte) | fields << 8 | u64(syndrome(fields << 8) ^ intact_syndrome) << 56
 }
 
 // Returns none if the word isn't a header that `encode` and later marks could have made.
 pub fn Header.decode(word: u64) -> Header? {
   if quick_syndrome(word) != intact_syndrome { return none }
-  Header {
-    status: try status_of(u8.wrap(word)),
-    key: u16.wrap(word >> 8),
-    size: Int((word >> 24) & 0xfff),
-    kind: try kind_of(u8((word >> 36) & 0xf)),
-    checksum: u16.wrap(word >> 40) ^ digest(u32.wrap(word >> 8)),
-  }
+  status = try status_of(u8.wrap(word))
+  key = u16.wrap(word >> 8)
+  size_bits = Int((word >> 24) & 0xfff)
+  checksum_bits = u16.wrap(word >> 40) ^ digest(u32.wrap(word >> 8))
+  kind = try kind_of(u8((word >> 36) & 0xf), last: checksum_bits)
+  :range_removal(last) = kind
+    else return Header { status, key, kind, size: size_bits, checksum: checksum_bits }
+
+  if size_bits != range_digest(key, last) { return none }
+  Header { status, key, kind, size: 0, checksum: empty_checksum }
 }
 
 // Returns the header that this word was, if one bit after its status has flipped since.
@@ -114,19 +130,36 @@ pub fn is_flipped_torn_commit(byte: u8) -> Bool {
     and (~byte & ~commit_bits & ~abandoned_bit).count_ones() == 1
 }
 
-table kind_of(number: u8) -> Kind? {
-  0    => :removal
-  1    => :flag
-  2    => :int
-  3    => :float
-  4    => :text
-  5    => :bytes
-  else => none
+table number_of(kind: Kind) -> u32 {
+  :removal          => 0
+  :flag             => 1
+  :int              => 2
+  :float            => 3
+  :text             => 4
+  :bytes            => 5
+  :range_removal(_) => 6
+}
+
+table kind_of(number: u8, last: u16) -> Kind? {
+  0 | _ => :removal
+  1 | _ => :flag
+  2 | _ => :int
+  3 | _ => :float
+  4 | _ => :text
+  5 | _ => :bytes
+  6 | _ => :range_removal(last)
+  _ | _ => none
 }
 
 // With these rotations, damage to one byte or to three bits of a header never passes for one flip.
 fn digest(label: u32) -> u16 {
   u16.wrap(label ^ label.rotate_right(13) ^ label.rotate_right(24))
+}
+
+// With these, the same damage never makes one range pass for another with a flipped bit.
+fn range_digest(first: u16, last: u16) -> ValueSize {
+  keys = u32(first) | u32(last) << 16
+  Int((keys ^ keys.rotate_right(12) ^ keys.rotate_right(20)) & 0xfff)
 }
 
 // It isn't 0, so that a header of zeros doesn't pass.
@@ -169,7 +202,9 @@ const shares: List<Shares> = List.filled_by(6, n => Shares.at(n + 1))
 
 const crc16 = crc.Crc.of(0x8408)  // The catalog calls it CRC-16/MCRF4XX.
 
-pub fn checksum(value: [u8]) -> u16 { extend_checksum(0xffff, value) }
+const empty_checksum: u16 = 0xffff
+
+pub fn checksum(value: [u8]) -> u16 { extend_checksum(empty_checksum, value) }
 
 // For a value that's read in pieces.
 pub fn extend_checksum(so_far: u16, piece: [u8]) -> u16 {

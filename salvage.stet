@@ -159,7 +159,7 @@ pub Verdicts is Iterator {
 
     // A record whose status says retired is never current, and nor is a removal.
     claim if succeeds and result is some(:current(kept)) {
-      kept.header.kind is not :removal
+      kept.header.kind is not :removal | :range_removal(_)
         and any Mending.next returned some(found) {
           found.record == kept and found.standing is not :retired
         }
@@ -201,7 +201,7 @@ fn Salvage.would_look_live(self, found: Mended) -> Bool {
 }
 
 fn Verdicts.is_wanted(self, found: Mended) -> Bool {
-  found.record.header.kind is not :removal
+  not found.record.header.kind.is_removal()
     and (found.status == Status.retired.byte) == @is_for_retired
 }
 

@@ -48,7 +48,7 @@ pub fn Scan.is_rest_blank(self) -> Bool fails ChipFailed {
 // Whether this is a setting's current value. It's only for when no group is being applied.
 pub fn Record.is_live(self) -> Bool fails Unusable {
   match @header.status {
-    :applied => @header.kind is not :removal
+    :applied => not @header.kind.is_removal()
     :retired => false
     :uncommitted | :committed | :half_retired | :half_retired_2 => fail Unusable.damaged
   }

@@ -154,7 +154,7 @@ pub spec fn has_copied_live_records() -> Bool {
   every Scan.next returned next {
     if next is some(found)
         and found.header.status is :applied
-        and found.header.kind is not :removal {
+        and found.header.kind is not :removal | :range_removal(_) {
       any Writer.add_from_flash(_, sector, offset, size) returned _ {
         sector == found.sector and offset == found.offset and size == 8 + found.header.size
       }

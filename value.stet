@@ -40,7 +40,7 @@ internal inline fn Change.with_contents<R: Owned, E>(self, use: fn(Kind, [u8]) -
 // Whether some value has these contents.
 pub fn is_valid(kind: Kind, bytes: [u8]) -> Bool {
   match kind {
-    :removal => false
+    :removal | :range_removal(_) => false
     :flag => bytes is [0 | 1]
     :int | :float => bytes.size == 8
     :text => bytes.utf8() is not none
