@@ -232,9 +232,7 @@ pub fn Settings.save_group(edit self, changes: [Change]) fails Refusal | Unusabl
   claim never uses Flash.erase except [ring.Ring.start_turn]
 
   @check_sizes(changes)
-  if Flash.geometry() != @log.ring.geometry { fail Unusable.wrong_geometry }
-  @refresh()
-  @log.check_is_current()
+  @prepare_to_save()
   plan = @log.plan(changes)
   if plan.size == 0 { return }
   if plan.live_size > @limits.capacity { fail Refusal.full }
@@ -242,6 +240,27 @@ pub fn Settings.save_group(edit self, changes: [Change]) fails Refusal | Unusabl
   @log.make_room(plan.size)
   @log.append(changes, plan)
   @is_stale = false
+}
+
+// Removes every setting whose key is from `first` to `last`, both included, and returns how many
+// there were. It counts as saving one group, and is never refused.
+pub fn Settings.remove_range(edit self, first: u16, last: u16) -> Size fails Unusable | ChipFailed
+    uses Flash {
+  @prepare_to_save()
+  tally = @log.tally(first, last)
+  if tally.count == 0 { return 0 }
+  @is_stale = true
+  @log.make_room(record.header_size)
+  @log.remove_range(first, last, tally)
+  @is_stale = false
+  tally.count
+}
+
+// Makes sure that `log` describes the chip that's there now.
+fn Settings.prepare_to_save(edit self) fails Unusable | ChipFailed {
+  if Flash.geometry() != @log.ring.geometry { fail Unusable.wrong_geometry }
+  @refresh()
+  @log.check_is_current()
 }
 
 fn Settings.refresh(edit self) fails Unusable | ChipFailed {

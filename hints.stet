@@ -38,6 +38,12 @@ pub fn Hints.note_absent(edit self, key: u16) {
   @slots[slot_of(key)] = Slot { key, offset: absent }
 }
 
+pub fn Hints.note_range_absent(edit self, first: u16, last: u16) {
+  for edit slot in @slots {
+    if first <= slot.key <= last { slot.offset = absent }
+  }
+}
+
 // The keys that one pass over the chip is looking for. No two of them share a slot, so none of the
 // hints that it finds will replace another.
 pub type Wanted { keys: [u16; slot_count], taken: u32 = 0 }

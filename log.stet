@@ -157,6 +157,11 @@ fn Log.finish_applying(self, group_end: Size) fails Unusable | ChipFailed {
   for added in Scan { sector: @ring.head, offset: @end, end: group_end } {
     invariant every Wanted.add(_, key) returned _ { wanted.has(key) or was_retired(key) }
 
+    if added.header.kind is :range_removal(last) {
+      @retire_range(added.header.key, last)
+      continue
+    }
+
     wanted.add(added.header.key)
     if wanted.has(added.header.key) { continue }
     @retire_all(wanted)
@@ -197,6 +202,17 @@ fn Log.retire_all(self, wanted: Wanted) fails Unusable | ChipFailed {
       if wanted.has(found.header.key) and found.header.status is not :retired {
         mark(found.sector, found.offset, :retired)
       }
+    }
+  }
+}
+
+// Retires the values in a range, for the group at `end`. This too may meet one that's half retired.
+fn Log.retire_range(self, first: u16, last: u16) fails Unusable | ChipFailed {
+  for age in 0..@ring.used {
+    for found in @records(age) {
+      found.check_group_applied()
+      if found.header.kind.is_removal() or found.header.status is :retired { continue }
+      if first <= found.header.key <= last { mark(found.sector, found.offset, :retired) }
     }
   }
 }
@@ -500,6 +516,43 @@ fn Log.switch_to(edit self, added: Record, changes: [Change]) fails Unusable | C
   } else {
     @hints.note_at(key, added.sector, added.offset)
   }
+}
+
+// How many settings a range holds, and the bytes that they take up.
+pub data Tally { count: Size = 0, size: Size = 0 }
+
+// This reads every record that `remove_range` will, so damage is met before anything has changed.
+pub fn Log.tally(self, first: u16, last: u16) -> Tally fails Unusable | ChipFailed {
+  var tally = Tally {}
+  if first > last { return tally }
+  for age in 0..@ring.used {
+    for found in @records(age) {
+      found.check_group_applied()
+      if not (first <= found.header.key <= last) or not found.is_live() { continue }
+      tally.count += 1
+      tally.size += found.header.span()
+    }
+  }
+
+  tally
+}
+
+// Removes the settings in a range, by a group of one record. Its steps are those of `append`.
+pub fn Log.remove_range(edit self, first: u16, last: u16, tally: Tally)
+    fails Unusable | ChipFailed {
+  var group = Writer.new(@ring.head, @end)
+  add_record(edit group, :uncommitted, first, :range_removal(last), [])
+  group_end = group.finish()
+  mark(@ring.head, @end, :committed)
+
+  // If the commit didn't stick, startup wouldn't finish a removal that's cut short.
+  var written = Scan { sector: @ring.head, offset: @end, end: group_end }
+  if written.next() is none { fail ChipFailed {} }
+  @retire_range(first, last)
+  mark(@ring.head, @end, :applied)
+  @hints.note_range_absent(first, last)
+  @end = group_end
+  @live_size -= tally.size
 }
 
 // Reclaims sectors until the head has room. Within the limits, one round is always enough, unless

@@ -25,6 +25,7 @@ pub type Call =
   | save(u16, Value)
   | save_group([Change])
   | remove(u16)
+  | remove_range(u16, u16)
   | get_flag(u16)
   | get_int(u16)
   | get_float(u16)
@@ -45,6 +46,7 @@ pub fn make_call(edit chip: Chip, edit settings: Settings, call: Call, edit buff
       :save(key, value) => settings.save(key, value)
       :save_group(changes) => settings.save_group(changes)
       :remove(key) => settings.remove(key)
+      :remove_range(first, last) => _ = settings.remove_range(first, last)
       :get_flag(key) => _ = settings.get_flag(key)
       :get_int(key) => _ = settings.get_int(key)
       :get_float(key) => _ = settings.get_float(key)

@@ -56,6 +56,11 @@ export fn remove(edit settings: Settings, key: u16) fails Refusal | Unusable | C
   settings.remove(key)
 }
 
+export fn remove_range(edit settings: Settings, first: u16, last: u16) -> Size
+    fails Unusable | ChipFailed {
+  settings.remove_range(first, last)
+}
+
 // C can't pass in a `Value`, which borrows. Its type and the group's size are still left to the
 // caller, so that the optimizer can't drop the code for any of them.
 export fn save(edit settings: Settings, key: u16, number: Int, text: Str)

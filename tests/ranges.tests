@@ -1,0 +1,157 @@
+// The cases that removing a range was specified with, and its corners. Most begin with four sectors
+// of 256 bytes.
+
+import flashsettings { Refusal, Settings, Unreadable, Unusable }
+import flashsettings/flash { ChipFailed, Flash }
+import flashsettings/simulated { Chip, Tear }
+import ./model { writes }
+import ./repair { chip_after, counted, numbered }
+
+// Of the keys up to 40, just these are set, each to its own number.
+fn expect_holds(edit settings: Settings, kept: [u16]) {
+  for key in u16(0)..=40 {
+    expected: Int? = if kept.has(key) { Int(key) } else { none }
+    expect settings.get_int(key) == expected
+  }
+
+  expect settings.used_size() == 16 * kept.size
+}
+
+test "a range is removed, with both of its ends" with Flash = chip_after(numbered(1, 6)) {
+  var settings = Settings.open()
+  expect settings.remove_range(2, 4) == 3
+  expect_holds(edit settings, [1, 5, 6])
+  settings = Settings.open()
+  expect_holds(edit settings, [1, 5, 6])
+}
+
+test "settings of any type are removed, without a read for each key" with Flash = chip_after([]) {
+  var settings = Settings.open()
+  settings.save(0, :flag(true))
+  settings.save(100, :text("home"))
+  settings.save(101, :bytes([1, 2, 3]))
+  settings.save(102, :float(1.5))
+  settings.save(65_535, :int(7))
+  before = Flash.usage.reads
+  expect settings.remove_range(100, 65_535) == 4
+  expect Flash.usage.reads - before < 1000
+  expect settings.get_flag(0) == true and settings.used_size() == 9
+  expect settings.remove_range(0, 0) == 1 and settings.used_size() == 0
+}
+
+test "a range with nothing set in it writes nothing" {
+  var chip = chip_after([(1, 1), (5, 5), (9, 9)], removed: 5)
+  before = writes(chip)
+  with Flash = edit chip {
+    var settings = Settings.open()
+    expect settings.remove_range(2, 8) == 0 and settings.remove_range(9, 1) == 0
+    expect_holds(edit settings, [1, 9])
+  }
+
+  expect writes(chip) == before
+}
+
+test "a full chip gets its room back" with Flash = chip_after(numbered(1, 32)) {
+  var settings = Settings.open()
+  expect settings.remove_range(30, 40) == 3 and settings.used_size() == 464
+  for key in u16(33)..=35 { settings.save(key, :int(key)) }
+  expect settings.save(36, :int(36)) fails Refusal.full
+}
+
+test "a value that reads as damaged is removed" with Flash = chip_after(numbered(1, 3)) {
+  var settings = Settings.open()
+  Flash.flip_bits(48, 0x01)
+  expect settings.get_int(2) fails Unreadable.damaged_value
+  expect settings.remove_range(2, 3) == 2
+  expect_holds(edit settings, [1])
+}
+
+test "a key that's saved again outlasts the removal" {
+  with Flash = chip_after([(5, 1), (5, 2), (5, 3), (6, 6)]) {
+    var settings = Settings.open()
+    expect settings.remove_range(0, 65_535) == 2
+    settings.save(5, :int(9))
+    for (key, value) in counted(1, 50) { settings.save(key, :int(value)) }
+    settings = Settings.open()
+    expect settings.get_int(0) == 50 and settings.get_int(5) == 9 and settings.get_int(6) is none
+    expect settings.used_size() == 32
+  }
+}
+
+test "a format is noticed, even for a range that's empty" {
+  var chip = chip_after(numbered(1, 1))
+  var earlier = with Flash = edit chip { Settings.open() }
+  var settings = with Flash = edit chip { Settings.format() }
+  with Flash = edit chip { settings.save(1, :int(2)) }
+  before = writes(chip)
+  with Flash = edit chip {
+    expect earlier.remove_range(0, 9) fails Unusable.reformatted
+    expect earlier.remove_range(50, 60) fails Unusable.reformatted
+    expect earlier.remove_range(9, 1) fails Unusable.reformatted
+    expect settings.get_int(1) == 2
+  }
+
+  expect writes(chip) == before
+}
+
+test "the smallest group size will do, on a chip that's full to the last byte" {
+  with Flash = Chip.new(each(2, 3), 24 + 12 * 9) {
+    var settings = Settings.format(max_group_size: 9)
+    count = settings.capacity() / 9
+    for key in 0..count { settings.save(u16(key), :flag(true)) }
+    settings.save(0, :flag(false))
+    expect settings.used_size() == settings.capacity()
+    expect settings.remove_range(1, 65_535) == count - 1
+    settings = Settings.open(max_group_size: 9)
+    expect settings.get_flag(0) == false and settings.used_size() == 9
+  }
+}
+
+test "the reads don't depend on how many unset keys the range covers" {
+  chip = chip_after(numbered(100, 120))
+  var reads = List<Int>()
+  for (first, last) in [(u16(100), u16(120)), (u16(0), u16(65_535))] {
+    with Flash = copy chip {
+      var settings = Settings.open()
+      expect settings.remove_range(first, last) == 21
+      reads.push(Flash.usage.reads)
+    }
+  }
+
+  expect reads[0] == reads[1]
+}
+
+test "the places of the other settings are still remembered" {
+  with Flash = chip_after(numbered(100, 120) + numbered(0, 9)) {
+    var settings = Settings.open()
+    expect settings.remove_range(100, 65_535) == 21
+    before = Flash.usage.reads
+    for key in u16(0)..=9 { expect settings.get_int(key) == Int(key) }
+    expect Flash.usage.reads == before + 10 * 2
+  }
+}
+
+test "a damaged header is reported before anything is removed" {
+  with Flash = chip_after(numbered(1, 20)) {
+    var settings = Settings.open()
+    Flash.flip_bits(25, 0x01)
+    before = copy Flash.bytes
+    expect settings.remove_range(20, 20) fails Unusable.damaged
+    expect settings.remove_range(9, 1) == 0 and Flash.bytes == before
+  }
+}
+
+test "startup finishes a removal that was committed, and ignores one that wasn't" {
+  with Flash = chip_after(numbered(1, 6)) {
+    var settings = Settings.open()
+
+    // The record, the commit, three settings and the last mark take a write each.
+    operations = each(0..6)
+    Flash.cut_power_after(operations, :nothing)
+    expect settings.remove_range(2, 4) fails ChipFailed {}
+    Flash.restore_power()
+    if each(false, true) { settings = Settings.open() }
+    kept: List<u16> = if operations < 2 { [1, 2, 3, 4, 5, 6] } else { [1, 5, 6] }
+    expect_holds(edit settings, kept)
+  }
+}
