@@ -71,6 +71,26 @@ pub fn Wanted.has(self, key: u16) -> Bool {
 pub fn Wanted.cross_off(edit self, key: u16) { @taken &= ~(u32(1) << slot_of(key)) }
 pub fn Wanted.is_empty(self) -> Bool { @taken == 0 }
 
+pub fn Wanted.has_any_in(self, first: u16, last: u16) -> Bool { @slots_in(first, last) != 0 }
+
+pub fn Wanted.cross_off_range(edit self, first: u16, last: u16) {
+  @taken &= ~@slots_in(first, last)
+}
+
+// The bits of `taken` whose keys are in a range. Most ranges are one key, and need just its slot.
+fn Wanted.slots_in(self, first: u16, last: u16) -> u32 {
+  if first == last {
+    return if @has(first) { u32(1) << slot_of(first) } else { 0 }
+  }
+
+  var slots: u32 = 0
+  for slot, key in @keys {
+    if first <= key <= last { slots |= u32(1) << slot }
+  }
+
+  slots & @taken
+}
+
 pub fn Hints.note_all_absent(edit self, wanted: Wanted) {
   for slot, key in wanted.keys {
     if (wanted.taken & u32(1) << slot) != 0 { @note_absent(key) }

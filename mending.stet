@@ -5,7 +5,7 @@ import ./problems { Unusable }
 import ./record { Header, Status }
 import ./scan { Record, Scan }
 
-// What a record's status says of its value. A later record with the same key has the last word.
+// What a record's status says of its value. A later record that covers its key has the last word.
 pub type Standing =
   | applied
   | committed  // It begins a group that hasn't been applied.
@@ -56,8 +56,8 @@ pub fn Mending.unapplied_group(self) -> Mended? fails ChipFailed {
   var records = Mending { ..self, may_hold_group: true }, group: Mended? = none
   while records.step() is some(found) {
     if group is some(first) {
-      has_same_key = found.record.header.key == first.record.header.key
-      if found.standing is :committed or has_same_key { return none }
+      replaces_first = found.record.header.covers(first.record.header.key)
+      if found.standing is :committed or replaces_first { return none }
     } else if found.standing is :committed {
       group = found
     }

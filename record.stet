@@ -49,6 +49,13 @@ pub data Header { status: Status, key: u16, kind: Kind, size: ValueSize, checksu
 // The bytes that the record takes up.
 pub fn Header.span(self) -> Size { header_size + @size }
 
+// A record replaces the earlier ones whose keys are from its own to this one.
+pub fn Header.last_key(self) -> u16 {
+  if @kind is :range_removal(last) { last } else { @key }
+}
+
+pub fn Header.covers(self, key: u16) -> Bool { @key <= key <= @last_key() }
+
 pub fn Header.encode(self) -> u64 {
   claim result.le_bytes()[0] == @status.byte
 

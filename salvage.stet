@@ -70,7 +70,7 @@ fn Salvage.without_pending_group(self) -> Salvage fails ChipFailed {
   self
 }
 
-// Whether a value is marked as live, though there's a later record with its key.
+// Whether a value is marked as live, though a later record covers its key.
 fn Salvage.has_duplicates(self) -> Bool fails Unusable | ChipFailed {
   lenient = Salvage { ..self, allow_loss: true }
   for age in 0..@ring.used {
@@ -86,7 +86,7 @@ fn Salvage.has_later(self, age: Size, earlier: Record) -> Bool fails ChipFailed 
   for later_age in reverse 0..age + 1 {
     for found in @records(later_age) {
       is_later = later_age < age or found.record.offset > earlier.offset
-      if is_later and found.record.header.key == earlier.header.key { return true }
+      if is_later and found.record.header.covers(earlier.header.key) { return true }
     }
   }
 
@@ -211,7 +211,7 @@ fn Verdicts.start_batch(edit self) fails ChipFailed {
   var later = copy @records
   while later.next() is some(found) {
     key = found.record.header.key
-    if @unreplaced.has(key) { break }
+    if @unreplaced.has_any_in(key, found.record.header.last_key()) { break }
     if @is_wanted(found) {
       @unreplaced.add(key)
       if not @unreplaced.has(key) { break }
@@ -229,8 +229,7 @@ fn Verdicts.start_batch(edit self) fails ChipFailed {
     }
 
     while not @unreplaced.is_empty() and later.next() is some(found) {
-      key = found.record.header.key
-      if @unreplaced.has(key) { @unreplaced.cross_off(key) }
+      @unreplaced.cross_off_range(found.record.header.key, found.record.header.last_key())
     }
 
     if @unreplaced.is_empty() { return }

@@ -5,7 +5,7 @@ import flashsettings { Refusal, Settings, Unreadable, Unusable }
 import flashsettings/flash { ChipFailed, Flash }
 import flashsettings/simulated { Chip, Tear }
 import ./model { writes }
-import ./repair { chip_after, counted, numbered }
+import ./repair { chip_after, counted, expect_needs_consent, expect_repairs_keep, fill, numbered }
 
 // Of the keys up to 40, just these are set, each to its own number.
 fn expect_holds(edit settings: Settings, kept: [u16]) {
@@ -154,4 +154,79 @@ test "startup finishes a removal that was committed, and ignores one that wasn't
     kept: List<u16> = if operations < 2 { [1, 2, 3, 4, 5, 6] } else { [1, 5, 6] }
     expect_holds(edit settings, kept)
   }
+}
+
+// Settings 1 to 3 are at 24, 40 and 56, and the removal of 1 and 2 is at 72. The power is cut after
+// this many of its five writes.
+fn chip_after_removal(operations: Size = 5) -> Chip {
+  var chip = chip_after(numbered(1, 3))
+  chip.cut_power_after(operations, :nothing)
+  with Flash = edit chip {
+    var settings = Settings.open()
+    count: Size? = settings.remove_range(1, 2) catch ChipFailed {} { none }
+    expect if operations < 5 { count is none } else { count == 2 }
+  }
+
+  chip.restore_power()
+  chip
+}
+
+test "no flipped bit brings back a range, once its removal is committed" {
+  set_time_limit(120s)
+  healthy = chip_after_removal(each(2..=5))
+  bit = each(0..8)
+  for address in 0..1024 {
+    with Flash = copy healthy {
+      Flash.flip_bits(address, u8(1) << bit)
+      var settings = Settings.repair()
+      expect settings.get_int(1) is none and settings.get_int(2) is none
+      if 64 <= address < 72 {
+        expect settings.get_int(3) fails Unreadable.damaged_value
+      } else {
+        expect settings.get_int(3) == 3
+      }
+    }
+  }
+}
+
+test "a status that flips to committed doesn't make startup remove what's been saved since" {
+  with Flash = chip_after_removal() {
+    var settings = Settings.open()
+    settings.save(2, :int(2))
+    Flash.flip_bits(each(56, 72, 80), each(0x08, 0x10))
+    settings = Settings.open()
+    expect_holds(edit settings, [2, 3])
+  }
+}
+
+test "a removal still counts once startup has retired it for its first key" {
+  var chip = chip_after_removal()
+  chip.cut_power_after(2, :nothing)  // The second write is the commit.
+  with Flash = edit chip {
+    var settings = Settings.open()
+    expect settings.save(1, :int(7)) fails ChipFailed {}
+    Flash.restore_power()
+    expect settings.get_int(1) == 7 and Flash.bytes[72] == 0x80
+  }
+
+  chip.flip_bits(each(40, 72), u8(1) << each(0, 6, 7))
+  with Flash = edit chip {
+    var settings = Settings.repair()
+    expect settings.get_int(1) == 7 and settings.get_int(2) is none and settings.get_int(3) == 3
+  }
+}
+
+test "a range stays removed if its record is wiped out, and the rest is kept" {
+  var chip = chip_after_removal()
+  fill(edit chip, 72, 80, 0)
+  chip.flip_bits(40, each(0x00, 0x40))
+  expect_needs_consent(chip)
+  expect_repairs_keep(chip, allow_loss: true, kept: [(3, 3)])
+}
+
+test "damage to the status of a removal that never counted doesn't remove anything" {
+  var chip = chip_after_removal(operations: 1)
+  fill(edit chip, 72, 73, each(0x00, 0x81, 0x60, 0xe1, 0xc0))
+  expect_needs_consent(chip)
+  expect_repairs_keep(chip, allow_loss: true, kept: numbered(1, 3))
 }

@@ -229,7 +229,7 @@ test "a value that looks like a record isn't taken for one" {
 }
 
 // Wherever the power fails, startup reports damage or finds just these, and so does another repair.
-fn expect_repairs_keep(damaged: Chip, allow_loss: Bool, kept: [(u16, Int)]) {
+pub fn expect_repairs_keep(damaged: Chip, allow_loss: Bool, kept: [(u16, Int)]) {
   for chip in cut_repairs(damaged, allow_loss) {
     with Flash = copy chip {
       { expect_holds(Settings.open(), kept) } catch Unusable.damaged {}
