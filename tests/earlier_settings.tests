@@ -6,7 +6,7 @@ import flashsettings/flash { ChipFailed, Flash }
 import flashsettings/simulated { Chip, Tear }
 import ./damage { max_group_size, sector_size, used_chip }
 import ./model {
-  Contents, Edit, Model, contents_at_startup, keys, load, random_edits, save, writes,
+  Contents, Edit, Model, contents_at_startup, keys, load, random_group, save, writes,
 }
 
 fn format_with_cut(edit chip: Chip, operations: Size, tear: Tear) {
@@ -70,6 +70,7 @@ fn flip_in_header(edit chip: Chip, edit rng: random.Rng) {
 
 test "no save through an earlier Settings is lost, whatever formats came between" (seed: Int) {
   set_time_limit(120s)
+  has_ranges = each(false, true)
   var rng = random.new(seed)
   for _ in 0..20 {
     sector_count = 2 + rng.below(3)
@@ -79,7 +80,7 @@ test "no save through an earlier Settings is lost, whatever formats came between
     var settings = with Flash = edit chip { Settings.open(max_group_size) }
     chip.cut_power_after(rng.below(12), try rng.choice(Tear.all))
     with Flash = edit chip {
-      _ = save(edit settings, random_edits(edit rng)) catch ChipFailed {} {}
+      _ = save(edit settings, random_group(has_ranges, edit rng)) catch ChipFailed {} {}
     }
 
     chip.restore_power()
@@ -101,7 +102,12 @@ test "no save through an earlier Settings is lost, whatever formats came between
         _ = load(edit settings, try rng.choice(keys)) catch _ {}
       }
 
-      edits = if rng.chance(0.3) { copy unchanged.first_items(1) } else { random_edits(edit rng) }
+      edits = if rng.chance(0.3) {
+        copy unchanged.first_items(1)
+      } else {
+        random_group(has_ranges, edit rng)
+      }
+
       expect_lasts_or_writes_nothing(edit chip, edit settings, edits)
     }
   }

@@ -5,7 +5,9 @@ import flashsettings { Settings, Unreadable, Unusable }
 import flashsettings/flash { ChipFailed, Flash }
 import flashsettings/simulated { Chip, Tear }
 import ./damage { max_group_size }
-import ./model { Contents, contents_at_startup, load_all, start_and_save, writes }
+import ./model {
+  Contents, Edit, contents_at_startup, load_all, range_removal, start_and_save, writes,
+}
 import ./power_and_damage { chip_due_for_reclaim, mixed_group }
 
 // Saves settings 1 and 2 as 1, and then as 2 with a power cut. The second group begins at 56.
@@ -127,15 +129,24 @@ fn expect_flips_leave_one_of(chip: Chip, outcomes: [Contents]) {
 
 test "no flipped bit spoils a group, or changes what a startup has made of it" {
   set_time_limit(120s)
-  var before = chip_due_for_reclaim(each(2, 3))
+  expect_flips_leave_old_or_new(chip_due_for_reclaim(each(2, 3)), mixed_group())
+}
+
+test "the same goes for removing a range" {
+  set_time_limit(120s)
+  expect_flips_leave_old_or_new(chip_due_for_reclaim(2), range_removal(1, 3))
+}
+
+fn expect_flips_leave_old_or_new(chip_before: Chip, edits: [Edit]) {
+  var before = copy chip_before
   var after = copy before
-  start_and_save(edit after, max_group_size, mixed_group())
+  start_and_save(edit after, max_group_size, edits)
   outcomes = [
     contents_at_startup(edit before, max_group_size),
     contents_at_startup(edit after, max_group_size),
   ]
   cuts = cut_chips(before, (edit chip) => {
-    start_and_save(edit chip, max_group_size, mixed_group()) catch ChipFailed {} {}
+    start_and_save(edit chip, max_group_size, edits) catch ChipFailed {} {}
   })
 
   expect cuts.size > writes(after) - writes(before)

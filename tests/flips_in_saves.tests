@@ -5,7 +5,7 @@ import flashsettings { Settings, Unreadable, Unusable }
 import flashsettings/flash { ChipFailed, Flash, Geometry }
 import flashsettings/simulated { Chip }
 import ./damage { max_group_size, sector_size }
-import ./model { Edit, Model, contents_at_startup, load, save }
+import ./model { Edit, Model, contents_at_startup, load, range_removal, save }
 
 // Lets some reads, writes and erases through to the chip, and flips a bit before the next.
 type LateFlip { chip: Chip, calls_left: Int, address: Size, mask: u8 }
@@ -89,6 +89,18 @@ test "a commit that doesn't stick leaves the group old" {
   }
 }
 
+test "nor does a range get removed then" {
+  var chip = Chip.new(2, sector_size)
+  var settings = with Flash = edit chip { Settings.format(max_group_size) }
+  with Flash = edit chip { settings.save(1, :int(1)) }
+
+  // The seventh call commits the removal.
+  with Flash = LateFlip { chip, calls_left: 7, address: first_value + 8, mask: each(0x03, 0x07) } {
+    expect settings.remove_range(0, 9) fails ChipFailed {}
+    expect settings.get_int(1) == 1 and settings.used_size() == 16
+  }
+}
+
 // Whether the size, and each setting that isn't reported as damaged, fit one of these outcomes.
 fn agrees_with_one_of(edit settings: Settings, outcomes: [Model]) -> Bool {
   size = settings.used_size() catch Unusable.damaged { return true }
@@ -141,12 +153,13 @@ test "a bit that flips, or flips back, at any point of a save gives no wrong ans
 
   contents = contents_at_startup(edit chip, max_group_size)
   before = Model { ..Model.new(2, sector_size, max_group_size), contents }
-  edits = [
+  group: List<Edit> = [
     Edit { key: 1, value: :text("same") },
     Edit { key: 2, value: :text("newer") },
     Edit { key: 3, value: none },
     Edit { key: 4, value: :flag(true) },
   ]
+  edits = each(group, range_removal(2, 4))
   was_flipped = each(false, true)
   for address in 0..chip.bytes.size {
     // Each byte is tried before each call, until the save runs out of them. The bits take turns.

@@ -7,8 +7,12 @@ import flashsettings/simulated { Chip }
 
 pub type Stored = flag(Bool) | int(Int) | float(F64) | text(Text) | bytes(List<u8>)
 
-// A value of none is a removal.
-pub data Edit { key: u16, value: Stored? }
+// A value of none is a removal. One with a last key removes a range, and is a group by itself.
+pub data Edit { key: u16, value: Stored?, last_key: u16? = none }
+
+pub fn range_removal(first: u16, last: u16) -> List<Edit> {
+  [Edit { key: first, value: none, last_key: last }]
+}
 
 pub type Contents = Map<u16, Stored>
 
@@ -35,6 +39,11 @@ pub fn Model.used_size(self) -> Int { @contents.values().sum(value => size_of(va
 
 // Makes the edits, or says why not.
 pub fn Model.save(edit self, edits: [Edit]) -> Refusal? {
+  if edits is [only] and only.last_key is some(last) {
+    @contents.retain((key, _) => key < only.key or key > last)
+    return none
+  }
+
   if edits.sum(one => size_of(one.value)) > @max_group_size { return :group_too_large }
   var next = copy self
   for one in edits {
@@ -68,6 +77,22 @@ pub fn random_edits_of(choices: [u16], count: Size, edit rng: random.Rng) -> Lis
   })
 }
 
+// Its ends are on or beside some of these keys, and are sometimes the wrong way around.
+pub fn random_range_removal(choices: [u16], edit rng: random.Rng) -> List<Edit> {
+  var ends = List.filled_by(2, _ => {
+    u16.wrap(choices[rng.below(choices.size)] + [0, 0, 1, -1][rng.below(4)])
+  })
+
+  if rng.chance(0.8) { ends.sort() }
+  range_removal(ends[0], ends[1])
+}
+
+// With `has_ranges`, one group in five removes a range.
+pub fn random_group(has_ranges: Bool, edit rng: random.Rng) -> List<Edit> {
+  if has_ranges and rng.chance(0.2) { return random_range_removal(keys, edit rng) }
+  random_edits(edit rng)
+}
+
 fn change_of(one: Edit) -> Change {
   match one.value {
     none => :remove(one.key)
@@ -81,6 +106,11 @@ fn change_of(one: Edit) -> Change {
 
 // Makes the edits in the real settings, or says why not.
 pub fn save(edit settings: Settings, edits: [Edit]) -> Refusal? {
+  if edits is [only] and only.last_key is some(last) {
+    _ = settings.remove_range(only.key, last)
+    return none
+  }
+
   var changes = List<Change>()
   for one in edits { changes.push(change_of(one)) }
   settings.save_group(changes) catch Refusal(refusal) { return refusal }
@@ -133,6 +163,7 @@ pub fn start_and_save(edit chip: Chip, max_group_size: Size, edits: [Edit]) {
 pub fn writes(chip: Chip) -> Int { chip.usage.programs + chip.usage.erases }
 
 test "the settings agree with a Map, and write only when it changes" (seed: Int) {
+  has_ranges = each(false, true)
   var rng = random.new(seed)
   sector_count = 2 + rng.below(4)
   sector_size = 128 + rng.below(100)
@@ -141,12 +172,19 @@ test "the settings agree with a Map, and write only when it changes" (seed: Int)
   var model = Model.new(sector_count, sector_size, max_group_size)
   var settings = with Flash = edit chip { Settings.format(max_group_size) }
   for _ in 0..100 {
-    edits = random_edits(edit rng)
+    edits = random_group(has_ranges, edit rng)
     contents_before = copy model.contents
     writes_before = writes(chip)
     with Flash = edit chip {
       if rng.chance(0.1) { settings = Settings.open(max_group_size) }
-      expect save(edit settings, edits) == model.save(edits)
+      refusal = model.save(edits)
+      if edits[0].last_key is some(last) {
+        expect settings.remove_range(edits[0].key, last)
+          == contents_before.size - model.contents.size
+      } else {
+        expect save(edit settings, edits) == refusal
+      }
+
       expect load_all(edit settings) == model.contents
       expect settings.used_size() == model.used_size()
     }

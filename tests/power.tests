@@ -3,7 +3,7 @@ import random
 import flashsettings/flash { ChipFailed, Flash }
 import flashsettings/simulated { Chip, Tear }
 import ./model {
-  Contents, Edit, Model, contents_at_startup, keys, load_all, random_edits, save, start_and_save,
+  Contents, Edit, Model, contents_at_startup, keys, load_all, random_group, save, start_and_save,
   writes,
 }
 
@@ -33,13 +33,14 @@ test "a group is entirely old or entirely new, wherever the power fails" {
   set_time_limit(120s)
   sector_count = each(2, 3, 4)
   tear = each(Tear.all)
+  has_ranges = each(false, true)
   var rng = random.new(sector_count * 10 + Int(tear))
   var chip = formatted_chip(sector_count, rng.below(1000))
   var model = Model.new(sector_count, sector_size, max_group_size)
 
   // This goes on until each sector has been reclaimed twice.
   while chip.erase_counts.any(count => count < 4) {
-    edits = random_edits(edit rng)
+    edits = random_group(has_ranges, edit rng)
     old_contents = copy model.contents
     if model.save(edits) is not none { continue }
     before = copy chip
@@ -96,13 +97,14 @@ pub fn expect_old_or_new(
 }
 
 test "cuts that pile up lose no settings and no room, with or without a restart" (seed: Int) {
+  has_ranges = each(false, true)
   var rng = random.new(seed)
   sector_count = 2 + rng.below(3)
   var chip = formatted_chip(sector_count, seed)
   var model = Model.new(sector_count, sector_size, max_group_size)
   var settings = with Flash = edit chip { Settings.open(max_group_size) }
   for _ in 0..100 {
-    edits = random_edits(edit rng)
+    edits = random_group(has_ranges, edit rng)
     chip.cut_power_after(rng.below(16), try rng.choice(Tear.all))
     expect_old_or_new(edit chip, edit settings, edit model, edits, keys, edit rng)
   }
@@ -180,11 +182,12 @@ FailingRead is Flash {
 }
 
 test "a read that fails during a save leaves the group old or new" (seed: Int) {
+  has_ranges = each(false, true)
   var rng = random.new(seed), model = Model.new(3, sector_size, max_group_size)
   with Flash = formatted_chip(3, seed) {
     var settings = Settings.open(max_group_size)
     for _ in 0..60 {
-      edits = random_edits(edit rng)
+      edits = random_group(has_ranges, edit rng)
       var next = copy model
       _ = next.save(edits)
       var has_failed = false
