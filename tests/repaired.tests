@@ -6,8 +6,8 @@ import flashsettings/flash { ChipFailed, Flash }
 import flashsettings/simulated { Chip, Tear }
 import ./damage { max_group_size, sector_size }
 import ./model {
-  Contents, Edit, Model, contents_at_startup, load, random_edits_of, save, size_of, start_and_save,
-  writes,
+  Contents, Edit, Model, contents_at_startup, load, random_edits_of, random_range_removal, save,
+  size_of, start_and_save, writes,
 }
 
 // Two of them share a slot.
@@ -19,7 +19,12 @@ data History { chip: Chip, outcomes: List<Contents> }
 
 fn random_tear(edit rng: random.Rng) -> Tear { Tear.all[rng.below(Tear.all.size)] }
 
-fn random_history(is_interrupted: Bool, edit rng: random.Rng) -> History {
+fn random_group(has_ranges: Bool, edit rng: random.Rng) -> List<Edit> {
+  if has_ranges and rng.chance(0.3) { return random_range_removal(keys, edit rng) }
+  random_edits_of(keys, 1 + rng.below(3), edit rng)
+}
+
+fn random_history(has_ranges: Bool, is_interrupted: Bool, edit rng: random.Rng) -> History {
   sector_count = 2 + rng.below(4)
   var chip = Chip.new(sector_count, sector_size, rng.below(1 << 30))
   var model = Model.new(sector_count, sector_size, max_group_size)
@@ -33,7 +38,7 @@ fn random_history(is_interrupted: Bool, edit rng: random.Rng) -> History {
     edits = if n == 0 or (n == saves and not is_interrupted) {
       List.filled(1, Edit { key: 0, value: :int(100 + n) })
     } else {
-      random_edits_of(keys, 1 + rng.below(3), edit rng)
+      random_group(has_ranges, edit rng)
     }
 
     before = copy model.contents
@@ -173,7 +178,8 @@ fn expect_flip_is_repaired(repaired: Chip, kept: Found, edit rng: random.Rng) {
 test "one flipped bit loses nothing, whatever was interrupted" (seed: Int) {
   set_time_limit(120s)
   var rng = random.new(seed)
-  history = random_history(rng.chance(0.8), edit rng)
+  has_ranges = each(false, true)
+  history = random_history(has_ranges, rng.chance(0.8), edit rng)
   for _ in 0..20 {
     var chip = copy history.chip
     flip_one_bit(edit chip, edit rng)
@@ -211,7 +217,8 @@ fn record_addresses(chip: Chip, sector: Int) -> List<Int> {
   var at = sector * sector_size + 24
   var addresses: List<Int> = [at]
   while at + 8 <= (sector + 1) * sector_size and (chip.bytes[at] & 0x07).count_ones() < 2 {
-    at += 8 + Int(chip.bytes.load_le16(at + 3) & 0xfff)
+    is_range_removal = (chip.bytes[at + 4] >> 4) == 6
+    at += 8 + if is_range_removal { 0 } else { Int(chip.bytes.load_le16(at + 3) & 0xfff) }
     addresses.push(at)
   }
 
@@ -279,7 +286,8 @@ fn last_address_of(chip: Chip, key: u16) -> Int {
 test "worse damage in a sector needs consent, and spares the settings elsewhere" {
   set_time_limit(120s)
   var rng = random.new(each(0..300))
-  history = random_history(rng.chance(0.5), edit rng)
+  has_ranges = each(false, true)
+  history = random_history(has_ranges, rng.chance(0.5), edit rng)
   for _ in 0..20 {
     var chip = copy history.chip
     damage_sector(edit chip, rng.below(chip.erase_counts.size), edit rng)
@@ -321,7 +329,8 @@ fn undoes_marks(healthy: Chip, damaged: Chip, sector: Int) -> Bool {
 test "damage in several sectors brings nothing back" {
   set_time_limit(120s)
   var rng = random.new(each(0..300))
-  history = random_history(rng.chance(0.5), edit rng)
+  has_ranges = each(false, true)
+  history = random_history(has_ranges, rng.chance(0.5), edit rng)
   for _ in 0..20 {
     var chip = copy history.chip, is_disguised = false
     for sector in 0..chip.erase_counts.size {
@@ -350,7 +359,8 @@ test "damage in several sectors brings nothing back" {
 test "saves through a Settings from before any repairs last, or change nothing" (seed: Int) {
   set_time_limit(120s)
   var rng = random.new(seed)
-  history = random_history(rng.chance(0.5), edit rng)
+  has_ranges = each(false, true)
+  history = random_history(has_ranges, rng.chance(0.5), edit rng)
   for _ in 0..20 {
     var chip = copy history.chip
     var earlier = with Flash = edit chip { Settings.open(max_group_size) }
@@ -366,7 +376,7 @@ test "saves through a Settings from before any repairs last, or change nothing" 
       _ = repair_once(edit chip, rng.chance(0.5)) catch ChipFailed {} {}
       chip.restore_power()
       for _ in 0..rng.below(6) {
-        edits = random_edits_of(keys, 1 + rng.below(3), edit rng)
+        edits = random_group(has_ranges, edit rng)
         refusal = with Flash = edit chip { save(edit earlier, edits) } catch Unusable(_) {
           continue
         }
@@ -383,7 +393,8 @@ test "saves through a Settings from before any repairs last, or change nothing" 
 test "one flipped bit doesn't undo a format that was cut short, or finish it" (seed: Int) {
   set_time_limit(120s)
   var rng = random.new(seed)
-  history = random_history(rng.chance(0.5), edit rng)
+  has_ranges = each(false, true)
+  history = random_history(has_ranges, rng.chance(0.5), edit rng)
   for _ in 0..20 {
     var chip = copy history.chip
     chip.cut_power_after(rng.below(8), random_tear(edit rng))
