@@ -246,6 +246,39 @@ pub fn Settings.save_group(edit self, changes: [Change]) fails Refusal | Unusabl
 // there were. It counts as saving one group, and is never refused.
 pub fn Settings.remove_range(edit self, first: u16, last: u16) -> Size fails Unusable | ChipFailed
     uses Flash {
+  // It counts the range that it's given, and removes that one as a single group if any is set.
+  claim if succeeds {
+    last Log.tally(_, first, last) returned tally
+      and result == tally.count
+      and if result > 0 { Log.remove_range(_, first, last) returned _ }
+  }
+
+  claim before Log.remove_range(_, from, to, _) {
+    from == first and to == last and Log.remove_range never called and Log.make_room returned _
+  }
+
+  claim if succeeds and not old @is_stale {
+    last Log.tally returned tally and @log.live_size == old @log.live_size - tally.size
+  }
+
+  // Nothing is written or erased unless a setting in the range has been found.
+  claim before Flash.program { old @is_stale or terms.has_found_setting_in(first, last) }
+  claim before Flash.erase { terms.has_found_setting_in(first, last) }
+
+  // It runs out of room, reports a failed write and notices a format as `save_group` does.
+  claim if Log.make_room failed Unusable.damaged and Log.turn never failed {
+    terms.moved_size() > @capacity()
+  }
+
+  claim if succeeds { not terms.has_write_failed() }
+  claim if fails and (Log.turn called or Log.remove_range called) { @is_stale }
+  claim before Log.tally { not old @is_stale or Log.open returned _ }
+  claim if succeeds { Log.check_is_current returned _ }
+  claim before Flash.program { old @is_stale or Log.check_is_current returned _ }
+  claim before Flash.erase { Log.check_is_current returned _ }
+  claim never uses Flash.program except [Log.open, Log.turn, Log.remove_range]
+  claim never uses Flash.erase except [ring.Ring.start_turn]
+
   @prepare_to_save()
   tally = @log.tally(first, last)
   if tally.count == 0 { return 0 }

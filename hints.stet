@@ -39,6 +39,10 @@ pub fn Hints.note_absent(edit self, key: u16) {
 }
 
 pub fn Hints.note_range_absent(edit self, first: u16, last: u16) {
+  claim every key: u16 {
+    if first <= key <= last { @get(key) is not :at(_, _) } else { @get(key) == (old self).get(key) }
+  }
+
   for edit slot in @slots {
     if first <= slot.key <= last { slot.offset = absent }
   }

@@ -7,9 +7,9 @@ import ./record { Header, Kind, Status }
 import ./ring { Ring }
 import ./scan { Record, Scan, mark, settle }
 import ./terms {
-  changes_nothing, chip_holds, counts, grows_nothing, has_copied_live_records,
-  has_met_unapplied_group, has_switched_up_to, has_write_failed, is_within, live_records_fit,
-  moved_size, stored_size, was_written, was_found_done, was_retired, written_size,
+  changes_nothing, chip_holds, counts, grows_nothing, has_copied_live_records, has_found_setting_in,
+  has_met_unapplied_group, has_switched_up_to, has_write_failed, is_value_in, is_within,
+  live_records_fit, moved_size, stored_size, was_found_done, was_retired, was_written, written_size,
 }
 import ./value { Change }
 import ./writer { Writer }
@@ -150,6 +150,15 @@ fn Log.finish_applying(self, group_end: Size) fails Unusable | ChipFailed {
         and every Wanted.add(_, key) returned _ { was_retired(key) })
   }
 
+  // It retires a range only as the record that it has just read says.
+  claim before Log.retire_range(_, first, last) {
+    last Scan.next returned some(added)
+      and added.sector == @ring.head
+      and added.offset >= @end
+      and added.header.key == first
+      and added.header.kind == :range_removal(last)
+  }
+
   claim if succeeds { mark(@ring.head, @end, :applied) returned _ }
   claim if succeeds { not has_write_failed() }
 
@@ -208,6 +217,28 @@ fn Log.retire_all(self, wanted: Wanted) fails Unusable | ChipFailed {
 
 // Retires the values in a range, for the group at `end`. This too may meet one that's half retired.
 fn Log.retire_range(self, first: u16, last: u16) fails Unusable | ChipFailed {
+  // It touches no record outside the range, and never the group's own.
+  claim before mark(sector, offset, status) {
+    status is :retired
+      and (sector != @ring.head or offset < @end)
+      and last Scan.next returned some(found)
+      and found.sector == sector
+      and found.offset == offset
+      and first <= found.header.key <= last
+  }
+
+  // No value that it reads in the range is left live.
+  claim if succeeds {
+    after Scan.next returned next {
+      if next is some(found) and is_value_in(found, first, last) {
+        found.header.status is :retired or mark(found.sector, found.offset, :retired) returned _
+      }
+    }
+  }
+
+  claim if succeeds { not has_write_failed() }
+  claim before mark { not has_met_unapplied_group() }
+
   for age in 0..@ring.used {
     for found in @records(age) {
       found.check_group_applied()
@@ -523,6 +554,9 @@ pub data Tally { count: Size = 0, size: Size = 0 }
 
 // This reads every record that `remove_range` will, so damage is met before anything has changed.
 pub fn Log.tally(self, first: u16, last: u16) -> Tally fails Unusable | ChipFailed {
+  claim if succeeds { (result.count > 0) == has_found_setting_in(first, last) }
+  claim if succeeds and result.count == 0 { result.size == 0 }
+
   var tally = Tally {}
   if first > last { return tally }
   for age in 0..@ring.used {
@@ -540,6 +574,51 @@ pub fn Log.tally(self, first: u16, last: u16) -> Tally fails Unusable | ChipFail
 // Removes the settings in a range, by a group of one record. Its steps are those of `append`.
 pub fn Log.remove_range(edit self, first: u16, last: u16, tally: Tally)
     fails Unusable | ChipFailed {
+  proved require record.header_size <= @room()
+  claim if succeeds { not has_write_failed() }
+  claim @live_size == old @live_size - if succeeds { tally.size } else { 0 }
+
+  // It writes one record for just this range, which no reader sees until the commit.
+  claim before add_record(_, status, key, kind, _) {
+    status is :uncommitted
+      and key == first
+      and kind == :range_removal(last)
+      and add_record never called
+  }
+
+  claim before Flash.program(sector, offset, bytes) {
+    Writer.finish returned _
+      or (sector == old @ring.head and offset >= old @end and offset + bytes.size <= old @end + 8)
+  }
+
+  // The steps come in order, and each only starts once the one before it has finished.
+  claim before mark(sector, offset, status) {
+    is_group = sector == old @ring.head and offset == old @end
+    match status {
+      :committed =>
+        is_group and add_record returned _ and Writer.finish returned _ and mark never called
+      :retired => mark(status: :committed) returned _ and mark(status: :applied) never called
+      :applied => is_group and Log.retire_range(_, first, last) returned _
+      :uncommitted | :half_retired | :half_retired_2 => false
+    }
+  }
+
+  claim before Log.retire_range(_, from, to) {
+    from == first and to == last and mark(status: :committed) returned _
+  }
+
+  claim never uses Flash.program except [add_record, Writer.finish, mark]
+  claim if succeeds { mark(status: :applied) returned _ }
+
+  // No hint leads to a removed value, and the others are kept.
+  claim every key: u16 {
+    if succeeds and first <= key <= last {
+      @hints.get(key) is not :at(_, _)
+    } else {
+      @hints.get(key) == (old @hints).get(key)
+    }
+  }
+
   var group = Writer.new(@ring.head, @end)
   add_record(edit group, :uncommitted, first, :range_removal(last), [])
   group_end = group.finish()

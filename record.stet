@@ -231,8 +231,8 @@ pub proof fn damaged_byte_is_noticed(header: Header, position: Int, flips: u8) {
 
   claim Header.decode(header.encode() ^ u64(flips) << (8 * position)) is none
 
-  syndromes_add(header.encode(), u64(flips) << (8 * position))
   encoded_header_passes(header)
+  damage_is_noticed(header.encode(), u64(flips) << (8 * position))
 }
 
 // So are any two flipped bits there. A header with one is then a bit away from no other header.
@@ -241,8 +241,24 @@ pub proof fn two_flipped_bits_are_noticed(header: Header, first: Int, second: In
 
   claim Header.decode(header.encode() ^ (u64(1) << first ^ u64(1) << second)) is none
 
-  syndromes_add(header.encode(), u64(1) << first ^ u64(1) << second)
   encoded_header_passes(header)
+  damage_is_noticed(header.encode(), u64(1) << first ^ u64(1) << second)
+}
+
+proof fn damage_is_noticed(word: u64, damage: u64) {
+  require syndrome(word) == intact_syndrome, syndrome(damage) != 0
+
+  claim Header.decode(word ^ damage) is none
+
+  syndromes_add(word, damage)
+  prove syndrome(word ^ damage) != intact_syndrome
+  wrong_syndrome_is_refused(word ^ damage)
+}
+
+proof fn wrong_syndrome_is_refused(word: u64) {
+  require syndrome(word) != intact_syndrome
+
+  claim Header.decode(word) is none
 }
 
 proof fn encoded_header_passes(header: Header) {

@@ -168,3 +168,15 @@ pub spec fn live_records_fit(size: Int) -> Bool {
     if is_live { 8 + found.header.size <= size }
   }
 }
+
+// The record holds a value, live or not, whose key is from `first` to `last`.
+pub spec fn is_value_in(found: Record, first: u16, last: u16) -> Bool {
+  found.header.kind is :flag | :int | :float | :text | :bytes and first <= found.header.key <= last
+}
+
+// A live value in the range has been read.
+pub spec fn has_found_setting_in(first: u16, last: u16) -> Bool {
+  any Scan.next returned some(found) {
+    found.header.status is :applied and is_value_in(found, first, last)
+  }
+}
