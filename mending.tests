@@ -81,3 +81,10 @@ test "nor does it turn one range into another" {
     expect mended == header or mended.kind is not :range_removal(_)
   }
 }
+
+test "a committed status doesn't begin a group, if a later range removes its key" {
+  range = Header { ..header_of(0), kind: :range_removal(9), size: 0, checksum: 0xffff }
+  expect read_back([header_of(1, :committed).encode(), range.encode()], [0xff; 8]) == ([], :damaged)
+  expect read_back([header_of(10, :committed).encode(), range.encode()], [0xff; 8])
+    == ([(10, :committed), (0, :applied)], :clean)
+}

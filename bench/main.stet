@@ -65,6 +65,10 @@ fn run(sector_count: Int, sector_size: Int, setting_count: Int?, calls: Int) {
       if settings.get_int(u16(key)) != model[key] { panic("setting {key} has the wrong value") }
     }
   })
+
+  measure("remove every key", 1, edit chip, (edit on) => with Flash = edit on {
+    if settings.remove_range(0, 0xffff) != count { panic("not every setting was removed") }
+  })
 }
 
 fn main() {

@@ -1,5 +1,5 @@
-// Runs the most keys and the most sectors that the format allows through a reclaim, a restart and a
-// repair.
+// Runs the most keys and the most sectors that the format allows through a reclaim, a restart, a
+// repair and the removal of a range.
 
 import flashsettings { Change, Settings }
 import flashsettings/flash { Flash }
@@ -40,7 +40,11 @@ fn every_key() {
   with Flash = edit chip {
     confirm(repaired.used_size() == 0xffff * 16 + 8 + 4095, "every setting to be kept")
     for key in 1..0x10000 by 1057 { confirm(repaired.get_int(u16(key)) == key, "a kept value") }
+    confirm(repaired.remove_range(0, 0xffff) == 0x10000, "every setting to be removed")
   }
+
+  repaired = repair_flipped_bit(edit chip, 1 << 20)
+  with Flash = edit chip { confirm(repaired.used_size() == 0, "none to come back") }
 }
 
 fn every_sector() {
@@ -57,6 +61,9 @@ fn every_sector() {
   var repaired = repair_flipped_bit(edit chip, 128)
   with Flash = edit chip {
     confirm(repaired.get_int(1) == -1 and repaired.get_int(2) == 399_999, "both to be kept")
+    confirm(repaired.remove_range(2, 0xffff) == 1, "one to be removed")
+    repaired = Settings.open()
+    confirm(repaired.get_int(1) == -1 and repaired.get_int(2) is none, "the other to be left")
   }
 }
 
