@@ -603,6 +603,16 @@ pub fn Log.remove_range(edit self, first: u16, last: u16, tally: Tally)
     }
   }
 
+  // Whatever it retires, it has just read there a key that's in the range.
+  claim before mark(sector, offset, status) {
+    if status is :retired {
+      last Scan.next returned some(found)
+        and found.sector == sector
+        and found.offset == offset
+        and first <= found.header.key <= last
+    }
+  }
+
   claim before Log.retire_range(_, from, to) {
     from == first and to == last and mark(status: :committed) returned _
   }
