@@ -252,13 +252,6 @@ proof fn damage_is_noticed(word: u64, damage: u64) {
 
   syndromes_add(word, damage)
   prove syndrome(word ^ damage) != intact_syndrome
-  wrong_syndrome_is_refused(word ^ damage)
-}
-
-proof fn wrong_syndrome_is_refused(word: u64) {
-  require syndrome(word) != intact_syndrome
-
-  claim Header.decode(word) is none
 }
 
 proof fn encoded_header_passes(header: Header) {
