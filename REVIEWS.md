@@ -86,3 +86,79 @@ README.md or NOTES.md allows each of these, or comes close to it. I tried them a
   settings were each saved twice, with a counter saved after each. 256 sectors of 4,096 bytes took
   32 million with 2,000 settings. At 10 µs a read, that's 13 and 5 minutes of startup. README.md
   gives figures only for four sectors of 4,096 bytes.
+
+## 2027-01-07, at c04f3f3
+The code is as the review above found it, so I looked elsewhere: at formats mixed with damage, at
+pairs of flipped bits, and at what damage costs `open`. There are five more bugs, numbered on from
+those. Each needs damage to the chip, and the inputs are written as they are above.
+
+I ran random histories of 120 steps against a model, with saves, ranges, formats, restarts through
+`start_up` and changes of `max_group_size`. The power was cut in any of them, in nine ways, such as
+an erase that has barely begun or a write that's nearly done. With no damage, none of 140,000 went
+wrong. With flipped headers, statuses and blank flash, each erased before the next, only one of
+400,000 did, which is bug 10. Others had flipped values, zeroed bytes or garbled sector headers. I
+also flipped 12 million pairs of bits on 160 small chips. That found bug 8, and otherwise only bug 2
+and what "Limits" says of a status. The example in README.md works from another package.
+
+### Bugs, worst first
+**6. After a cut format, a damaged header brings back the erased settings, with no error.**
+- Input: On four sectors of 4,096 bytes, save 1, 2 and 3 as their own numbers. Format the chip with
+  `cut_power_after(3, :nothing)`. `start_up` now finds no settings. Save 9 as 9, and 1 as each of
+  101 to 200, restarting between those. Flip bit 0 at addresses 4,101 and 4,102, and call
+  `start_up`.
+- Right answer: `open` fails as `:damaged`, as it does if the format wasn't cut, and 2 and 3 stay
+  gone. NOTES.md says that a damaged header makes `open` fail, and rule 9 that a value that I
+  removed never comes back. "Limits" excuses losing the newest sectors along with their marks in
+  older ones, but here only one sector is damaged.
+- What it did: `open` and `start_up` succeeded, with 1, 2 and 3 as their own numbers and 9 not set.
+  So the previous owner's settings replace the new owner's, 100 restarts after the format. A cut
+  after 4, 5 or 6 operations does the same. With only one of the flips, the repair is right.
+
+**7. If the format of a chip with one flipped bit is cut, some of the old settings are left.**
+- Input: On `Chip.new(4, 256, seed: 4)`, save 1 to 12 as their own numbers, in groups of two. Flip
+  bit 0 at address 5. Format the chip with `cut_power_after(0, :last_bytes)`, and call `start_up`.
+- Right answer: All 12 settings or none, as NOTES.md says of a power cut during `format`.
+- What it did: It panicked in the simulated chip, with "a write to a sector whose erase was cut
+  short". A real chip wouldn't stop it, so I copied the bytes to a new `Chip`. There `start_up` gave
+  no warning, 1 and 2 were kept, 3 read as damaged, and 4 to 12 weren't set.
+- Also: On four sectors of 256 bytes, save each of 1 to 24 as its own number, flip bit 0 at address
+  261, and format with `cut_power_after(1, :nothing)`. `start_up` warns, and keeps just 1 to 14.
+
+**8. Two flipped bits in a replaced value's status can stop a full device from ever starting.**
+- Input: On four sectors of 256 bytes, save 1 as 0, and then each of 1 to 32 as its own number. Flip
+  the bits 0x60 at address 24, and call `start_up`.
+- Right answer: The chip is reported as `:damaged` and can be repaired. Or else it opens, perhaps
+  with 1 as 0, which is what "Limits" warns of. README.md says that firmware can always start with
+  `repair`, and that it works however full the chip is.
+- What it did: `open`, `repair` and `repair(allow_loss: true)` were all refused as `:full`, with the
+  `max_group_size` that it was formatted with. So `start_up` fails on every boot. It ends as bug 3
+  does, but by another refusal, and no header has to pass its check by chance.
+
+**9. One flipped bit can make `open` take 125 million reads, on a chip with three settings.**
+- Input: On four sectors of 128 KiB, for each n from 0 to 23,999, save n under key 1 if it's even
+  and key 32 if it's odd, except that 16,380 goes under key 5. Flip bit 3 at address 262,168, and
+  call `open`.
+- Right answer: Tens of thousands of reads. It takes 31,918 before the flip, and 55,921 after it if
+  key 2 is used in place of 32.
+- What it did: It found the right values in 124,853,997 reads, which is 21 minutes at 10 µs a read.
+  After a power cut near the end, it took them all again, so a watchdog could keep the device from
+  starting. Four sectors of 4,096 bytes, filled in the same way, took 130,314 reads and not 1,029.
+
+**10. After two cut formats, one flipped bit brings back the erased settings, with no error.**
+- Input: On `Chip.new(2, 256, seed: 2)`, save 1, 2 and 3 as their own numbers. Format it with
+  `cut_power_after(2, :everything)`, and again with `cut_power_after(0, :some_bits)`. `start_up` now
+  finds no settings. Flip bit 0 at address 261, and call `start_up` again.
+- Right answer: Still no settings, by rule 9. README.md says that damage which can't be noticed
+  takes more than one flip.
+- What it did: It gave no warning, and 1, 2 and 3 were back. This one is very unlikely.
+
+### Gaps for the owner to decide
+- **Should a reclaim check what it has written?** The port takes an erase at its word, but a worn
+  bit may stay at 0. On four sectors of 256 bytes, I held bit 0 of address 800 at 0, saved 1 as 1,
+  and saved 0 as each of 1 to 42. Every save succeeded, but the last moved 1 onto that bit, and it
+  has read as damaged since. NOTES.md doesn't list this among what it assumes of a chip.
+- **Is a `Settings` from before a repair safe, if there was nothing to mend?** On two sectors of 256
+  bytes, save 1 and keep that `Settings`. Call `repair`, save 2 through the new one, and save 3
+  through the earlier one. Both succeed, and after a restart 2 isn't set. README.md doesn't support
+  using two by turns. But it also says that a save through one from before a repair lasts or fails,
+  and firmware can't tell whether its `repair` did any more than `open`.
