@@ -319,6 +319,46 @@ test "worse damage in a sector needs consent, and spares the settings elsewhere"
   }
 }
 
+// Goes on saving until a save fails as damaged, and returns the chip as it was before that one.
+fn save_until_damaged(edit chip: Chip, edit settings: Settings, edit rng: random.Rng) -> Chip? {
+  for _ in 0..40 {
+    before = copy chip
+    with Flash = edit chip {
+      _ = save(edit settings, random_group(true, edit rng)) catch Unusable(problem) {
+        return if problem is :damaged { before } else { none }
+      }
+    }
+  }
+
+  none
+}
+
+test "a save that only damage stops costs no setting that a repair could have kept" {
+  set_time_limit(120s)
+  var rng = random.new(each(0..300))
+  history = random_history(true, false, edit rng)
+  for _ in 0..10 {
+    var chip = copy history.chip
+    var settings = with Flash = edit chip { Settings.open(max_group_size) }
+    sector = rng.below(chip.erase_counts.size)
+    erases = chip.erase_counts[sector]
+    damage_sector(edit chip, sector, edit rng)
+    var before = save_until_damaged(edit chip, edit settings, edit rng) else continue
+    if chip.erase_counts[sector] > erases { continue }
+
+    // The damage may spread to the sector's header before the device restarts.
+    if rng.chance(0.5) {
+      address = sector * sector_size + 1 + rng.below(23)
+      before.flip_bits(address, 0xff)
+      chip.flip_bits(address, 0xff)
+    }
+
+    could_keep = repair_once(edit before, true) catch Unusable.unformatted { continue }
+    kept = try repair(edit chip, true, edit rng, may_leave_damage: true)
+    expect could_keep.contents.all((key, value) => kept.contents.get(key) == value)
+  }
+}
+
 // With the newest sectors lost too, this can look just like the chip before they were started.
 fn undoes_marks(healthy: Chip, damaged: Chip, sector: Int) -> Bool {
   base = sector * sector_size
