@@ -56,7 +56,7 @@ Rule 8 has another. Until a repair has marked the newest sector, a save through 
   If `first` is above `last`, it only checks the chip as an empty group would.
 - `repair` refuses a `max_group_size` as `open` does, going by the settings that it would keep.
 - A repair keeps nothing if it can't tell which sectors are out of date. That's so if the oldest is
-  lost while a move is interrupted, or if no header is left.
+  lost while a power cut has interrupted a move, or if no header is left.
 - A repair that's cut short once `open` accepts the chip isn't resumed, and may be reported as an
   interrupted move.
 - A chip with no whole sector header is `:damaged` if it holds a whole record, a header in an older

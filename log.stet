@@ -724,11 +724,16 @@ fn Log.turn(edit self) -> Int fails Unusable | ChipFailed {
   @ring.start_turn()
   var moved = Writer.new(@ring.spare(), ring.header_size)
   if @ring.due_for_reclaim() is not none {
-    for found in @records(@ring.used - 1) {
-      if not found.is_live() { continue }
-      key = found.header.key
-      if @hints.get(key) is not :unknown { @hints.note_at(key, @ring.spare(), moved.offset()) }
-      moved.add_from_flash(found.sector, found.offset, found.header.span())
+    {
+      for found in @records(@ring.used - 1) {
+        if not found.is_live() { continue }
+        key = found.header.key
+        if @hints.get(key) is not :unknown { @hints.note_at(key, @ring.spare(), moved.offset()) }
+        moved.add_from_flash(found.sector, found.offset, found.header.span())
+      }
+    } catch Unusable(problem) {
+      @ring.vouch()
+      fail problem
     }
   }
 

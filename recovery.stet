@@ -53,12 +53,13 @@ pub fn Ring.is_readable(self, age: Size) -> Bool fails ChipFailed { @condition_o
 
 // Starts a turn, though the oldest sector may be unreadable.
 pub fn Ring.start_repair_turn(edit self) fails ChipFailed {
-  if not @has_begun_erase() and not @is_vouched_for() and not @is_readable(@used - 1) {
-    mark(@head, vouching_bit)
-  }
-
+  if not @has_begun_erase() and not @is_vouched_for() and not @is_readable(@used - 1) { @vouch() }
   @start_turn()
 }
+
+// Records that the oldest sector was found damaged while this was the head. Once the head's turn
+// has begun, a repair would otherwise take the loss of that sector for the work of a later head.
+pub fn Ring.vouch(self) fails ChipFailed { mark(@head, vouching_bit) }
 
 // Finishes it. An unreadable sector isn't marked as emptied, since it may be half erased. With
 // `is_closing`, nothing can ever be appended to the new head.
@@ -160,8 +161,7 @@ fn Ring.has_first_record(self) -> Bool fails ChipFailed {
 
 fn Ring.has_begun_erase(self) -> Bool { (@status & closing_bits) == 0 }
 
-// A repair clears this if the oldest sector is unreadable before the head's turn begins, so that it
-// won't be taken for the work of a later head. It's one of the closed bits, and too few to count.
+// It's one of the closed bits, and too few to count.
 const vouching_bit: u8 = 0x04
 
 fn Ring.is_vouched_for(self) -> Bool { (@status & closed_bits) != closed_bits }
