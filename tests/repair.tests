@@ -7,8 +7,8 @@ import flashsettings/simulated { Chip, Tear }
 import ./damage { older_sectors }
 import ./model { writes }
 
-pub fn chip_after(saves: [(u16, Int)], removed: u16? = none) -> Chip {
-  var chip = Chip.new(4, 256)
+pub fn chip_after(saves: [(u16, Int)], removed: u16? = none, sector_size: Int = 256) -> Chip {
+  var chip = Chip.new(4, sector_size)
   with Flash = edit chip {
     var settings = Settings.format()
     for (key, value) in saves { settings.save(key, :int(value)) }

@@ -1,8 +1,9 @@
 // What README.md's `start_up` makes of a damaged chip.
 
 import flashsettings { Settings, Unusable }
-import flashsettings/flash { Flash }
-import flashsettings/simulated { Chip }
+import flashsettings/flash { ChipFailed, Flash }
+import flashsettings/simulated { Chip, Tear }
+import ./model { writes }
 import ./repair { chip_after, counted, fill, numbered }
 
 // This is README.md's, and also returns whether it warned that settings may have been lost.
@@ -45,4 +46,34 @@ test "a save that meets damage in the oldest sector doesn't cost the settings in
   }
 
   expect numbers_at_start_up(edit chip).0 == counted(32, 32) + numbered(1, 10)
+}
+
+test "a chip that has used only its first sector doesn't pass for a new one" {
+  var chip = chip_after(numbered(1, 24), sector_size: 4096)
+  is_zeroed = each(false, true)
+  if is_zeroed { fill(edit chip, 20, 28, 0) } else { flip_low_bits(edit chip, [5, 25]) }
+  with Flash = edit chip { expect Settings.open() fails Unusable.damaged }
+  expect numbers_at_start_up(edit chip)
+    == if is_zeroed { ([], true) } else { (numbered(1, 24), false) }
+}
+
+test "a new chip starts with no warning, wherever its first format is cut" {
+  var chip = Chip.new(4, 256, seed: each(0..20))
+  with Flash = edit chip {
+    expect Settings.open() fails Unusable.unformatted
+    expect Settings.repair(allow_loss: true) fails Unusable.unformatted
+  }
+
+  expect writes(chip) == 0
+  chip.cut_power_after(each(0..5), each(Tear.all))  // That's four erases and the header.
+  with Flash = edit chip { expect Settings.format() fails ChipFailed {} }
+  chip.restore_power()
+  with Flash = edit chip {
+    (started, has_warned) = start_up()
+    var settings = started
+    expect not has_warned and settings.used_size() == 0
+    settings.save(1, :int(1))
+  }
+
+  expect numbers_at_start_up(edit chip) == (numbered(1, 1), false)
 }
