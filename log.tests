@@ -65,7 +65,7 @@ test "a hint that leads to the wrong record is reported" with Flash = Chip.new(2
   expect log.find(1) fails Unusable.damaged
 }
 
-test "a chip with no ring is damaged only if it holds a whole record" (header: Header, seed: Int) {
+test "a chip with no ring is damaged just if a whole record is on it" (header: Header, seed: Int) {
   var rng = random.new(seed)
   contents = rng.bytes(header.size)
   checksum = if rng.chance(0.5) { record.checksum(contents) } else { header.checksum }
@@ -75,9 +75,15 @@ test "a chip with no ring is damaged only if it holds a whole record" (header: H
   if is_followed { bytes.extend(removal.encode().le_bytes()) }
 
   is_whole = checksum == record.checksum(contents)
-  was_used = header.status is not :uncommitted and (is_whole or is_followed)
+  was_used = (header.status is not :uncommitted and is_whole) or is_followed
+
+  // It lies anywhere, among bytes that are blank, zeroed or like a status.
+  var sector = List.filled(8192, try rng.choice([u8(0xff), 0, 0xe0]))
+  last_offset = sector.size - bytes.size
+  offset = each(24, rng.below(last_offset), last_offset)
+  sector[offset..offset + bytes.size].copy_from(bytes)
   with Flash = Chip.new(2, 8192) {
-    Flash.program(rng.below(2), 24, bytes)
+    Flash.program(rng.below(2), 0, sector)
     if was_used {
       expect Log.open(Flash.geometry()) fails Unusable.damaged
     } else {
