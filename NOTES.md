@@ -23,6 +23,8 @@ None.
 10. A repair loses no setting unless I allowed it, even if the power fails during it.
 11. Once `remove_range` has succeeded, no key in its range is set until I save it again.
 12. `remove_range` never changes a setting outside its range.
+13. README.md's `start_up` never formats a chip that holds a whole record, unless I had begun to
+    format it or its geometry has changed.
 
 A `remove_range` counts as saving one group, in all of these rules. One call is enough, whatever the
 range holds, and it writes nothing if no key in the range is set.
@@ -59,8 +61,10 @@ Rule 8 has another. Until a repair has marked the newest sector, a save through 
   lost while a power cut has interrupted a move, or if no header is left.
 - A repair that's cut short once `open` accepts the chip isn't resumed, and may be reported as an
   interrupted move.
-- A chip with no whole sector header is `:damaged` if it holds a whole record, a header in an older
-  format, or one with a flipped bit whose move had begun. Otherwise it's `:unformatted`.
+- A chip with no whole sector header is `:damaged` if it holds a whole record at any address, a
+  header in an older format, or one with a flipped bit whose move had begun. Otherwise it's
+  `:unformatted`. A whole record is one that's committed, and whose header and value pass their
+  checks.
 - A flipped bit in blank flash loses nothing. A save that would cover it goes to the next sector.
 - A power cut during `format` leaves all of the old settings or none. If it leaves them all, startup
   may report an interrupted move. If it stopped one bit short of its header, and that bit flips

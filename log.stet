@@ -104,16 +104,11 @@ pub fn Log.open(geometry: Geometry) -> Log fails Unusable | ChipFailed {
   log
 }
 
-// Returns a sector that shows that the chip has held settings. A record's header has only one check
-// byte, which other data can match by chance. So a record counts only if its value is intact too.
+// Returns a sector that shows that the chip has held settings.
 pub fn find_used_sector(geometry: Geometry) -> Size? fails ChipFailed {
   for sector in 0..geometry.sector_count {
     if ring.has_older_header(sector) or ring.was_turning(sector) { return sector }
-    {
-      for found in Scan { sector, offset: ring.header_size, end: geometry.sector_size } {
-        if found.is_intact() { return sector }
-      }
-    } catch Unusable(_) {}
+    if scan.holds_whole_record(sector, geometry.sector_size) { return sector }
   }
 
   none

@@ -45,6 +45,27 @@ pub fn Scan.is_rest_blank(self) -> Bool fails ChipFailed {
   true
 }
 
+// Whether a committed record begins at any byte of a sector, whatever damage lies ahead of it.
+// Other data can match a header's one check byte by chance, so the value has to be intact too.
+pub fn holds_whole_record(sector: Size, sector_size: Size) -> Bool fails ChipFailed {
+  // The word holds the last 8 bytes that were read. Until there are that many, its status is blank.
+  var buffer = [erased; buffer_size], word = u64.max_value()
+  for at in 0..sector_size by buffer_size {
+    size = min(buffer_size, sector_size - at)
+    Flash.read(sector, at, edit buffer[..size])
+    for i, byte in buffer[..size] {
+      word = word >> 8 | u64(byte) << 56
+      header = Header.decode(word) else continue
+      offset = at + i + 1 - record.header_size
+      if header.status is :uncommitted or header.span() > sector_size - offset { continue }
+      found = Record { sector, offset, header }
+      if found.is_intact() { return true }
+    }
+  }
+
+  false
+}
+
 // Whether this is a setting's current value. It's only for when no group is being applied.
 pub fn Record.is_live(self) -> Bool fails Unusable {
   match @header.status {
