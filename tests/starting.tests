@@ -1,10 +1,10 @@
 // What README.md's `start_up` makes of a damaged chip.
 
-import flashsettings { Settings, Unusable }
+import flashsettings { Refusal, Settings, Unusable }
 import flashsettings/flash { ChipFailed, Flash }
 import flashsettings/simulated { Chip, Tear }
 import ./model { writes }
-import ./repair { chip_after, counted, fill, numbered }
+import ./repair { chip_after, counted, expect_needs_consent, expect_repairs_keep, fill, numbered }
 
 // This is README.md's, and also returns whether it warned that settings may have been lost.
 pub fn start_up(max_group_size: Size? = none) -> (Settings, Bool) {
@@ -76,4 +76,52 @@ test "a new chip starts with no warning, wherever its first format is cut" {
   }
 
   expect numbers_at_start_up(edit chip) == (numbered(1, 1), false)
+}
+
+test "a garbled header doesn't pass for a group size that's too small" {
+  var chip = chip_after(numbered(1, 24), sector_size: 4096)
+  chip.flip_bits(395, 0x1c)
+  chip.flip_bits(396, 0x04)
+  with Flash = edit chip { expect Settings.open() fails Unusable.damaged }
+  expect_needs_consent(chip)
+  expect numbers_at_start_up(edit chip) == (numbered(1, 23), true)
+  with Flash = edit chip {
+    var settings = Settings.open()
+    settings.save(24, :int(99))
+    settings = Settings.open()
+    expect settings.get_int(24) == 99
+  }
+}
+
+test "a group size is refused just if it's too small for an undamaged setting" {
+  var chip = chip_after([], sector_size: 4096), buffer = [u8(0); 100]
+  var settings = with Flash = edit chip { Settings.open() }
+  has_damaged_value = each(false, true)
+  with Flash = edit chip {
+    if has_damaged_value { settings.save(2, :bytes([2; 200])) }
+    settings.save(1, :bytes([1; 100]))
+  }
+
+  if has_damaged_value { chip.flip_bits(40, 0x01) }
+  before = writes(chip)
+  with Flash = edit chip {
+    expect Settings.open(107) fails Refusal.bad_max_group_size
+    expect Settings.repair(107, each(false, true)) fails Refusal.bad_max_group_size
+    if has_damaged_value { expect Settings.repair(108) fails Unusable.damaged }
+  }
+
+  expect writes(chip) == before
+  with Flash = edit chip {
+    if has_damaged_value { _ = Settings.repair(108, allow_loss: true) }
+    settings = Settings.open(108)
+    expect settings.get_bytes(1, edit buffer) == 100 and buffer == [1; 100]
+    expect settings.used_size() == 108
+  }
+}
+
+test "a replaced value that's live again doesn't stop a full chip from starting" {
+  var chip = chip_after([(u16(1), 0)] + numbered(1, 32))
+  chip.flip_bits(24, 0x60)
+  with Flash = edit chip { expect Settings.open() fails Unusable.damaged }
+  expect_repairs_keep(chip, allow_loss: false, kept: numbered(1, 32))
 }
