@@ -9,6 +9,8 @@ import ./model {
   Contents, Edit, Model, contents_at_startup, load, random_edits_of, random_range_removal, save,
   size_of, start_and_save, writes,
 }
+import ./repair { chip_after }
+import ./starting { start_up }
 
 // Two of them share a slot.
 const keys: [u16] = [0, 1, 2, 3, 32, 0xffff]
@@ -392,6 +394,88 @@ test "damage in several sectors brings nothing back" {
     // If no header is whole and nothing can be kept, a cut may leave the chip unformatted.
     if kept.used_size > 0 {
       expect repair(edit chip, true, edit rng, may_leave_damage: true) == kept
+    }
+  }
+}
+
+// Saves flags until there's no room for another, so that any damage that adds to the size shows.
+fn top_up(edit chip: Chip) {
+  with Flash = edit chip {
+    var settings = Settings.open(max_group_size), key: u16 = 100
+    while save(edit settings, [Edit { key, value: :flag(true) }]) is none { key += 1 }
+  }
+}
+
+// Gives a record another status, or a header that passes its check and has any size that fits.
+fn garble_record(edit chip: Chip, sector: Int, edit rng: random.Rng) {
+  addresses = record_addresses(chip, sector)
+  at = addresses[rng.below(addresses.size)]
+  room = (sector + 1) * sector_size - at - 8
+  if room < 0 { return }
+  if rng.chance(0.5) {
+    status = if rng.chance(0.3) { 0xe0 } else { u8.wrap(rng.next()) & (0xe0 | 1 << rng.below(8)) }
+    chip.flip_bits(at, chip.bytes[at] ^ status)
+    return
+  }
+
+  var header = rng.bytes(8)
+  header.store_le16(1, keys[rng.below(keys.size)])
+  header.store_le16(3, 0x5000 | u16(rng.below(room + 1)))  // The 5 says that it holds bytes.
+  header[7] = check_of(header[1..7])
+  for i in 1..8 { chip.flip_bits(at + i, chip.bytes[at + i] ^ header[i]) }
+}
+
+// The last byte of a record's header.
+fn check_of(fields: [u8]) -> u8 {
+  var crc: u8 = 0
+  for byte in fields.reversed() {
+    crc ^= byte
+    for _ in 0..8 {
+      crc = crc <<% 1 ^ if crc >= 0x80 { 0x07 } else { 0 }
+    }
+  }
+
+  crc ^ 0x55
+}
+
+test "a garbled header is given the check that a true one has" {
+  chip = chip_after([(1, 2)])
+  expect check_of(chip.bytes[25..31]) == chip.bytes[31]
+}
+
+// Whether a group that never counted now has just the status of one that did. If that overfills the
+// chip, README.md's limit applies.
+fn forges_group(healthy: Chip, damaged: Chip, sector: Int) -> Bool {
+  record_addresses(healthy, sector).last() is some(at)
+    and disguise_of(healthy, damaged, sector) is some(:revives_group)
+    and damaged.bytes[at] is 0xe0 | 0x80
+}
+
+test "damage never keeps a chip from starting with the group size that it's always had" {
+  set_time_limit(120s)
+  var rng = random.new(each(0..300))
+  var healthy = random_history(true, rng.chance(0.5), edit rng).chip
+  if rng.chance(0.7) { top_up(edit healthy) }
+  for _ in 0..20 {
+    var chip = copy healthy, is_forged = false
+    for _ in 0..=rng.below(2) {
+      sector = rng.below(chip.erase_counts.size)
+      if rng.chance(0.8) {
+        garble_record(edit chip, sector, edit rng)
+      } else {
+        damage_sector(edit chip, sector, edit rng)
+      }
+
+      if forges_group(healthy, chip, sector) { is_forged = true }
+    }
+
+    if is_forged { continue }
+    with Flash = edit chip {
+      var settings = start_up(max_group_size).0
+      _ = settings.remove_range(0, 0xffff)
+      settings.save(0, :int(1))
+      settings = Settings.open(max_group_size)
+      expect settings.get_int(0) == 1
     }
   }
 }
