@@ -1,7 +1,10 @@
 # Notes
 
 ## Open questions
-None.
+- Should the chip record its `max_group_size`, for rule 14? Damage that can't be noticed may bring
+  back a value that takes a nearly full chip over its capacity. The same bytes could have been saved
+  with a smaller size, so today that's refused as `:full`, as README.md's "Limits" says. Recording
+  the size needs a new format, and a reclaim whenever the firmware changes it.
 
 ## Rules that must always hold
 1. I read back what I last saved, with its type, however many restarts and reclaims came between.
@@ -25,11 +28,13 @@ None.
 12. `remove_range` never changes a setting outside its range.
 13. README.md's `start_up` never formats a chip that holds a whole record, unless I had begun to
     format it or its geometry has changed.
+14. With the `max_group_size` that a chip has always had, damage never keeps `start_up` from
+    starting.
 
 A `remove_range` counts as saving one group, in all of these rules. One call is enough, whatever the
 range holds, and it writes nothing if no key in the range is set.
 
-Rules 9 to 12 can't cover the damage that README.md says can't be noticed.
+Rules 9 to 12 and 14 can't cover the damage that README.md says can't be noticed.
 
 There's one exception to rules 3, 4 and 8. After `ChipFailed`, the next call may write the status
 bits that `open` would, even if it's then refused.
@@ -48,15 +53,18 @@ Rule 8 has another. Until a repair has marked the newest sector, a save through 
 - Every change counts toward `max_group_size`, even one that writes nothing.
 - Saving a value of another type replaces the old one.
 - Floats are compared by their bits, so -0.0 is a change from 0.0, and a NaN isn't one from a NaN.
-- `open` refuses a `max_group_size` whose capacity is less than the settings already take up.
-- A damaged value still counts toward the least `max_group_size` that `open` takes.
+- `open` refuses a `max_group_size` whose capacity is less than the undamaged settings take up.
+- A setting doesn't count as undamaged there if its value or its status is damaged, or if it lies
+  behind such a record in the last `max_group_size` bytes of its sector's records.
+- If only damaged settings exceed the capacity, `allow_loss` gives them up a sector at a time, from
+  the oldest, until the rest fit.
 - A damaged value spoils only its own setting, until it's saved again or removed. A damaged header
   makes `open` fail until `repair` or `format`. If it's the newest sector's, saves fail too.
 - If a record's text or bytes are already damaged, a second flipped bit in that record may need
   `allow_loss`.
 - `remove_range` reads every record's header, so it reports a damaged one even outside its range.
   If `first` is above `last`, it only checks the chip as an empty group would.
-- `repair` refuses a `max_group_size` as `open` does, going by the settings that it would keep.
+- `repair` refuses a `max_group_size` as `open` does, going by the undamaged settings it would keep.
 - A repair keeps nothing if it can't tell which sectors are out of date. That's so if the oldest is
   lost while a power cut has interrupted a move, or if no header is left.
 - A repair that's cut short once `open` accepts the chip isn't resumed, and may be reported as an

@@ -10,6 +10,7 @@ import ./problems
 import ./record { Kind }
 import ./repair
 import ./ring
+import ./salvage { Salvage }
 import ./terms
 import ./value
 
@@ -38,6 +39,7 @@ pub unique type Settings {
 // `max_group_size` is a quarter of a sector by default. A larger one leaves less capacity, and is
 // refused as `:full` if the settings that are there would exceed that. One that's less than a
 // setting takes up is refused as `:bad_max_group_size`, since that setting couldn't be saved again.
+// If it's only damage that doesn't fit, the chip is `:damaged`.
 pub fn Settings.open(max_group_size: Size? = none) -> Settings fails Refusal | Unusable | ChipFailed
     uses Flash {
   claim Flash.erase never called
@@ -45,11 +47,20 @@ pub fn Settings.open(max_group_size: Size? = none) -> Settings fails Refusal | U
   // Each setting that it has found can be saved again at its own size.
   claim if succeeds { terms.live_records_fit(result.max_group_size()) }
 
+  // A size that the sectors allow is only called too small for a value that passes its checksum.
+  claim if fails Refusal.bad_max_group_size {
+    last Limits.of(_, max_group_size) returned allowed
+      and if allowed is some(limits) { terms.has_found_intact_record_over(limits.max_group_size) }
+  }
+
   geometry = Flash.geometry()
   limits = Limits.of(geometry, max_group_size) else fail Refusal.bad_max_group_size
   log = Log.open(geometry)
-  if log.largest_at_startup > limits.max_group_size { fail Refusal.bad_max_group_size }
-  if log.live_size > limits.capacity { fail Refusal.full }
+  if log.largest_at_startup > limits.max_group_size or log.live_size > limits.capacity {
+    _ = repair.check_limits(Salvage.of_opened(log.ring), limits)
+    fail Unusable.damaged
+  }
+
   Settings { log, limits }
 }
 

@@ -15,6 +15,11 @@ pub type Standing =
 // The record's header says `applied`, and `status` is the byte that's on the chip.
 pub data Mended { record: Record, status: u8, standing: Standing }
 
+// Whether the status is just as a finished save leaves one.
+pub fn Mended.has_final_status(self) -> Bool {
+  @status == Status.applied.byte or @status == Status.retired.byte
+}
+
 // Why there are no more records.
 pub type Ending =
   | clean
@@ -153,7 +158,7 @@ fn is_near(byte: u8, status: Status) -> Bool {
 fn as_applied(word: u64) -> u64 { (word & ~0xff) | u64(Status.applied.byte) }
 
 // Whether the record's checksum bears its header out.
-fn is_confirmed(found: Record) -> Bool fails ChipFailed {
+pub fn is_confirmed(found: Record) -> Bool fails ChipFailed {
   is_explained(found.header, found.header.checksum ^ found.value_checksum())
 }
 

@@ -5,7 +5,7 @@
 import ./flash { ChipFailed, Flash, Geometry }
 import ./limits { Limits }
 import ./log
-import ./mending
+import ./mending { Mended }
 import ./problems { Refusal, Unusable }
 import ./record { Status }
 import ./ring { Ring }
@@ -29,10 +29,10 @@ pub fn rewrite(geometry: Geometry, limits: Limits, allow_loss: Bool)
     :current(found) | :headless(found) => {
       var salvaged = Salvage.of(found, recovery is :headless(_), allow_loss)
       if not allow_loss { salvaged.check_nothing_is_hidden() }
-      check_limits(salvaged, limits)
-      wipe_false_starts(edit salvaged, limits)
+      var excess = check_limits(salvaged, limits)
+      wipe_false_starts(edit salvaged, limits, edit excess)
       settle_head(salvaged)
-      turn_every_sector(salvaged)
+      turn_every_sector(salvaged, limits.max_group_size, edit excess)
     }
 
     :unknown(empty) => {
@@ -54,7 +54,11 @@ fn ring_without_header(geometry: Geometry) -> Ring fails Unusable | ChipFailed {
   Ring.first_after(geometry, log.find_used_sector(geometry) else fail Unusable.unformatted)
 }
 
-fn turn_every_sector(salvaged: Salvage) fails Unusable | ChipFailed {
+// Damaged settings are given up until the excess is gone. That goes a sector at a time, so that no
+// part of a group that never counted is kept, and from the oldest, so that a cut doesn't change
+// which.
+fn turn_every_sector(salvaged: Salvage, max_group_size: Size, edit excess: Int)
+    fails Unusable | ChipFailed {
   var turning = copy salvaged.ring
 
   // The lost head's turn is made again, since erasing the sector after it would destroy the sign
@@ -70,7 +74,10 @@ fn turn_every_sector(salvaged: Salvage) fails Unusable | ChipFailed {
 
     // The last turn empties the old head, or what stands for it.
     age = if salvaged.is_headless { turns_left - 1 } else { turns_left }
-    if 0 <= age < salvaged.ring.used { move_current(salvaged, age, turning.spare()) }
+    if 0 <= age < salvaged.ring.used {
+      tail: Size? = if excess > 0 { salvaged.doubtful_tail(age, max_group_size) } else { none }
+      excess -= move_current(salvaged, age, turning.spare(), max_group_size, tail)
+    }
 
     // A lost header may be written again just as it was. An earlier `Settings` would take that head
     // for its own, so it mustn't be open for appending.
@@ -78,32 +85,56 @@ fn turn_every_sector(salvaged: Salvage) fails Unusable | ChipFailed {
   }
 }
 
-// This reads every verdict, so a loss that isn't allowed is refused here too, before any write.
-fn check_limits(salvaged: Salvage, limits: Limits) fails Refusal | Unusable | ChipFailed {
-  var kept_size = 0, largest = 0
+// Refuses limits that the undamaged settings don't fit. Damaged ones that don't fit are given up,
+// and this returns the bytes by which those that fit in a group exceed the capacity.
+//
+// It reads every verdict, so a loss that isn't allowed is refused here too, before any write.
+pub fn check_limits(salvaged: Salvage, limits: Limits) -> Int
+    fails Refusal | Unusable | ChipFailed {
+  // Without consent, nothing has to be given up.
+  claim if succeeds and not salvaged.allow_loss { result <= 0 }
+
+  var kept_size = 0, undamaged_size = 0, has_oversized = false
   for age in 0..salvaged.ring.used {
+    tail = salvaged.doubtful_tail(age, limits.max_group_size)
     for verdict in salvaged.verdicts(age) {
       decreases _rest.bytes_left()
 
       :current(found) = verdict else continue
-      kept_size += found.header.span()
-      largest = max(largest, found.header.span())
+      span = found.record.header.span()
+      if span > limits.max_group_size {
+        if found.record.is_intact() { fail Refusal.bad_max_group_size }
+        has_oversized = true
+        continue
+      }
+
+      kept_size += span
+      if is_undamaged(found, tail) { undamaged_size += span }
     }
   }
 
-  if largest > limits.max_group_size { fail Refusal.bad_max_group_size }
-  if kept_size > limits.capacity { fail Refusal.full }
+  if undamaged_size > limits.capacity { fail Refusal.full }
+  excess = kept_size - limits.capacity
+  if (has_oversized or excess > 0) and not salvaged.allow_loss { fail Unusable.damaged }
+  excess
+}
+
+fn is_undamaged(found: Mended, doubtful_tail: Size) -> Bool fails ChipFailed {
+  found.standing is not :doubtful
+    and found.record.offset < doubtful_tail
+    and found.record.is_intact()
 }
 
 // Spoils the header at each cutoff, before the records that gave it away are marked or moved. A
 // sector has at most one.
-fn wipe_false_starts(edit salvaged: Salvage, limits: Limits) fails Refusal | Unusable | ChipFailed {
+fn wipe_false_starts(edit salvaged: Salvage, limits: Limits, edit excess: Int)
+    fails Refusal | Unusable | ChipFailed {
   for _ in 0..salvaged.ring.used {
     cutoff = salvaged.cutoff else return
     sector = salvaged.ring.behind_head(cutoff.age)
     Flash.program(sector, cutoff.offset + 1, [u8(0); record.header_size - 1])
     salvaged = Salvage.of(salvaged.ring, salvaged.is_headless, salvaged.allow_loss)
-    check_limits(salvaged, limits)
+    excess = check_limits(salvaged, limits)
   }
 }
 
@@ -129,15 +160,31 @@ fn settle_head(salvaged: Salvage) fails Unusable | ChipFailed {
   Flash.program(head.sector, start, [status[0] & Status.applied.byte])
 }
 
-fn move_current(salvaged: Salvage, age: Size, spare: Size) fails Unusable | ChipFailed {
-  var moved = Writer.new(spare, ring.header_size)
+// Copies the current values that fit in a group. If it's given the sector's doubtful tail, it
+// leaves the damaged ones behind too, and returns their size.
+fn move_current(
+  salvaged: Salvage,
+  age: Size,
+  spare: Size,
+  max_group_size: Size,
+  doubtful_tail: Size?,
+) -> Int fails Unusable | ChipFailed {
+  var moved = Writer.new(spare, ring.header_size), given_up = 0
   for verdict in salvaged.verdicts(age) {
     decreases _rest.bytes_left()
 
     :current(found) = verdict else continue
-    moved.add(mending.header_for_copy(found).encode().le_bytes())
-    moved.add_from_flash(found.sector, found.value_offset(), found.header.size)
+    current = found.record
+    if current.header.span() > max_group_size { continue }
+    if doubtful_tail is some(tail) and not is_undamaged(found, tail) {
+      given_up += current.header.span()
+      continue
+    }
+
+    moved.add(mending.header_for_copy(current).encode().le_bytes())
+    moved.add_from_flash(current.sector, current.value_offset(), current.header.size)
   }
 
   _ = moved.finish()
+  given_up
 }

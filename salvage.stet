@@ -36,6 +36,11 @@ pub fn Salvage.of(ring: Ring, is_headless: Bool, allow_loss: Bool) -> Salvage
   salvage
 }
 
+// On a chip that startup has read to the end, there's no group or cutoff to look for.
+pub fn Salvage.of_opened(ring: Ring) -> Salvage {
+  Salvage { ring, is_headless: false, allow_loss: true }
+}
+
 fn Salvage.find_group_start(self) -> Size? fails ChipFailed {
   if @is_headless { none } else { @records(0).unapplied_group()?.record.offset }
 }
@@ -46,7 +51,7 @@ fn Salvage.find_group_start(self) -> Size? fails ChipFailed {
 fn Salvage.find_false_start(self, has_duplicates: Bool) -> Cutoff? fails ChipFailed {
   for age in 0..@ring.used {
     for found in @records(age) {
-      if found.status == Status.applied.byte or found.status == Status.retired.byte { continue }
+      if found.has_final_status() { continue }
       if has_duplicates or (found.standing is :retired and not @has_later(age, found.record)) {
         return Cutoff { age, offset: found.record.offset, ending: :damaged }
       }
@@ -54,6 +59,21 @@ fn Salvage.find_false_start(self, has_duplicates: Bool) -> Cutoff? fails ChipFai
   }
 
   none
+}
+
+// Such a group may also leave no sign but its size. It's the last in its sector, and a damaged
+// status or a garbled header leads into it. This returns the first of those that's within one group
+// of where the records end, or else that end.
+pub fn Salvage.doubtful_tail(self, age: Size, max_group_size: Size) -> Size fails ChipFailed {
+  end = @end_of(age).offset
+  for found in @records(age) {
+    start = found.record.offset
+    if end - (start + found.record.header.span()) > max_group_size { continue }
+    has_damaged_status = not found.has_final_status() and found.standing is not :committed
+    if has_damaged_status or not mending.is_confirmed(found.record) { return start }
+  }
+
+  end
 }
 
 // Leaves out a group in the head that may not have retired what it replaces yet.
@@ -128,7 +148,7 @@ pub fn Salvage.end_of(self, age: Size) -> Mending fails ChipFailed {
 }
 
 pub type Verdict =
-  | current(Record)
+  | current(Mended)
   | replaced(Record)  // Startup could take it for live, but there's a later one.
 
 // The verdicts on one sector's records. It fails where a setting may be lost, unless that's
@@ -159,9 +179,9 @@ pub Verdicts is Iterator {
 
     // A record whose status says retired is never current, and nor is a removal.
     claim if succeeds and result is some(:current(kept)) {
-      kept.header.kind is not :removal | :range_removal(_)
+      kept.record.header.kind is not :removal | :range_removal(_)
         and any Mending.next returned some(found) {
-          found.record == kept and found.standing is not :retired
+          found == kept and found.standing is not :retired
         }
     }
 
@@ -182,7 +202,7 @@ pub Verdicts is Iterator {
         :retired => false
       }
 
-      if is_sure and not @records.casts_doubt_on(found.record) { return :current(found.record) }
+      if is_sure and not @records.casts_doubt_on(found.record) { return :current(found) }
       if not @salvage.allow_loss { fail Unusable.damaged }
     }
 

@@ -20,7 +20,8 @@ fn kept(chip: Chip, allow_loss: Bool = false) -> List<Int> {
     var addresses = List<Int>()
     for age in reverse 0..salvage.ring.used {
       for verdict in salvage.verdicts(age) {
-        if verdict is :current(found) { addresses.push(found.sector * 128 + found.offset) }
+        :current(found) = verdict else continue
+        addresses.push(found.record.sector * 128 + found.record.offset)
       }
     }
 

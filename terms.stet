@@ -169,6 +169,11 @@ pub spec fn live_records_fit(size: Int) -> Bool {
   }
 }
 
+// A record that takes up more than this has been found to pass its checksum.
+pub spec fn has_found_intact_record_over(size: Int) -> Bool {
+  any Record.is_intact(found) returned is_intact { is_intact and 8 + found.header.size > size }
+}
+
 // The record holds a value, live or not, whose key is from `first` to `last`.
 pub spec fn is_value_in(found: Record, first: u16, last: u16) -> Bool {
   found.header.kind is :flag | :int | :float | :text | :bytes and first <= found.header.key <= last

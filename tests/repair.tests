@@ -328,7 +328,7 @@ test "records that have been blanked are missed, if they had replaced others" {
 }
 
 // After these saves, a group that would make 0 to 2 all 7 is whole, but hasn't been committed.
-fn chip_with_abandoned_group(saves: [(u16, Int)]) -> Chip {
+pub fn chip_with_abandoned_group(saves: [(u16, Int)]) -> Chip {
   var chip = chip_after(saves)
   var settings = with Flash = edit chip { Settings.open() }
   chip.cut_power_after(2, :nothing)  // The records take two writes.

@@ -1,6 +1,6 @@
 // Repairs chips with random histories, and compares what's kept with what the saves left.
 
-import flashsettings { Settings, Unreadable, Unusable }
+import flashsettings { Refusal, Settings, Unreadable, Unusable }
 import random
 import flashsettings/flash { ChipFailed, Flash }
 import flashsettings/simulated { Chip, Tear }
@@ -443,12 +443,15 @@ test "a garbled header is given the check that a true one has" {
   expect check_of(chip.bytes[25..31]) == chip.bytes[31]
 }
 
-// Whether a group that never counted now has just the status of one that did. If that overfills the
-// chip, README.md's limit applies.
-fn forges_group(healthy: Chip, damaged: Chip, sector: Int) -> Bool {
-  record_addresses(healthy, sector).last() is some(at)
-    and disguise_of(healthy, damaged, sector) is some(:revives_group)
-    and damaged.bytes[at] is 0xe0 | 0x80
+// This is README.md's limit. A status has taken on another's value, and brought back a group that
+// never counted, or a value whose replacement other damage may be hiding.
+fn may_overfill(healthy: Chip, damaged: Chip, sector: Int, has_other_damage: Bool) -> Bool {
+  addresses = record_addresses(healthy, sector).filter(at => at + 8 <= (sector + 1) * sector_size)
+  addresses.any(at => match (healthy.bytes[at], damaged.bytes[at]) {
+    (0x80, 0xe0) => has_other_damage
+    (before, 0xe0 | 0x80) => (before & 0x07).count_ones() >= 2
+    else => false
+  })
 }
 
 test "damage never keeps a chip from starting with the group size that it's always had" {
@@ -457,21 +460,23 @@ test "damage never keeps a chip from starting with the group size that it's alwa
   var healthy = random_history(true, rng.chance(0.5), edit rng).chip
   if rng.chance(0.7) { top_up(edit healthy) }
   for _ in 0..20 {
-    var chip = copy healthy, is_forged = false
-    for _ in 0..=rng.below(2) {
-      sector = rng.below(chip.erase_counts.size)
+    var chip = copy healthy
+    sectors = List.filled_by(1 + rng.below(2), _ => rng.below(chip.erase_counts.size))
+    for sector in sectors {
       if rng.chance(0.8) {
         garble_record(edit chip, sector, edit rng)
       } else {
         damage_sector(edit chip, sector, edit rng)
       }
-
-      if forges_group(healthy, chip, sector) { is_forged = true }
     }
 
-    if is_forged { continue }
+    is_beyond_limit = sectors.any(sector => may_overfill(healthy, chip, sector, sectors.size > 1))
     with Flash = edit chip {
-      var settings = start_up(max_group_size).0
+      var settings = start_up(max_group_size).0 catch Refusal.full {
+        expect is_beyond_limit
+        continue
+      }
+
       _ = settings.remove_range(0, 0xffff)
       settings.save(0, :int(1))
       settings = Settings.open(max_group_size)

@@ -1,10 +1,13 @@
 // What README.md's `start_up` makes of a damaged chip.
 
-import flashsettings { Refusal, Settings, Unusable }
+import flashsettings { Refusal, Settings, Unreadable, Unusable }
 import flashsettings/flash { ChipFailed, Flash }
 import flashsettings/simulated { Chip, Tear }
 import ./model { writes }
-import ./repair { chip_after, counted, expect_needs_consent, expect_repairs_keep, fill, numbered }
+import ./repair {
+  chip_after, chip_with_abandoned_group, counted, cut_repairs, expect_needs_consent,
+  expect_repairs_keep, fill, numbered,
+}
 
 // This is README.md's, and also returns whether it warned that settings may have been lost.
 pub fn start_up(max_group_size: Size? = none) -> (Settings, Bool) {
@@ -124,4 +127,62 @@ test "a replaced value that's live again doesn't stop a full chip from starting"
   chip.flip_bits(24, 0x60)
   with Flash = edit chip { expect Settings.open() fails Unusable.damaged }
   expect_repairs_keep(chip, allow_loss: false, kept: numbered(1, 32))
+}
+
+test "damaged values are given up from the oldest until the rest fit, wherever the power fails" {
+  set_time_limit(120s)
+  var damaged = chip_after(numbered(1, 32))
+  flip_low_bits(edit damaged, [32, 512 + 32])  // These are the values of 1 and 29.
+
+  // A group size of 62 leaves room for 31 numbers, and one of 73 for only 29.
+  with Flash = edit damaged {
+    expect Settings.repair(62) fails Unusable.damaged
+    expect Settings.open(73) fails Refusal.full
+  }
+
+  for chip in cut_repairs(damaged, allow_loss: true, max_group_size: 62) {
+    with Flash = copy chip {
+      var settings = Settings.repair(62, allow_loss: true)
+      expect settings.get_int(1) is none and settings.used_size() == 31 * 16
+      expect settings.get_int(29) fails Unreadable.damaged_value
+    }
+  }
+}
+
+// It holds 3 to 34, and has room for no more. The group that never counted is at 88, behind 6.
+fn full_chip_with_abandoned_group() -> Chip {
+  var chip = chip_with_abandoned_group(numbered(3, 6))
+  with Flash = edit chip {
+    var settings = Settings.open()
+    for (key, value) in numbered(7, 34) { settings.save(key, :int(value)) }
+  }
+
+  chip
+}
+
+test "damage that brings back a group that never counted doesn't stop a full chip from starting" {
+  var chip = full_chip_with_abandoned_group()
+  fill(edit chip, 88, 89, each(0xe1, 0x60, 0xc0))
+  expect_needs_consent(chip)
+  expect numbers_at_start_up(edit chip) == (numbered(3, 32), true)
+}
+
+test "nor does a garbled header that leads into such a group" {
+  var chip = full_chip_with_abandoned_group()
+
+  // The record of 6 now reaches the group's second, and one of these checks fits that.
+  fill(edit chip, 75, 76, 24)
+  fill(edit chip, 76, 77, 0x50)
+  fill(edit chip, 79, 80, u8(each(0..256)))
+  expect numbers_at_start_up(edit chip) == (numbered(3, 5) + numbered(7, 32), true)
+}
+
+// This is README.md's limit. The same bytes could have been saved with a smaller group size.
+test "a full chip is refused if such a group gets just the status of one that counted" {
+  var chip = full_chip_with_abandoned_group()
+  fill(edit chip, 88, 89, 0xe0)
+  with Flash = edit chip {
+    expect start_up() fails Refusal.full
+    expect start_up(16).0.max_group_size() == 16
+  }
 }
