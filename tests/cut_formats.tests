@@ -1,11 +1,14 @@
 // What's left when a format is cut short, on a chip that's damaged before that or after it.
 
 import flashsettings { Settings }
+import random
 import flashsettings/flash { ChipFailed, Flash }
 import flashsettings/simulated { Chip, Tear }
+import ./damage { max_group_size }
 import ./model { writes }
 import ./repair { chip_after, numbered }
-import ./starting { numbers_at_start_up }
+import ./repaired { Found, damage_sector, flip_one_bit, random_history, random_tear, read_all }
+import ./starting { numbers_at_start_up, start_up }
 
 // Returns the chip as each power cut during a format leaves it.
 fn cut_formats(before: Chip) -> List<Chip> {
@@ -49,4 +52,62 @@ test "a cut format leaves all or none, though a bit had flipped in the only head
 
   chip.flip_bits(5, 0x01)
   expect_cut_formats_leave_all_or_none(chip, numbered(1, 12))
+}
+
+fn format_with_random_cut(edit chip: Chip, edit rng: random.Rng) {
+  chip.cut_power_after(rng.below(chip.erase_counts.size + 3), random_tear(edit rng))
+  with Flash = edit chip {
+    _ = Settings.format(max_group_size) catch ChipFailed {} {}
+  }
+
+  chip.restore_power()
+}
+
+// Returns what startup finds, and whether it warned. A copy of the chip then has to take enough
+// saves to reach every sector, and it panics if one is written to while it's half erased.
+fn start_and_use(edit chip: Chip) -> (Found, Bool) {
+  (started, has_warned) = with Flash = edit chip { start_up(max_group_size) }
+  with Flash = copy chip {
+    var settings = Settings.open(max_group_size)
+    _ = settings.remove_range(0, 0xffff)
+    for n in 0..40 { settings.save(0, :int(n)) }
+    settings = Settings.open(max_group_size)
+    expect settings.get_int(0) == 39 and settings.used_size() == 16
+  }
+
+  (with Flash = edit chip { read_all(started) }, has_warned)
+}
+
+test "cut formats leave all of the settings or none, whenever one bit flips" {
+  set_time_limit(120s)
+  var rng = random.new(each(0..300))
+  history = random_history(true, rng.chance(0.5), edit rng)
+  for _ in 0..20 {
+    var chip = copy history.chip
+    formats = 1 + rng.below(2)
+    flip_after = if rng.chance(0.5) { 0 } else { rng.below(formats + 1) }
+    for done in 0..=formats {
+      if done == flip_after { flip_one_bit(edit chip, edit rng) }
+      if done < formats { format_with_random_cut(edit chip, edit rng) }
+    }
+
+    (found, has_warned) = start_and_use(edit chip)
+    expect not has_warned and found.damaged.size <= 1
+    expect found.used_size == 0 or history.outcomes.any(outcome => found.is_all_of(outcome))
+  }
+}
+
+test "no call writes to a half-erased sector, whatever was damaged before a cut format" {
+  set_time_limit(120s)
+  var rng = random.new(each(0..300))
+  history = random_history(true, rng.chance(0.5), edit rng)
+  for _ in 0..20 {
+    var chip = copy history.chip
+    for _ in 0..=rng.below(3) {
+      damage_sector(edit chip, rng.below(chip.erase_counts.size), edit rng)
+    }
+
+    for _ in 0..=rng.below(2) { format_with_random_cut(edit chip, edit rng) }
+    _ = start_and_use(edit chip)
+  }
 }

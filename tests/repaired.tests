@@ -17,16 +17,16 @@ const keys: [u16] = [0, 1, 2, 3, 32, 0xffff]
 
 // The outcomes are the settings before and after a save that was interrupted. If none was, there's
 // only one.
-data History { chip: Chip, outcomes: List<Contents> }
+pub data History { chip: Chip, outcomes: List<Contents> }
 
-fn random_tear(edit rng: random.Rng) -> Tear { Tear.all[rng.below(Tear.all.size)] }
+pub fn random_tear(edit rng: random.Rng) -> Tear { Tear.all[rng.below(Tear.all.size)] }
 
 fn random_group(has_ranges: Bool, edit rng: random.Rng) -> List<Edit> {
   if has_ranges and rng.chance(0.3) { return random_range_removal(keys, edit rng) }
   random_edits_of(keys, 1 + rng.below(3), edit rng)
 }
 
-fn random_history(has_ranges: Bool, is_interrupted: Bool, edit rng: random.Rng) -> History {
+pub fn random_history(has_ranges: Bool, is_interrupted: Bool, edit rng: random.Rng) -> History {
   sector_count = 2 + rng.below(4)
   var chip = Chip.new(sector_count, sector_size, rng.below(1 << 30))
   var model = Model.new(sector_count, sector_size, max_group_size)
@@ -67,9 +67,9 @@ fn random_history(has_ranges: Bool, is_interrupted: Bool, edit rng: random.Rng) 
   History { chip, outcomes: [model.contents] }
 }
 
-data Found { contents: Contents = Map(), damaged: List<u16> = [], used_size: Int }
+pub data Found { contents: Contents = Map(), damaged: List<u16> = [], used_size: Int }
 
-fn read_all(take opened: Settings) -> Found {
+pub fn read_all(take opened: Settings) -> Found {
   var settings = opened
   var found = Found { used_size: settings.used_size() }
   for key in keys {
@@ -97,7 +97,7 @@ fn Found.is_part_of(self, outcome: Contents) -> Bool {
     and @used_size == (@contents.keys() + @damaged).sum(key => size_of(outcome.get(key)))
 }
 
-fn Found.is_all_of(self, outcome: Contents) -> Bool {
+pub fn Found.is_all_of(self, outcome: Contents) -> Bool {
   @is_part_of(outcome) and @contents.size + @damaged.size == outcome.size
 }
 
@@ -145,7 +145,7 @@ fn repair_once(edit chip: Chip, allow_loss: Bool) -> Found {
 }
 
 // Half of the flips are in a sector's header, or the first record's.
-fn flip_one_bit(edit chip: Chip, edit rng: random.Rng) {
+pub fn flip_one_bit(edit chip: Chip, edit rng: random.Rng) {
   offset = rng.below(if rng.chance(0.5) { 32 } else { sector_size })
   chip.flip_bits(rng.below(chip.erase_counts.size) * sector_size + offset, u8(1) << rng.below(8))
 }
@@ -191,7 +191,7 @@ test "one flipped bit loses nothing, whatever was interrupted" (seed: Int) {
 }
 
 // Spoils some bytes of one sector.
-fn damage_sector(edit chip: Chip, sector: Int, edit rng: random.Rng) {
+pub fn damage_sector(edit chip: Chip, sector: Int, edit rng: random.Rng) {
   base = sector * sector_size
   start = if rng.chance(0.3) { 0 } else { rng.below(sector_size) }
   end = min(sector_size, start + [1, 2, 8, 30, sector_size][rng.below(5)])
