@@ -30,11 +30,13 @@
     format it or its geometry has changed.
 14. With the `max_group_size` that a chip has always had, damage never keeps `start_up` from
     starting.
+15. A format that's cut short leaves all of the old settings or none, even if one bit had flipped.
+16. No call writes to a sector whose erase was cut short.
 
 A `remove_range` counts as saving one group, in all of these rules. One call is enough, whatever the
 range holds, and it writes nothing if no key in the range is set.
 
-Rules 9 to 12 and 14 can't cover the damage that README.md says can't be noticed.
+Rules 9 to 12, 14 and 16 can't cover the damage that README.md says can't be noticed.
 
 There's one exception to rules 3, 4 and 8. After `ChipFailed`, the next call may write the status
 bits that `open` would, even if it's then refused.
@@ -74,9 +76,9 @@ Rule 8 has another. Until a repair has marked the newest sector, a save through 
   `:unformatted`. A whole record is one that's committed, and whose header and value pass their
   checks.
 - A flipped bit in blank flash loses nothing. A save that would cover it goes to the next sector.
-- A power cut during `format` leaves all of the old settings or none. If it leaves them all, startup
-  may report an interrupted move. If it stopped one bit short of its header, and that bit flips
-  before the next save that writes anything, the format takes effect then.
+- If a cut format leaves all of the old settings, startup may report an interrupted move. If it
+  stopped one bit short of its header, and that bit flips before the next save that writes anything,
+  the format takes effect then.
 - A flipped bit in the newest sector's status may be reported as an interrupted move.
 - A value that's been replaced or removed stays in the flash until its sector is erased.
 - A chip has 2 to 65,535 sectors, of at least 128 bytes and less than 4 GiB.

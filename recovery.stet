@@ -1,4 +1,4 @@
-// Works out the ring on a chip that startup has refused, for a repair.
+// Works out the ring on a chip that may be damaged, for a repair or a format.
 
 part of ring
 
@@ -13,24 +13,31 @@ pub fn recover(geometry: Geometry) -> Recovery? fails ChipFailed {
     ring.geometry == geometry
   }
 
-  var ring = try newest_mended(geometry, none)
+  survey(geometry).recovery()
+}
+
+fn Survey.recovery(self) -> Recovery? fails ChipFailed {
+  claim if succeeds and result is some(:current(ring) | :headless(ring) | :unknown(ring)) {
+    @newest_mended is some(newest) and ring.geometry == newest.geometry
+  }
+
+  var ring = try @newest_mended
 
   // A header that's a bit short may be a torn one, in a spare that's been half erased since.
-  if read_header(ring.head) is none
-      and newest_mended(geometry, ring.head) is some(previous)
+  if @newest != ring
+      and survey(ring.geometry, skipped: ring.head).newest_mended is some(previous)
       and previous.spare() == ring.head
       and not previous.has_handed_over(ring)
       and previous.is_whole() {
     ring = previous
   }
 
-  oldest = ring.condition_of(ring.used - 1)
   may_have_turned = ring.has_begun_erase() and not ring.is_vouched_for()
   is_emptied = has_mark(ring.status, emptied_bits)
   is_headless = if ring.due_for_reclaim() is none {
     is_emptied or has_mark(ring.status, closed_bits)
   } else {
-    oldest is not :in_use and (is_emptied or may_have_turned)
+    (is_emptied or may_have_turned) and not ring.is_readable(ring.used - 1)
   }
 
   // The next header is past mending, but shows that these sectors may all be out of date.
@@ -41,7 +48,9 @@ pub fn recover(geometry: Geometry) -> Recovery? fails ChipFailed {
   }
 
   // This is also what's left if a format was cut short in its erases, and then lost its header.
-  if oldest is :lost and may_have_turned { return :unknown(ring.after_format()) }
+  if may_have_turned and ring.condition_of(ring.used - 1) is :lost {
+    return :unknown(ring.after_format())
+  }
 
   // A repair makes the lost turns again. If it were cut short, it would then meet that header.
   if is_headless and ring.has_distant_successor() { return :unknown(ring.after_format()) }
@@ -77,14 +86,6 @@ pub fn Ring.finish_repair_turn(edit self, is_closing: Bool) fails ChipFailed {
   }
 
   self = next
-}
-
-// Makes this empty ring take over from whatever the chip holds, and then erases the rest.
-pub fn Ring.start_afresh(self) fails ChipFailed {
-  Flash.erase(@head)
-  @write_header()
-  mark(@head, confirmed_bit)
-  for age in reverse 1..@geometry.sector_count { Flash.erase(@behind_head(age)) }
 }
 
 // An empty ring for a chip with no header left. The old sequence is unknown, and an earlier
@@ -166,28 +167,19 @@ const vouching_bit: u8 = 0x04
 
 fn Ring.is_vouched_for(self) -> Bool { (@status & closed_bits) != closed_bits }
 
-fn newest_mended(geometry: Geometry, skipped: Size?) -> Ring? fails ChipFailed {
-  claim if succeeds and result is some(ring) { ring.geometry == geometry }
-
-  var newest: Ring? = none
-  for sector in 0..geometry.sector_count {
-    header = read_mended_header(sector) else continue
-    if sector == skipped or header.geometry != geometry { continue }
-    if newest is some(ring) and ring.sequence >= header.sequence { continue }
-    if header.ring_at(sector) is some(found) { newest = found }
-  }
-
-  newest
-}
-
 fn read_mended_header(sector: Size) -> Header? fails ChipFailed {
   decode_header(try read_mended_bytes(sector))
 }
 
-// Returns a header's bytes, if they pass their checksum with at most one bit flipped back.
 fn read_mended_bytes(sector: Size) -> [u8; header_size]? fails ChipFailed {
   var bytes = [erased; header_size]
   Flash.read(sector, 0, edit bytes)
+  mend(bytes)
+}
+
+// Returns a header's bytes, if they pass their checksum with at most one bit flipped back.
+fn mend(as_read: [u8; header_size]) -> [u8; header_size]? {
+  var bytes = as_read
   if bytes[1] != magic[0] and bytes[2] != magic[1] { return none }
   if passes_checksum(bytes) { return bytes }
   for position in 1..header_size {

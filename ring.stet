@@ -57,9 +57,9 @@ pub type Ring {
 pub fn Ring.open(geometry: Geometry) -> Ring fails Unusable | ChipFailed {
   claim if succeeds { result.geometry == geometry }
 
-  (newest, has_other_geometry) = survey(geometry)
-  if has_other_geometry { fail Unusable.wrong_geometry }
-  ring = newest else fail Unusable.unformatted
+  headers = survey(geometry)
+  if headers.has_other_geometry { fail Unusable.wrong_geometry }
+  ring = headers.newest else fail Unusable.unformatted
 
   // Any of these may mean that the real head has lost its header. Going on would bring back old
   // values.
@@ -107,52 +107,74 @@ pub fn Ring.check_is_current(edit self) fails Unusable | ChipFailed {
 pub fn Ring.format(geometry: Geometry) -> Ring fails ChipFailed {
   claim if succeeds { result.geometry == geometry }
 
-  // Until the new header has been written, it erases only the sector after the newest that it
-  // found.
+  // Until the new header has been written, it erases only the sector that a repair would erase
+  // first.
   claim before Flash.erase(sector) {
     Ring.write_header returned _
-      or last survey returned (none, _)
+      or last Survey.recovery returned none
       or (Flash.erase never called
-        and last survey returned (some(found), _)
-        and last Ring.successor(found) returned lost
-        and sector == (lost else found).spare())
+        and last Survey.recovery returned some(recovery)
+        and match recovery {
+          :current(found) | :headless(found) => sector == found.spare()
+          :unknown(empty) => sector == empty.head
+        })
   }
 
-  // Any sector may be half erased, apart from the newest whose header is whole.
+  // Any sector may be half erased, apart from the head that a repair would go on from.
   claim before Flash.program(sector, _, _) {
     Flash.erase(sector) returned _
-      or (last survey returned (some(found), _) and sector == found.head)
+      or (last Survey.recovery returned some(:current(found) | :headless(found))
+        and sector == found.head)
   }
 
-  var ring = Ring { geometry, head: 0, used: 1, sequence: 0, status: erased }
-  (newest, has_other_geometry) = survey(geometry)
+  // If the power fails, startup may repair the chip. So this has to agree with a repair on which
+  // sectors are in use, even if their headers are damaged.
+  headers = survey(geometry)
+  if headers.recovery() is some(recovery) {
+    empty = match recovery {
+      :current(found) | :headless(found) => {
+        mark(found.head, closing_bits)
+        found.after_format()
+      }
 
-  // With no header, there are no settings to keep, and the sequence starts again. So the erases
-  // come first, or a damaged header that's left could pass for this ring's lost successor.
-  if newest is none and not has_other_geometry {
-    for sector in 0..geometry.sector_count {
-      invariant sector == 0 or Flash.erase(0) returned _
-
-      Flash.erase(sector)
+      :unknown(empty) => empty
     }
 
+    empty.start_afresh()
+    return empty
+  }
+
+  ring = Ring { geometry, head: 0, used: 1, sequence: 0, status: erased }
+  if headers.has_other_geometry {
+    Flash.erase(ring.head)
     ring.write_header()
+    ring.erase_unused()
     return ring
   }
 
-  if newest is some(found) {
-    successor = found.successor()
-    if successor is none { mark(found.head, closing_bits) }
-    ring = (successor else found).after_format()
+  // With no header, there are no settings to keep, and the sequence starts again. So the erases
+  // come first, or a damaged header that's left could pass for this ring's lost successor.
+  for sector in 0..geometry.sector_count {
+    invariant sector == 0 or Flash.erase(0) returned _
+
+    Flash.erase(sector)
   }
 
-  Flash.erase(ring.head)
   ring.write_header()
-  if newest is not none { mark(ring.head, confirmed_bit) }
-
-  // The old head goes last, so that no older one can ever be the newest that's left.
-  for age in reverse 1..geometry.sector_count { Flash.erase(ring.behind_head(age)) }
   ring
+}
+
+// Makes this empty ring take over from whatever the chip holds, and then erases the rest.
+pub fn Ring.start_afresh(self) fails ChipFailed {
+  Flash.erase(@head)
+  @write_header()
+  mark(@head, confirmed_bit)
+  @erase_unused()
+}
+
+// An older ring's head goes last, so that no older one can ever be the newest that's left of it.
+fn Ring.erase_unused(self) fails ChipFailed {
+  for age in reverse @used..@geometry.sector_count { Flash.erase(@behind_head(age)) }
 }
 
 // The sector that was the head this many turns ago.
@@ -295,22 +317,40 @@ fn Ring.finish_taking_over(self) fails ChipFailed {
   if has_grown and lacks_mark(previous.status, closed_bits) { mark(@behind_head(1), closed_bits) }
 }
 
-// Returns the ring that the newest header describes, and whether any is for another geometry.
-fn survey(geometry: Geometry) -> (Ring?, Bool) fails ChipFailed {
-  claim if succeeds and result.0 is some(ring) { ring.geometry == geometry }
+// What the sectors' headers say.
+type Survey {
+  // The ring that the newest whole header describes.
+  newest: Ring? = none,
+  // The same, if those with a flipped bit count too.
+  newest_mended: Ring? = none,
+  has_other_geometry: Bool = false,
+}
 
-  var newest: Ring? = none, has_other_geometry = false
+// Reads each header once.
+fn survey(geometry: Geometry, skipped: Size? = none) -> Survey fails ChipFailed {
+  claim if succeeds and result.newest is some(ring) { ring.geometry == geometry }
+  claim if succeeds and result.newest_mended is some(ring) { ring.geometry == geometry }
+
+  var headers = Survey {}, bytes = [erased; header_size]
   for sector in 0..geometry.sector_count {
-    header = read_header(sector) else continue
+    if sector == skipped { continue }
+    Flash.read(sector, 0, edit bytes)
+    mended = mend(bytes) else continue
+    header = decode_header(mended) else continue
+    is_whole = mended == bytes
     if header.geometry != geometry {
-      has_other_geometry = true
+      if is_whole { headers.has_other_geometry = true }
     } else if header.ring_at(sector) is some(found) {
-      if newest is some(ring) and ring.sequence >= header.sequence { continue }
-      newest = found
+      if is_whole { headers.newest = found.or_newer(headers.newest) }
+      headers.newest_mended = found.or_newer(headers.newest_mended)
     }
   }
 
-  (newest, has_other_geometry)
+  headers
+}
+
+fn Ring.or_newer(self, other: Ring?) -> Ring {
+  if other is some(ring) and ring.sequence >= @sequence { ring } else { self }
 }
 
 // The ring whose head has this header.

@@ -143,13 +143,31 @@ test "a format is noticed even if it writes the header that was there before" {
 
   header = copy chip.bytes[..24]
   chip.flip_bits(5, 0x01)
+  with Flash = edit chip { expect settings.save(2, :int(2)) fails Unusable.damaged }
+
+  chip.flip_bits(6, 0x01)  // A format reads a header through one flipped bit, but not two.
   with Flash = edit chip {
-    expect settings.save(2, :int(2)) fails Unusable.damaged
     _ = Settings.format()
     expect settings.save(2, :int(2)) fails Unusable.reformatted
   }
 
   expect chip.bytes[..24] == header
+}
+
+test "a format is noticed after later saves, even if a bit had flipped in the only header" {
+  var chip = Chip.new(4, 256)
+  var earlier = with Flash = edit chip { Settings.format() }
+  with Flash = edit chip {
+    for n in 1..=3 { earlier.save(u16(n), :int(n)) }
+  }
+
+  chip.flip_bits(5, 0x01)
+  with Flash = edit chip {
+    var settings = Settings.format()
+    settings.save(1, :int(2))
+    expect earlier.save(9, :int(9)) fails Unusable.reformatted
+    expect earlier.remove_range(0, 9) fails Unusable.reformatted
+  }
 }
 
 test "a format is noticed even if a cut erase leaves the old head as it was before" {
