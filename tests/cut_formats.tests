@@ -6,7 +6,7 @@ import flashsettings/flash { ChipFailed, Flash }
 import flashsettings/simulated { Chip, Tear }
 import ./damage { max_group_size }
 import ./model { writes }
-import ./repair { chip_after, numbered }
+import ./repair { chip_after, counted, numbered }
 import ./repaired { Found, damage_sector, flip_one_bit, random_history, random_tear, read_all }
 import ./starting { numbers_at_start_up, start_up }
 
@@ -110,4 +110,17 @@ test "no call writes to a half-erased sector, whatever was damaged before a cut 
     for _ in 0..=rng.below(2) { format_with_random_cut(edit chip, edit rng) }
     _ = start_and_use(edit chip)
   }
+}
+
+test "startup doesn't mark a sector that a format has half erased, whichever status bit flips" {
+  var chip = chip_after(counted(1, 42))
+  var settings = with Flash = edit chip { Settings.open() }
+  chip.cut_power_after(3, :nothing)  // The reclaim has written its header, and not its last mark.
+  with Flash = edit chip { expect settings.save(0, :int(43)) fails ChipFailed {} }
+  chip.restore_power()
+  chip.cut_power_after(1, :nothing)
+  with Flash = edit chip { expect Settings.format() fails ChipFailed {} }
+  chip.restore_power()
+  chip.flip_bits(768, u8(1) << each(0..8))
+  expect numbers_at_start_up(edit chip) == (counted(42, 42), false)
 }
