@@ -4,8 +4,9 @@ import flashsettings { Settings }
 import random
 import flashsettings/flash { ChipFailed, Flash }
 import flashsettings/simulated { Chip, Tear }
-import ./damage { max_group_size }
-import ./model { writes }
+import ./damage { max_group_size, sector_size }
+import ./model { start_and_save, writes }
+import ./power_and_damage { chip_due_for_reclaim, mixed_group }
 import ./repair { chip_after, counted, numbered }
 import ./repaired { Found, damage_sector, flip_one_bit, random_history, random_tear, read_all }
 import ./starting { numbers_at_start_up, start_up }
@@ -123,4 +124,25 @@ test "startup doesn't mark a sector that a format has half erased, whichever sta
   chip.restore_power()
   chip.flip_bits(768, u8(1) << each(0..8))
   expect numbers_at_start_up(edit chip) == (counted(42, 42), false)
+}
+
+test "no flipped status misleads startup, after any cut of a reclaim and then of a format" {
+  set_time_limit(120s)
+  sector_count = each(2, 3)
+  var before = chip_due_for_reclaim(sector_count)
+  before.cut_power_after(each(0..7), :nothing)
+  expect start_and_save(edit before, max_group_size, mixed_group()) fails ChipFailed {}
+  before.restore_power()
+  for cut in cut_formats(before) {
+    for bit in 0..8 * sector_count {
+      var chip = copy cut
+      chip.flip_bits(bit / 8 * sector_size, u8(1) << (bit % 8))
+      with Flash = edit chip {
+        (started, has_warned) = start_up(max_group_size)
+        var settings = started
+        expect not has_warned
+        settings.save(4, :int(-1))
+      }
+    }
+  }
 }
