@@ -59,7 +59,7 @@ pub fn Ring.open(geometry: Geometry) -> Ring fails Unusable | ChipFailed {
 
   headers = survey(geometry)
   if headers.has_other_geometry { fail Unusable.wrong_geometry }
-  ring = headers.newest else fail Unusable.unformatted
+  var ring = headers.newest else fail Unusable.unformatted
 
   // Any of these may mean that the real head has lost its header. Going on would bring back old
   // values.
@@ -224,12 +224,13 @@ pub fn Ring.start_turn(edit self) fails ChipFailed {
     (old self).is_turning() or mark(old @head, closing_bits) returned _
   }
 
-  if (@status & closing_bits) != 0 {
-    @status &= ~closing_bits
-    mark(@head, closing_bits)
-  }
-
+  if (@status & closing_bits) != 0 { @mark_closing() }
   Flash.erase(@spare())
+}
+
+fn Ring.mark_closing(edit self) fails ChipFailed {
+  @status &= ~closing_bits
+  mark(@head, closing_bits)
 }
 
 // Makes the spare the head. What's live in `due_for_reclaim` must have been copied there.
@@ -297,15 +298,14 @@ fn Ring.differences_from(self, bytes: [u8; header_size]) -> Int {
 
 // Makes the mark that follows the head's header, if the power failed before that. A repair would
 // believe a header with a flipped bit, so that one needs its mark too.
-fn Ring.finish_taking_over(self) fails ChipFailed {
+fn Ring.finish_taking_over(edit self) fails ChipFailed {
   if @due_for_reclaim() is not none
       and read_mended_header(@spare()) is some(emptied)
       and emptied.sequence == @sequence - @used {
-    // A new turn may have half erased it.
-    if not @is_turning() and lacks_mark(emptied.status, emptied_bits) {
-      mark(@spare(), emptied_bits)
-    }
-
+    // A new turn may have half erased it. That's so even if just one closing bit is clear, since
+    // the other may have flipped back. Then the next save turns, and erases it.
+    if @is_turning() or not lacks_mark(emptied.status, emptied_bits) { return }
+    if (@status & confirmed_bit) == 0 { @mark_closing() } else { mark(@spare(), emptied_bits) }
     return
   }
 
