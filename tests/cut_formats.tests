@@ -1,6 +1,6 @@
 // What's left when a format is cut short, on a chip that's damaged before that or after it.
 
-import flashsettings { Settings }
+import flashsettings { Settings, Unusable }
 import random
 import flashsettings/flash { ChipFailed, Flash }
 import flashsettings/simulated { Chip, Tear }
@@ -9,7 +9,7 @@ import ./model { start_and_save, writes }
 import ./power_and_damage { chip_due_for_reclaim, mixed_group }
 import ./repair { chip_after, counted, numbered }
 import ./repaired { Found, damage_sector, flip_one_bit, random_history, random_tear, read_all }
-import ./starting { numbers_at_start_up, start_up }
+import ./starting { flip_low_bits, numbers_at_start_up, start_up }
 
 // Returns the chip as each power cut during a format leaves it.
 fn cut_formats(before: Chip) -> List<Chip> {
@@ -145,4 +145,44 @@ test "no flipped status misleads startup, after any cut of a reclaim and then of
       }
     }
   }
+}
+
+test "erased settings don't come back when the header is lost, long after a cut format" {
+  set_time_limit(120s)
+  var chips = cut_formats(chip_after(numbered(1, 3), sector_size: 4096)), emptied = 0
+  for edit chip in chips {
+    if not numbers_at_start_up(edit chip).0.is_empty() { continue }
+    emptied += 1
+    for (key, value) in numbered(9, 9) + List.filled_by(100, n => (u16(1), 101 + n)) {
+      with Flash = edit chip {
+        var settings = start_up().0
+        settings.save(key, :int(value))
+      }
+    }
+
+    expect numbers_at_start_up(edit chip) == ([(1, 200), (9, 9)], false)
+    flip_low_bits(edit chip, [4101, 4102])
+    with Flash = edit chip { expect Settings.open() fails Unusable.damaged }
+    expect numbers_at_start_up(edit chip) == ([], true)
+  }
+
+  expect emptied > 4 * Tear.all.size
+}
+
+test "nor do they after two cut formats and one flipped bit" {
+  var chip = Chip.new(2, 256, seed: 2)
+  with Flash = edit chip {
+    var settings = Settings.format()
+    for (key, value) in numbered(1, 3) { settings.save(key, :int(value)) }
+  }
+
+  for (operations, tear) in [(2, Tear.everything), (0, Tear.some_bits)] {
+    chip.cut_power_after(operations, tear)
+    with Flash = edit chip { expect Settings.format() fails ChipFailed {} }
+    chip.restore_power()
+  }
+
+  expect numbers_at_start_up(edit chip) == ([], false)
+  chip.flip_bits(261, 0x01)
+  expect numbers_at_start_up(edit chip) == ([], false)
 }
