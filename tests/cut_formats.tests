@@ -186,3 +186,43 @@ test "nor do they after two cut formats and one flipped bit" {
   chip.flip_bits(261, 0x01)
   expect numbers_at_start_up(edit chip) == ([], false)
 }
+
+test "once a setting is stored after a format, no damage to one sector brings an old one back" {
+  set_time_limit(120s)
+  var rng = random.new(each(0..300))
+  history = random_history(true, rng.chance(0.5), edit rng)
+  for _ in 0..10 {
+    var chip = copy history.chip
+    if rng.chance(0.3) { flip_one_bit(edit chip, edit rng) }
+    for _ in 0..=rng.below(2) { format_with_random_cut(edit chip, edit rng) }
+    if rng.chance(0.2) { flip_one_bit(edit chip, edit rng) }
+
+    // The power may fail again, in startup or in the first saves. They use a key that's new.
+    var was_emptied = true
+    for cuts_left in reverse 0..=rng.below(3) {
+      if cuts_left > 0 { chip.cut_power_after(rng.below(6), random_tear(edit rng)) }
+      with Flash = edit chip {
+        {
+          var settings = start_up(max_group_size).0
+          was_emptied = settings.used_size() == if settings.get_int(9) is none { 0 } else { 16 }
+          if was_emptied { settings.save(9, :int(cuts_left)) }
+        } catch ChipFailed {} {}
+      }
+
+      chip.restore_power()
+    }
+
+    if not was_emptied { continue }
+    for sector in 0..chip.erase_counts.size {
+      var damaged = copy chip
+      if rng.chance(0.5) {
+        flip_low_bits(edit damaged, [sector * sector_size + 5, sector * sector_size + 6])
+      } else {
+        damage_sector(edit damaged, sector, edit rng)
+      }
+
+      found = start_and_use(edit damaged).0
+      expect found.contents.is_empty() and found.damaged.is_empty()
+    }
+  }
+}
