@@ -32,6 +32,8 @@
     starting.
 15. A format that's cut short leaves all of the old settings or none, even if one bit had flipped.
 16. No call writes to a sector whose erase was cut short.
+17. Once I've stored a setting after a format, no damage within one sector brings back one from
+    before it.
 
 A `remove_range` counts as saving one group, in all of these rules. One call is enough, whatever the
 range holds, and it writes nothing if no key in the range is set.
@@ -79,6 +81,8 @@ Rule 8 has another. Until a repair has marked the newest sector, a save through 
 - If a cut format leaves all of the old settings, startup may report an interrupted move. If it
   stopped one bit short of its header, and that bit flips before the next save that writes anything,
   the format takes effect then.
+- If a cut format took effect and left an old header, the next save that writes anything first
+  erases every sector that isn't in use. That's out of turn, and the one exception to rule 6.
 - A flipped bit in the newest sector's status may be reported as an interrupted move.
 - A value that's been replaced or removed stays in the flash until its sector is erased.
 - A chip has 2 to 65,535 sectors, of at least 128 bytes and less than 4 GiB.

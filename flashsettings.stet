@@ -239,8 +239,8 @@ pub fn Settings.save_group(edit self, changes: [Change]) fails Refusal | Unusabl
   claim if succeeds { Log.append never failed }
   claim never uses Flash.program except [Log.open, Log.turn, Log.append]
 
-  // This is the one way to erase, and it claims to spare the sectors that are in use.
-  claim never uses Flash.erase except [ring.Ring.start_turn]
+  // These are the only ways to erase, and each claims to spare the sectors that are in use.
+  claim never uses Flash.erase except [ring.Ring.start_turn, ring.Ring.finish_format]
 
   @check_sizes(changes)
   @prepare_to_save()
@@ -288,7 +288,7 @@ pub fn Settings.remove_range(edit self, first: u16, last: u16) -> Size fails Unu
   claim before Flash.program { old @is_stale or Log.check_is_current returned _ }
   claim before Flash.erase { Log.check_is_current returned _ }
   claim never uses Flash.program except [Log.open, Log.turn, Log.remove_range]
-  claim never uses Flash.erase except [ring.Ring.start_turn]
+  claim never uses Flash.erase except [ring.Ring.start_turn, ring.Ring.finish_format]
 
   @prepare_to_save()
   tally = @log.tally(first, last)

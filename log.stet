@@ -639,8 +639,8 @@ pub fn Log.remove_range(edit self, first: u16, last: u16, tally: Tally)
   @live_size -= tally.size
 }
 
-// Reclaims sectors until the head has room. Within the limits, one round is always enough, unless
-// the chip has changed under us so that more is live than was counted.
+// Finishes a cut format, and reclaims sectors until the head has room. Within the limits, one round
+// is always enough, unless the chip has changed under us so that more is live than was counted.
 pub fn Log.make_room(edit self, size: Size) fails Unusable | ChipFailed {
   claim if succeeds { not has_write_failed() }
   claim @ring.geometry == old @ring.geometry
@@ -651,6 +651,7 @@ pub fn Log.make_room(edit self, size: Size) fails Unusable | ChipFailed {
       > (@ring.geometry.sector_count - 1) * (@ring.geometry.sector_size - ring.header_size - size)
   }
 
+  @ring.finish_format()
   if @room() >= size and @is_blank_ahead(size) { return }
   for turns in 0..@ring.geometry.sector_count - 1 {
     invariant Log.turn.calls.size == turns and Log.turn never failed

@@ -51,6 +51,8 @@ pub type Ring {
   pub readonly used: Size,
   sequence: Int,
   status: u8,
+  // A format was cut short in its erases, and has left a header of the ring before this one.
+  has_leftovers: Bool = false,
 } where head < geometry.sector_count, 1 <= used < geometry.sector_count
 
 // Finds the head, and checks that the sectors behind it are all there.
@@ -70,6 +72,8 @@ pub fn Ring.open(geometry: Geometry) -> Ring fails Unusable | ChipFailed {
     if not ring.still_uses(header, age) { fail Unusable.damaged }
   }
 
+  // This ring's own headers go back only as far as the sector that it emptied last.
+  ring.has_leftovers = headers.oldest_sequence < ring.sequence - ring.used
   ring.finish_taking_over()
   ring
 }
@@ -170,6 +174,22 @@ pub fn Ring.start_afresh(self) fails ChipFailed {
   @write_header()
   mark(@head, confirmed_bit)
   @erase_unused()
+}
+
+// Makes the erases that a cut format left undone. Until then, the old ring would take over again if
+// this one lost its header. Any of its sectors may be half erased, so a mark can't prevent that.
+pub fn Ring.finish_format(edit self) fails ChipFailed {
+  // No sector that holds settings is erased.
+  claim before Flash.erase(sector) {
+    sector < old @geometry.sector_count
+      and (old @head - sector).floor_mod(old @geometry.sector_count) >= old @used
+  }
+
+  claim if succeeds { not @has_leftovers }
+
+  if not @has_leftovers { return }
+  @erase_unused()
+  @has_leftovers = false
 }
 
 // An older ring's head goes last, so that no older one can ever be the newest that's left of it.
@@ -299,6 +319,7 @@ fn Ring.differences_from(self, bytes: [u8; header_size]) -> Int {
 // Makes the mark that follows the head's header, if the power failed before that. A repair would
 // believe a header with a flipped bit, so that one needs its mark too.
 fn Ring.finish_taking_over(edit self) fails ChipFailed {
+  if @has_leftovers { mark(@head, confirmed_bit) }
   if @due_for_reclaim() is not none
       and read_mended_header(@spare()) is some(emptied)
       and emptied.sequence == @sequence - @used {
@@ -312,7 +333,6 @@ fn Ring.finish_taking_over(edit self) fails ChipFailed {
   // With two sectors, the previous one is also the spare.
   if @is_turning() and @behind_head(1) == @spare() { return }
   previous = read_mended_header(@behind_head(1)) else return
-  if previous.sequence == @sequence - 2 { mark(@head, confirmed_bit) }
   has_grown = previous.sequence == @sequence - 1 and previous.used < @used
   if has_grown and lacks_mark(previous.status, closed_bits) { mark(@behind_head(1), closed_bits) }
 }
@@ -323,6 +343,7 @@ type Survey {
   newest: Ring? = none,
   // The same, if those with a flipped bit count too.
   newest_mended: Ring? = none,
+  oldest_sequence: Int = impossible_sequence,
   has_other_geometry: Bool = false,
 }
 
@@ -343,6 +364,7 @@ fn survey(geometry: Geometry, skipped: Size? = none) -> Survey fails ChipFailed 
     } else if header.ring_at(sector) is some(found) {
       if is_whole { headers.newest = found.or_newer(headers.newest) }
       headers.newest_mended = found.or_newer(headers.newest_mended)
+      headers.oldest_sequence = min(headers.oldest_sequence, found.sequence)
     }
   }
 

@@ -194,6 +194,7 @@ test "a ring that opens after an interrupted format goes on opening, whatever wa
   chip.restore_power()
   with Flash = edit chip {
     var ring = Ring.open(Flash.geometry()) catch Unusable(_) { Ring.format(Flash.geometry()) }
+    ring.finish_format()
     for _ in 0..count {
       turn(edit ring)
       expect Ring.open(Flash.geometry()) == ring

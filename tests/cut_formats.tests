@@ -226,3 +226,22 @@ test "once a setting is stored after a format, no damage to one sector brings an
     }
   }
 }
+
+test "only the first save that changes something finishes a cut format" {
+  var chip = chip_after(numbered(1, 3))
+  chip.cut_power_after(4, :nothing)
+  with Flash = edit chip { expect Settings.format() fails ChipFailed {} }
+  chip.restore_power()
+  before = chip.usage.erases
+  var settings = with Flash = edit chip { Settings.open() }
+  with Flash = edit chip { settings.remove(1) }
+  expect chip.usage.erases == before
+  for n in 0..3 {
+    with Flash = edit chip {
+      if n == 2 { settings = Settings.open() }
+      settings.save(1, :int(n))
+    }
+
+    expect chip.usage.erases == before + 3 and chip.bytes[..256].all(byte => byte == 0xff)
+  }
+}
