@@ -321,13 +321,19 @@ test "worse damage in a sector needs consent, and spares the settings elsewhere"
   }
 }
 
-// Goes on saving until a save fails as damaged, and returns the chip as it was before that one.
-fn save_until_damaged(edit chip: Chip, edit settings: Settings, edit rng: random.Rng) -> Chip? {
+// Goes on saving until a save fails as damaged. Returns the chip as it was before that one, and the
+// edits that it was making.
+fn save_until_damaged(
+  edit chip: Chip,
+  edit settings: Settings,
+  edit rng: random.Rng,
+) -> (Chip, List<Edit>)? {
   for _ in 0..40 {
     before = copy chip
+    edits = random_group(true, edit rng)
     with Flash = edit chip {
-      _ = save(edit settings, random_group(true, edit rng)) catch Unusable(problem) {
-        return if problem is :damaged { before } else { none }
+      _ = save(edit settings, edits) catch Unusable(problem) {
+        return if problem is :damaged { (before, edits) } else { none }
       }
     }
   }
@@ -337,7 +343,7 @@ fn save_until_damaged(edit chip: Chip, edit settings: Settings, edit rng: random
 
 test "a save that only damage stops costs no setting that a repair could have kept" {
   set_time_limit(120s)
-  var rng = random.new(each(0..300))
+  var rng = random.new(each(1000..1300))
   history = random_history(true, false, edit rng)
   for _ in 0..10 {
     var chip = copy history.chip
@@ -345,7 +351,8 @@ test "a save that only damage stops costs no setting that a repair could have ke
     sector = rng.below(chip.erase_counts.size)
     erases = chip.erase_counts[sector]
     damage_sector(edit chip, sector, edit rng)
-    var before = save_until_damaged(edit chip, edit settings, edit rng) else continue
+    (unsaved, edits) = save_until_damaged(edit chip, edit settings, edit rng) else continue
+    var before = unsaved
     if chip.erase_counts[sector] > erases { continue }
 
     // The damage may spread to the sector's header before the device restarts.
@@ -357,7 +364,13 @@ test "a save that only damage stops costs no setting that a repair could have ke
 
     could_keep = repair_once(edit before, true) catch Unusable.unformatted { continue }
     kept = try repair(edit chip, true, edit rng, may_leave_damage: true)
-    expect could_keep.contents.all((key, value) => kept.contents.get(key) == value)
+
+    // The save may have been committed before it met the damage.
+    var saved = Model { contents: could_keep.contents, max_group_size, capacity: Int.max_value() }
+    _ = saved.save(edits)
+    expect [could_keep.contents, saved.contents].any(
+      outcome => outcome.all((key, value) => kept.contents.get(key) == value)
+    )
   }
 }
 
