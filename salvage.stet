@@ -4,6 +4,7 @@
 // verdict depends only on what follows the record, and a repair that's cut short doesn't change it.
 // A cutoff does depend on earlier records, so a repair has to make that one last first.
 
+import hint
 import ./flash { ChipFailed, Flash }
 import ./hints { Wanted }
 import ./mending { Ending, Mended, Mending }
@@ -116,6 +117,7 @@ fn Salvage.has_later(self, age: Size, earlier: Record) -> Bool fails ChipFailed 
 // Damage can pass for the end of a sector's records. A retired one with no replacement gives it
 // away.
 pub fn Salvage.check_nothing_is_hidden(self) fails Unusable | ChipFailed {
+  hint.no_inline()  // Its verdicts would otherwise stay on the stack for the whole repair.
   for age in 0..@ring.used {
     for _ in Verdicts { ..@verdicts(age), is_for_retired: true } {}
   }
