@@ -1,8 +1,8 @@
 // Runs the most keys and the most sectors that the format allows through a reclaim, a restart, a
-// repair and the removal of a range.
+// repair and the removal of a range, and the most sectors through a first start and a cut format.
 
-import flashsettings { Change, Settings }
-import flashsettings/flash { Flash }
+import flashsettings { Change, Settings, Unusable }
+import flashsettings/flash { ChipFailed, Flash }
 import flashsettings/simulated { Chip }
 
 fn confirm(holds: Bool, what: Str) {
@@ -50,7 +50,7 @@ fn every_key() {
 fn every_sector() {
   var chip = Chip.new(0xffff, 128)
   with Flash = edit chip {
-    var settings = Settings.format()
+    var settings = Settings.repair() catch Unusable.unformatted { Settings.format() }
     settings.save(1, :int(-1))
     for n in 0..400_000 { settings.save(2, :int(n)) }
     settings = Settings.open()
@@ -65,6 +65,20 @@ fn every_sector() {
     repaired = Settings.open()
     confirm(repaired.get_int(1) == -1 and repaired.get_int(2) is none, "the other to be left")
   }
+
+  chip.cut_power_after(1000)
+  with Flash = edit chip {
+    _ = Settings.format() catch ChipFailed {} {}
+  }
+
+  chip.restore_power()
+  with Flash = edit chip {
+    repaired = Settings.repair()
+    repaired.save(3, :int(3))
+    confirm(repaired.used_size() == 16, "the format to have taken effect")
+  }
+
+  confirm(chip.bytes.count(byte => byte != flash.erased) <= 24 + 16, "the save to have finished it")
 }
 
 fn main() {
