@@ -38,17 +38,20 @@
 A `remove_range` counts as saving one group, in all of these rules. One call is enough, whatever the
 range holds, and it writes nothing if no key in the range is set.
 
-Rules 9 to 12, 14 and 16 can't cover the damage that README.md says can't be noticed.
+Rules 1, 2, 9 to 12, 14 and 16 can't cover the damage that README.md says can't be noticed. Nor can
+rules 9 and 16 cover a header that's lost between a cut format and the next save.
 
 There's one exception to rules 3, 4 and 8. After `ChipFailed`, the next call may write the status
 bits that `open` would, even if it's then refused.
 
-Rule 8 has another. Until a repair has marked the newest sector, a save through an earlier
-`Settings` may land behind worse damage that it can't see, and `allow_loss` may then give it up.
+Rule 8 has others. Until a repair has marked the newest sector, a save through an earlier `Settings`
+may land behind worse damage that it can't see, and `allow_loss` may then give it up. And an earlier
+`Settings` may miss a format that found no header to read, or a repair that had nothing to mend.
 
 ## Other rules
 - Firmware doesn't go back to its old sector size or count after a format was cut short.
-- The chip is NOR flash that can program any byte, and can clear more of its bits later.
+- The chip is NOR flash that can program any byte, and can clear more of its bits later. An erase
+  that succeeds has set every bit.
 - A power cut may leave any of a write's bits unwritten, or anything at all in a sector that was
   being erased. A bit then reads the same way each time.
 - Room to reclaim a sector means that one sector is kept spare, and that each of the others holds
@@ -62,8 +65,9 @@ Rule 8 has another. Until a repair has marked the newest sector, a save through 
   behind such a record in the last `max_group_size` bytes of its sector's records.
 - If only damaged settings exceed the capacity, `allow_loss` gives them up a sector at a time, from
   the oldest, until the rest fit.
-- A damaged value spoils only its own setting, until it's saved again or removed. A damaged header
-  makes `open` fail until `repair` or `format`. If it's the newest sector's, saves fail too.
+- A damaged value that fits the limits spoils only its own setting, until it's saved again or
+  removed. A damaged header makes `open` fail until `repair` or `format`. If it's the newest
+  sector's, saves fail too.
 - If a record's text or bytes are already damaged, a second flipped bit in that record may need
   `allow_loss`.
 - `remove_range` reads every record's header, so it reports a damaged one even outside its range.
@@ -84,5 +88,4 @@ Rule 8 has another. Until a repair has marked the newest sector, a save through 
 - If a cut format took effect and left an old header, the next save that writes anything first
   erases every sector that isn't in use. That's out of turn, and the one exception to rule 6.
 - A flipped bit in the newest sector's status may be reported as an interrupted move.
-- A value that's been replaced or removed stays in the flash until its sector is erased.
 - A chip has 2 to 65,535 sectors, of at least 128 bytes and less than 4 GiB.

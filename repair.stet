@@ -91,7 +91,7 @@ fn turn_every_sector(salvaged: Salvage, max_group_size: Size, edit excess: Int)
 // It reads every verdict, so a loss that isn't allowed is refused here too, before any write.
 pub fn check_limits(salvaged: Salvage, limits: Limits) -> Int
     fails Refusal | Unusable | ChipFailed {
-  // Without consent, nothing has to be given up.
+  // Without consent, it leaves no excess to be given up.
   claim if succeeds and not salvaged.allow_loss { result <= 0 }
 
   var kept_size = 0, undamaged_size = 0, has_oversized = false

@@ -10,7 +10,7 @@ const boot_count = 0
 const network_name = 1
 const network_password = 2
 
-// A repair that loses nothing comes first, and only a chip that's never been used is formatted.
+// A repair that loses nothing comes first, and only a chip with no sign of settings is formatted.
 fn start_up() -> Settings {
   (Settings.repair() catch Unusable.unformatted { Settings.format() }) catch Unusable.damaged {
     Console.print("Some settings may have been lost")
