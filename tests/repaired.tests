@@ -467,6 +467,19 @@ fn may_overfill(healthy: Chip, damaged: Chip, sector: Int, has_other_damage: Boo
   })
 }
 
+// Returns false if the chip is refused as full.
+fn starts_and_saves(edit chip: Chip) -> Bool {
+  with Flash = edit chip {
+    var settings = start_up(max_group_size).0 catch Refusal.full { return false }
+    _ = settings.remove_range(0, 0xffff)
+    settings.save(0, :int(1))
+    settings = Settings.open(max_group_size)
+    expect settings.get_int(0) == 1
+  }
+
+  true
+}
+
 test "damage never keeps a chip from starting with the group size that it's always had" {
   set_time_limit(120s)
   var rng = random.new(each(0..300))
@@ -484,17 +497,7 @@ test "damage never keeps a chip from starting with the group size that it's alwa
     }
 
     is_beyond_limit = sectors.any(sector => may_overfill(healthy, chip, sector, sectors.size > 1))
-    with Flash = edit chip {
-      var settings = start_up(max_group_size).0 catch Refusal.full {
-        expect is_beyond_limit
-        continue
-      }
-
-      _ = settings.remove_range(0, 0xffff)
-      settings.save(0, :int(1))
-      settings = Settings.open(max_group_size)
-      expect settings.get_int(0) == 1
-    }
+    expect starts_and_saves(edit chip) or is_beyond_limit
   }
 }
 
