@@ -28,7 +28,6 @@ pub fn rewrite(geometry: Geometry, limits: Limits, allow_loss: Bool)
   match recovery {
     :current(found) | :headless(found) => {
       var salvaged = Salvage.of(found, recovery is :headless(_), allow_loss)
-      if not allow_loss { salvaged.check_nothing_is_hidden() }
       var excess = check_limits(salvaged, limits)
       wipe_false_starts(edit salvaged, limits, edit excess)
       settle_head(salvaged)

@@ -4,7 +4,6 @@
 // verdict depends only on what follows the record, and a repair that's cut short doesn't change it.
 // A cutoff does depend on earlier records, so a repair has to make that one last first.
 
-import hint
 import ./flash { ChipFailed, Flash }
 import ./hints { Wanted }
 import ./mending { Ending, Mended, Mending }
@@ -34,6 +33,7 @@ pub fn Salvage.of(ring: Ring, is_headless: Bool, allow_loss: Bool) -> Salvage
 
   // The cutoff may have hidden the group.
   salvage.group_start = salvage.find_group_start()
+  if not allow_loss { salvage.check_nothing_is_hidden() }
   salvage
 }
 
@@ -117,7 +117,6 @@ fn Salvage.has_later(self, age: Size, earlier: Record) -> Bool fails ChipFailed 
 // Damage can pass for the end of a sector's records. A retired one with no replacement gives it
 // away.
 pub fn Salvage.check_nothing_is_hidden(self) fails Unusable | ChipFailed {
-  hint.no_inline()  // Its verdicts would otherwise stay on the stack for the whole repair.
   for age in 0..@ring.used {
     for _ in Verdicts { ..@verdicts(age), is_for_retired: true } {}
   }
