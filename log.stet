@@ -655,6 +655,7 @@ pub fn Log.make_room(edit self, size: Size) fails Unusable | ChipFailed {
   if @room() >= size and @is_blank_ahead(size) { return }
   for turns in 0..@ring.geometry.sector_count - 1 {
     invariant Log.turn.calls.size == turns and Log.turn never failed
+    invariant @ring.geometry == old @ring.geometry  // Without this, the proof takes a long search.
     invariant moved_size() >= turns * (@ring.geometry.sector_size - ring.header_size - size + 1)
 
     _ = @turn()
