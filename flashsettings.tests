@@ -307,3 +307,34 @@ test "a value that's been replaced doesn't limit the group size" with Flash = Ch
   settings = Settings.open(100)
   expect settings.get_int(1) == 7 and settings.used_size() == 16
 }
+
+test "a chip takes settings until not even a flag fits" with Flash = Chip.new(4, 4096) {
+  var settings = Settings.format()
+  expect settings.capacity() == 9162 and settings.max_group_size() == 1018
+  for n in 1..=572 { settings.save(u16(n), :int(n)) }
+  before = writes()
+  expect settings.save(573, :int(573)) fails Refusal.full
+  expect writes() == before
+  settings.save(573, :flag(true))
+  expect settings.used_size() == 9161
+  expect settings.save(574, :flag(true)) fails Refusal.full
+}
+
+test "changes that write nothing still count toward a group's size" with Flash = Chip.new(4, 256) {
+  var settings = Settings.format()
+  for n in 1..=4 { settings.save(u16(n), :int(n)) }
+  unchanged = List.filled_by(4, n => Change.set(u16(n + 1), :int(n + 1)))
+  before = writes()
+  expect settings.save_group(unchanged) fails Refusal.group_too_large
+  settings.save_group([unchanged[0], unchanged[1], unchanged[2], :remove(9)])
+  expect writes() == before
+}
+
+test "the later of a group's changes to one key counts" with Flash = Chip.new(4, 256) {
+  var settings = Settings.format()
+  for n in 1..=2 { settings.save(u16(n), :int(n)) }
+  settings.save_group([:set(1, :int(7)), :remove(1), :remove(2), :set(2, :flag(true))])
+  settings = Settings.open()
+  expect settings.get_int(1) is none and settings.get_flag(2) == true
+  expect settings.used_size() == 9
+}

@@ -1,6 +1,6 @@
 // What's left when a format is cut short, on a chip that's damaged before that or after it.
 
-import flashsettings { Settings, Unusable }
+import flashsettings { Refusal, Settings, Unusable }
 import random
 import flashsettings/flash { ChipFailed, Flash }
 import flashsettings/simulated { Chip, Tear }
@@ -243,5 +243,37 @@ test "only the first save that changes something finishes a cut format" {
     }
 
     expect chip.usage.erases == before + 3 and chip.bytes[..256].all(byte => byte == 0xff)
+  }
+}
+
+test "a cut format that left everything is an interrupted move, until a save changes something" {
+  with Flash = chip_after(numbered(1, 32)) {
+    Flash.cut_power_after(1, :nothing)
+    expect Settings.format() fails ChipFailed {}
+    Flash.restore_power()
+    var settings = Settings.open()
+    for (key, value) in numbered(1, 32) { expect settings.get_int(key) == value }
+    expect settings.interrupted_move() == 0
+    before = Flash.usage
+    settings.save(1, :int(1))
+    expect Flash.usage.programs == before.programs and Flash.usage.erases == before.erases
+    expect settings.interrupted_move() == 0
+    settings.save(1, :int(7))
+    expect settings.interrupted_move() is none
+  }
+}
+
+test "neither an empty range nor a refused save finishes a cut format" {
+  with Flash = chip_after(numbered(1, 3)) {
+    Flash.cut_power_after(4, :nothing)
+    expect Settings.format() fails ChipFailed {}
+    Flash.restore_power()
+    var settings = Settings.open()
+    before = Flash.usage
+    expect settings.remove_range(0, 65_535) == 0
+    expect settings.save(1, :bytes([1; 51])) fails Refusal.group_too_large
+    expect Flash.usage.programs == before.programs and Flash.usage.erases == before.erases
+    settings.save(1, :bytes([1; 50]))
+    expect Flash.usage.erases == before.erases + 3
   }
 }

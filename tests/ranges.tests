@@ -230,3 +230,16 @@ test "damage to the status of a removal that never counted doesn't remove anythi
   expect_needs_consent(chip)
   expect_repairs_keep(chip, allow_loss: true, kept: numbered(1, 3))
 }
+
+// This is README.md's limit.
+test "a removed value stays among the chip's bytes until its sector is erased" {
+  with Flash = chip_after(counted(0, 0)) {
+    var settings = Settings.open()
+    settings.save(102, :text("hunter2"))
+    expect settings.remove_range(100, 65_535) == 1
+    for n in 1..=54 { settings.save(0, :int(n)) }
+    expect settings.get_int(102) is none and Flash.bytes.contains("hunter2")
+    settings.save(0, :int(55))
+    expect not Flash.bytes.contains("hunter2")
+  }
+}

@@ -447,3 +447,16 @@ test "an earlier Settings doesn't append to a head that a repair will take for e
   chip.flip_bits(0, 0xc0)
   with Flash = edit chip { expect earlier.save(2, :int(5)) fails Unusable.damaged }
 }
+
+test "a damaged value outlasts the repair of a header, until it's saved again" {
+  with Flash = chip_after(numbered(1, 3)) {
+    for address in [48, 57] { Flash.flip_bits(address, 0x01) }
+    expect Settings.open() fails Unusable.damaged
+    var settings = Settings.repair()
+    expect settings.get_int(1) == 1 and settings.get_int(3) == 3 and settings.used_size() == 48
+    expect settings.get_int(2) fails Unreadable.damaged_value
+    settings.save(2, :int(2))
+    settings = Settings.open()
+    for (key, value) in numbered(1, 3) { expect settings.get_int(key) == value }
+  }
+}

@@ -186,3 +186,23 @@ test "a full chip is refused if such a group gets just the status of one that co
     expect start_up(16).0.max_group_size() == 16
   }
 }
+
+// This is README.md's limit.
+test "a chip whose new geometry hides its header is emptied, with a warning" {
+  var before = chip_after([], sector_size: 4096), chip = Chip.new(2, 8192)
+  with Flash = edit before {
+    var settings = Settings.format()
+    settings.save(1, :int(1))
+  }
+
+  with Flash = edit chip {
+    for sector in 0..2 { Flash.program(sector, 0, before.bytes.chunk(sector, 8192)) }
+    expect Settings.open() fails Unusable.damaged
+    (started, has_warned) = start_up()
+    var settings = started
+    expect has_warned and settings.used_size() == 0
+    settings.save(1, :int(2))
+    settings = Settings.open()
+    expect settings.get_int(1) == 2
+  }
+}
