@@ -5,11 +5,11 @@ import random
 import flashsettings/flash { ChipFailed, Flash }
 import flashsettings/simulated { Chip, Tear }
 import ./damage { max_group_size, sector_size }
-import ./model { start_and_save, writes }
+import ./helpers/calls { numbers_at_start_up, start_and_save, start_up, writes }
 import ./power_and_damage { chip_due_for_reclaim, mixed_group }
 import ./repair { chip_after, counted, numbered }
 import ./repaired { Found, damage_sector, flip_one_bit, random_history, random_tear, read_all }
-import ./starting { flip_low_bits, numbers_at_start_up, start_up }
+import ./starting { flip_low_bits }
 
 // Returns the chip as each power cut during a format leaves it.
 fn cut_formats(before: Chip) -> List<Chip> {

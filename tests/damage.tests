@@ -3,7 +3,8 @@ import flashsettings { Settings, Unreadable, Unusable }
 import random
 import flashsettings/flash { Flash }
 import flashsettings/simulated { Chip }
-import ./model { Contents, Edit, Model, keys, load, load_all, random_edits, save }
+import ./helpers/calls { load, load_all, save }
+import ./helpers/model { Contents, Model, keys, random_edits }
 
 pub const sector_size = 128
 pub const max_group_size = 48

@@ -5,9 +5,8 @@ import random
 import flashsettings/flash { ChipFailed, Flash }
 import flashsettings/simulated { Chip, Tear }
 import ./damage { max_group_size, sector_size, used_chip }
-import ./model {
-  Contents, Edit, Model, contents_at_startup, keys, load, random_group, save, writes,
-}
+import ./helpers/calls { contents_at_startup, load, save, writes }
+import ./helpers/model { Contents, Edit, Model, keys, random_group }
 
 fn format_with_cut(edit chip: Chip, operations: Size, tear: Tear) {
   chip.cut_power_after(operations, tear)

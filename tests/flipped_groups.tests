@@ -5,9 +5,8 @@ import flashsettings { Settings, Unreadable, Unusable }
 import flashsettings/flash { ChipFailed, Flash }
 import flashsettings/simulated { Chip, Tear }
 import ./damage { max_group_size }
-import ./model {
-  Contents, Edit, contents_at_startup, load_all, range_removal, start_and_save, writes,
-}
+import ./helpers/calls { contents_at_startup, load_all, start_and_save, writes }
+import ./helpers/model { Contents, Edit, range_removal }
 import ./power_and_damage { chip_due_for_reclaim, mixed_group }
 
 // Saves settings 1 and 2 as 1, and then as 2 with a power cut. The second group begins at 56.

@@ -5,7 +5,8 @@ import flashsettings { Settings, Unreadable, Unusable }
 import flashsettings/flash { ChipFailed, Flash, Geometry }
 import flashsettings/simulated { Chip }
 import ./damage { max_group_size, sector_size }
-import ./model { Edit, Model, contents_at_startup, load, range_removal, save }
+import ./helpers/calls { contents_at_startup, load, save }
+import ./helpers/model { Edit, Model, range_removal }
 
 // Lets some reads, writes and erases through to the chip, and flips a bit before the next.
 type LateFlip { chip: Chip, calls_left: Int, address: Size, mask: u8 }

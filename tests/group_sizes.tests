@@ -4,7 +4,8 @@ import flashsettings { Refusal, Settings }
 import random
 import flashsettings/flash { ChipFailed, Flash }
 import flashsettings/simulated { Chip, Tear }
-import ./model { Edit, Model, contents_at_startup, load_all, random_edits, save, size_of }
+import ./helpers/calls { contents_at_startup, load_all, save }
+import ./helpers/model { Edit, Model, random_edits, size_of }
 
 const sector_size = 160
 const first_group_size = 60

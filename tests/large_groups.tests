@@ -5,7 +5,8 @@ import flashsettings { Settings }
 import random
 import flashsettings/flash { ChipFailed, Flash }
 import flashsettings/simulated { Chip, Tear }
-import ./model { Edit, Model, contents_at_startup, random_edits_of, start_and_save, writes }
+import ./helpers/calls { contents_at_startup, start_and_save, writes }
+import ./helpers/model { Edit, Model, random_edits_of }
 import ./power { expect_old_or_new }
 
 const sector_size = 2560

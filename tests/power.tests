@@ -2,10 +2,8 @@ import flashsettings { Settings, Unusable }
 import random
 import flashsettings/flash { ChipFailed, Flash }
 import flashsettings/simulated { Chip, Tear }
-import ./model {
-  Contents, Edit, Model, contents_at_startup, keys, load_all, random_group, save, start_and_save,
-  writes,
-}
+import ./helpers/calls { contents_at_startup, load_all, save, start_and_save, writes }
+import ./helpers/model { Contents, Edit, Model, keys, random_group }
 
 const sector_size = 160
 const max_group_size = 60

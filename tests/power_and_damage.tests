@@ -6,7 +6,8 @@ import random
 import flashsettings/flash { ChipFailed, Flash }
 import flashsettings/simulated { Chip, Tear }
 import ./damage { max_group_size, sector_size, used_chip }
-import ./model { Contents, Edit, contents_at_startup, keys, load, save, writes }
+import ./helpers/calls { contents_at_startup, load, save, writes }
+import ./helpers/model { Contents, Edit, keys }
 
 // Whether startup reports damage, or else finds one of these outcomes, apart from a single value
 // that it reports as damaged.

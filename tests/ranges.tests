@@ -3,8 +3,8 @@
 
 import flashsettings { Refusal, Settings, Unreadable, Unusable }
 import flashsettings/flash { ChipFailed, Flash }
-import flashsettings/simulated { Chip, Tear }
-import ./model { writes }
+import flashsettings/simulated { Chip }
+import ./helpers/calls { writes }
 import ./repair { chip_after, counted, expect_needs_consent, expect_repairs_keep, fill, numbered }
 
 // Of the keys up to 40, just these are set, each to its own number.

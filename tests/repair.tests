@@ -5,7 +5,7 @@ import flashsettings { Refusal, Settings, Unreadable, Unusable }
 import flashsettings/flash { ChipFailed, Flash }
 import flashsettings/simulated { Chip, Tear }
 import ./damage { older_sectors }
-import ./model { writes }
+import ./helpers/calls { writes }
 
 pub fn chip_after(saves: [(u16, Int)], removed: u16? = none, sector_size: Int = 256) -> Chip {
   var chip = Chip.new(4, sector_size)

@@ -5,12 +5,9 @@ import random
 import flashsettings/flash { ChipFailed, Flash }
 import flashsettings/simulated { Chip, Tear }
 import ./damage { max_group_size, sector_size }
-import ./model {
-  Contents, Edit, Model, contents_at_startup, load, random_edits_of, random_range_removal, save,
-  size_of, start_and_save, writes,
-}
+import ./helpers/calls { contents_at_startup, load, save, start_and_save, start_up, writes }
+import ./helpers/model { Contents, Edit, Model, random_edits_of, random_range_removal, size_of }
 import ./repair { chip_after }
-import ./starting { start_up }
 
 // Two of them share a slot.
 const keys: [u16] = [0, 1, 2, 3, 32, 0xffff]

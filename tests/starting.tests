@@ -3,36 +3,10 @@
 import flashsettings { Refusal, Settings, Unreadable, Unusable }
 import flashsettings/flash { ChipFailed, Flash }
 import flashsettings/simulated { Chip, Tear }
-import ./model { writes }
+import ./helpers/calls { numbers_at_start_up, start_up, writes }
 import ./repair {
   chip_after, chip_with_abandoned_group, counted, cut_repairs, expect_needs_consent,
   expect_repairs_keep, fill, numbered,
-}
-
-// This is README.md's, and also returns whether it warned that settings may have been lost.
-pub fn start_up(max_group_size: Size? = none) -> (Settings, Bool) {
-  {
-    settings = Settings.repair(max_group_size) catch Unusable.unformatted {
-      Settings.format(max_group_size)
-    }
-
-    (settings, false)
-  } catch Unusable.damaged {
-    (Settings.repair(max_group_size, allow_loss: true), true)
-  }
-}
-
-// Returns the integers that startup finds under the keys up to 32, and whether it warned.
-pub fn numbers_at_start_up(edit chip: Chip) -> (List<(u16, Int)>, Bool) {
-  with Flash = edit chip {
-    (started, has_warned) = start_up()
-    var settings = started, numbers = List<(u16, Int)>()
-    for key in u16(0)..=32 {
-      if settings.get_int(key) is some(number) { numbers.push((key, number)) }
-    }
-
-    (numbers, has_warned)
-  }
 }
 
 pub fn flip_low_bits(edit chip: Chip, addresses: [Int]) {

@@ -1,194 +1,0 @@
-// A plain version of the settings, written from README.md, which the other tests compare with.
-
-import flashsettings { Change, Refusal, Settings, Unreadable }
-import random
-import flashsettings/flash { Flash }
-import flashsettings/simulated { Chip }
-
-pub type Stored = flag(Bool) | int(Int) | float(F64) | text(Text) | bytes(List<u8>)
-
-// A value of none is a removal. One with a last key removes a range, and is a group by itself.
-pub data Edit { key: u16, value: Stored?, last_key: u16? = none }
-
-pub fn range_removal(first: u16, last: u16) -> List<Edit> {
-  [Edit { key: first, value: none, last_key: last }]
-}
-
-pub type Contents = Map<u16, Stored>
-
-pub data Model { contents: Contents = Map(), max_group_size: Int, capacity: Int }
-
-// There are few enough for edits to overlap, and enough to fill a chip. Some share their low bits.
-pub const keys: [u16] = [0, 1, 2, 3, 4, 5, 6, 7, 32, 33, 64, 256, 257, 4096, 0xfffe, 0xffff]
-
-pub fn Model.new(sector_count: Int, sector_size: Int, max_group_size: Int) -> Model {
-  Model { max_group_size, capacity: (sector_count - 1) * (sector_size - 24 - max_group_size) }
-}
-
-pub fn size_of(value: Stored?) -> Int {
-  8 + match value {
-    none => 0
-    some(:flag(_)) => 1
-    some(:int(_) | :float(_)) => 8
-    some(:text(text)) => text.size
-    some(:bytes(bytes)) => bytes.size
-  }
-}
-
-pub fn Model.used_size(self) -> Int { @contents.values().sum(value => size_of(value)) }
-
-// Makes the edits, or says why not.
-pub fn Model.save(edit self, edits: [Edit]) -> Refusal? {
-  if edits is [only] and only.last_key is some(last) {
-    @contents.retain((key, _) => key < only.key or key > last)
-    return none
-  }
-
-  if edits.sum(one => size_of(one.value)) > @max_group_size { return :group_too_large }
-  var next = copy self
-  for one in edits {
-    _ = next.contents.swap_remove(one.key)
-    if one.value is some(value) { next.contents[one.key] = value }
-  }
-
-  if next.used_size() > @capacity { return :full }
-  self = next
-  none
-}
-
-pub fn random_edits(edit rng: random.Rng) -> List<Edit> {
-  count = 1 + rng.below(4)
-  random_edits_of(keys, count, edit rng)
-}
-
-pub fn random_edits_of(choices: [u16], count: Size, edit rng: random.Rng) -> List<Edit> {
-  List.filled_by(count, _ => {
-    value: Stored? = match rng.below(7) {
-      0 => none
-      1 => :flag(rng.chance(0.5))
-      2 | 3 => :int(rng.below(3) - 1)
-      4 => :float(rng.float())
-      5 => :text("é".repeat(rng.below(20)))
-      // Bytes that look like blank flash or like a status are the likeliest to mislead a reader.
-      else => :bytes(List.filled_by(rng.below(30), _ => [u8(0xff), 0xfe, 0xfc, 0][rng.below(4)]))
-    }
-
-    Edit { key: choices[rng.below(choices.size)], value }
-  })
-}
-
-// Its ends are on or beside some of these keys, and are sometimes the wrong way around.
-pub fn random_range_removal(choices: [u16], edit rng: random.Rng) -> List<Edit> {
-  var ends = List.filled_by(2, _ => {
-    u16.wrap(choices[rng.below(choices.size)] + [0, 0, 1, -1][rng.below(4)])
-  })
-
-  if rng.chance(0.8) { ends.sort() }
-  range_removal(ends[0], ends[1])
-}
-
-// With `has_ranges`, one group in five removes a range.
-pub fn random_group(has_ranges: Bool, edit rng: random.Rng) -> List<Edit> {
-  if has_ranges and rng.chance(0.2) { return random_range_removal(keys, edit rng) }
-  random_edits(edit rng)
-}
-
-fn change_of(one: Edit) -> Change {
-  match one.value {
-    none => :remove(one.key)
-    some(:flag(flag)) => :set(one.key, :flag(flag))
-    some(:int(int)) => :set(one.key, :int(int))
-    some(:float(float)) => :set(one.key, :float(float))
-    some(:text(text)) => :set(one.key, :text(text))
-    some(:bytes(bytes)) => :set(one.key, :bytes(bytes))
-  }
-}
-
-// Makes the edits in the real settings, or says why not.
-pub fn save(edit settings: Settings, edits: [Edit]) -> Refusal? {
-  if edits is [only] and only.last_key is some(last) {
-    _ = settings.remove_range(only.key, last)
-    return none
-  }
-
-  var changes = List<Change>()
-  for one in edits { changes.push(change_of(one)) }
-  settings.save_group(changes) catch Refusal(refusal) { return refusal }
-  none
-}
-
-// Reads a setting from the real settings, by trying each type.
-pub fn load(edit settings: Settings, key: u16) -> Stored? {
-  var buffer = [u8(0); 64]
-  { return :flag(try settings.get_flag(key)) } catch :wrong_type {}
-  { return :int(try settings.get_int(key)) } catch :wrong_type {}
-  { return :float(try settings.get_float(key)) } catch :wrong_type {}
-  {
-    size = try settings.get_text(key, edit buffer)
-    return :text(buffer[..size].utf8_lossy())
-  } catch :wrong_type {}
-
-  size = try settings.get_bytes(key, edit buffer)
-  :bytes(copy buffer[..size])
-}
-
-pub fn load_all(edit settings: Settings, wanted: [u16] = keys) -> Contents {
-  var contents: Contents = Map()
-  for key in wanted {
-    if load(edit settings, key) is some(value) { contents[key] = value }
-  }
-
-  contents
-}
-
-pub fn contents_at_startup(
-  edit chip: Chip,
-  max_group_size: Size,
-  wanted: [u16] = keys,
-) -> Contents {
-  with Flash = edit chip {
-    var settings = Settings.open(max_group_size)
-    load_all(edit settings, wanted)
-  }
-}
-
-pub fn start_and_save(edit chip: Chip, max_group_size: Size, edits: [Edit]) {
-  with Flash = edit chip {
-    var settings = Settings.open(max_group_size)
-    refusal = save(edit settings, edits)
-    expect refusal is none
-  }
-}
-
-pub fn writes(chip: Chip) -> Int { chip.usage.programs + chip.usage.erases }
-
-test "the settings agree with a Map, and write only when it changes" (seed: Int) {
-  has_ranges = each(false, true)
-  var rng = random.new(seed)
-  sector_count = 2 + rng.below(4)
-  sector_size = 128 + rng.below(100)
-  max_group_size = 30 + rng.below(50)
-  var chip = Chip.new(sector_count, sector_size)
-  var model = Model.new(sector_count, sector_size, max_group_size)
-  var settings = with Flash = edit chip { Settings.format(max_group_size) }
-  for _ in 0..100 {
-    edits = random_group(has_ranges, edit rng)
-    contents_before = copy model.contents
-    writes_before = writes(chip)
-    with Flash = edit chip {
-      if rng.chance(0.1) { settings = Settings.open(max_group_size) }
-      refusal = model.save(edits)
-      if edits[0].last_key is some(last) {
-        expect settings.remove_range(edits[0].key, last)
-          == contents_before.size - model.contents.size
-      } else {
-        expect save(edit settings, edits) == refusal
-      }
-
-      expect load_all(edit settings) == model.contents
-      expect settings.used_size() == model.used_size()
-    }
-
-    expect (writes(chip) == writes_before) == (model.contents == contents_before)
-  }
-}
