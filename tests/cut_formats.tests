@@ -4,12 +4,12 @@ import flashsettings { Refusal, Settings, Unusable }
 import random
 import flashsettings/flash { ChipFailed, Flash }
 import flashsettings/simulated { Chip, Tear }
-import ./damage { max_group_size, sector_size }
 import ./helpers/calls { numbers_at_start_up, start_and_save, start_up, writes }
-import ./power_and_damage { chip_due_for_reclaim, mixed_group }
-import ./repair { chip_after, counted, numbered }
-import ./repaired { Found, damage_sector, flip_one_bit, random_history, random_tear, read_all }
-import ./starting { flip_low_bits }
+import ./helpers/chips {
+  chip_after, chip_due_for_reclaim, counted, max_group_size, mixed_group, numbered, sector_size,
+}
+import ./helpers/damage { damage_sector, flip_low_bits, flip_one_bit }
+import ./repaired { Found, random_history, random_tear, read_all }
 
 // Returns the chip as each power cut during a format leaves it.
 fn cut_formats(before: Chip) -> List<Chip> {
@@ -149,7 +149,7 @@ test "no flipped status misleads startup, after any cut of a reclaim and then of
 
 test "erased settings don't come back when the header is lost, long after a cut format" {
   set_time_limit(120s)
-  var chips = cut_formats(chip_after(numbered(1, 3), sector_size: 4096)), emptied = 0
+  var chips = cut_formats(chip_after(numbered(1, 3), sector_bytes: 4096)), emptied = 0
   for edit chip in chips {
     if not numbers_at_start_up(edit chip).0.is_empty() { continue }
     emptied += 1

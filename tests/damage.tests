@@ -4,25 +4,8 @@ import random
 import flashsettings/flash { Flash }
 import flashsettings/simulated { Chip }
 import ./helpers/calls { load, load_all, save }
+import ./helpers/chips { max_group_size, older_sectors, sector_size, used_chip }
 import ./helpers/model { Contents, Model, keys, random_edits }
-
-pub const sector_size = 128
-pub const max_group_size = 48
-
-// Returns a chip that has been through some saves, with what it holds.
-pub fn used_chip(sector_count: Int, saves: Int, edit rng: random.Rng) -> (Chip, Contents) {
-  var chip = Chip.new(sector_count, sector_size)
-  var model = Model.new(sector_count, sector_size, max_group_size)
-  with Flash = edit chip {
-    var settings = Settings.format(max_group_size)
-    for _ in 0..saves {
-      edits = random_edits(edit rng)
-      expect save(edit settings, edits) == model.save(edits)
-    }
-  }
-
-  (chip, model.contents)
-}
 
 fn expect_no_wrong_answer(edit settings: Settings, contents: Contents) {
   for key in keys {
@@ -174,18 +157,6 @@ test "a chip that holds a table of numbers is unformatted" with Flash = Chip.new
   for n in 0..8 { Flash.program(1, n * 8, u64(n * 80).le_bytes()) }
   expect Settings.open() fails Unusable.unformatted
 }
-
-// The first two versions wrote these to save setting 1 as 1, and then as 2.
-pub const older_sectors: [(Str, Str)] = [
-  (
-    "ff46533180000000020001000000000000000000dfa72495",
-    "f00100082033fde70100000000000000fc01000820e377bd0200000000000000",
-  ),
-  (
-    "ff465332800000000200010000000000000000005bfcbec6",
-    "800100082033fde70100000000000000e001000820e377bd0200000000000000",
-  ),
-]
 
 test "a chip in an older format is refused, and left as it is" with Flash = Chip.new(2, 128) {
   (header, records) = each(older_sectors)

@@ -4,8 +4,8 @@ import flashsettings { Settings, Unusable }
 import random
 import flashsettings/flash { ChipFailed, Flash }
 import flashsettings/simulated { Chip, Tear }
-import ./damage { max_group_size, sector_size, used_chip }
 import ./helpers/calls { contents_at_startup, load, save, writes }
+import ./helpers/chips { max_group_size, sector_size, used_chip }
 import ./helpers/model { Contents, Edit, Model, keys, random_group }
 
 fn format_with_cut(edit chip: Chip, operations: Size, tear: Tear) {

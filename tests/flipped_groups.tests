@@ -4,10 +4,9 @@
 import flashsettings { Settings, Unreadable, Unusable }
 import flashsettings/flash { ChipFailed, Flash }
 import flashsettings/simulated { Chip, Tear }
-import ./damage { max_group_size }
 import ./helpers/calls { contents_at_startup, load_all, start_and_save, writes }
+import ./helpers/chips { chip_due_for_reclaim, max_group_size, mixed_group }
 import ./helpers/model { Contents, Edit, range_removal }
-import ./power_and_damage { chip_due_for_reclaim, mixed_group }
 
 // Saves settings 1 and 2 as 1, and then as 2 with a power cut. The second group begins at 56.
 fn chip_after_cut(operations: Size, tear: Tear) -> Chip {

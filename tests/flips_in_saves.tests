@@ -4,8 +4,8 @@
 import flashsettings { Settings, Unreadable, Unusable }
 import flashsettings/flash { ChipFailed, Flash, Geometry }
 import flashsettings/simulated { Chip }
-import ./damage { max_group_size, sector_size }
 import ./helpers/calls { contents_at_startup, load, save }
+import ./helpers/chips { max_group_size, sector_size }
 import ./helpers/model { Edit, Model, range_removal }
 
 // Lets some reads, writes and erases through to the chip, and flips a bit before the next.

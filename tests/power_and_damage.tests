@@ -5,9 +5,9 @@ import flashsettings { Settings, Unreadable, Unusable }
 import random
 import flashsettings/flash { ChipFailed, Flash }
 import flashsettings/simulated { Chip, Tear }
-import ./damage { max_group_size, sector_size, used_chip }
 import ./helpers/calls { contents_at_startup, load, save, writes }
-import ./helpers/model { Contents, Edit, keys }
+import ./helpers/chips { chip_due_for_reclaim, max_group_size, mixed_group, sector_size, used_chip }
+import ./helpers/model { Contents, keys }
 
 // Whether startup reports damage, or else finds one of these outcomes, apart from a single value
 // that it reports as damaged.
@@ -116,27 +116,6 @@ test "no flipped bit undoes an interrupted format" {
       expect starts_up_with_one_of(edit flipped, outcomes + [Map()])
     }
   }
-}
-
-// It replaces one setting, removes another and adds a third.
-pub fn mixed_group() -> List<Edit> {
-  [
-    Edit { key: 1, value: :int(-1) },
-    Edit { key: 2, value: none },
-    Edit { key: 3, value: :text("new") },
-  ]
-}
-
-// Returns a chip whose sectors are all full, so that `mixed_group` has to reclaim one.
-pub fn chip_due_for_reclaim(sector_count: Int) -> Chip {
-  var chip = Chip.new(sector_count, sector_size)
-  with Flash = edit chip {
-    var settings = Settings.format(max_group_size)
-    settings.save_group([:set(1, :int(1)), :set(2, :flag(true))])
-    for n in 0..sector_count * 6 - 8 { settings.save(4, :int(n)) }
-  }
-
-  chip
 }
 
 fn after_cut_save(take chip: Chip, operations: Size, tear: Tear) -> Chip {

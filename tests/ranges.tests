@@ -5,7 +5,9 @@ import flashsettings { Refusal, Settings, Unreadable, Unusable }
 import flashsettings/flash { ChipFailed, Flash }
 import flashsettings/simulated { Chip }
 import ./helpers/calls { writes }
-import ./repair { chip_after, counted, expect_needs_consent, expect_repairs_keep, fill, numbered }
+import ./helpers/chips { chip_after, counted, numbered }
+import ./helpers/damage { fill }
+import ./repair { expect_needs_consent, expect_repairs_keep }
 
 // Of the keys up to 40, just these are set, each to its own number.
 fn expect_holds(edit settings: Settings, kept: [u16]) {

@@ -4,29 +4,9 @@ import codec
 import flashsettings { Refusal, Settings, Unreadable, Unusable }
 import flashsettings/flash { ChipFailed, Flash }
 import flashsettings/simulated { Chip, Tear }
-import ./damage { older_sectors }
 import ./helpers/calls { writes }
-
-pub fn chip_after(saves: [(u16, Int)], removed: u16? = none, sector_size: Int = 256) -> Chip {
-  var chip = Chip.new(4, sector_size)
-  with Flash = edit chip {
-    var settings = Settings.format()
-    for (key, value) in saves { settings.save(key, :int(value)) }
-    if removed is some(key) { settings.remove(key) }
-  }
-
-  chip
-}
-
-// Each key is saved as its own number.
-pub fn numbered(first: Int, last: Int) -> List<(u16, Int)> {
-  List.filled_by(last - first + 1, n => (u16(first + n), first + n))
-}
-
-// Key 0 is saved as each number.
-pub fn counted(first: Int, last: Int) -> List<(u16, Int)> {
-  List.filled_by(last - first + 1, n => (u16(0), first + n))
-}
+import ./helpers/chips { chip_after, chip_with_abandoned_group, counted, numbered, older_sectors }
+import ./helpers/damage { fill }
 
 // Returns the chip as each power cut during a repair leaves it, and last as an uncut one does.
 pub fn cut_repairs(damaged: Chip, allow_loss: Bool, max_group_size: Size? = none) -> List<Chip> {
@@ -189,10 +169,6 @@ test "a save through a Settings from before a repair lasts, or changes nothing" 
   }
 }
 
-pub fn fill(edit chip: Chip, start: Size, end: Size, byte: u8) {
-  for address in start..end { chip.flip_bits(address, chip.bytes[address] ^ byte) }
-}
-
 pub fn expect_needs_consent(damaged: Chip) {
   var chip = copy damaged
   with Flash = edit chip { expect Settings.repair() fails Unusable.damaged }
@@ -325,23 +301,6 @@ test "records that have been blanked are missed, if they had replaced others" {
   fill(edit chip, 72, 88, 0xff)
   expect_needs_consent(chip)
   expect_repairs_keep(chip, allow_loss: true, kept: numbered(1, 2))
-}
-
-// After these saves, a group that would make 0 to 2 all 7 is whole, but hasn't been committed.
-pub fn chip_with_abandoned_group(saves: [(u16, Int)]) -> Chip {
-  var chip = chip_after(saves)
-  var settings = with Flash = edit chip { Settings.open() }
-  chip.cut_power_after(2, :nothing)  // The records take two writes.
-  with Flash = edit chip {
-    expect settings.save_group([
-      :set(0, :int(7)),
-      :set(1, :int(7)),
-      :set(2, :int(7)),
-    ]) fails ChipFailed {}
-  }
-
-  chip.restore_power()
-  chip
 }
 
 test "damage to the status of a group that never counted doesn't bring it to life" {

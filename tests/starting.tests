@@ -4,14 +4,9 @@ import flashsettings { Refusal, Settings, Unreadable, Unusable }
 import flashsettings/flash { ChipFailed, Flash }
 import flashsettings/simulated { Chip, Tear }
 import ./helpers/calls { numbers_at_start_up, start_up, writes }
-import ./repair {
-  chip_after, chip_with_abandoned_group, counted, cut_repairs, expect_needs_consent,
-  expect_repairs_keep, fill, numbered,
-}
-
-pub fn flip_low_bits(edit chip: Chip, addresses: [Int]) {
-  for address in addresses { chip.flip_bits(address, 0x01) }
-}
+import ./helpers/chips { chip_after, chip_with_abandoned_group, counted, numbered }
+import ./helpers/damage { fill, flip_low_bits }
+import ./repair { cut_repairs, expect_needs_consent, expect_repairs_keep }
 
 test "a save that meets damage in the oldest sector doesn't cost the settings in the others" {
   var chip = chip_after(counted(1, 15) + numbered(1, 10))
@@ -26,7 +21,7 @@ test "a save that meets damage in the oldest sector doesn't cost the settings in
 }
 
 test "a chip that has used only its first sector doesn't pass for a new one" {
-  var chip = chip_after(numbered(1, 24), sector_size: 4096)
+  var chip = chip_after(numbered(1, 24), sector_bytes: 4096)
   is_zeroed = each(false, true)
   if is_zeroed { fill(edit chip, 20, 28, 0) } else { flip_low_bits(edit chip, [5, 25]) }
   with Flash = edit chip { expect Settings.open() fails Unusable.damaged }
@@ -56,7 +51,7 @@ test "a new chip starts with no warning, wherever its first format is cut" {
 }
 
 test "a garbled header doesn't pass for a group size that's too small" {
-  var chip = chip_after(numbered(1, 24), sector_size: 4096)
+  var chip = chip_after(numbered(1, 24), sector_bytes: 4096)
   chip.flip_bits(395, 0x1c)
   chip.flip_bits(396, 0x04)
   with Flash = edit chip { expect Settings.open() fails Unusable.damaged }
@@ -71,7 +66,7 @@ test "a garbled header doesn't pass for a group size that's too small" {
 }
 
 test "a group size is refused just if it's too small for an undamaged setting" {
-  var chip = chip_after([], sector_size: 4096), buffer = [u8(0); 100]
+  var chip = chip_after([], sector_bytes: 4096), buffer = [u8(0); 100]
   var settings = with Flash = edit chip { Settings.open() }
   has_damaged_value = each(false, true)
   with Flash = edit chip {
@@ -163,7 +158,7 @@ test "a full chip is refused if such a group gets just the status of one that co
 
 // This is README.md's limit.
 test "a chip whose new geometry hides its header is emptied, with a warning" {
-  var before = chip_after([], sector_size: 4096), chip = Chip.new(2, 8192)
+  var before = chip_after([], sector_bytes: 4096), chip = Chip.new(2, 8192)
   with Flash = edit before {
     var settings = Settings.format()
     settings.save(1, :int(1))
