@@ -4,32 +4,19 @@ import flashsettings { Refusal, Settings, Unusable }
 import random
 import flashsettings/flash { ChipFailed, Flash }
 import flashsettings/simulated { Chip, Tear }
-import ./helpers/calls { numbers_at_start_up, start_and_save, start_up, writes }
+import ./helpers/calls { numbers_at_start_up, start_and_save, start_up }
 import ./helpers/chips {
   chip_after, chip_due_for_reclaim, counted, max_group_size, mixed_group, numbered, sector_size,
 }
+import ./helpers/cuts { cut_format, every_cut, format_chip, random_tear }
 import ./helpers/damage { damage_sector, flip_low_bits, flip_one_bit }
-import ./repaired { Found, random_history, random_tear, read_all }
+import ./repaired { Found, random_history, read_all }
 
-// Returns the chip as each power cut during a format leaves it.
-fn cut_formats(before: Chip) -> List<Chip> {
-  var formatted = copy before, chips = List<Chip>()
-  with Flash = edit formatted { _ = Settings.format() }
-  for operations in 0..writes(formatted) - writes(before) {
-    for tear in Tear.all {
-      var chip = copy before
-      chip.cut_power_after(operations, tear)
-      with Flash = edit chip { expect Settings.format() fails ChipFailed {} }
-      chip.restore_power()
-      chips.push(chip)
-    }
-  }
-
-  chips
-}
+// The writes and erases of a format: two marks, a header, and an erase of each sector.
+fn format_steps(chip: Chip) -> Int { chip.erase_counts.size + 3 }
 
 fn expect_cut_formats_leave_all_or_none(before: Chip, saved: [(u16, Int)]) {
-  var chips = cut_formats(before)
+  var chips = every_cut(before, format_chip).cuts
   for edit chip in chips {
     (found, has_warned) = numbers_at_start_up(edit chip)
     expect not has_warned and (found == saved or found.is_empty())
@@ -53,15 +40,6 @@ test "a cut format leaves all or none, though a bit had flipped in the only head
 
   chip.flip_bits(5, 0x01)
   expect_cut_formats_leave_all_or_none(chip, numbered(1, 12))
-}
-
-fn format_with_random_cut(edit chip: Chip, edit rng: random.Rng) {
-  chip.cut_power_after(rng.below(chip.erase_counts.size + 3), random_tear(edit rng))
-  with Flash = edit chip {
-    _ = Settings.format(max_group_size) catch ChipFailed {} {}
-  }
-
-  chip.restore_power()
 }
 
 // Returns what startup finds, and whether it warned. A copy of the chip then has to take enough
@@ -89,7 +67,9 @@ test "cut formats leave all of the settings or none, whenever one bit flips" {
     flip_after = if rng.chance(0.5) { 0 } else { rng.below(formats + 1) }
     for done in 0..=formats {
       if done == flip_after { flip_one_bit(edit chip, edit rng) }
-      if done < formats { format_with_random_cut(edit chip, edit rng) }
+      if done < formats {
+        cut_format(edit chip, rng.below(format_steps(chip)), random_tear(edit rng))
+      }
     }
 
     (found, has_warned) = start_and_use(edit chip)
@@ -108,7 +88,10 @@ test "no call writes to a half-erased sector, whatever was damaged before a cut 
       damage_sector(edit chip, rng.below(chip.erase_counts.size), edit rng)
     }
 
-    for _ in 0..=rng.below(2) { format_with_random_cut(edit chip, edit rng) }
+    for _ in 0..=rng.below(2) {
+      cut_format(edit chip, rng.below(format_steps(chip)), random_tear(edit rng))
+    }
+
     _ = start_and_use(edit chip)
   }
 }
@@ -133,7 +116,7 @@ test "no flipped status misleads startup, after any cut of a reclaim and then of
   before.cut_power_after(each(0..7), :nothing)
   expect start_and_save(edit before, max_group_size, mixed_group()) fails ChipFailed {}
   before.restore_power()
-  for cut in cut_formats(before) {
+  for cut in every_cut(before, format_chip).cuts {
     for bit in 0..8 * sector_count {
       var chip = copy cut
       chip.flip_bits(bit / 8 * sector_size, u8(1) << (bit % 8))
@@ -149,7 +132,8 @@ test "no flipped status misleads startup, after any cut of a reclaim and then of
 
 test "erased settings don't come back when the header is lost, long after a cut format" {
   set_time_limit(120s)
-  var chips = cut_formats(chip_after(numbered(1, 3), sector_bytes: 4096)), emptied = 0
+  var chips = every_cut(chip_after(numbered(1, 3), sector_bytes: 4096), format_chip).cuts
+  var emptied = 0
   for edit chip in chips {
     if not numbers_at_start_up(edit chip).0.is_empty() { continue }
     emptied += 1
@@ -194,7 +178,10 @@ test "once a setting is stored after a format, no damage to one sector brings an
   for _ in 0..10 {
     var chip = copy history.chip
     if rng.chance(0.3) { flip_one_bit(edit chip, edit rng) }
-    for _ in 0..=rng.below(2) { format_with_random_cut(edit chip, edit rng) }
+    for _ in 0..=rng.below(2) {
+      cut_format(edit chip, rng.below(format_steps(chip)), random_tear(edit rng))
+    }
+
     if rng.chance(0.2) { flip_one_bit(edit chip, edit rng) }
 
     // The power may fail again, in startup or in the first saves. They use a key that's new.

@@ -6,16 +6,8 @@ import flashsettings/flash { ChipFailed, Flash }
 import flashsettings/simulated { Chip, Tear }
 import ./helpers/calls { contents_at_startup, load, save, writes }
 import ./helpers/chips { max_group_size, sector_size, used_chip }
+import ./helpers/cuts { cut_format }
 import ./helpers/model { Contents, Edit, Model, keys, random_group }
-
-fn format_with_cut(edit chip: Chip, operations: Size, tear: Tear) {
-  chip.cut_power_after(operations, tear)
-  with Flash = edit chip {
-    _ = Settings.format() catch ChipFailed {} {}
-  }
-
-  chip.restore_power()
-}
 
 test "a save through an earlier Settings lasts, or else writes nothing" {
   var chip = Chip.new(4, 4096)
@@ -23,7 +15,7 @@ test "a save through an earlier Settings lasts, or else writes nothing" {
   with Flash = edit chip { settings.save(1, :int(1)) }
 
   // A format takes seven operations, so the last of these doesn't cut it short.
-  format_with_cut(edit chip, each(0..=7), each(Tear.all))
+  cut_format(edit chip, each(0..=7), each(Tear.all))
   key = each(u16(2), u16(1))
   before = writes(chip)
   with Flash = edit chip { settings.save(key, :int(key)) } catch _ {
@@ -92,7 +84,7 @@ test "no save through an earlier Settings is lost, whatever formats came between
     for done in 0..=formats {
       if done == flip_after { flip_in_header(edit chip, edit rng) }
       if done == formats { break }
-      format_with_cut(edit chip, rng.below(sector_count + 4), try rng.choice(Tear.all))
+      cut_format(edit chip, rng.below(sector_count + 4), try rng.choice(Tear.all))
     }
 
     for _ in 0..4 {
@@ -117,7 +109,7 @@ test "a format that took effect is reported, and one that didn't is no hindrance
   var settings = with Flash = edit chip { Settings.format() }
   with Flash = edit chip { settings.save(1, :int(1)) }
   operations = each(0..=7)
-  format_with_cut(edit chip, operations, :nothing)
+  cut_format(edit chip, operations, :nothing)
   with Flash = edit chip {
     // The third operation writes the new header.
     if operations >= 3 {
@@ -172,7 +164,7 @@ test "a format is noticed after later saves, even if a bit had flipped in the on
 test "a format is noticed even if a cut erase leaves the old head as it was before" {
   var chip = Chip.new(2, 128)
   var settings = with Flash = edit chip { Settings.format() }
-  format_with_cut(edit chip, 4, :nothing)
+  cut_format(edit chip, 4, :nothing)
   chip.flip_bits(0, ~chip.bytes[0])  // The erase reached only the status.
   with Flash = edit chip { expect settings.save(1, :int(1)) fails Unusable.reformatted }
 }
@@ -192,7 +184,7 @@ test "an earlier Settings whose last save failed goes on with the formatted chip
   chip.cut_power_after(each(0..4), :everything)
   with Flash = edit chip { expect settings.save(1, :int(2)) fails ChipFailed {} }
   chip.restore_power()
-  format_with_cut(edit chip, each(0..=7), each(Tear.all))
+  cut_format(edit chip, each(0..=7), each(Tear.all))
   with Flash = edit chip {
     settings.save(1, :int(1))
     settings = Settings.open()

@@ -6,8 +6,8 @@ import random
 import flashsettings/flash { ChipFailed, Flash }
 import flashsettings/simulated { Chip, Tear }
 import ./helpers/calls { contents_at_startup, start_and_save, writes }
+import ./helpers/cuts { save_through_cut }
 import ./helpers/model { Edit, Model, random_edits_of }
-import ./power { expect_old_or_new }
 
 const sector_size = 2560
 const max_group_size = 1200
@@ -88,6 +88,6 @@ test "cuts that pile up in large groups lose no settings and no room" (seed: Int
     count = 33 + rng.below(30)
     edits = random_edits_of(keys, count, edit rng)
     chip.cut_power_after(rng.below(100), try rng.choice(Tear.all))
-    expect_old_or_new(edit chip, edit settings, edit model, edits, keys, edit rng)
+    save_through_cut(edit chip, edit settings, edit model, edits, keys, edit rng)
   }
 }

@@ -3,6 +3,7 @@ import random
 import flashsettings/flash { ChipFailed, Flash }
 import flashsettings/simulated { Chip, Tear }
 import ./helpers/calls { contents_at_startup, load_all, save, start_and_save, writes }
+import ./helpers/cuts { save_through_cut }
 import ./helpers/model { Contents, Edit, Model, keys, random_group }
 
 const sector_size = 160
@@ -62,38 +63,6 @@ test "a group is entirely old or entirely new, wherever the power fails" {
   }
 }
 
-// Saves on a chip whose power may be about to fail, and brings the model up to date with how it
-// ended.
-pub fn expect_old_or_new(
-  edit chip: Chip,
-  edit settings: Settings,
-  edit model: Model,
-  edits: [Edit],
-  wanted: [u16],
-  edit rng: random.Rng,
-) {
-  var next = copy model
-  refusal = next.save(edits)
-  with Flash = edit chip {
-    {
-      answer = save(edit settings, edits)
-      expect answer == refusal
-      model = copy next
-    } catch ChipFailed {} {}
-  }
-
-  was_cut = not chip.has_power
-  chip.restore_power()
-  with Flash = edit chip {
-    if rng.chance(0.5) { settings = Settings.open(model.max_group_size) }
-    early_size: Int? = if rng.chance(0.5) { settings.used_size() } else { none }
-    found = load_all(edit settings, wanted)
-    if was_cut and found == next.contents { model = next }
-    expect found == model.contents and settings.used_size() == model.used_size()
-    if early_size is some(size) { expect size == model.used_size() }
-  }
-}
-
 test "cuts that pile up lose no settings and no room, with or without a restart" (seed: Int) {
   has_ranges = each(false, true)
   var rng = random.new(seed)
@@ -104,7 +73,7 @@ test "cuts that pile up lose no settings and no room, with or without a restart"
   for _ in 0..100 {
     edits = random_group(has_ranges, edit rng)
     chip.cut_power_after(rng.below(16), try rng.choice(Tear.all))
-    expect_old_or_new(edit chip, edit settings, edit model, edits, keys, edit rng)
+    save_through_cut(edit chip, edit settings, edit model, edits, keys, edit rng)
   }
 }
 

@@ -7,6 +7,7 @@ import flashsettings/flash { ChipFailed, Flash }
 import flashsettings/simulated { Chip, Tear }
 import ./helpers/calls { contents_at_startup, load, save, writes }
 import ./helpers/chips { chip_due_for_reclaim, max_group_size, mixed_group, sector_size, used_chip }
+import ./helpers/cuts { cut_format }
 import ./helpers/model { Contents, keys }
 
 // Whether startup reports damage, or else finds one of these outcomes, apart from a single value
@@ -29,15 +30,6 @@ fn starts_up_with_one_of(edit chip: Chip, outcomes: [Contents]) -> Bool {
 
     damaged_values <= 1 and not possible.is_empty()
   }
-}
-
-fn cut_format(edit chip: Chip, operations: Size, tear: Tear) {
-  chip.cut_power_after(operations, tear)
-  with Flash = edit chip {
-    _ = Settings.format(max_group_size) catch ChipFailed {} {}
-  }
-
-  chip.restore_power()
 }
 
 test "a lost header doesn't bring back the settings from before a format" {

@@ -6,27 +6,17 @@ import flashsettings/flash { ChipFailed, Flash }
 import flashsettings/simulated { Chip, Tear }
 import ./helpers/calls { writes }
 import ./helpers/chips { chip_after, chip_with_abandoned_group, counted, numbered, older_sectors }
+import ./helpers/cuts { Endings, every_cut }
 import ./helpers/damage { fill }
 
-// Returns the chip as each power cut during a repair leaves it, and last as an uncut one does.
-pub fn cut_repairs(damaged: Chip, allow_loss: Bool, max_group_size: Size? = none) -> List<Chip> {
-  var repaired = copy damaged, chips = List<Chip>()
-  with Flash = edit repaired { _ = Settings.repair(max_group_size, allow_loss) }
-  for sector, count in repaired.erase_counts { expect count <= damaged.erase_counts[sector] + 1 }
-  for operations in 0..writes(repaired) - writes(damaged) {
-    for tear in Tear.all {
-      var chip = copy damaged
-      chip.cut_power_after(operations, tear)
-      with Flash = edit chip {
-        expect Settings.repair(max_group_size, allow_loss) fails ChipFailed {}
-      }
+// Returns the chip as each way for a repair to end leaves it, cut or not.
+pub fn repair_endings(damaged: Chip, allow_loss: Bool, group_size: Size? = none) -> List<Chip> {
+  Endings { cuts, uncut } = every_cut(damaged, (edit chip) => with Flash = edit chip {
+    _ = Settings.repair(group_size, allow_loss)
+  })
 
-      chip.restore_power()
-      chips.push(chip)
-    }
-  }
-
-  chips + [repaired]
+  for sector, count in uncut.erase_counts { expect count <= damaged.erase_counts[sector] + 1 }
+  cuts + [uncut]
 }
 
 test "no flipped bit loses a setting" {
@@ -106,7 +96,7 @@ test "a full chip is repaired, wherever the power fails" {
   set_time_limit(120s)
   var damaged = chip_after(numbered(1, 32))
   damaged.flip_bits(537, 0x01)
-  for chip in cut_repairs(damaged, allow_loss: false) {
+  for chip in repair_endings(damaged, allow_loss: false) {
     with Flash = copy chip {
       {
         var opened = Settings.open()
@@ -158,7 +148,7 @@ test "a save through a Settings from before a repair lasts, or changes nothing" 
   var damaged = chip_after(numbered(1, 2))
   healthy = copy damaged
   damaged.flip_bits(25, 0x01)
-  for chip in cut_repairs(damaged, allow_loss: false) {
+  for chip in repair_endings(damaged, allow_loss: false) {
     var earlier = with Flash = copy healthy { Settings.open() }
     with Flash = copy chip {
       var expected = 5
@@ -206,7 +196,7 @@ test "a value that looks like a record isn't taken for one" {
 
 // Wherever the power fails, startup reports damage or finds just these, and so does another repair.
 pub fn expect_repairs_keep(damaged: Chip, allow_loss: Bool, kept: [(u16, Int)]) {
-  for chip in cut_repairs(damaged, allow_loss) {
+  for chip in repair_endings(damaged, allow_loss) {
     with Flash = copy chip {
       { expect_holds(Settings.open(), kept) } catch Unusable.damaged {}
       expect_holds(Settings.repair(allow_loss: allow_loss), kept)
@@ -273,7 +263,7 @@ test "an earlier Settings doesn't append to a head that's been written again" {
   var damaged = copy healthy
   head = (try healthy.bytes.find_last_where(byte => byte != 0xff)) / 256
   fill(edit damaged, 256 * max(1, head - each(0, 1)), 256 * (head + 1), 0)
-  for chip in cut_repairs(damaged, allow_loss: true) {
+  for chip in repair_endings(damaged, allow_loss: true) {
     var earlier = with Flash = copy healthy { Settings.open() }
     with Flash = copy healthy { expect earlier.get_int(7) is none }
     with Flash = copy chip {

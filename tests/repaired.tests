@@ -3,9 +3,10 @@
 import flashsettings { Refusal, Settings, Unreadable, Unusable }
 import random
 import flashsettings/flash { ChipFailed, Flash }
-import flashsettings/simulated { Chip, Tear }
+import flashsettings/simulated { Chip }
 import ./helpers/calls { contents_at_startup, load, save, start_and_save, start_up, writes }
 import ./helpers/chips { max_group_size, sector_size }
+import ./helpers/cuts { cut_format, random_tear }
 import ./helpers/damage {
   damage_sector, disguise_of, flip_one_bit, garble_record, may_overfill, undoes_marks,
 }
@@ -17,8 +18,6 @@ const keys: [u16] = [0, 1, 2, 3, 32, 0xffff]
 // The outcomes are the settings before and after a save that was interrupted. If none was, there's
 // only one.
 pub data History { chip: Chip, outcomes: List<Contents> }
-
-pub fn random_tear(edit rng: random.Rng) -> Tear { Tear.all[rng.below(Tear.all.size)] }
 
 fn random_group(has_ranges: Bool, edit rng: random.Rng) -> List<Edit> {
   if has_ranges and rng.chance(0.3) { return random_range_removal(keys, edit rng) }
@@ -416,12 +415,7 @@ test "one flipped bit doesn't undo a format that was cut short, or finish it" (s
   history = random_history(has_ranges, rng.chance(0.5), edit rng)
   for _ in 0..20 {
     var chip = copy history.chip
-    chip.cut_power_after(rng.below(8), random_tear(edit rng))
-    with Flash = edit chip {
-      _ = Settings.format(max_group_size) catch ChipFailed {} {}
-    }
-
-    chip.restore_power()
+    cut_format(edit chip, rng.below(8), random_tear(edit rng))
     if rng.chance(0.5) {
       start_and_save(edit chip, max_group_size, [Edit { key: 0, value: none }])
     }

@@ -6,7 +6,7 @@ import flashsettings/simulated { Chip, Tear }
 import ./helpers/calls { numbers_at_start_up, start_up, writes }
 import ./helpers/chips { chip_after, chip_with_abandoned_group, counted, numbered }
 import ./helpers/damage { fill, flip_low_bits }
-import ./repair { cut_repairs, expect_needs_consent, expect_repairs_keep }
+import ./repair { expect_needs_consent, expect_repairs_keep, repair_endings }
 
 test "a save that meets damage in the oldest sector doesn't cost the settings in the others" {
   var chip = chip_after(counted(1, 15) + numbered(1, 10))
@@ -109,7 +109,7 @@ test "damaged values are given up from the oldest until the rest fit, wherever t
     expect Settings.open(73) fails Refusal.full
   }
 
-  for chip in cut_repairs(damaged, allow_loss: true, max_group_size: 62) {
+  for chip in repair_endings(damaged, allow_loss: true, group_size: 62) {
     with Flash = copy chip {
       var settings = Settings.repair(62, allow_loss: true)
       expect settings.get_int(1) is none and settings.used_size() == 31 * 16
