@@ -10,7 +10,7 @@ import ./helpers/chips {
 }
 import ./helpers/cuts { cut_format, every_cut, format_chip, random_tear }
 import ./helpers/damage { damage_sector, flip_low_bits, flip_one_bit }
-import ./repaired { Found, random_history, read_all }
+import ./helpers/histories { Found, random_history, read_all }
 
 // The writes and erases of a format: two marks, a header, and an erase of each sector.
 fn format_steps(chip: Chip) -> Int { chip.erase_counts.size + 3 }

@@ -4,10 +4,11 @@ import flashsettings { Settings, Unusable }
 import random
 import flashsettings/flash { ChipFailed, Flash }
 import flashsettings/simulated { Chip, Tear }
-import ./helpers/calls { contents_at_startup, load, save, writes }
+import ./helpers/calls { load, save, writes }
 import ./helpers/chips { max_group_size, sector_size, used_chip }
 import ./helpers/cuts { cut_format }
-import ./helpers/model { Contents, Edit, Model, keys, random_group }
+import ./helpers/histories { Found, found_after_restart }
+import ./helpers/model { Edit, Model, keys, random_group }
 
 test "a save through an earlier Settings lasts, or else writes nothing" {
   var chip = Chip.new(4, 4096)
@@ -29,12 +30,6 @@ test "a save through an earlier Settings lasts, or else writes nothing" {
   }
 }
 
-// Returns what a restart would find, or none if it would report damage. The chip is left as it is.
-fn contents_after_restart(chip: Chip) -> Contents? {
-  var restarted = copy chip
-  contents_at_startup(edit restarted, max_group_size) catch Unusable.damaged { return none }
-}
-
 // A save has to leave what it would have through a new `Settings`, or else fail and write nothing.
 fn expect_lasts_or_writes_nothing(edit chip: Chip, edit settings: Settings, edits: [Edit]) {
   before = copy chip
@@ -48,10 +43,12 @@ fn expect_lasts_or_writes_nothing(edit chip: Chip, edit settings: Settings, edit
   }
 
   // A save needn't notice damage to a sector that it doesn't use.
-  contents = contents_after_restart(before) else return
+  Found { contents, damaged, .. } = found_after_restart(before, keys) else return
+  expect damaged.is_empty()
   var model = Model { ..Model.new(chip.erase_counts.size, sector_size, max_group_size), contents }
   expect model.save(edits) is none
-  expect contents_after_restart(chip) == model.contents
+  expect found_after_restart(chip, keys)
+    == Found { contents: model.contents, used_size: model.used_size() }
 }
 
 fn flip_in_header(edit chip: Chip, edit rng: random.Rng) {
@@ -76,7 +73,9 @@ test "no save through an earlier Settings is lost, whatever formats came between
 
     chip.restore_power()
     with Flash = edit chip { settings = Settings.open(max_group_size) }
-    unchanged = (try contents_after_restart(chip)).map((key, value) => Edit { key, value })
+    found = try found_after_restart(chip, keys)
+    expect found.damaged.is_empty()
+    unchanged = found.contents.map((key, value) => Edit { key, value })
 
     // A header is sometimes damaged, which may be why the chip is being formatted.
     formats = 1 + rng.below(3)

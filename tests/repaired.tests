@@ -1,6 +1,6 @@
 // Repairs chips with random histories, and compares what's kept with what the saves left.
 
-import flashsettings { Refusal, Settings, Unreadable, Unusable }
+import flashsettings { Refusal, Settings, Unusable }
 import random
 import flashsettings/flash { ChipFailed, Flash }
 import flashsettings/simulated { Chip }
@@ -10,94 +10,10 @@ import ./helpers/cuts { cut_format, random_tear }
 import ./helpers/damage {
   damage_sector, disguise_of, flip_one_bit, garble_record, may_overfill, undoes_marks,
 }
-import ./helpers/model { Contents, Edit, Model, random_edits_of, random_range_removal, size_of }
-
-// Two of them share a slot.
-const keys: [u16] = [0, 1, 2, 3, 32, 0xffff]
-
-// The outcomes are the settings before and after a save that was interrupted. If none was, there's
-// only one.
-pub data History { chip: Chip, outcomes: List<Contents> }
-
-fn random_group(has_ranges: Bool, edit rng: random.Rng) -> List<Edit> {
-  if has_ranges and rng.chance(0.3) { return random_range_removal(keys, edit rng) }
-  random_edits_of(keys, 1 + rng.below(3), edit rng)
+import ./helpers/histories {
+  Found, found_after_restart, history_group, history_keys, random_history, read_all,
 }
-
-pub fn random_history(has_ranges: Bool, is_interrupted: Bool, edit rng: random.Rng) -> History {
-  sector_count = 2 + rng.below(4)
-  var chip = Chip.new(sector_count, sector_size, rng.below(1 << 30))
-  var model = Model.new(sector_count, sector_size, max_group_size)
-  for _ in 0..=rng.below(2) {
-    with Flash = edit chip { _ = Settings.format(max_group_size) }
-  }
-
-  saves = 1 + rng.below(if rng.chance(0.5) { 6 } else { 40 })
-  for n in 0..=saves {
-    // The first and the last change something, and so finish any move.
-    edits = if n == 0 or (n == saves and not is_interrupted) {
-      List.filled(1, Edit { key: 0, value: :int(100 + n) })
-    } else {
-      random_group(has_ranges, edit rng)
-    }
-
-    before = copy model.contents
-    is_refused = model.save(edits) is not none
-    is_cut = if n == saves { is_interrupted } else { n > 0 and rng.chance(0.2) }
-    if is_cut { chip.cut_power_after(rng.below(10), random_tear(edit rng)) }
-    with Flash = edit chip {
-      var settings = Settings.open(max_group_size)
-      _ = save(edit settings, edits) catch ChipFailed {} {}
-    }
-
-    chip.restore_power()
-
-    // A save that's refused doesn't finish an earlier one's move.
-    if (is_cut or is_refused) and n == saves {
-      return History { chip, outcomes: [before, model.contents] }
-    }
-
-    if is_cut {
-      model.contents = contents_at_startup(edit chip, max_group_size, keys)
-    }
-  }
-
-  History { chip, outcomes: [model.contents] }
-}
-
-pub data Found { contents: Contents = Map(), damaged: List<u16> = [], used_size: Int }
-
-pub fn read_all(take opened: Settings) -> Found {
-  var settings = opened
-  var found = Found { used_size: settings.used_size() }
-  for key in keys {
-    value = load(edit settings, key) catch Unreadable.damaged_value {
-      found.damaged.push(key)
-      continue
-    }
-
-    if value is some(stored) { found.contents[key] = stored }
-  }
-
-  found
-}
-
-// What a restart would find, or none if it would report damage.
-fn found_at_startup(chip: Chip) -> Found? {
-  with Flash = copy chip {
-    read_all(Settings.open(max_group_size) catch Unusable.damaged { return none })
-  }
-}
-
-fn Found.is_part_of(self, outcome: Contents) -> Bool {
-  @contents.all((key, value) => outcome.get(key) == value)
-    and @damaged.all(key => outcome.has(key))
-    and @used_size == (@contents.keys() + @damaged).sum(key => size_of(outcome.get(key)))
-}
-
-pub fn Found.is_all_of(self, outcome: Contents) -> Bool {
-  @is_part_of(outcome) and @contents.size + @damaged.size == outcome.size
-}
+import ./helpers/model { Edit, Model }
 
 // Repairs the chip and returns what was kept, or none if it's refused. Copies of it are repaired
 // with power cuts, which have to end the same way. Those may leave damage that startup can't see.
@@ -124,7 +40,7 @@ fn repair(
       cut.cut_power_after(rng.below(writes(chip) - writes(damaged)), random_tear(edit rng))
       _ = repair_once(edit cut, allow_loss) catch ChipFailed {} {}
       cut.restore_power()
-      if found_at_startup(cut) is some(found) { expect found == kept }
+      if found_after_restart(cut) is some(found) { expect found == kept }
     }
 
     expect repair_once(edit cut, allow_loss) == kept
@@ -145,14 +61,14 @@ fn repair_once(edit chip: Chip, allow_loss: Bool) -> Found {
 // A repaired chip takes a removal, and then survives another flipped bit.
 fn expect_flip_is_repaired(repaired: Chip, kept: Found, edit rng: random.Rng) {
   var chip = copy repaired
-  key = keys[rng.below(keys.size)]
+  key = history_keys[rng.below(history_keys.size)]
   with Flash = edit chip {
     var settings = Settings.open(max_group_size)
     settings.remove(key)
   }
 
   before = repair_once(edit chip, false)
-  expect keys.all(other => {
+  expect history_keys.all(other => {
     before.contents.get(other) == if other == key { none } else { kept.contents.get(other) }
   })
 
@@ -258,7 +174,7 @@ fn save_until_damaged(
 ) -> (Chip, List<Edit>)? {
   for _ in 0..40 {
     before = copy chip
-    edits = random_group(true, edit rng)
+    edits = history_group(true, edit rng)
     with Flash = edit chip {
       _ = save(edit settings, edits) catch Unusable(problem) {
         return if problem is :damaged { (before, edits) } else { none }
@@ -384,7 +300,7 @@ test "saves through a Settings from before any repairs last, or change nothing" 
     var earlier = with Flash = edit chip { Settings.open(max_group_size) }
     var model = Model {
       ..Model.new(chip.erase_counts.size, sector_size, max_group_size),
-      contents: contents_at_startup(edit chip, max_group_size, keys),
+      contents: contents_at_startup(edit chip, max_group_size, history_keys),
     }
 
     flip_one_bit(edit chip, edit rng)
@@ -394,7 +310,7 @@ test "saves through a Settings from before any repairs last, or change nothing" 
       _ = repair_once(edit chip, rng.chance(0.5)) catch ChipFailed {} {}
       chip.restore_power()
       for _ in 0..rng.below(6) {
-        edits = random_group(has_ranges, edit rng)
+        edits = history_group(has_ranges, edit rng)
         refusal = with Flash = edit chip { save(edit earlier, edits) } catch Unusable(_) {
           continue
         }
@@ -420,7 +336,7 @@ test "one flipped bit doesn't undo a format that was cut short, or finish it" (s
       start_and_save(edit chip, max_group_size, [Edit { key: 0, value: none }])
     }
 
-    saved = contents_at_startup(edit chip, max_group_size, keys)
+    saved = contents_at_startup(edit chip, max_group_size, history_keys)
     flip_one_bit(edit chip, edit rng)
     if not is_damaged(chip) { continue }
     expect (try repair(edit chip, false, edit rng)).is_all_of(saved)
