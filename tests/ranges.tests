@@ -7,7 +7,7 @@ import flashsettings/simulated { Chip }
 import ./helpers/calls { writes }
 import ./helpers/chips { chip_after, counted, numbered }
 import ./helpers/damage { fill }
-import ./repair { expect_needs_consent, expect_repairs_keep }
+import ./helpers/repairs { expect_needs_consent, expect_repairs_keep }
 
 // Of the keys up to 40, just these are set, each to its own number.
 fn expect_holds(edit settings: Settings, kept: [u16]) {

@@ -6,18 +6,8 @@ import flashsettings/flash { ChipFailed, Flash }
 import flashsettings/simulated { Chip, Tear }
 import ./helpers/calls { writes }
 import ./helpers/chips { chip_after, chip_with_abandoned_group, counted, numbered, older_sectors }
-import ./helpers/cuts { Endings, every_cut }
 import ./helpers/damage { fill }
-
-// Returns the chip as each way for a repair to end leaves it, cut or not.
-pub fn repair_endings(damaged: Chip, allow_loss: Bool, group_size: Size? = none) -> List<Chip> {
-  Endings { cuts, uncut } = every_cut(damaged, (edit chip) => with Flash = edit chip {
-    _ = Settings.repair(group_size, allow_loss)
-  })
-
-  for sector, count in uncut.erase_counts { expect count <= damaged.erase_counts[sector] + 1 }
-  cuts + [uncut]
-}
+import ./helpers/repairs { expect_needs_consent, expect_repairs_keep, repair_endings }
 
 test "no flipped bit loses a setting" {
   set_time_limit(120s)
@@ -159,12 +149,6 @@ test "a save through a Settings from before a repair lasts, or changes nothing" 
   }
 }
 
-pub fn expect_needs_consent(damaged: Chip) {
-  var chip = copy damaged
-  with Flash = edit chip { expect Settings.repair() fails Unusable.damaged }
-  expect writes(chip) == writes(damaged)
-}
-
 test "a header that's been wiped out costs only the settings from there to its sector's end" {
   var chip = chip_after(numbered(1, 3) + counted(1, 20))
   fill(edit chip, 40, 48, 0)
@@ -192,22 +176,6 @@ test "a value that looks like a record isn't taken for one" {
     var settings = Settings.repair(allow_loss: true)
     expect settings.get_int(1) == 1 and settings.get_int(2) is none and settings.get_int(9) is none
   }
-}
-
-// Wherever the power fails, startup reports damage or finds just these, and so does another repair.
-pub fn expect_repairs_keep(damaged: Chip, allow_loss: Bool, kept: [(u16, Int)]) {
-  for chip in repair_endings(damaged, allow_loss) {
-    with Flash = copy chip {
-      { expect_holds(Settings.open(), kept) } catch Unusable.damaged {}
-      expect_holds(Settings.repair(allow_loss: allow_loss), kept)
-    }
-  }
-}
-
-fn expect_holds(take opened: Settings, kept: [(u16, Int)]) {
-  var settings = opened
-  expect settings.used_size() == 16 * kept.size
-  for key in u16(0)..3 { expect settings.get_int(key) == Map.of_pairs(kept).get(key) }
 }
 
 test "losing the newest sector doesn't bring back what the spare holds" {

@@ -4,86 +4,15 @@ import flashsettings { Refusal, Settings, Unusable }
 import random
 import flashsettings/flash { ChipFailed, Flash }
 import flashsettings/simulated { Chip }
-import ./helpers/calls { contents_at_startup, load, save, start_and_save, start_up, writes }
+import ./helpers/calls { contents_at_startup, load, save, start_and_save, start_up }
 import ./helpers/chips { max_group_size, sector_size }
 import ./helpers/cuts { cut_format, random_tear }
 import ./helpers/damage {
   damage_sector, disguise_of, flip_one_bit, garble_record, may_overfill, undoes_marks,
 }
-import ./helpers/histories {
-  Found, found_after_restart, history_group, history_keys, random_history, read_all,
-}
+import ./helpers/histories { history_group, history_keys, random_history }
 import ./helpers/model { Edit, Model }
-
-// Repairs the chip and returns what was kept, or none if it's refused. Copies of it are repaired
-// with power cuts, which have to end the same way. Those may leave damage that startup can't see.
-fn repair(
-  edit chip: Chip,
-  allow_loss: Bool,
-  edit rng: random.Rng,
-  may_leave_damage: Bool = false,
-) -> Found? {
-  damaged = copy chip
-  kept = repair_once(edit chip, allow_loss) catch Unusable.damaged {
-    var opened = copy damaged
-    with Flash = edit opened { expect Settings.open(max_group_size) fails Unusable.damaged }
-    expect chip.bytes == opened.bytes and writes(chip) == writes(opened)
-    return none
-  }
-
-  for sector, count in chip.erase_counts { expect count <= damaged.erase_counts[sector] + 1 }
-  if chip.usage.erases == damaged.usage.erases { return kept }
-  expect_flip_is_repaired(chip, kept, edit rng)
-  for _ in 0..3 {
-    var cut = copy damaged
-    for _ in 0..=rng.below(3) {
-      cut.cut_power_after(rng.below(writes(chip) - writes(damaged)), random_tear(edit rng))
-      _ = repair_once(edit cut, allow_loss) catch ChipFailed {} {}
-      cut.restore_power()
-      if found_after_restart(cut) is some(found) { expect found == kept }
-    }
-
-    expect repair_once(edit cut, allow_loss) == kept
-
-    // A damaged value that it hasn't rewritten may not bear out its own header.
-    if not may_leave_damage and kept.damaged.is_empty() {
-      expect_flip_is_repaired(cut, kept, edit rng)
-    }
-  }
-
-  kept
-}
-
-fn repair_once(edit chip: Chip, allow_loss: Bool) -> Found {
-  with Flash = edit chip { read_all(Settings.repair(max_group_size, allow_loss)) }
-}
-
-// A repaired chip takes a removal, and then survives another flipped bit.
-fn expect_flip_is_repaired(repaired: Chip, kept: Found, edit rng: random.Rng) {
-  var chip = copy repaired
-  key = history_keys[rng.below(history_keys.size)]
-  with Flash = edit chip {
-    var settings = Settings.open(max_group_size)
-    settings.remove(key)
-  }
-
-  before = repair_once(edit chip, false)
-  expect history_keys.all(other => {
-    before.contents.get(other) == if other == key { none } else { kept.contents.get(other) }
-  })
-
-  flip_one_bit(edit chip, edit rng)
-  after = repair_once(edit chip, false) catch Unusable.unformatted {
-    // That's what startup makes of a chip with no header and no whole record.
-    expect before.contents.is_empty()
-    return
-  }
-
-  expect after.used_size == before.used_size and after.damaged.size <= before.damaged.size + 1
-  for other, value in before.contents {
-    expect after.contents.get(other) == value or after.damaged.has(other)
-  }
-}
+import ./helpers/repairs { is_damaged, repair_once, repair_with_cuts }
 
 test "one flipped bit loses nothing, whatever was interrupted" (seed: Int) {
   set_time_limit(120s)
@@ -93,17 +22,9 @@ test "one flipped bit loses nothing, whatever was interrupted" (seed: Int) {
   for _ in 0..20 {
     var chip = copy history.chip
     flip_one_bit(edit chip, edit rng)
-    kept = try repair(edit chip, rng.chance(0.2), edit rng)
+    kept = try repair_with_cuts(edit chip, rng.chance(0.2), edit rng)
     expect kept.damaged.size <= 1 and history.outcomes.any(outcome => kept.is_all_of(outcome))
   }
-}
-
-fn is_damaged(chip: Chip) -> Bool {
-  with Flash = copy chip {
-    _ = Settings.open(max_group_size) catch e { return e is Unusable.damaged }
-  }
-
-  false
 }
 
 // Notes where the last read ended, which for a lookup is the end of the setting's value.
@@ -145,7 +66,7 @@ test "worse damage in a sector needs consent, and spares the settings elsewhere"
     disguise = disguise_of(history.chip, chip, first_damaged / sector_size)
     if disguise is some(:splits_group | :revives_group) { continue }
     may_hide = disguise is some(:ends_records)
-    if repair(edit chip, false, edit rng, may_hide) is some(kept) {
+    if repair_with_cuts(edit chip, false, edit rng, may_hide) is some(kept) {
       expect history.outcomes.any(outcome => {
         if may_hide { kept.is_part_of(outcome) } else { kept.is_all_of(outcome) }
       })
@@ -153,7 +74,7 @@ test "worse damage in a sector needs consent, and spares the settings elsewhere"
       continue
     }
 
-    kept = try repair(edit chip, true, edit rng, may_hide)
+    kept = try repair_with_cuts(edit chip, true, edit rng, may_hide)
     expect history.outcomes.any(outcome => kept.is_part_of(outcome))
     [saved] = history.outcomes else continue
     for key, _ in saved {
@@ -207,7 +128,7 @@ test "a save that only damage stops costs no setting that a repair could have ke
     }
 
     could_keep = repair_once(edit before, true) catch Unusable.unformatted { continue }
-    kept = try repair(edit chip, true, edit rng, may_leave_damage: true)
+    kept = try repair_with_cuts(edit chip, true, edit rng, may_leave_damage: true)
 
     // The save may have been committed before it met the damage.
     var saved = Model { contents: could_keep.contents, max_group_size, capacity: Int.max_value() }
@@ -232,7 +153,7 @@ test "damage in several sectors brings nothing back" {
     }
 
     if is_disguised or not is_damaged(chip) { continue }
-    if repair(edit chip, false, edit rng, may_leave_damage: true) is some(kept) {
+    if repair_with_cuts(edit chip, false, edit rng, may_leave_damage: true) is some(kept) {
       expect history.outcomes.any(outcome => kept.is_all_of(outcome))
       continue
     }
@@ -243,7 +164,7 @@ test "damage in several sectors brings nothing back" {
 
     // If no header is whole and nothing can be kept, a cut may leave the chip unformatted.
     if kept.used_size > 0 {
-      expect repair(edit chip, true, edit rng, may_leave_damage: true) == kept
+      expect repair_with_cuts(edit chip, true, edit rng, may_leave_damage: true) == kept
     }
   }
 }
@@ -339,6 +260,6 @@ test "one flipped bit doesn't undo a format that was cut short, or finish it" (s
     saved = contents_at_startup(edit chip, max_group_size, history_keys)
     flip_one_bit(edit chip, edit rng)
     if not is_damaged(chip) { continue }
-    expect (try repair(edit chip, false, edit rng)).is_all_of(saved)
+    expect (try repair_with_cuts(edit chip, false, edit rng)).is_all_of(saved)
   }
 }

@@ -6,7 +6,7 @@ import flashsettings/simulated { Chip, Tear }
 import ./helpers/calls { numbers_at_start_up, start_up, writes }
 import ./helpers/chips { chip_after, chip_with_abandoned_group, counted, numbered }
 import ./helpers/damage { fill, flip_low_bits }
-import ./repair { expect_needs_consent, expect_repairs_keep, repair_endings }
+import ./helpers/repairs { expect_needs_consent, expect_repairs_keep, repair_endings }
 
 test "a save that meets damage in the oldest sector doesn't cost the settings in the others" {
   var chip = chip_after(counted(1, 15) + numbered(1, 10))
