@@ -1,19 +1,156 @@
-// What's left when a format is cut short, on a chip that's damaged before that or after it.
+// What's left when a format is cut short: first on a sound chip or a new one, and then on one
+// that's damaged before the cut or after it.
 
 import flashsettings { Refusal, Settings, Unusable }
 import random
 import flashsettings/flash { ChipFailed, Flash }
 import flashsettings/simulated { Chip, Tear }
-import ./helpers/calls { numbers_at_start_up, start_and_save, start_up }
+import ./helpers/calls {
+  contents_at_startup, load_all, numbers_at_start_up, start_and_save, start_up, writes,
+}
 import ./helpers/chips {
   chip_after, chip_due_for_reclaim, counted, max_group_size, mixed_group, numbered, sector_size,
+  used_chip,
 }
 import ./helpers/cuts { cut_format, every_cut, format_chip, random_tear }
-import ./helpers/damage { damage_sector, flip_low_bits, flip_one_bit }
-import ./helpers/histories { Found, random_history, read_all }
+import ./helpers/damage { damage_sector, flip_low_bits, flip_one_bit, starts_up_with_one_of }
+import ./helpers/histories { Found, history_keys, random_history, read_all }
+import ./helpers/model { Contents, Edit }
+import ./helpers/repairs { is_damaged, repair_with_cuts }
 
 // The writes and erases of a format: two marks, a header, and an erase of each sector.
 fn format_steps(chip: Chip) -> Int { chip.erase_counts.size + 3 }
+
+test "an interrupted format keeps all of the settings or none" {
+  sector_count = each(2, 3)
+  tear = each(Tear.all)
+  operations = each(0..sector_count + 3)
+  group_size = 60
+  var chip = Chip.new(sector_count, 160, seed: operations)
+  format_chip(edit chip)
+  for n in 0..each(4, 10, 20) {
+    start_and_save(edit chip, group_size, [Edit { key: u16(n % 3), value: :int(n) }])
+  }
+
+  before = contents_at_startup(edit chip, group_size)
+  chip.cut_power_after(operations, tear)
+  with Flash = edit chip { expect Settings.format(group_size) fails ChipFailed {} }
+  chip.restore_power()
+
+  // The third operation writes the new header.
+  found = contents_at_startup(edit chip, group_size)
+  expect (operations <= 2 and found == before) or (operations >= 2 and found.is_empty())
+  for n in 0..20 {
+    start_and_save(edit chip, group_size, [Edit { key: 7, value: :int(n) }])
+  }
+
+  var expected = found
+  expected[7] = :int(19)
+  expect contents_at_startup(edit chip, group_size) == expected
+}
+
+test "a cut format that left everything is an interrupted move, until a save changes something" {
+  with Flash = chip_after(numbered(1, 32)) {
+    Flash.cut_power_after(1, :nothing)
+    expect Settings.format() fails ChipFailed {}
+    Flash.restore_power()
+    var settings = Settings.open()
+    for (key, value) in numbered(1, 32) { expect settings.get_int(key) == value }
+    expect settings.interrupted_move() == 0
+    before = Flash.usage
+    settings.save(1, :int(1))
+    expect Flash.usage.programs == before.programs and Flash.usage.erases == before.erases
+    expect settings.interrupted_move() == 0
+    settings.save(1, :int(7))
+    expect settings.interrupted_move() is none
+  }
+}
+
+test "only the first save that changes something finishes a cut format" {
+  var chip = chip_after(numbered(1, 3))
+  chip.cut_power_after(4, :nothing)
+  with Flash = edit chip { expect Settings.format() fails ChipFailed {} }
+  chip.restore_power()
+  before = chip.usage.erases
+  var settings = with Flash = edit chip { Settings.open() }
+  with Flash = edit chip { settings.remove(1) }
+  expect chip.usage.erases == before
+  for n in 0..3 {
+    with Flash = edit chip {
+      if n == 2 { settings = Settings.open() }
+      settings.save(1, :int(n))
+    }
+
+    expect chip.usage.erases == before + 3 and chip.bytes[..256].all(byte => byte == 0xff)
+  }
+}
+
+test "neither an empty range nor a refused save finishes a cut format" {
+  with Flash = chip_after(numbered(1, 3)) {
+    Flash.cut_power_after(4, :nothing)
+    expect Settings.format() fails ChipFailed {}
+    Flash.restore_power()
+    var settings = Settings.open()
+    before = Flash.usage
+    expect settings.remove_range(0, 65_535) == 0
+    expect settings.save(1, :bytes([1; 51])) fails Refusal.group_too_large
+    expect Flash.usage.programs == before.programs and Flash.usage.erases == before.erases
+    settings.save(1, :bytes([1; 50]))
+    expect Flash.usage.erases == before.erases + 3
+  }
+}
+
+test "a new chip whose first format is interrupted is unformatted or empty" {
+  group_size = 60
+  var chip = Chip.new(3, 160)
+  operations = each(0..4)
+  tear = each(Tear.all)
+  chip.cut_power_after(operations, tear)
+  with Flash = edit chip { expect Settings.format(group_size) fails ChipFailed {} }
+  chip.restore_power()
+  with Flash = edit chip {
+    // The header is written last, after three erases.
+    if operations < 3 { expect Settings.open(group_size) fails Unusable.unformatted }
+
+    var settings = Settings.open(group_size) catch Unusable.unformatted {
+      expect operations < 3 or tear is not :everything
+      Settings.format(group_size)
+    }
+
+    expect load_all(edit settings).is_empty()
+    for n in 0..30 { settings.save(1, :int(n)) }
+    expect settings.get_int(1) == 29
+  }
+}
+
+test "a new chip is unformatted, even if a cut erase leaves what looks like a record's header" {
+  var chip = Chip.new(2, 4096, seed: 3545)  // About one seed in 30,000 does that.
+  chip.cut_power_after(0, :noise)
+  with Flash = edit chip { expect Settings.format() fails ChipFailed {} }
+  chip.restore_power()
+  with Flash = edit chip { expect Settings.open() fails Unusable.unformatted }
+}
+
+test "a new chip starts with no warning, wherever its first format is cut" {
+  var chip = Chip.new(4, 256, seed: each(0..20))
+  with Flash = edit chip {
+    expect Settings.open() fails Unusable.unformatted
+    expect Settings.repair(allow_loss: true) fails Unusable.unformatted
+  }
+
+  expect writes(chip) == 0
+  chip.cut_power_after(each(0..5), each(Tear.all))  // That's four erases and the header.
+  with Flash = edit chip { expect Settings.format() fails ChipFailed {} }
+  chip.restore_power()
+  with Flash = edit chip {
+    (started, has_warned) = start_up()
+    var settings = started
+    expect not has_warned and settings.used_size() == 0
+    settings.save(1, :int(1))
+  }
+
+  expect numbers_at_start_up(edit chip) == (numbered(1, 1), false)
+}
 
 fn expect_cut_formats_leave_all_or_none(before: Chip, saved: [(u16, Int)]) {
   var chips = every_cut(before, format_chip).cuts
@@ -40,6 +177,84 @@ test "a cut format leaves all or none, though a bit had flipped in the only head
 
   chip.flip_bits(5, 0x01)
   expect_cut_formats_leave_all_or_none(chip, numbered(1, 12))
+}
+
+// Each bit of a sector's status, and one of each other byte of its header.
+fn header_flips() -> List<(Int, u8)> {
+  List.filled_by(8, bit => (0, u8(1) << bit)) + List.filled_by(23, n => (n + 1, u8(1) << (n % 8)))
+}
+
+// How far the device has got since the cut, when the bit flips.
+type Stage = still_off | started | saved_to
+
+test "no flipped bit undoes an interrupted format" {
+  set_time_limit(120s)
+  sector_count = each(2, 3, 4)
+  var rng = random.new(1)
+  (used, old_contents) = used_chip(sector_count, each(8, 60), edit rng)
+  var chip = used
+  cut_format(edit chip, each(0..sector_count + 3), each(Tear.all))
+  var outcomes: List<Contents> = [old_contents, Map()]
+  stage = each(Stage.all)
+  if stage is :saved_to {
+    with Flash = edit chip {
+      var settings = Settings.open(max_group_size)
+      settings.save(old_contents.keys()[0], :text(""))
+    }
+  }
+
+  if stage is not :still_off { outcomes = [contents_at_startup(edit chip, max_group_size)] }
+  for sector in 0..sector_count {
+    for (offset, mask) in header_flips() {
+      var flipped = copy chip
+      flipped.flip_bits(sector * sector_size + offset, mask)
+      expect starts_up_with_one_of(edit flipped, outcomes)
+
+      // Nor does a second format, whether or not that's interrupted too.
+      cut_format(edit flipped, rng.below(sector_count + 4), try rng.choice(Tear.all))
+      expect starts_up_with_one_of(edit flipped, outcomes + [Map()])
+    }
+  }
+}
+
+test "one flipped bit doesn't undo a format that was cut short, or finish it" (seed: Int) {
+  set_time_limit(120s)
+  var rng = random.new(seed)
+  has_ranges = each(false, true)
+  history = random_history(has_ranges, rng.chance(0.5), edit rng)
+  for _ in 0..20 {
+    var chip = copy history.chip
+    cut_format(edit chip, rng.below(8), random_tear(edit rng))
+    if rng.chance(0.5) {
+      start_and_save(edit chip, max_group_size, [Edit { key: 0, value: none }])
+    }
+
+    saved = contents_at_startup(edit chip, max_group_size, history_keys)
+    flip_one_bit(edit chip, edit rng)
+    if not is_damaged(chip) { continue }
+    expect (try repair_with_cuts(edit chip, false, edit rng)).is_all_of(saved)
+  }
+}
+
+test "damage from before an interrupted format doesn't cost the settings saved after it" {
+  var chip = Chip.new(3, sector_size)
+  with Flash = edit chip {
+    var settings = Settings.format(max_group_size)
+    for n in 0..7 { settings.save(1, :int(n)) }
+    _ = Settings.format(max_group_size)  // This leaves one header, in sector 2.
+  }
+
+  chip.flip_bits(2 * sector_size + 1, 0x01)
+  cut_format(edit chip, 3, :nothing)
+  with Flash = edit chip {
+    var settings = Settings.open(max_group_size) catch Unusable(_) {
+      Settings.format(max_group_size)
+    }
+
+    for n in 0..7 { settings.save(1, :int(n)) }
+    settings = Settings.open(max_group_size)
+    expect settings.get_int(1) == 6
+  }
 }
 
 // Returns what startup finds, and whether it warned. A copy of the chip then has to take enough
@@ -130,6 +345,25 @@ test "no flipped status misleads startup, after any cut of a reclaim and then of
   }
 }
 
+test "a lost header doesn't bring back the settings from before a format" {
+  var chip = Chip.new(4, 4096)
+  with Flash = edit chip {
+    var settings = Settings.format()
+    settings.save(1, :int(1))
+  }
+
+  chip.cut_power_after(3, :nothing)
+  with Flash = edit chip { expect Settings.format() fails ChipFailed {} }
+  chip.restore_power()
+  with Flash = edit chip {
+    var settings = Settings.open()
+    settings.save(1, :int(2))
+  }
+
+  chip.flip_bits(4101, 1)
+  with Flash = edit chip { expect Settings.open() fails Unusable.damaged }
+}
+
 test "erased settings don't come back when the header is lost, long after a cut format" {
   set_time_limit(120s)
   var chips = every_cut(chip_after(numbered(1, 3), sector_bytes: 4096), format_chip).cuts
@@ -211,56 +445,5 @@ test "once a setting is stored after a format, no damage to one sector brings an
       found = start_and_use(edit damaged).0
       expect found.contents.is_empty() and found.damaged.is_empty()
     }
-  }
-}
-
-test "only the first save that changes something finishes a cut format" {
-  var chip = chip_after(numbered(1, 3))
-  chip.cut_power_after(4, :nothing)
-  with Flash = edit chip { expect Settings.format() fails ChipFailed {} }
-  chip.restore_power()
-  before = chip.usage.erases
-  var settings = with Flash = edit chip { Settings.open() }
-  with Flash = edit chip { settings.remove(1) }
-  expect chip.usage.erases == before
-  for n in 0..3 {
-    with Flash = edit chip {
-      if n == 2 { settings = Settings.open() }
-      settings.save(1, :int(n))
-    }
-
-    expect chip.usage.erases == before + 3 and chip.bytes[..256].all(byte => byte == 0xff)
-  }
-}
-
-test "a cut format that left everything is an interrupted move, until a save changes something" {
-  with Flash = chip_after(numbered(1, 32)) {
-    Flash.cut_power_after(1, :nothing)
-    expect Settings.format() fails ChipFailed {}
-    Flash.restore_power()
-    var settings = Settings.open()
-    for (key, value) in numbered(1, 32) { expect settings.get_int(key) == value }
-    expect settings.interrupted_move() == 0
-    before = Flash.usage
-    settings.save(1, :int(1))
-    expect Flash.usage.programs == before.programs and Flash.usage.erases == before.erases
-    expect settings.interrupted_move() == 0
-    settings.save(1, :int(7))
-    expect settings.interrupted_move() is none
-  }
-}
-
-test "neither an empty range nor a refused save finishes a cut format" {
-  with Flash = chip_after(numbered(1, 3)) {
-    Flash.cut_power_after(4, :nothing)
-    expect Settings.format() fails ChipFailed {}
-    Flash.restore_power()
-    var settings = Settings.open()
-    before = Flash.usage
-    expect settings.remove_range(0, 65_535) == 0
-    expect settings.save(1, :bytes([1; 51])) fails Refusal.group_too_large
-    expect Flash.usage.programs == before.programs and Flash.usage.erases == before.erases
-    settings.save(1, :bytes([1; 50]))
-    expect Flash.usage.erases == before.erases + 3
   }
 }

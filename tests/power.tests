@@ -1,10 +1,10 @@
-import flashsettings { Settings, Unusable }
+import flashsettings { Settings }
 import random
 import flashsettings/flash { ChipFailed, Flash }
 import flashsettings/simulated { Chip, Tear }
 import ./helpers/calls { contents_at_startup, load_all, save, start_and_save, writes }
 import ./helpers/cuts { save_through_cut }
-import ./helpers/model { Contents, Edit, Model, keys, random_group }
+import ./helpers/model { Contents, Model, keys, random_group }
 
 const sector_size = 160
 const max_group_size = 60
@@ -75,64 +75,6 @@ test "cuts that pile up lose no settings and no room, with or without a restart"
     chip.cut_power_after(rng.below(16), try rng.choice(Tear.all))
     save_through_cut(edit chip, edit settings, edit model, edits, keys, edit rng)
   }
-}
-
-test "an interrupted format keeps all of the settings or none" {
-  sector_count = each(2, 3)
-  tear = each(Tear.all)
-  operations = each(0..sector_count + 3)
-  var chip = formatted_chip(sector_count, operations)
-  for n in 0..each(4, 10, 20) {
-    start_and_save(edit chip, max_group_size, [Edit { key: u16(n % 3), value: :int(n) }])
-  }
-
-  before = contents_at_startup(edit chip, max_group_size)
-  chip.cut_power_after(operations, tear)
-  with Flash = edit chip { expect Settings.format(max_group_size) fails ChipFailed {} }
-  chip.restore_power()
-
-  // The third operation writes the new header.
-  found = contents_at_startup(edit chip, max_group_size)
-  expect (operations <= 2 and found == before) or (operations >= 2 and found.is_empty())
-  for n in 0..20 {
-    start_and_save(edit chip, max_group_size, [Edit { key: 7, value: :int(n) }])
-  }
-
-  var expected = found
-  expected[7] = :int(19)
-  expect contents_at_startup(edit chip, max_group_size) == expected
-}
-
-test "a new chip whose first format is interrupted is unformatted or empty" {
-  var chip = Chip.new(3, sector_size)
-  operations = each(0..4)
-  tear = each(Tear.all)
-  chip.cut_power_after(operations, tear)
-  with Flash = edit chip { expect Settings.format(max_group_size) fails ChipFailed {} }
-  chip.restore_power()
-  with Flash = edit chip {
-    // The header is written last, after three erases.
-    if operations < 3 {
-      expect Settings.open(max_group_size) fails Unusable.unformatted
-    }
-
-    var settings = Settings.open(max_group_size) catch Unusable.unformatted {
-      expect operations < 3 or tear is not :everything
-      Settings.format(max_group_size)
-    }
-
-    expect load_all(edit settings).is_empty()
-    for n in 0..30 { settings.save(1, :int(n)) }
-    expect settings.get_int(1) == 29
-  }
-}
-
-test "a new chip is unformatted, even if a cut erase leaves what looks like a record's header" {
-  var chip = Chip.new(2, 4096, seed: 3545)  // About one seed in 30,000 does that.
-  chip.cut_power_after(0, :noise)
-  with Flash = edit chip { expect Settings.format() fails ChipFailed {} }
-  chip.restore_power()
-  with Flash = edit chip { expect Settings.open() fails Unusable.unformatted }
 }
 
 // Fails one read, and passes every other call on.

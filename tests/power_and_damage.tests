@@ -1,114 +1,12 @@
 // A power cut leaves old and half-written things on the chip, and a flipped bit mustn't make any of
 // them pass for current.
 
-import flashsettings { Settings, Unreadable, Unusable }
-import random
+import flashsettings { Settings, Unusable }
 import flashsettings/flash { ChipFailed, Flash }
 import flashsettings/simulated { Chip, Tear }
-import ./helpers/calls { contents_at_startup, load, save, writes }
-import ./helpers/chips { chip_due_for_reclaim, max_group_size, mixed_group, sector_size, used_chip }
-import ./helpers/cuts { cut_format }
-import ./helpers/model { Contents, keys }
-
-// Whether startup reports damage, or else finds one of these outcomes, apart from a single value
-// that it reports as damaged.
-fn starts_up_with_one_of(edit chip: Chip, outcomes: [Contents]) -> Bool {
-  with Flash = edit chip {
-    var settings = Settings.open(max_group_size) catch Unusable(problem) {
-      return problem is :damaged or (problem is :unformatted and outcomes.has(Map()))
-    }
-
-    var possible = copy outcomes, damaged_values = 0
-    for key in keys {
-      found = load(edit settings, key) catch Unreadable.damaged_value {
-        damaged_values += 1
-        continue
-      }
-
-      possible.retain(contents => contents.get(key) == found)
-    }
-
-    damaged_values <= 1 and not possible.is_empty()
-  }
-}
-
-test "a lost header doesn't bring back the settings from before a format" {
-  var chip = Chip.new(4, 4096)
-  with Flash = edit chip {
-    var settings = Settings.format()
-    settings.save(1, :int(1))
-  }
-
-  chip.cut_power_after(3, :nothing)
-  with Flash = edit chip { expect Settings.format() fails ChipFailed {} }
-  chip.restore_power()
-  with Flash = edit chip {
-    var settings = Settings.open()
-    settings.save(1, :int(2))
-  }
-
-  chip.flip_bits(4101, 1)
-  with Flash = edit chip { expect Settings.open() fails Unusable.damaged }
-}
-
-test "damage from before an interrupted format doesn't cost the settings saved after it" {
-  var chip = Chip.new(3, sector_size)
-  with Flash = edit chip {
-    var settings = Settings.format(max_group_size)
-    for n in 0..7 { settings.save(1, :int(n)) }
-    _ = Settings.format(max_group_size)  // This leaves one header, in sector 2.
-  }
-
-  chip.flip_bits(2 * sector_size + 1, 0x01)
-  cut_format(edit chip, 3, :nothing)
-  with Flash = edit chip {
-    var settings = Settings.open(max_group_size) catch Unusable(_) {
-      Settings.format(max_group_size)
-    }
-
-    for n in 0..7 { settings.save(1, :int(n)) }
-    settings = Settings.open(max_group_size)
-    expect settings.get_int(1) == 6
-  }
-}
-
-// Each bit of a sector's status, and one of each other byte of its header.
-fn header_flips() -> List<(Int, u8)> {
-  List.filled_by(8, bit => (0, u8(1) << bit)) + List.filled_by(23, n => (n + 1, u8(1) << (n % 8)))
-}
-
-// How far the device has got since the cut, when the bit flips.
-type Stage = still_off | started | saved_to
-
-test "no flipped bit undoes an interrupted format" {
-  set_time_limit(120s)
-  sector_count = each(2, 3, 4)
-  var rng = random.new(1)
-  (used, old_contents) = used_chip(sector_count, each(8, 60), edit rng)
-  var chip = used
-  cut_format(edit chip, each(0..sector_count + 3), each(Tear.all))
-  var outcomes: List<Contents> = [old_contents, Map()]
-  stage = each(Stage.all)
-  if stage is :saved_to {
-    with Flash = edit chip {
-      var settings = Settings.open(max_group_size)
-      settings.save(old_contents.keys()[0], :text(""))
-    }
-  }
-
-  if stage is not :still_off { outcomes = [contents_at_startup(edit chip, max_group_size)] }
-  for sector in 0..sector_count {
-    for (offset, mask) in header_flips() {
-      var flipped = copy chip
-      flipped.flip_bits(sector * sector_size + offset, mask)
-      expect starts_up_with_one_of(edit flipped, outcomes)
-
-      // Nor does a second format, whether or not that's interrupted too.
-      cut_format(edit flipped, rng.below(sector_count + 4), try rng.choice(Tear.all))
-      expect starts_up_with_one_of(edit flipped, outcomes + [Map()])
-    }
-  }
-}
+import ./helpers/calls { contents_at_startup, save, writes }
+import ./helpers/chips { chip_due_for_reclaim, max_group_size, mixed_group }
+import ./helpers/damage { starts_up_with_one_of }
 
 fn after_cut_save(take chip: Chip, operations: Size, tear: Tear) -> Chip {
   var cut = chip

@@ -4,9 +4,9 @@ import flashsettings { Refusal, Settings, Unusable }
 import random
 import flashsettings/flash { ChipFailed, Flash }
 import flashsettings/simulated { Chip }
-import ./helpers/calls { contents_at_startup, load, save, start_and_save, start_up }
+import ./helpers/calls { contents_at_startup, load, save, start_up }
 import ./helpers/chips { max_group_size, sector_size }
-import ./helpers/cuts { cut_format, random_tear }
+import ./helpers/cuts { random_tear }
 import ./helpers/damage {
   damage_sector, disguise_of, flip_one_bit, garble_record, may_overfill, undoes_marks,
 }
@@ -242,24 +242,5 @@ test "saves through a Settings from before any repairs last, or change nothing" 
 
     kept = repair_once(edit chip, false)
     expect kept.damaged.is_empty() and kept.is_all_of(model.contents)
-  }
-}
-
-test "one flipped bit doesn't undo a format that was cut short, or finish it" (seed: Int) {
-  set_time_limit(120s)
-  var rng = random.new(seed)
-  has_ranges = each(false, true)
-  history = random_history(has_ranges, rng.chance(0.5), edit rng)
-  for _ in 0..20 {
-    var chip = copy history.chip
-    cut_format(edit chip, rng.below(8), random_tear(edit rng))
-    if rng.chance(0.5) {
-      start_and_save(edit chip, max_group_size, [Edit { key: 0, value: none }])
-    }
-
-    saved = contents_at_startup(edit chip, max_group_size, history_keys)
-    flip_one_bit(edit chip, edit rng)
-    if not is_damaged(chip) { continue }
-    expect (try repair_with_cuts(edit chip, false, edit rng)).is_all_of(saved)
   }
 }

@@ -1,8 +1,8 @@
 // What README.md's `start_up` makes of a damaged chip.
 
 import flashsettings { Refusal, Settings, Unreadable, Unusable }
-import flashsettings/flash { ChipFailed, Flash }
-import flashsettings/simulated { Chip, Tear }
+import flashsettings/flash { Flash }
+import flashsettings/simulated { Chip }
 import ./helpers/calls { numbers_at_start_up, start_up, writes }
 import ./helpers/chips { chip_after, chip_with_abandoned_group, counted, numbered }
 import ./helpers/damage { fill, flip_low_bits }
@@ -27,27 +27,6 @@ test "a chip that has used only its first sector doesn't pass for a new one" {
   with Flash = edit chip { expect Settings.open() fails Unusable.damaged }
   expect numbers_at_start_up(edit chip)
     == if is_zeroed { ([], true) } else { (numbered(1, 24), false) }
-}
-
-test "a new chip starts with no warning, wherever its first format is cut" {
-  var chip = Chip.new(4, 256, seed: each(0..20))
-  with Flash = edit chip {
-    expect Settings.open() fails Unusable.unformatted
-    expect Settings.repair(allow_loss: true) fails Unusable.unformatted
-  }
-
-  expect writes(chip) == 0
-  chip.cut_power_after(each(0..5), each(Tear.all))  // That's four erases and the header.
-  with Flash = edit chip { expect Settings.format() fails ChipFailed {} }
-  chip.restore_power()
-  with Flash = edit chip {
-    (started, has_warned) = start_up()
-    var settings = started
-    expect not has_warned and settings.used_size() == 0
-    settings.save(1, :int(1))
-  }
-
-  expect numbers_at_start_up(edit chip) == (numbered(1, 1), false)
 }
 
 test "a garbled header doesn't pass for a group size that's too small" {

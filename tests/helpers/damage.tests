@@ -1,9 +1,12 @@
 // Ways to damage a chip, and the kinds of damage that README.md says can't be noticed.
 
+import flashsettings { Settings, Unreadable, Unusable }
 import random
+import flashsettings/flash { Flash }
 import flashsettings/simulated { Chip }
-import ./chips { chip_after, sector_size }
-import ./model { keys }
+import ./calls { load }
+import ./chips { chip_after, max_group_size, sector_size }
+import ./model { Contents, keys }
 
 pub fn fill(edit chip: Chip, start: Size, end: Size, byte: u8) {
   for address in start..end { chip.flip_bits(address, chip.bytes[address] ^ byte) }
@@ -83,6 +86,28 @@ fn record_addresses(chip: Chip, sector: Int) -> List<Int> {
   }
 
   addresses
+}
+
+// Whether startup reports damage, or else finds one of these outcomes, apart from a single value
+// that it reports as damaged.
+pub fn starts_up_with_one_of(edit chip: Chip, outcomes: [Contents]) -> Bool {
+  with Flash = edit chip {
+    var settings = Settings.open(max_group_size) catch Unusable(problem) {
+      return problem is :damaged or (problem is :unformatted and outcomes.has(Map()))
+    }
+
+    var possible = copy outcomes, damaged_values = 0
+    for key in keys {
+      found = load(edit settings, key) catch Unreadable.damaged_value {
+        damaged_values += 1
+        continue
+      }
+
+      possible.retain(contents => contents.get(key) == found)
+    }
+
+    damaged_values <= 1 and not possible.is_empty()
+  }
 }
 
 // These are README.md's limits.
