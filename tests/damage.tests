@@ -1,10 +1,9 @@
-import codec
 import flashsettings { Settings, Unreadable, Unusable }
 import random
 import flashsettings/flash { Flash }
 import flashsettings/simulated { Chip }
 import ./helpers/calls { load, load_all, save }
-import ./helpers/chips { max_group_size, older_sectors, sector_size, used_chip }
+import ./helpers/chips { max_group_size, sector_size, used_chip }
 import ./helpers/model { Contents, Model, keys, random_edits }
 
 fn expect_no_wrong_answer(edit settings: Settings, contents: Contents) {
@@ -139,33 +138,4 @@ test "formatting mends any damage" (seed: Int, flips: List<(u16, u8)>) {
     settings = Settings.open(max_group_size)
     expect load_all(edit settings) == Map.of_pairs([(u16(1), model.Stored.int(19))])
   }
-}
-
-test "a chip that holds something else is unformatted" {
-  var rng = random.new(1)
-  with Flash = Chip.new(3, sector_size) {
-    is_zeroed = each(false, true)
-    for sector in 0..3 {
-      Flash.program(sector, 0, rng.bytes(sector_size).map(byte => if is_zeroed { 0 } else { byte }))
-    }
-
-    expect Settings.open() fails Unusable.unformatted
-  }
-}
-
-test "a chip that holds a table of numbers is unformatted" with Flash = Chip.new(3, sector_size) {
-  for n in 0..8 { Flash.program(1, n * 8, u64(n * 80).le_bytes()) }
-  expect Settings.open() fails Unusable.unformatted
-}
-
-test "a chip in an older format is refused, and left as it is" with Flash = Chip.new(2, 128) {
-  (header, records) = each(older_sectors)
-  Flash.program(0, 0, try codec.from_hex(header + records))
-  expect Settings.open() fails Unusable.damaged
-  expect Flash.program.calls.size == 1 and Flash.erase never called
-
-  var settings = Settings.format()
-  settings.save(1, :int(3))
-  settings = Settings.open()
-  expect settings.get_int(1) == 3
 }

@@ -1,14 +1,19 @@
-// Firmware may log a failed reset and carry on with the `Settings` that it had.
+// Saves through a `Settings` from before a format or a repair. Firmware may log that one of those
+// failed, and carry on with the `Settings` that it had.
 
 import flashsettings { Settings, Unusable }
 import random
 import flashsettings/flash { ChipFailed, Flash }
 import flashsettings/simulated { Chip, Tear }
-import ./helpers/calls { load, save, writes }
-import ./helpers/chips { max_group_size, sector_size, used_chip }
-import ./helpers/cuts { cut_format }
-import ./helpers/histories { Found, found_after_restart }
+import ./helpers/calls { contents_at_startup, load, save, writes }
+import ./helpers/chips { chip_after, counted, max_group_size, numbered, sector_size, used_chip }
+import ./helpers/cuts { cut_format, random_tear }
+import ./helpers/damage { fill, flip_one_bit }
+import ./helpers/histories {
+  Found, found_after_restart, history_group, history_keys, random_history,
+}
 import ./helpers/model { Edit, Model, keys, random_group }
+import ./helpers/repairs { is_damaged, repair_endings, repair_once }
 
 test "a save through an earlier Settings lasts, or else writes nothing" {
   var chip = Chip.new(4, 4096)
@@ -188,5 +193,78 @@ test "an earlier Settings whose last save failed goes on with the formatted chip
     settings.save(1, :int(1))
     settings = Settings.open()
     expect settings.get_int(1) == 1 and settings.used_size() == 16
+  }
+}
+
+test "a save through a Settings from before a repair lasts, or changes nothing" {
+  var damaged = chip_after(numbered(1, 2))
+  healthy = copy damaged
+  damaged.flip_bits(25, 0x01)
+  for chip in repair_endings(damaged, allow_loss: false) {
+    var earlier = with Flash = copy healthy { Settings.open() }
+    with Flash = copy chip {
+      var expected = 5
+      earlier.save(2, :int(5)) catch Unusable(_) { expected = 2 }
+      var settings = Settings.repair()
+      expect settings.get_int(1) == 1 and settings.get_int(2) == expected
+    }
+  }
+}
+
+test "an earlier Settings doesn't append to a head that's been written again" {
+  healthy = chip_after(numbered(1, 2) + counted(1, each(20, 30, 45)))
+  var damaged = copy healthy
+  head = (try healthy.bytes.find_last_where(byte => byte != 0xff)) / 256
+  fill(edit damaged, 256 * max(1, head - each(0, 1)), 256 * (head + 1), 0)
+  for chip in repair_endings(damaged, allow_loss: true) {
+    var earlier = with Flash = copy healthy { Settings.open() }
+    with Flash = copy healthy { expect earlier.get_int(7) is none }
+    with Flash = copy chip {
+      var expected: Int? = 7
+      earlier.save(7, :int(7)) catch Unusable(_) { expected = none }
+      var settings = Settings.repair(allow_loss: true)
+      expect settings.get_int(7) == expected
+    }
+  }
+}
+
+test "an earlier Settings doesn't append to a head that a repair will take for emptied" {
+  var chip = chip_after(numbered(1, 2))
+  var earlier = with Flash = edit chip { Settings.open() }
+  chip.flip_bits(0, 0xc0)
+  with Flash = edit chip { expect earlier.save(2, :int(5)) fails Unusable.damaged }
+}
+
+test "saves through a Settings from before any repairs last, or change nothing" (seed: Int) {
+  set_time_limit(120s)
+  var rng = random.new(seed)
+  has_ranges = each(false, true)
+  history = random_history(has_ranges, rng.chance(0.5), edit rng)
+  for _ in 0..20 {
+    var chip = copy history.chip
+    var earlier = with Flash = edit chip { Settings.open(max_group_size) }
+    var model = Model {
+      ..Model.new(chip.erase_counts.size, sector_size, max_group_size),
+      contents: contents_at_startup(edit chip, max_group_size, history_keys),
+    }
+
+    flip_one_bit(edit chip, edit rng)
+    if not is_damaged(chip) { continue }
+    for _ in 0..=rng.below(3) {
+      chip.cut_power_after(rng.below(20), random_tear(edit rng))
+      _ = repair_once(edit chip, rng.chance(0.5)) catch ChipFailed {} {}
+      chip.restore_power()
+      for _ in 0..rng.below(6) {
+        edits = history_group(has_ranges, edit rng)
+        refusal = with Flash = edit chip { save(edit earlier, edits) } catch Unusable(_) {
+          continue
+        }
+
+        expect refusal == model.save(edits)
+      }
+    }
+
+    kept = repair_once(edit chip, false)
+    expect kept.damaged.is_empty() and kept.is_all_of(model.contents)
   }
 }

@@ -1,5 +1,4 @@
-// The cases that removing a range was specified with, and its corners. Most begin with four sectors
-// of 256 bytes.
+// Removing a range of keys. Most of these chips have four sectors of 256 bytes.
 
 import flashsettings { Refusal, Settings, Unreadable, Unusable }
 import flashsettings/flash { ChipFailed, Flash }

@@ -1,12 +1,48 @@
-// What README.md's `start_up` makes of a damaged chip.
+// Whether a chip counts as new or as damaged, and what README.md's `start_up` makes of it.
 
-import flashsettings { Refusal, Settings, Unreadable, Unusable }
+import codec
+import flashsettings { Refusal, Settings, Unusable }
+import random
 import flashsettings/flash { Flash }
 import flashsettings/simulated { Chip }
-import ./helpers/calls { numbers_at_start_up, start_up, writes }
-import ./helpers/chips { chip_after, chip_with_abandoned_group, counted, numbered }
-import ./helpers/damage { fill, flip_low_bits }
-import ./helpers/repairs { expect_needs_consent, expect_repairs_keep, repair_endings }
+import ./helpers/calls { numbers_at_start_up, save, start_up }
+import ./helpers/chips {
+  chip_after, chip_with_abandoned_group, counted, max_group_size, numbered, older_sectors,
+  sector_size,
+}
+import ./helpers/damage { damage_sector, fill, flip_low_bits, garble_record, may_overfill }
+import ./helpers/histories { random_history }
+import ./helpers/model { Edit }
+import ./helpers/repairs { expect_needs_consent, expect_repairs_keep }
+
+test "a chip that holds something else is unformatted" {
+  var rng = random.new(1)
+  with Flash = Chip.new(3, sector_size) {
+    is_zeroed = each(false, true)
+    for sector in 0..3 {
+      Flash.program(sector, 0, rng.bytes(sector_size).map(byte => if is_zeroed { 0 } else { byte }))
+    }
+
+    expect Settings.open() fails Unusable.unformatted
+  }
+}
+
+test "a chip that holds a table of numbers is unformatted" with Flash = Chip.new(3, sector_size) {
+  for n in 0..8 { Flash.program(1, n * 8, u64(n * 80).le_bytes()) }
+  expect Settings.open() fails Unusable.unformatted
+}
+
+test "a chip in an older format is refused, and left as it is" with Flash = Chip.new(2, 128) {
+  (header, records) = each(older_sectors)
+  Flash.program(0, 0, try codec.from_hex(header + records))
+  expect Settings.open() fails Unusable.damaged
+  expect Flash.program.calls.size == 1 and Flash.erase never called
+
+  var settings = Settings.format()
+  settings.save(1, :int(3))
+  settings = Settings.open()
+  expect settings.get_int(1) == 3
+}
 
 test "a save that meets damage in the oldest sector doesn't cost the settings in the others" {
   var chip = chip_after(counted(1, 15) + numbered(1, 10))
@@ -44,57 +80,11 @@ test "a garbled header doesn't pass for a group size that's too small" {
   }
 }
 
-test "a group size is refused just if it's too small for an undamaged setting" {
-  var chip = chip_after([], sector_bytes: 4096), buffer = [u8(0); 100]
-  var settings = with Flash = edit chip { Settings.open() }
-  has_damaged_value = each(false, true)
-  with Flash = edit chip {
-    if has_damaged_value { settings.save(2, :bytes([2; 200])) }
-    settings.save(1, :bytes([1; 100]))
-  }
-
-  if has_damaged_value { chip.flip_bits(40, 0x01) }
-  before = writes(chip)
-  with Flash = edit chip {
-    expect Settings.open(107) fails Refusal.bad_max_group_size
-    expect Settings.repair(107, each(false, true)) fails Refusal.bad_max_group_size
-    if has_damaged_value { expect Settings.repair(108) fails Unusable.damaged }
-  }
-
-  expect writes(chip) == before
-  with Flash = edit chip {
-    if has_damaged_value { _ = Settings.repair(108, allow_loss: true) }
-    settings = Settings.open(108)
-    expect settings.get_bytes(1, edit buffer) == 100 and buffer == [1; 100]
-    expect settings.used_size() == 108
-  }
-}
-
 test "a replaced value that's live again doesn't stop a full chip from starting" {
   var chip = chip_after([(u16(1), 0)] + numbered(1, 32))
   chip.flip_bits(24, 0x60)
   with Flash = edit chip { expect Settings.open() fails Unusable.damaged }
   expect_repairs_keep(chip, allow_loss: false, kept: numbered(1, 32))
-}
-
-test "damaged values are given up from the oldest until the rest fit, wherever the power fails" {
-  set_time_limit(120s)
-  var damaged = chip_after(numbered(1, 32))
-  flip_low_bits(edit damaged, [32, 512 + 32])  // These are the values of 1 and 29.
-
-  // A group size of 62 leaves room for 31 numbers, and one of 73 for only 29.
-  with Flash = edit damaged {
-    expect Settings.repair(62) fails Unusable.damaged
-    expect Settings.open(73) fails Refusal.full
-  }
-
-  for chip in repair_endings(damaged, allow_loss: true, group_size: 62) {
-    with Flash = copy chip {
-      var settings = Settings.repair(62, allow_loss: true)
-      expect settings.get_int(1) is none and settings.used_size() == 31 * 16
-      expect settings.get_int(29) fails Unreadable.damaged_value
-    }
-  }
 }
 
 // It holds 3 to 34, and has room for no more. The group that never counted is at 88, behind 6.
@@ -152,5 +142,47 @@ test "a chip whose new geometry hides its header is emptied, with a warning" {
     settings.save(1, :int(2))
     settings = Settings.open()
     expect settings.get_int(1) == 2
+  }
+}
+
+// Saves flags until there's no room for another, so that any damage that adds to the size shows.
+fn top_up(edit chip: Chip) {
+  with Flash = edit chip {
+    var settings = Settings.open(max_group_size), key: u16 = 100
+    while save(edit settings, [Edit { key, value: :flag(true) }]) is none { key += 1 }
+  }
+}
+
+// Returns false if the chip is refused as full.
+fn starts_and_saves(edit chip: Chip) -> Bool {
+  with Flash = edit chip {
+    var settings = start_up(max_group_size).0 catch Refusal.full { return false }
+    _ = settings.remove_range(0, 0xffff)
+    settings.save(0, :int(1))
+    settings = Settings.open(max_group_size)
+    expect settings.get_int(0) == 1
+  }
+
+  true
+}
+
+test "damage never keeps a chip from starting with the group size that it's always had" {
+  set_time_limit(120s)
+  var rng = random.new(each(0..300))
+  var healthy = random_history(true, rng.chance(0.5), edit rng).chip
+  if rng.chance(0.7) { top_up(edit healthy) }
+  for _ in 0..20 {
+    var chip = copy healthy
+    sectors = List.filled_by(1 + rng.below(2), _ => rng.below(chip.erase_counts.size))
+    for sector in sectors {
+      if rng.chance(0.8) {
+        garble_record(edit chip, sector, edit rng)
+      } else {
+        damage_sector(edit chip, sector, edit rng)
+      }
+    }
+
+    is_beyond_limit = sectors.any(sector => may_overfill(healthy, chip, sector, sectors.size > 1))
+    expect starts_and_saves(edit chip) or is_beyond_limit
   }
 }

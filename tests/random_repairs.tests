@@ -1,16 +1,13 @@
 // Repairs chips with random histories, and compares what's kept with what the saves left.
 
-import flashsettings { Refusal, Settings, Unusable }
+import flashsettings { Settings, Unusable }
 import random
 import flashsettings/flash { ChipFailed, Flash }
 import flashsettings/simulated { Chip }
-import ./helpers/calls { contents_at_startup, load, save, start_up }
+import ./helpers/calls { load, save }
 import ./helpers/chips { max_group_size, sector_size }
-import ./helpers/cuts { random_tear }
-import ./helpers/damage {
-  damage_sector, disguise_of, flip_one_bit, garble_record, may_overfill, undoes_marks,
-}
-import ./helpers/histories { history_group, history_keys, random_history }
+import ./helpers/damage { damage_sector, disguise_of, flip_one_bit, undoes_marks }
+import ./helpers/histories { history_group, random_history }
 import ./helpers/model { Edit, Model }
 import ./helpers/repairs { is_damaged, repair_once, repair_with_cuts }
 
@@ -166,81 +163,5 @@ test "damage in several sectors brings nothing back" {
     if kept.used_size > 0 {
       expect repair_with_cuts(edit chip, true, edit rng, may_leave_damage: true) == kept
     }
-  }
-}
-
-// Saves flags until there's no room for another, so that any damage that adds to the size shows.
-fn top_up(edit chip: Chip) {
-  with Flash = edit chip {
-    var settings = Settings.open(max_group_size), key: u16 = 100
-    while save(edit settings, [Edit { key, value: :flag(true) }]) is none { key += 1 }
-  }
-}
-
-// Returns false if the chip is refused as full.
-fn starts_and_saves(edit chip: Chip) -> Bool {
-  with Flash = edit chip {
-    var settings = start_up(max_group_size).0 catch Refusal.full { return false }
-    _ = settings.remove_range(0, 0xffff)
-    settings.save(0, :int(1))
-    settings = Settings.open(max_group_size)
-    expect settings.get_int(0) == 1
-  }
-
-  true
-}
-
-test "damage never keeps a chip from starting with the group size that it's always had" {
-  set_time_limit(120s)
-  var rng = random.new(each(0..300))
-  var healthy = random_history(true, rng.chance(0.5), edit rng).chip
-  if rng.chance(0.7) { top_up(edit healthy) }
-  for _ in 0..20 {
-    var chip = copy healthy
-    sectors = List.filled_by(1 + rng.below(2), _ => rng.below(chip.erase_counts.size))
-    for sector in sectors {
-      if rng.chance(0.8) {
-        garble_record(edit chip, sector, edit rng)
-      } else {
-        damage_sector(edit chip, sector, edit rng)
-      }
-    }
-
-    is_beyond_limit = sectors.any(sector => may_overfill(healthy, chip, sector, sectors.size > 1))
-    expect starts_and_saves(edit chip) or is_beyond_limit
-  }
-}
-
-test "saves through a Settings from before any repairs last, or change nothing" (seed: Int) {
-  set_time_limit(120s)
-  var rng = random.new(seed)
-  has_ranges = each(false, true)
-  history = random_history(has_ranges, rng.chance(0.5), edit rng)
-  for _ in 0..20 {
-    var chip = copy history.chip
-    var earlier = with Flash = edit chip { Settings.open(max_group_size) }
-    var model = Model {
-      ..Model.new(chip.erase_counts.size, sector_size, max_group_size),
-      contents: contents_at_startup(edit chip, max_group_size, history_keys),
-    }
-
-    flip_one_bit(edit chip, edit rng)
-    if not is_damaged(chip) { continue }
-    for _ in 0..=rng.below(3) {
-      chip.cut_power_after(rng.below(20), random_tear(edit rng))
-      _ = repair_once(edit chip, rng.chance(0.5)) catch ChipFailed {} {}
-      chip.restore_power()
-      for _ in 0..rng.below(6) {
-        edits = history_group(has_ranges, edit rng)
-        refusal = with Flash = edit chip { save(edit earlier, edits) } catch Unusable(_) {
-          continue
-        }
-
-        expect refusal == model.save(edits)
-      }
-    }
-
-    kept = repair_once(edit chip, false)
-    expect kept.damaged.is_empty() and kept.is_all_of(model.contents)
   }
 }

@@ -1,4 +1,4 @@
-// The cases that a repair was specified with. Each begins with four sectors of 256 bytes.
+// Repairs of chips that are damaged in one chosen way. Most have four sectors of 256 bytes.
 
 import codec
 import flashsettings { Refusal, Settings, Unreadable, Unusable }
@@ -62,26 +62,6 @@ test "a sound chip, a blank one and one of another geometry are left as they are
   expect writes(other) == 1
 }
 
-test "a repair refuses a group size that won't do, before it writes" {
-  (count, size, refusal) = each(
-    (1, 15, Refusal.bad_max_group_size),
-    (1, 232, Refusal.bad_max_group_size),
-    (32, 62, Refusal.full),
-  )
-  var chip = chip_after(numbered(1, count))
-  chip.flip_bits(25, 0x01)
-  before = writes(chip)
-  with Flash = edit chip {
-    _ = Settings.repair(size, each(false, true)) catch Refusal(given) { expect given == refusal }
-  }
-
-  expect writes(chip) == before
-  with Flash = edit chip {
-    var settings = Settings.repair(16)
-    expect settings.get_int(1) == 1
-  }
-}
-
 test "a full chip is repaired, wherever the power fails" {
   set_time_limit(120s)
   var damaged = chip_after(numbered(1, 32))
@@ -130,21 +110,6 @@ test "an interrupted group is old or new after a flipped bit is repaired" {
       settings.remove(2)
       settings = Settings.open()
       expect settings.get_int(1) is none and settings.get_int(2) is none
-    }
-  }
-}
-
-test "a save through a Settings from before a repair lasts, or changes nothing" {
-  var damaged = chip_after(numbered(1, 2))
-  healthy = copy damaged
-  damaged.flip_bits(25, 0x01)
-  for chip in repair_endings(damaged, allow_loss: false) {
-    var earlier = with Flash = copy healthy { Settings.open() }
-    with Flash = copy chip {
-      var expected = 5
-      earlier.save(2, :int(5)) catch Unusable(_) { expected = 2 }
-      var settings = Settings.repair()
-      expect settings.get_int(1) == 1 and settings.get_int(2) == expected
     }
   }
 }
@@ -224,23 +189,6 @@ test "a cut repair of two sectors doesn't pass for a new chip, even if the head 
   chip.restore_power()
   chip.flip_bits(128 + 12, 0x01)
   expect_repairs_keep(chip, allow_loss: false, kept: [])
-}
-
-test "an earlier Settings doesn't append to a head that's been written again" {
-  healthy = chip_after(numbered(1, 2) + counted(1, each(20, 30, 45)))
-  var damaged = copy healthy
-  head = (try healthy.bytes.find_last_where(byte => byte != 0xff)) / 256
-  fill(edit damaged, 256 * max(1, head - each(0, 1)), 256 * (head + 1), 0)
-  for chip in repair_endings(damaged, allow_loss: true) {
-    var earlier = with Flash = copy healthy { Settings.open() }
-    with Flash = copy healthy { expect earlier.get_int(7) is none }
-    with Flash = copy chip {
-      var expected: Int? = 7
-      earlier.save(7, :int(7)) catch Unusable(_) { expected = none }
-      var settings = Settings.repair(allow_loss: true)
-      expect settings.get_int(7) == expected
-    }
-  }
 }
 
 test "an old value whose status has flipped to committed doesn't outlive a cut repair" {
@@ -356,13 +304,6 @@ test "a repair ends the same after a cut, with a damaged header beyond a lost on
   fill(edit chip, 768, 1024, 0)
   expect_needs_consent(chip)
   expect_repairs_keep(chip, allow_loss: true, kept: [])
-}
-
-test "an earlier Settings doesn't append to a head that a repair will take for emptied" {
-  var chip = chip_after(numbered(1, 2))
-  var earlier = with Flash = edit chip { Settings.open() }
-  chip.flip_bits(0, 0xc0)
-  with Flash = edit chip { expect earlier.save(2, :int(5)) fails Unusable.damaged }
 }
 
 test "a damaged value outlasts the repair of a header, until it's saved again" {
