@@ -1,3 +1,5 @@
+// Saves that a power cut or a failed read stops, on a chip with no damage.
+
 import flashsettings { Settings }
 import random
 import flashsettings/flash { ChipFailed, Flash }

@@ -1,3 +1,5 @@
+// Bits that flip between calls, on a chip whose power has never failed.
+
 import flashsettings { Settings, Unreadable, Unusable }
 import random
 import flashsettings/flash { Flash }
