@@ -74,7 +74,7 @@ test "damage to one byte or to three bits never passes for one flipped bit" {
   }
 }
 
-test "nor does it turn one range into another" {
+test "damage to one byte or to three bits never turns one range into another" {
   header = Header { ..header_of(100), kind: :range_removal(200), size: 0, checksum: 0xffff }
   for damage in small_damages() {
     mended = Header.mend(header.encode() ^ damage) else continue

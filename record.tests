@@ -4,7 +4,7 @@ test "a header has the documented layout" {
   expect header.encode().le_bytes() == [0xe0, 0x34, 0x12, 0x67, 0x45, 0xe2, 0x84, 0x15]
 }
 
-test "so does a range removal's" {
+test "a range removal's header has the documented layout" {
   header = Header {
     status: :applied,
     key: 0x1234,

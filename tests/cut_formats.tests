@@ -387,7 +387,7 @@ test "erased settings don't come back when the header is lost, long after a cut 
   expect emptied > 4 * Tear.all.size
 }
 
-test "nor do they after two cut formats and one flipped bit" {
+test "erased settings don't come back after two cut formats and one flipped bit" {
   var chip = Chip.new(2, 256, seed: 2)
   with Flash = edit chip {
     var settings = Settings.format()

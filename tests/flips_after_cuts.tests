@@ -72,7 +72,7 @@ test "after a cut and a flip, both settings are old or both are new, and can be 
 
 // Returns what a power cut can leave of some work. Each operation is stopped before it has begun,
 // and a write of one byte also in each way that it can be partly done.
-fn cut_chips<E>(before: Chip, work: fn(edit Chip) fails E) -> List<Chip> fails E {
+fn cuts_and_torn_marks<E>(before: Chip, work: fn(edit Chip) fails E) -> List<Chip> fails E {
   var chips = List<Chip>(), operations = 0
   loop {
     var undone = copy before, done = copy before
@@ -97,23 +97,19 @@ fn cut_chips<E>(before: Chip, work: fn(edit Chip) fails E) -> List<Chip> fails E
   }
 }
 
-fn start_up(edit chip: Chip) {
-  _ = contents_at_startup(edit chip, max_group_size) catch ChipFailed {} {}
-}
-
 // These are all the settings that the chip has ever held.
-const keys: [u16] = [1, 2, 3, 4]
+const saved_keys: [u16] = [1, 2, 3, 4]
 
 // Unless damage is reported, startup has to find one of the outcomes, with no older value hidden
 // behind it.
 fn expect_one_of(edit chip: Chip, outcomes: [Contents]) {
   with Flash = edit chip {
     var settings = Settings.open(max_group_size) catch Unusable.damaged { return }
-    found = load_all(edit settings, keys) catch Unreadable.damaged_value { return }
+    found = load_all(edit settings, saved_keys) catch Unreadable.damaged_value { return }
     expect outcomes.has(found)
     for key, _ in found { settings.remove(key) }
     settings = Settings.open(max_group_size)
-    expect load_all(edit settings, keys).is_empty() and settings.used_size() == 0
+    expect load_all(edit settings, saved_keys).is_empty() and settings.used_size() == 0
   }
 }
 
@@ -132,7 +128,7 @@ test "no flipped bit spoils a group, or changes what a startup has made of it" {
   expect_flips_leave_old_or_new(chip_due_for_reclaim(each(2, 3)), mixed_group())
 }
 
-test "the same goes for removing a range" {
+test "no flipped bit spoils a range's removal, or changes what a startup has made of it" {
   set_time_limit(120s)
   expect_flips_leave_old_or_new(chip_due_for_reclaim(2), range_removal(1, 3))
 }
@@ -145,14 +141,18 @@ fn expect_flips_leave_old_or_new(chip_before: Chip, edits: [Edit]) {
     contents_at_startup(edit before, max_group_size),
     contents_at_startup(edit after, max_group_size),
   ]
-  cuts = cut_chips(before, (edit chip) => {
+  cuts = cuts_and_torn_marks(before, (edit chip) => {
     start_and_save(edit chip, max_group_size, edits) catch ChipFailed {} {}
   })
 
   expect cuts.size > writes(after) - writes(before)
   var cut = copy cuts[each(0..cuts.size)]
   expect_flips_leave_one_of(cut, outcomes)
-  for cut_again in cut_chips(cut, start_up) { expect_flips_leave_one_of(cut_again, outcomes) }
+  cut_startups = cuts_and_torn_marks(cut, (edit chip) => {
+    _ = contents_at_startup(edit chip, max_group_size) catch ChipFailed {} {}
+  })
+
+  for cut_again in cut_startups { expect_flips_leave_one_of(cut_again, outcomes) }
 
   // A save of what's been read writes nothing, so that answer has to last as a saved one would.
   found = contents_at_startup(edit cut, max_group_size)

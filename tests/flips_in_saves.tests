@@ -90,7 +90,7 @@ test "a commit that doesn't stick leaves the group old" {
   }
 }
 
-test "nor does a range get removed then" {
+test "a commit that doesn't stick leaves a range's settings as they were" {
   var chip = Chip.new(2, sector_size)
   var settings = with Flash = edit chip { Settings.format(max_group_size) }
   with Flash = edit chip { settings.save(1, :int(1)) }
@@ -118,7 +118,12 @@ fn agrees_with_one_of(edit settings: Settings, outcomes: [Model]) -> Bool {
   not possible.is_empty()
 }
 
-fn expect_old_or_new(edit flip: LateFlip, was_flipped: Bool, before: Model, edits: [Edit]) {
+fn expect_no_wrong_answer_after_flip(
+  edit flip: LateFlip,
+  was_flipped: Bool,
+  before: Model,
+  edits: [Edit],
+) {
   var after = copy before
   expect after.save(edits) is none
   var outcomes: List<Model> = [after]
@@ -168,7 +173,7 @@ test "a bit that flips, or flips back, at any point of a save gives no wrong ans
     loop {
       mask = u8(1) << ((address + calls) % 8)
       var flip = LateFlip { chip, calls_left: calls, address, mask }
-      expect_old_or_new(edit flip, was_flipped, before, edits)
+      expect_no_wrong_answer_after_flip(edit flip, was_flipped, before, edits)
       if flip.calls_left >= 0 { break }
       calls += 1
     }

@@ -9,7 +9,7 @@ import ./helpers/damage { fill }
 import ./helpers/repairs { expect_needs_consent, expect_repairs_keep }
 
 // Of the keys up to 40, just these are set, each to its own number.
-fn expect_holds(edit settings: Settings, kept: [u16]) {
+fn expect_numbered_keys(edit settings: Settings, kept: [u16]) {
   for key in u16(0)..=40 {
     expected: Int? = if kept.has(key) { Int(key) } else { none }
     expect settings.get_int(key) == expected
@@ -21,9 +21,9 @@ fn expect_holds(edit settings: Settings, kept: [u16]) {
 test "a range is removed, with both of its ends" with Flash = chip_after(numbered(1, 6)) {
   var settings = Settings.open()
   expect settings.remove_range(2, 4) == 3
-  expect_holds(edit settings, [1, 5, 6])
+  expect_numbered_keys(edit settings, [1, 5, 6])
   settings = Settings.open()
-  expect_holds(edit settings, [1, 5, 6])
+  expect_numbered_keys(edit settings, [1, 5, 6])
 }
 
 test "settings of any type are removed, without a read for each key" with Flash = chip_after([]) {
@@ -46,7 +46,7 @@ test "a range with nothing set in it writes nothing" {
   with Flash = edit chip {
     var settings = Settings.open()
     expect settings.remove_range(2, 8) == 0 and settings.remove_range(9, 1) == 0
-    expect_holds(edit settings, [1, 9])
+    expect_numbered_keys(edit settings, [1, 9])
   }
 
   expect writes(chip) == before
@@ -64,7 +64,7 @@ test "a value that reads as damaged is removed" with Flash = chip_after(numbered
   Flash.flip_bits(48, 0x01)
   expect settings.get_int(2) fails Unreadable.damaged_value
   expect settings.remove_range(2, 3) == 2
-  expect_holds(edit settings, [1])
+  expect_numbered_keys(edit settings, [1])
 }
 
 test "a key that's saved again outlasts the removal" {
@@ -153,7 +153,7 @@ test "startup finishes a removal that was committed, and ignores one that wasn't
     Flash.restore_power()
     if each(false, true) { settings = Settings.open() }
     kept: List<u16> = if operations < 2 { [1, 2, 3, 4, 5, 6] } else { [1, 5, 6] }
-    expect_holds(edit settings, kept)
+    expect_numbered_keys(edit settings, kept)
   }
 }
 
@@ -196,7 +196,7 @@ test "a status that flips to committed doesn't make startup remove what's been s
     settings.save(2, :int(2))
     Flash.flip_bits(each(56, 72, 80), each(0x08, 0x10))
     settings = Settings.open()
-    expect_holds(edit settings, [2, 3])
+    expect_numbered_keys(edit settings, [2, 3])
   }
 }
 

@@ -228,7 +228,7 @@ test "damage to the status of a group that never counted doesn't bring it to lif
   ])
 }
 
-test "nor does it if the group's settings were all new" {
+test "a zeroed status doesn't bring to life a group of new settings that never counted" {
   var chip = chip_with_abandoned_group([])
   fill(edit chip, 24, 25, 0)
   expect_needs_consent(chip)

@@ -105,7 +105,7 @@ test "damage that brings back a group that never counted doesn't stop a full chi
   expect numbers_at_start_up(edit chip) == (numbered(3, 32), true)
 }
 
-test "nor does a garbled header that leads into such a group" {
+test "a full chip starts, though a garbled header leads into a group that never counted" {
   var chip = full_chip_with_abandoned_group()
 
   // The record of 6 now reaches the group's second, and one of these checks fits that.
@@ -116,7 +116,7 @@ test "nor does a garbled header that leads into such a group" {
 }
 
 // This is README.md's limit. The same bytes could have been saved with a smaller group size.
-test "a full chip is refused if such a group gets just the status of one that counted" {
+test "a full chip is refused if a group that never counted gets just the status of one that did" {
   var chip = full_chip_with_abandoned_group()
   fill(edit chip, 88, 89, 0xe0)
   with Flash = edit chip {
