@@ -32,10 +32,10 @@ fn Survey.recovery(self) -> Recovery? fails ChipFailed {
     ring = previous
   }
 
-  may_have_turned = ring.has_begun_erase() and not ring.is_vouched_for()
-  is_emptied = has_mark(ring.status, emptied_bits)
+  may_have_turned = ring.status.has_begun_erase() and not ring.status.is_vouched_for()
+  is_emptied = ring.status.is_emptied()
   is_headless = if ring.due_for_reclaim() is none {
-    is_emptied or has_mark(ring.status, closed_bits)
+    is_emptied or ring.status.is_followed()
   } else {
     (is_emptied or may_have_turned) and not ring.is_readable(ring.used - 1)
   }
@@ -62,27 +62,28 @@ pub fn Ring.is_readable(self, age: Size) -> Bool fails ChipFailed { @condition_o
 
 // Starts a turn, though the oldest sector may be unreadable.
 pub fn Ring.start_repair_turn(edit self) fails ChipFailed {
-  if not @has_begun_erase() and not @is_vouched_for() and not @is_readable(@used - 1) { @vouch() }
+  if not @status.has_begun_erase()
+      and not @status.is_vouched_for()
+      and not @is_readable(@used - 1) {
+    @vouch()
+  }
+
   @start_turn()
 }
 
 // Records that the oldest sector was found damaged while this was the head. Once the head's turn
 // has begun, a repair would otherwise take the loss of that sector for the work of a later head.
-pub fn Ring.vouch(self) fails ChipFailed { mark(@head, vouching_bit) }
+pub fn Ring.vouch(self) fails ChipFailed { mark(@head, :vouched) }
 
 // Finishes it. An unreadable sector isn't marked as emptied, since it may be half erased. With
 // `is_closing`, nothing can ever be appended to the new head.
 pub fn Ring.finish_repair_turn(edit self, is_closing: Bool) fails ChipFailed {
   var next = @after_turn()
-  if is_closing {
-    next.status &= ~closing_bit
-    mark(next.head, closing_bit)
-  }
-
+  if is_closing { next.mark_head(:sealed) }
   next.write_header()
   match @due_for_reclaim() {
-    some(emptied) => if @is_readable(@used - 1) { mark(emptied, emptied_bits) }
-    none => mark(@head, closed_bits)
+    some(emptied) => if @is_readable(@used - 1) { mark(emptied, :emptied) }
+    none => mark(@head, :followed)
   }
 
   self = next
@@ -99,7 +100,7 @@ pub fn Ring.first_after(geometry: Geometry, sector: Size) -> Ring fails ChipFail
   }
 
   head = (sector + 1) % geometry.sector_count
-  Ring { geometry, head, used: 1, sequence: (Int(digest) + 1) << 28, status: erased }
+  Ring { geometry, head, used: 1, sequence: (Int(digest) + 1) << 28 }
 }
 
 // Whether a header of any format is for another geometry, even if one of its bits has flipped.
@@ -115,7 +116,7 @@ pub fn names_other_geometry(geometry: Geometry) -> Bool fails ChipFailed {
 // Whether a head had begun to erase the next sector, even if a bit of its header has flipped.
 pub fn was_turning(sector: Size) -> Bool fails ChipFailed {
   header = read_mended_header(sector) else return false
-  (header.status & closing_bits) == 0 and not has_mark(header.status, emptied_bits)
+  header.status.has_begun_erase() and not header.status.is_emptied()
 }
 
 type Condition = in_use | emptied | lost
@@ -123,7 +124,7 @@ type Condition = in_use | emptied | lost
 fn Ring.condition_of(self, age: Size) -> Condition fails ChipFailed {
   header = read_mended_header(@behind_head(age)) else return :lost
   if header.geometry != @geometry or header.sequence != @sequence - age { return :lost }
-  if has_mark(header.status, emptied_bits) { return :emptied }
+  if header.status.is_emptied() { return :emptied }
   if @still_uses(header, age) { :in_use } else { :lost }
 }
 
@@ -132,15 +133,13 @@ fn Ring.is_whole(self) -> Bool fails ChipFailed {
     if not @is_readable(age) { return false }
   }
 
-  not has_mark(@status, closed_bits)
+  not @status.is_followed()
 }
 
 // Whether the next head has marks that are only made once its header is whole.
 fn Ring.has_handed_over(self, next: Ring) -> Bool fails ChipFailed {
-  var status = [erased]
-  Flash.read(next.head, 0, edit status)
-  marks = if next.sequence == @sequence + 1 { closing_bits } else { confirmed_bit }
-  (status[0] & marks) == 0
+  status = SectorStatus.read(next.head)
+  if next.sequence == @sequence + 1 { status.has_begun_erase() } else { status.is_confirmed() }
 }
 
 // Whether a header that's past mending follows on from this one, with lost ones between.
@@ -159,13 +158,6 @@ fn Ring.has_first_record(self) -> Bool fails ChipFailed {
   Flash.read(@head, header_size, edit status)
   status[0] != erased
 }
-
-fn Ring.has_begun_erase(self) -> Bool { (@status & closing_bits) == 0 }
-
-// It's one of the closed bits, and too few to count.
-const vouching_bit: u8 = 0x04
-
-fn Ring.is_vouched_for(self) -> Bool { (@status & closed_bits) != closed_bits }
 
 fn read_mended_header(sector: Size) -> Header? fails ChipFailed {
   decode_header(try read_mended_bytes(sector))

@@ -6,14 +6,16 @@
 //     0   status          4   sector size (4)    10  sectors in use (2)    20  CRC-32 of 1..20
 //     1   "FS3"           8   sector count (2)   12  sequence (8)
 //
-// The header is written after the values that were moved into the sector, so a move counts only
-// once it's complete. An interrupted one starts again from an erase, and so costs no room.
+// sector_status.stet explains the status. The header is written after the values that were moved
+// into the sector, so a move counts only once it's complete. An interrupted one starts again from
+// an erase, and so costs no room.
 
 part recovery
 
 import crc
 import ./flash { ChipFailed, Flash, Geometry, erased }
 import ./problems { Unusable }
+import ./sector_status { Mark, SectorStatus, mark }
 
 pub const header_size = 24
 
@@ -22,35 +24,19 @@ pub const header_size = 24
 const magic = "FS3"
 const older_magics: [Str] = ["FS1", "FS2"]
 
-// This status bit is cleared in the head before the next sector is erased.
-const closing_bit: u8 = 0x01
-
-// This one is cleared in the first sector of a ring that replaces another, once its header is
-// whole.
-const confirmed_bit: u8 = 0x02
-
-// A turn clears both, so that no one flip can make a sector look as if none had begun.
-const closing_bits = closing_bit | confirmed_bit
-
-// Once the next sector has taken over, the one whose records it took is marked as emptied. If there
-// was none, the old head is marked as closed. Either shows if the new header is lost later, and an
-// emptied sector's records are known to be out of date. They're read by majority.
-const closed_bits: u8 = 0x1c
-const emptied_bits: u8 = 0xe0
-
 // No chip survives this many erases, so a header that says it has isn't one of ours.
 const impossible_sequence = 1 << 62
 
 // The sequence is one more than that of the sector before. `used` counts the sectors that hold
 // settings while this one is the head.
-type Header { status: u8, geometry: Geometry, used: u16, sequence: Int }
+type Header { status: SectorStatus, geometry: Geometry, used: u16, sequence: Int }
 
 pub type Ring {
   pub readonly geometry: Geometry,
   pub readonly head: Size,
   pub readonly used: Size,
   sequence: Int,
-  status: u8,
+  status: SectorStatus = SectorStatus {},
   // A format was cut short in its erases, and has left a header of the ring before this one.
   has_leftovers: Bool = false,
 } where head < geometry.sector_count, 1 <= used < geometry.sector_count
@@ -65,7 +51,7 @@ pub fn Ring.open(geometry: Geometry) -> Ring fails Unusable | ChipFailed {
 
   // Any of these may mean that the real head has lost its header. Going on would bring back old
   // values.
-  if is_superseded(ring.status) { fail Unusable.damaged }
+  if ring.status.is_superseded() { fail Unusable.damaged }
   if ring.successor() is not none { fail Unusable.damaged }
   for age in 1..ring.used {
     header = read_header(ring.behind_head(age)) else fail Unusable.damaged
@@ -82,8 +68,8 @@ pub fn Ring.open(geometry: Geometry) -> Ring fails Unusable | ChipFailed {
 // haven't been moved since. An erase that's cut short may wipe a status, and leave the rest.
 fn Ring.still_uses(self, header: Header, age: Size) -> Bool {
   header.sequence == @sequence - age
-    and not has_mark(header.status, emptied_bits)
-    and (age == 0 or header.status != erased)
+    and not header.status.is_emptied()
+    and (age == 0 or not header.status.is_blank())
 }
 
 // Checks that no format has taken effect since the ring was opened. Sectors are erased in turn, so
@@ -100,10 +86,11 @@ pub fn Ring.check_is_current(edit self) fails Unusable | ChipFailed {
   differences = @differences_from(bytes)
   if differences == 1 { fail Unusable.damaged }
   if differences > 1 { fail Unusable.reformatted }
-  if is_superseded(bytes[0]) { fail Unusable.damaged }
+  status = SectorStatus { byte: bytes[0] }
+  if status.is_superseded() { fail Unusable.damaged }
 
   // A format that stopped before its header has left what an interrupted turn would.
-  if (bytes[0] & closing_bit) == 0 { @status &= ~closing_bit }
+  if status.is_sealed() { @status = @status.plus(:sealed) }
 }
 
 // Starts a ring with no records. That takes effect with one header's write, and only then are the
@@ -137,7 +124,7 @@ pub fn Ring.format(geometry: Geometry) -> Ring fails ChipFailed {
   if headers.recovery() is some(recovery) {
     empty = match recovery {
       :current(found) | :headless(found) => {
-        mark(found.head, closing_bits)
+        mark(found.head, :turning)
         found.after_format()
       }
 
@@ -148,7 +135,7 @@ pub fn Ring.format(geometry: Geometry) -> Ring fails ChipFailed {
     return empty
   }
 
-  ring = Ring { geometry, head: 0, used: 1, sequence: 0, status: erased }
+  ring = Ring { geometry, head: 0, used: 1, sequence: 0 }
   if headers.has_other_geometry {
     Flash.erase(ring.head)
     ring.write_header()
@@ -172,7 +159,7 @@ pub fn Ring.format(geometry: Geometry) -> Ring fails ChipFailed {
 pub fn Ring.start_afresh(self) fails ChipFailed {
   Flash.erase(@head)
   @write_header()
-  mark(@head, confirmed_bit)
+  mark(@head, :confirmed)
   @erase_unused()
 }
 
@@ -222,8 +209,8 @@ pub fn Ring.due_for_reclaim(self) -> Size? {
   if @used == @geometry.sector_count - 1 { @behind_head(@used - 1) } else { none }
 }
 
-// Whether a turn has been started and not finished.
-pub fn Ring.is_turning(self) -> Bool { (@status & closing_bit) == 0 }
+// Whether a turn has been started and not finished, or the head has been sealed as if one had.
+pub fn Ring.is_turning(self) -> Bool { @status.is_sealed() }
 
 // Starts a turn, or starts it again, by erasing the spare. It's erased now and not when it was
 // emptied, since a sector that looks blank at startup may be only half erased.
@@ -241,16 +228,16 @@ pub fn Ring.start_turn(edit self) fails ChipFailed {
 
   // Startup can tell that the turn had begun.
   claim before Flash.erase {
-    (old self).is_turning() or mark(old @head, closing_bits) returned _
+    (old self).is_turning() or mark(old @head, :turning) returned _
   }
 
-  if (@status & closing_bits) != 0 { @mark_closing() }
+  if not @status.has_begun_erase() { @mark_head(:turning) }
   Flash.erase(@spare())
 }
 
-fn Ring.mark_closing(edit self) fails ChipFailed {
-  @status &= ~closing_bits
-  mark(@head, closing_bits)
+fn Ring.mark_head(edit self, made: Mark) fails ChipFailed {
+  @status = @status.plus(made)
+  mark(@head, made)
 }
 
 // Makes the spare the head. What's live in `due_for_reclaim` must have been copied there.
@@ -258,8 +245,8 @@ pub fn Ring.finish_turn(edit self) fails ChipFailed {
   claim if succeeds { @head == (old @head + 1) % @geometry.sector_count }
   claim if succeeds {
     match (old self).due_for_reclaim() {
-      some(emptied) => mark(emptied, emptied_bits) returned _
-      none => mark(old @head, closed_bits) returned _
+      some(emptied) => mark(emptied, :emptied) returned _
+      none => mark(old @head, :followed) returned _
     }
   }
 
@@ -273,8 +260,8 @@ pub fn Ring.finish_turn(edit self) fails ChipFailed {
   next = @after_turn()
   next.write_header()
   match @due_for_reclaim() {
-    some(emptied) => mark(emptied, emptied_bits)
-    none => mark(@head, closed_bits)
+    some(emptied) => mark(emptied, :emptied)
+    none => mark(@head, :followed)
   }
 
   self = next
@@ -282,12 +269,12 @@ pub fn Ring.finish_turn(edit self) fails ChipFailed {
 
 fn Ring.after_turn(self) -> Ring {
   used = min(@used + 1, @geometry.sector_count - 1)
-  Ring { geometry: @geometry, head: @spare(), used, sequence: @sequence + 1, status: erased }
+  Ring { geometry: @geometry, head: @spare(), used, sequence: @sequence + 1 }
 }
 
 // The gap in the sequence keeps the old head from being taken for the sector behind the new one.
 fn Ring.after_format(self) -> Ring {
-  Ring { geometry: @geometry, head: @spare(), used: 1, sequence: @sequence + 2, status: erased }
+  Ring { geometry: @geometry, head: @spare(), used: 1, sequence: @sequence + 2 }
 }
 
 // Returns the ring that has taken over from this one, even if a byte of its header has been damaged
@@ -297,7 +284,7 @@ fn Ring.successor(self) -> Ring? fails ChipFailed {
   Flash.read(@spare(), 0, edit bytes)
 
   // A header that was never whole has no marks.
-  damage_allowed = if bytes[0] == erased { 0 } else { 1 }
+  damage_allowed = if (SectorStatus { byte: bytes[0] }).is_blank() { 0 } else { 1 }
   for next in [@after_turn(), @after_format()] {
     if next.differences_from(bytes) <= damage_allowed { return next }
   }
@@ -319,14 +306,13 @@ fn Ring.differences_from(self, bytes: [u8; header_size]) -> Int {
 // Makes the mark that follows the head's header, if the power failed before that. A repair would
 // believe a header with a flipped bit, so that one needs its mark too.
 fn Ring.finish_taking_over(edit self) fails ChipFailed {
-  if @has_leftovers { mark(@head, confirmed_bit) }
+  if @has_leftovers { mark(@head, :confirmed) }
   if @due_for_reclaim() is not none
       and read_mended_header(@spare()) is some(emptied)
       and emptied.sequence == @sequence - @used {
-    // A new turn may have half erased it. That's so even if just one closing bit is clear, since
-    // the other may have flipped back. Then the next save turns, and erases it.
-    if @is_turning() or not lacks_mark(emptied.status, emptied_bits) { return }
-    if (@status & confirmed_bit) == 0 { @mark_closing() } else { mark(@spare(), emptied_bits) }
+    // If a new turn may have half erased it, the next save has to turn, and erase it.
+    if @is_turning() or not emptied.status.is_owed(:emptied) { return }
+    if @status.may_have_begun_erase() { @mark_head(:turning) } else { mark(@spare(), :emptied) }
     return
   }
 
@@ -334,7 +320,7 @@ fn Ring.finish_taking_over(edit self) fails ChipFailed {
   if @is_turning() and @behind_head(1) == @spare() { return }
   previous = read_mended_header(@behind_head(1)) else return
   has_grown = previous.sequence == @sequence - 1 and previous.used < @used
-  if has_grown and lacks_mark(previous.status, closed_bits) { mark(@behind_head(1), closed_bits) }
+  if has_grown and previous.status.is_owed(:followed) { mark(@behind_head(1), :followed) }
 }
 
 // What the sectors' headers say.
@@ -381,26 +367,6 @@ fn Header.ring_at(self, head: Size) -> Ring? {
   Ring { geometry: @geometry, head, used: @used, sequence: @sequence, status: @status }
 }
 
-fn has_mark(status: u8, bits: u8) -> Bool { (~status & bits).count_ones() >= 2 }
-
-// Whether a status says that a later sector has taken over.
-fn is_superseded(status: u8) -> Bool {
-  has_mark(status, closed_bits) or has_mark(status, emptied_bits)
-}
-
-// Whether a sector that's been the head still needs some of these bits cleared. If its closing bits
-// are set, an erase has reached it, and it mustn't be written to.
-fn lacks_mark(status: u8, bits: u8) -> Bool {
-  (status & closing_bits) != closing_bits and (status & bits) != 0
-}
-
-// Clears status bits. The others are read afresh, since one may have flipped since startup.
-fn mark(sector: Size, bits: u8) fails ChipFailed {
-  var status = [erased]
-  Flash.read(sector, 0, edit status)
-  if (status[0] & bits) != 0 { Flash.program(sector, 0, [status[0] & ~bits]) }
-}
-
 // Whether a sector has a whole header in an older format.
 pub fn has_older_header(sector: Size) -> Bool fails ChipFailed {
   var bytes = [erased; header_size]
@@ -423,7 +389,8 @@ fn decode_header(bytes: [u8; header_size]) -> Header? {
   sequence = bytes.load_le64(12)
   if sequence >= impossible_sequence { return none }
   geometry = try geometry_in(bytes)
-  Header { status: bytes[0], geometry, used: bytes.load_le16(10), sequence: Int(sequence) }
+  status = SectorStatus { byte: bytes[0] }
+  Header { status, geometry, used: bytes.load_le16(10), sequence: Int(sequence) }
 }
 
 fn geometry_in(bytes: [u8; header_size]) -> Geometry? {
@@ -437,7 +404,7 @@ fn Ring.write_header(self) fails ChipFailed { Flash.program(@head, 0, @header_by
 
 fn Ring.header_bytes(self) -> [u8; header_size] {
   var bytes = [erased; header_size]
-  bytes[0] = @status
+  bytes[0] = @status.byte
   bytes[1..4].copy_from(magic)
   bytes.store_le32(4, u32(@geometry.sector_size))
   bytes.store_le16(8, u16(@geometry.sector_count))

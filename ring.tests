@@ -54,9 +54,9 @@ test "an interrupted turn is either noticed or complete" {
   }
 
   (marked, bits) = if turns + 2 < count {
-    (turns, closed_bits)
+    (turns, Mark.followed.bits)
   } else {
-    ((turns + 2) % count, emptied_bits)
+    ((turns + 2) % count, Mark.emptied.bits)
   }
 
   expect (chip.bytes[marked * 128] & bits) == 0
@@ -124,12 +124,13 @@ fn chip_with_reopened_spare(reopened_bits: u8) -> Chip {
 }
 
 test "startup doesn't mark a half-erased spare whose header has survived" {
-  var chip = chip_with_reopened_spare(emptied_bits)
+  var chip = chip_with_reopened_spare(Mark.emptied.bits)
   with Flash = edit chip { expect Ring.open(Flash.geometry()).is_turning() }
 }
 
 test "a half-erased spare doesn't pass for a head whose header is lost" {
-  var chip = chip_with_reopened_spare(each(emptied_bits, emptied_bits | closing_bits))
+  var chip =
+    chip_with_reopened_spare(each(Mark.emptied.bits, Mark.emptied.bits | Mark.turning.bits))
   chip.flip_bits(128 + each(1..24), each(0x01, 0xff))
   with Flash = edit chip {
     expect Ring.open(Flash.geometry()) fails Unusable.damaged
@@ -139,8 +140,8 @@ test "a half-erased spare doesn't pass for a head whose header is lost" {
 }
 
 test "a half-erased spare isn't marked, even if the head has lost its mark" {
-  var chip = chip_with_reopened_spare(emptied_bits | closing_bits)
-  chip.flip_bits(128, closing_bit)
+  var chip = chip_with_reopened_spare(Mark.emptied.bits | Mark.turning.bits)
+  chip.flip_bits(128, Mark.sealed.bits)
   with Flash = edit chip { expect Ring.open(Flash.geometry()).head == 1 }
 }
 
@@ -156,7 +157,7 @@ test "a format doesn't mark a half-erased spare that passes for a lost head" {
   }
 
   chip.restore_power()
-  chip.flip_bits(128, confirmed_bit)
+  chip.flip_bits(128, Mark.confirmed.bits)
   with Flash = edit chip {
     ring = Ring.format(Flash.geometry())
     expect Ring.open(Flash.geometry()).sequence == ring.sequence
@@ -243,10 +244,10 @@ test "a head that's been wiped out leaves the ring headless" {
 
 test "startup marks a sector as emptied even if a bit of its header has flipped" {
   var chip = chip_after_turns(2, 1)
-  chip.flip_bits(0, emptied_bits)
+  chip.flip_bits(0, Mark.emptied.bits)
   chip.flip_bits(5, 0x01)
   with Flash = edit chip { _ = Ring.open(Flash.geometry()) }
-  expect (chip.bytes[0] & emptied_bits) == 0
+  expect (chip.bytes[0] & Mark.emptied.bits) == 0
 }
 
 // Chips in the field hold these bytes, so they mustn't change.
