@@ -21,40 +21,50 @@ fn Survey.recovery(self) -> Recovery? fails ChipFailed {
     @newest_mended is some(newest) and ring.geometry == newest.geometry
   }
 
-  var ring = try @newest_mended
+  ring = try @newest_believable()
+  is_headless = ring.may_have_lost_head()
+  if ring.outdating_successor(is_headless) is some(next) { return :unknown(next.after_format()) }
+  if ring.may_be_outdated(is_headless) { return :unknown(ring.after_format()) }
+  if is_headless { :headless(ring) } else { :current(ring) }
+}
 
-  // A header that's a bit short may be a torn one, in a spare that's been half erased since.
-  if @newest != ring
-      and survey(ring.geometry, skipped: ring.head).newest_mended is some(previous)
-      and previous.spare() == ring.head
-      and not previous.has_handed_over(ring)
-      and previous.is_whole() {
-    ring = previous
-  }
+// The newest ring, unless its header is a bit short and may be a torn one. That would be in a spare
+// that may have been half erased since, so then it's the ring before.
+fn Survey.newest_believable(self) -> Ring? fails ChipFailed {
+  newest = try @newest_mended
+  if @newest == newest { return newest }
+  previous = survey(newest.geometry, skipped: newest.head).newest_mended else return newest
+  may_be_torn = previous.spare() == newest.head and not previous.has_handed_over(newest)
+  if may_be_torn and previous.is_whole() { previous } else { newest }
+}
 
-  may_have_turned = ring.status.has_begun_erase() and not ring.status.is_vouched_for()
-  is_emptied = ring.status.is_emptied()
-  is_headless = if ring.due_for_reclaim() is none {
-    is_emptied or ring.status.is_followed()
-  } else {
-    (is_emptied or may_have_turned) and not ring.is_readable(ring.used - 1)
-  }
+// Whether a later head may have taken over, and been lost. A turn that moves nothing marks this
+// head, and one that reclaims leaves the oldest sector emptied or erased.
+fn Ring.may_have_lost_head(self) -> Bool fails ChipFailed {
+  if @due_for_reclaim() is none { return @status.is_superseded() }
+  (@status.is_emptied() or @may_have_turned()) and not @is_readable(@used - 1)
+}
 
-  // The next header is past mending, but shows that these sectors may all be out of date.
-  if ring.successor() is some(next) and ring.has_handed_over(next) {
-    is_format = next.sequence != ring.sequence + 1
-    is_outdated = if is_format { next.has_first_record() } else { not is_headless }
-    if is_outdated { return :unknown(next.after_format()) }
-  }
+// Whether this head began a turn, and didn't find the oldest sector damaged already.
+fn Ring.may_have_turned(self) -> Bool { @status.has_begun_erase() and not @status.is_vouched_for() }
 
+// Returns the next ring, if its header is past mending but shows that these sectors may all be out
+// of date. That's a format that has been saved to, or a turn that has left no other sign.
+fn Ring.outdating_successor(self, is_headless: Bool) -> Ring? fails ChipFailed {
+  next = try @successor()
+  if not @has_handed_over(next) { return none }
+  is_format = next.sequence != @sequence + 1
+  is_outdated = if is_format { next.has_first_record() } else { not is_headless }
+  if is_outdated { next } else { none }
+}
+
+// Whether so much is lost that there's no telling which of these sectors are out of date.
+fn Ring.may_be_outdated(self, is_headless: Bool) -> Bool fails ChipFailed {
   // This is also what's left if a format was cut short in its erases, and then lost its header.
-  if may_have_turned and ring.condition_of(ring.used - 1) is :lost {
-    return :unknown(ring.after_format())
-  }
+  if @may_have_turned() and @condition_of(@used - 1) is :lost { return true }
 
   // A repair makes the lost turns again. If it were cut short, it would then meet that header.
-  if is_headless and ring.has_distant_successor() { return :unknown(ring.after_format()) }
-  if is_headless { :headless(ring) } else { :current(ring) }
+  is_headless and @has_distant_successor()
 }
 
 // Whether the sector that was the head this many turns ago can be trusted to hold its records.

@@ -303,20 +303,35 @@ fn Ring.differences_from(self, bytes: [u8; header_size]) -> Int {
   differences
 }
 
-// Makes the mark that follows the head's header, if the power failed before that. A repair would
-// believe a header with a flipped bit, so that one needs its mark too.
+// Makes the mark that follows the head's header, if the power failed before that. What came before
+// this head is a format, a turn that emptied a sector, or a turn that added one to the ring.
 fn Ring.finish_taking_over(edit self) fails ChipFailed {
   if @has_leftovers { mark(@head, :confirmed) }
-  if @due_for_reclaim() is not none
-      and read_mended_header(@spare()) is some(emptied)
-      and emptied.sequence == @sequence - @used {
-    // If a new turn may have half erased it, the next save has to turn, and erase it.
-    if @is_turning() or not emptied.status.is_owed(:emptied) { return }
-    if @status.may_have_begun_erase() { @mark_head(:turning) } else { mark(@spare(), :emptied) }
-    return
+  if @status_of_last_emptied() is some(emptied) {
+    @finish_emptying(emptied)
+  } else {
+    @finish_growing()
   }
+}
 
-  // With two sectors, the previous one is also the spare.
+// The spare's status, if it's the sector that this head's turn emptied. A repair would believe a
+// header with a flipped bit, so that one needs its mark too.
+fn Ring.status_of_last_emptied(self) -> SectorStatus? fails ChipFailed {
+  if @due_for_reclaim() is none { return none }
+  spare = try read_mended_header(@spare())
+  if spare.sequence == @sequence - @used { spare.status } else { none }
+}
+
+// A new turn may have half erased the spare. Then it isn't marked, and the next save has to turn,
+// which erases it.
+fn Ring.finish_emptying(edit self, spare: SectorStatus) fails ChipFailed {
+  if @is_turning() or not spare.is_owed(:emptied) { return }
+  if @status.may_have_begun_erase() { @mark_head(:turning) } else { mark(@spare(), :emptied) }
+}
+
+// Marks the previous head as followed, if the turn since then moved no records.
+fn Ring.finish_growing(self) fails ChipFailed {
+  // With two sectors, the previous one is also the spare, which a new turn may have half erased.
   if @is_turning() and @behind_head(1) == @spare() { return }
   previous = read_mended_header(@behind_head(1)) else return
   has_grown = previous.sequence == @sequence - 1 and previous.used < @used
