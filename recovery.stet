@@ -85,20 +85,6 @@ pub fn Ring.start_repair_turn(edit self) fails ChipFailed {
 // has begun, a repair would otherwise take the loss of that sector for the work of a later head.
 pub fn Ring.vouch(self) fails ChipFailed { mark(@head, :vouched) }
 
-// Finishes it. An unreadable sector isn't marked as emptied, since it may be half erased. With
-// `is_closing`, nothing can ever be appended to the new head.
-pub fn Ring.finish_repair_turn(edit self, is_closing: Bool) fails ChipFailed {
-  var next = @after_turn()
-  if is_closing { next.mark_head(:sealed) }
-  next.write_header()
-  match @due_for_reclaim() {
-    some(emptied) => if @is_readable(@used - 1) { mark(emptied, :emptied) }
-    none => mark(@head, :followed)
-  }
-
-  self = next
-}
-
 // An empty ring for a chip with no header left. The old sequence is unknown, and an earlier
 // `Settings` mustn't meet its own header again, so the new one is a large digest of the sector.
 pub fn Ring.first_after(geometry: Geometry, sector: Size) -> Ring fails ChipFailed {

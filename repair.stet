@@ -65,7 +65,7 @@ fn turn_every_sector(salvaged: Salvage, max_group_size: Size, edit excess: Int)
   if salvaged.is_headless {
     turning.start_repair_turn()
     Flash.program(turning.spare(), ring.header_size, [u8(0); record.header_size])
-    turning.finish_repair_turn(is_closing: true)
+    turning.finish_turn(:sealed_repair)
   }
 
   for turns_left in reverse 0..turning.geometry.sector_count - 1 {
@@ -80,7 +80,8 @@ fn turn_every_sector(salvaged: Salvage, max_group_size: Size, edit excess: Int)
 
     // A lost header may be written again just as it was. An earlier `Settings` would take that head
     // for its own, so it mustn't be open for appending.
-    turning.finish_repair_turn(is_closing: salvaged.is_headless and turns_left > 0)
+    must_seal = salvaged.is_headless and turns_left > 0
+    turning.finish_turn(if must_seal { :sealed_repair } else { :repair })
   }
 }
 

@@ -240,27 +240,37 @@ fn Ring.mark_head(edit self, made: Mark) fails ChipFailed {
   mark(@head, made)
 }
 
+pub type Turn =
+  | ordinary
+  | repair         // The oldest sector may be unreadable.
+  | sealed_repair  // The same, and nothing can ever be appended to the new head.
+
 // Makes the spare the head. What's live in `due_for_reclaim` must have been copied there.
-pub fn Ring.finish_turn(edit self) fails ChipFailed {
+pub fn Ring.finish_turn(edit self, kind: Turn = :ordinary) fails ChipFailed {
   claim if succeeds { @head == (old @head + 1) % @geometry.sector_count }
   claim if succeeds {
     match (old self).due_for_reclaim() {
       some(emptied) => mark(emptied, :emptied) returned _
+        or (kind is not :ordinary and Ring.is_readable returned false)
       none => mark(old @head, :followed) returned _
     }
   }
 
-  claim before mark { Ring.write_header returned _ }
+  claim before mark(_, made) {
+    Ring.write_header returned _ or (kind is :sealed_repair and made is :sealed)
+  }
 
   // No sector drops out of use, except the one that was due to be emptied.
   claim if succeeds {
     @used == old @used + if (old self).due_for_reclaim() is none { 1 } else { 0 }
   }
 
-  next = @after_turn()
+  var next = @after_turn()
+  if kind is :sealed_repair { next.mark_head(:sealed) }
   next.write_header()
   match @due_for_reclaim() {
-    some(emptied) => mark(emptied, :emptied)
+    // An unreadable sector isn't marked, since it may be half erased.
+    some(emptied) => if kind is :ordinary or @is_readable(@used - 1) { mark(emptied, :emptied) }
     none => mark(@head, :followed)
   }
 
