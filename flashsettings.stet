@@ -10,7 +10,7 @@ import ./problems
 import ./record { Kind }
 import ./repair
 import ./ring
-import ./salvage { Salvage }
+import ./damaged_log { DamagedLog }
 import ./terms
 import ./value
 
@@ -57,7 +57,7 @@ pub fn Settings.open(max_group_size: Size? = none) -> Settings fails Refusal | U
   limits = Limits.of(geometry, max_group_size) else fail Refusal.bad_max_group_size
   log = Log.open(geometry)
   if log.largest_at_startup > limits.max_group_size or log.live_size > limits.capacity {
-    _ = repair.check_limits(Salvage.of_opened(log.ring), limits)
+    _ = repair.check_limits(DamagedLog.of_opened(log.ring), limits)
     fail Unusable.damaged
   }
 

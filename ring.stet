@@ -10,7 +10,7 @@
 // into the sector, so a move counts only once it's complete. An interrupted one starts again from
 // an erase, and so costs no room.
 
-part recovery
+part damaged_ring
 
 import crc
 import ./flash { ChipFailed, Flash, Geometry, erased }

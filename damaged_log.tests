@@ -15,11 +15,11 @@ fn chip_after_saving(keys: [u16]) -> Chip {
 // Returns the addresses of the records that are current.
 fn kept(chip: Chip, allow_loss: Bool = false) -> List<Int> {
   with Flash = copy chip {
-    salvage = Salvage.of(Ring.open(Flash.geometry()), is_headless: false, allow_loss: allow_loss)
-    salvage.check_nothing_is_hidden()
+    log = DamagedLog.of(Ring.open(Flash.geometry()), is_headless: false, allow_loss: allow_loss)
+    log.check_nothing_is_hidden()
     var addresses = List<Int>()
-    for age in reverse 0..salvage.ring.used {
-      for verdict in salvage.verdicts(age) {
+    for age in reverse 0..log.ring.used {
+      for verdict in log.verdicts(age) {
         :current(found) = verdict else continue
         addresses.push(found.record.sector * 128 + found.record.offset)
       }

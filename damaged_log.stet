@@ -2,17 +2,20 @@
 //
 // A record's replacement always comes after it, and sectors are reclaimed from the oldest. So a
 // verdict depends only on what follows the record, and a repair that's cut short doesn't change it.
-// A cutoff does depend on earlier records, so a repair has to make that one last first.
+//
+// A cutoff is different, since it may be an earlier record that gives it away. Once a repair has
+// retired or moved that record, the cutoff couldn't be found again. So a repair begins by wiping
+// the header at each cutoff, and then the records end there for good.
 
 import ./flash { ChipFailed, Flash }
 import ./hints { Wanted }
-import ./mending { Ending, Mended, Mending }
+import ./damaged_scan { Ending, Mended, DamagedScan }
 import ./problems { Unusable }
 import ./record { Status }
 import ./ring { Ring }
 import ./scan { Record }
 
-pub type Salvage {
+pub type DamagedLog {
   pub readonly ring: Ring,
   pub readonly is_headless: Bool,
   pub readonly allow_loss: Bool,
@@ -24,32 +27,32 @@ pub type Salvage {
 
 pub data Cutoff { age: Size, offset: Size, ending: Ending }
 
-pub fn Salvage.of(ring: Ring, is_headless: Bool, allow_loss: Bool) -> Salvage
+pub fn DamagedLog.of(ring: Ring, is_headless: Bool, allow_loss: Bool) -> DamagedLog
     fails Unusable | ChipFailed {
   if is_headless and not allow_loss { fail Unusable.damaged }
-  var salvage = Salvage { ring, is_headless, allow_loss }
-  salvage.group_start = salvage.find_group_start()
-  salvage.cutoff = salvage.find_false_start(salvage.without_pending_group().has_duplicates())
+  var log = DamagedLog { ring, is_headless, allow_loss }
+  log.group_start = log.find_group_start()
+  log.cutoff = log.find_false_start(log.without_pending_group().has_duplicates())
 
   // The cutoff may have hidden the group.
-  salvage.group_start = salvage.find_group_start()
-  if not allow_loss { salvage.check_nothing_is_hidden() }
-  salvage
+  log.group_start = log.find_group_start()
+  if not allow_loss { log.check_nothing_is_hidden() }
+  log
 }
 
 // On a chip that startup has read to the end, there's no group or cutoff to look for.
-pub fn Salvage.of_opened(ring: Ring) -> Salvage {
-  Salvage { ring, is_headless: false, allow_loss: true }
+pub fn DamagedLog.of_opened(ring: Ring) -> DamagedLog {
+  DamagedLog { ring, is_headless: false, allow_loss: true }
 }
 
-fn Salvage.find_group_start(self) -> Size? fails ChipFailed {
+fn DamagedLog.find_group_start(self) -> Size? fails ChipFailed {
   if @is_headless { none } else { @records(0).unapplied_group()?.record.offset }
 }
 
 // A group that never counted is hidden only by its first status, and damage to that can pass for a
 // flipped bit in a true record's. But such a group has retired nothing, and nothing has replaced
 // it. This returns the first status that may be one, in the newest sector that has any.
-fn Salvage.find_false_start(self, has_duplicates: Bool) -> Cutoff? fails ChipFailed {
+fn DamagedLog.find_false_start(self, has_duplicates: Bool) -> Cutoff? fails ChipFailed {
   for age in 0..@ring.used {
     for found in @records(age) {
       if found.has_final_status() { continue }
@@ -65,23 +68,23 @@ fn Salvage.find_false_start(self, has_duplicates: Bool) -> Cutoff? fails ChipFai
 // Such a group may also leave no sign but its size. It's the last in its sector, and a damaged
 // status or a garbled header leads into it. This returns the first of those that's within one group
 // of where the records end, or else that end.
-pub fn Salvage.doubtful_tail(self, age: Size, max_group_size: Size) -> Size fails ChipFailed {
+pub fn DamagedLog.doubtful_tail(self, age: Size, max_group_size: Size) -> Size fails ChipFailed {
   end = @end_of(age).offset
   for found in @records(age) {
     start = found.record.offset
     if end - (start + found.record.header.span()) > max_group_size { continue }
     has_damaged_status = not found.has_final_status() and found.standing is not :committed
-    if has_damaged_status or not mending.is_confirmed(found.record) { return start }
+    if has_damaged_status or not damaged_scan.is_confirmed(found.record) { return start }
   }
 
   end
 }
 
 // Leaves out a group in the head that may not have retired what it replaces yet.
-fn Salvage.without_pending_group(self) -> Salvage fails ChipFailed {
+fn DamagedLog.without_pending_group(self) -> DamagedLog fails ChipFailed {
   for found in @records(0) {
     if found.standing is :committed or record.status_of(found.status) is some(:committed) {
-      return Salvage {
+      return DamagedLog {
         ..self,
         cutoff: Cutoff { age: 0, offset: found.record.offset, ending: :clean },
       }
@@ -92,8 +95,8 @@ fn Salvage.without_pending_group(self) -> Salvage fails ChipFailed {
 }
 
 // Whether a value is marked as live, though a later record covers its key.
-fn Salvage.has_duplicates(self) -> Bool fails Unusable | ChipFailed {
-  lenient = Salvage { ..self, allow_loss: true }
+fn DamagedLog.has_duplicates(self) -> Bool fails Unusable | ChipFailed {
+  lenient = DamagedLog { ..self, allow_loss: true }
   for age in 0..@ring.used {
     for verdict in lenient.verdicts(age) {
       if verdict is :replaced(_) { return true }
@@ -103,7 +106,7 @@ fn Salvage.has_duplicates(self) -> Bool fails Unusable | ChipFailed {
   false
 }
 
-fn Salvage.has_later(self, age: Size, earlier: Record) -> Bool fails ChipFailed {
+fn DamagedLog.has_later(self, age: Size, earlier: Record) -> Bool fails ChipFailed {
   for later_age in reverse 0..age + 1 {
     for found in @records(later_age) {
       is_later = later_age < age or found.record.offset > earlier.offset
@@ -116,14 +119,14 @@ fn Salvage.has_later(self, age: Size, earlier: Record) -> Bool fails ChipFailed 
 
 // Damage can pass for the end of a sector's records. A retired one with no replacement gives it
 // away.
-pub fn Salvage.check_nothing_is_hidden(self) fails Unusable | ChipFailed {
+pub fn DamagedLog.check_nothing_is_hidden(self) fails Unusable | ChipFailed {
   for age in 0..@ring.used {
     for _ in Verdicts { ..@verdicts(age), is_for_retired: true } {}
   }
 }
 
 // The records of the sector that was the head this many turns ago.
-fn Salvage.records(self, age: Size) -> Mending fails ChipFailed {
+fn DamagedLog.records(self, age: Size) -> DamagedScan fails ChipFailed {
   (end, ending) = if not @ring.is_readable(age) {
     (ring.header_size, Ending.damaged)
   } else if @cutoff is some(cutoff) and cutoff.age == age {
@@ -132,7 +135,7 @@ fn Salvage.records(self, age: Size) -> Mending fails ChipFailed {
     (@ring.geometry.sector_size, Ending.clean)
   }
 
-  Mending {
+  DamagedScan {
     sector: @ring.behind_head(age),
     offset: ring.header_size,
     end,
@@ -142,7 +145,7 @@ fn Salvage.records(self, age: Size) -> Mending fails ChipFailed {
 }
 
 // Says where and why they end.
-pub fn Salvage.end_of(self, age: Size) -> Mending fails ChipFailed {
+pub fn DamagedLog.end_of(self, age: Size) -> DamagedScan fails ChipFailed {
   var records = @records(age)
   while records.next() is not none {}
   records
@@ -155,9 +158,9 @@ pub type Verdict =
 // The verdicts on one sector's records. It fails where a setting may be lost, unless that's
 // allowed.
 pub type Verdicts {
-  salvage: read Salvage,
+  log: read DamagedLog,
   age: Size,
-  records: Mending,
+  records: DamagedScan,
   // Retired records are judged separately, since their repeated keys would keep the batches small.
   is_for_retired: Bool = false,
   // One pass over the later records serves all of those before this offset.
@@ -167,21 +170,19 @@ pub type Verdicts {
   may_be_hidden: Bool = false,
 }
 
-pub fn Salvage.verdicts(self, age: Size) -> Verdicts fails ChipFailed {
-  Verdicts { salvage: self, age, records: @records(age) }
+pub fn DamagedLog.verdicts(self, age: Size) -> Verdicts fails ChipFailed {
+  Verdicts { log: self, age, records: @records(age) }
 }
 
 pub Verdicts is Iterator {
   fn next(edit self) -> Verdict? fails Unusable | ChipFailed uses Flash {
     // Without consent, a sector's verdicts never just stop at damage.
-    claim if succeeds and result is none and not @salvage.allow_loss {
-      @records.ending is not :damaged
-    }
+    claim if succeeds and result is none and not @log.allow_loss { @records.ending is not :damaged }
 
     // A record whose status says retired is never current, and nor is a removal.
     claim if succeeds and result is some(:current(kept)) {
       kept.record.header.kind is not :removal | :range_removal(_)
-        and any Mending.next returned some(found) {
+        and any DamagedScan.next returned some(found) {
           found == kept and found.standing is not :retired
         }
     }
@@ -193,7 +194,7 @@ pub Verdicts is Iterator {
       found = @records.next() else break
       if not @is_wanted(found) { continue }
       if not @unreplaced.has(found.record.header.key) {
-        if @salvage.would_look_live(found) { return :replaced(found.record) }
+        if @log.would_look_live(found) { return :replaced(found.record) }
         continue
       }
 
@@ -204,10 +205,10 @@ pub Verdicts is Iterator {
       }
 
       if is_sure and not @records.casts_doubt_on(found.record) { return :current(found) }
-      if not @salvage.allow_loss { fail Unusable.damaged }
+      if not @log.allow_loss { fail Unusable.damaged }
     }
 
-    if @records.ending is :damaged and not @salvage.allow_loss { fail Unusable.damaged }
+    if @records.ending is :damaged and not @log.allow_loss { fail Unusable.damaged }
     none
   }
 }
@@ -216,7 +217,7 @@ pub spec fn Verdicts.bytes_left(self) -> Int { @records.end - @records.offset }
 
 // Once the real group is applied, startup would take a status that's flipped to `committed` for
 // one.
-fn Salvage.would_look_live(self, found: Mended) -> Bool {
+fn DamagedLog.would_look_live(self, found: Mended) -> Bool {
   found.standing is :applied
     or (@group_start is not none and record.status_of(found.status) is some(:committed))
 }
@@ -241,12 +242,12 @@ fn Verdicts.start_batch(edit self) fails ChipFailed {
     @batch_end = later.offset
   }
 
-  @may_be_hidden = @salvage.is_headless
+  @may_be_hidden = @log.is_headless
   for age in reverse 0..@age + 1 {
     later = if age == @age {
-      Mending { ..@records, offset: @batch_end }
+      DamagedScan { ..@records, offset: @batch_end }
     } else {
-      @salvage.records(age)
+      @log.records(age)
     }
 
     while not @unreplaced.is_empty() and later.next() is some(found) {

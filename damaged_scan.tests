@@ -10,7 +10,7 @@ fn header_of(key: u16, status: Status = :applied) -> Header {
 fn read_back(words: [u64], stored: [u8] = value) -> (List<(u16, Standing)>, Ending) {
   with Flash = Chip.new(2, 128) {
     for n, word in words { Flash.program(0, 16 * n, concat([word.le_bytes(), stored])) }
-    var records = Mending { sector: 0, offset: 0, end: 128 }, seen = List<(u16, Standing)>()
+    var records = DamagedScan { sector: 0, offset: 0, end: 128 }, seen = List<(u16, Standing)>()
     records.may_hold_group = records.unapplied_group() is not none
     while records.next() is some(found) { seen.push((found.record.header.key, found.standing)) }
     (seen, records.ending)

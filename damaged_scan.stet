@@ -27,7 +27,7 @@ pub type Ending =
   | damaged      // What follows is never searched for records, since a value can look like one.
 
 // The committed records between two offsets. Once they run out, `offset` is where they ended.
-pub data Mending {
+pub data DamagedScan {
   sector: Size,
   offset: Size,
   end: Size,
@@ -36,7 +36,7 @@ pub data Mending {
   ending: Ending = :clean,
 }
 
-pub Mending is Iterator {
+pub DamagedScan is Iterator {
   fn next(edit self) -> Mended? fails ChipFailed uses Flash {
     claim @end == old @end
     claim if succeeds and result is not none { old @offset < @offset <= @end }
@@ -57,8 +57,8 @@ pub Mending is Iterator {
 
 // Returns the first record of a group that hasn't been applied, if the records end with a whole
 // one.
-pub fn Mending.unapplied_group(self) -> Mended? fails ChipFailed {
-  var records = Mending { ..self, may_hold_group: true }, group: Mended? = none
+pub fn DamagedScan.unapplied_group(self) -> Mended? fails ChipFailed {
+  var records = DamagedScan { ..self, may_hold_group: true }, group: Mended? = none
   while records.step() is some(found) {
     if group is some(first) {
       replaces_first = found.record.header.covers(first.record.header.key)
@@ -73,13 +73,13 @@ pub fn Mending.unapplied_group(self) -> Mended? fails ChipFailed {
 
 // Whether the record that was just read may be where the damage begins. A header that's passed its
 // check by chance may have any size, which could leave the settings too large to open.
-pub fn Mending.casts_doubt_on(self, latest: Record) -> Bool fails ChipFailed {
+pub fn DamagedScan.casts_doubt_on(self, latest: Record) -> Bool fails ChipFailed {
   var rest = copy self
   rest.next() is none and rest.ending is :damaged and not is_confirmed(latest)
 }
 
 // Reads one record, without looking beyond it.
-fn Mending.step(edit self) -> Mended? fails ChipFailed {
+fn DamagedScan.step(edit self) -> Mended? fails ChipFailed {
   if @end - @offset < record.header_size { return none }
   var bytes = [erased; record.header_size]
   Flash.read(@sector, @offset, edit bytes)
@@ -95,7 +95,7 @@ fn Mending.step(edit self) -> Mended? fails ChipFailed {
 }
 
 // Returns the record that begins with this word, if there's no doubt of its header.
-fn Mending.mend(self, word: u64) -> Mended? fails ChipFailed {
+fn DamagedScan.mend(self, word: u64) -> Mended? fails ChipFailed {
   status = u8.wrap(word)
   standing = try standing_of(status)
   if standing is :committed and not @may_hold_group { return none }
@@ -105,7 +105,7 @@ fn Mending.mend(self, word: u64) -> Mended? fails ChipFailed {
   if is_whole or is_confirmed(found) { Mended { record: found, status, standing } } else { none }
 }
 
-fn Mending.record_of(self, header: Header) -> Record? {
+fn DamagedScan.record_of(self, header: Header) -> Record? {
   if header.span() > @end - @offset or not has_possible_size(header) { return none }
   Record { sector: @sector, offset: @offset, header }
 }
@@ -118,7 +118,7 @@ fn has_possible_size(header: Header) -> Bool {
 }
 
 // Says what to make of a word that isn't a record's header.
-fn Mending.ending_at(self, word: u64) -> Ending fails ChipFailed {
+fn DamagedScan.ending_at(self, word: u64) -> Ending fails ChipFailed {
   status = u8.wrap(word)
   if not is_near(status, :uncommitted) { return :damaged }
   after_status = Scan { sector: @sector, offset: @offset + 1, end: @end }

@@ -1,4 +1,4 @@
-// Works out the ring on a chip that may be damaged, for a repair or a format.
+// Works out which sectors are in use on a chip that may be damaged, for a repair or a format.
 
 part of ring
 
