@@ -119,10 +119,26 @@ fn DamagedLog.has_later(self, age: Size, earlier: Record) -> Bool fails ChipFail
 
 // Damage can pass for the end of a sector's records. A retired one with no replacement gives it
 // away.
-pub fn DamagedLog.check_nothing_is_hidden(self) fails Unusable | ChipFailed {
+fn DamagedLog.check_nothing_is_hidden(self) fails Unusable | ChipFailed {
   for age in 0..@ring.used {
-    for _ in Verdicts { ..@verdicts(age), is_for_retired: true } {}
+    var records = @records(age)
+    @check_retired_were_replaced(age, edit records)
   }
+}
+
+fn DamagedLog.check_retired_were_replaced(self, age: Size, edit records: DamagedScan)
+    fails Unusable | ChipFailed {
+  // It never just stops at damage.
+  claim if succeeds { records.ending is not :damaged }
+
+  var batch = Batch {}
+  loop {
+    if records.offset >= batch.end { batch.refill(self, age, records, is_retired_value) }
+    found = records.next() else break
+    if is_retired_value(found) and batch.is_unreplaced(found) { fail Unusable.damaged }
+  }
+
+  if records.ending is :damaged { fail Unusable.damaged }
 }
 
 // The records of the sector that was the head this many turns ago.
@@ -157,18 +173,7 @@ pub type Verdict =
 
 // The verdicts on one sector's records. It fails where a setting may be lost, unless that's
 // allowed.
-pub type Verdicts {
-  log: read DamagedLog,
-  age: Size,
-  records: DamagedScan,
-  // Retired records are judged separately, since their repeated keys would keep the batches small.
-  is_for_retired: Bool = false,
-  // One pass over the later records serves all of those before this offset.
-  batch_end: Size = 0,
-  // The batch's keys that have no later record, and whether damage could be hiding one.
-  unreplaced: Wanted = Wanted.new(),
-  may_be_hidden: Bool = false,
-}
+pub type Verdicts { log: read DamagedLog, age: Size, records: DamagedScan, batch: Batch = Batch {} }
 
 pub fn DamagedLog.verdicts(self, age: Size) -> Verdicts fails ChipFailed {
   Verdicts { log: self, age, records: @records(age) }
@@ -190,17 +195,17 @@ pub Verdicts is Iterator {
     claim if succeeds and result is not none { 0 <= @bytes_left() < (old self).bytes_left() }
 
     loop {
-      if @records.offset >= @batch_end { @start_batch() }
+      if @records.offset >= @batch.end { @batch.refill(@log, @age, @records, is_unretired_value) }
       found = @records.next() else break
-      if not @is_wanted(found) { continue }
-      if not @unreplaced.has(found.record.header.key) {
+      if not is_unretired_value(found) { continue }
+      if not @batch.is_unreplaced(found) {
         if @log.would_look_live(found) { return :replaced(found.record) }
         continue
       }
 
       is_sure = match found.standing {
         :applied => true
-        :committed | :doubtful => not @may_be_hidden
+        :committed | :doubtful => not @batch.may_be_hidden
         :retired => false
       }
 
@@ -222,32 +227,55 @@ fn DamagedLog.would_look_live(self, found: Mended) -> Bool {
     or (@group_start is not none and record.status_of(found.status) is some(:committed))
 }
 
-fn Verdicts.is_wanted(self, found: Mended) -> Bool {
-  not found.record.header.kind.is_removal()
-    and (found.status == Status.retired.byte) == @is_for_retired
+// These two kinds are never in one batch, since the repeated keys of retired values would keep it
+// small.
+fn is_retired_value(found: Mended) -> Bool {
+  not found.record.header.kind.is_removal() and found.status == Status.retired.byte
 }
 
-fn Verdicts.start_batch(edit self) fails ChipFailed {
+fn is_unretired_value(found: Mended) -> Bool {
+  not found.record.header.kind.is_removal() and found.status != Status.retired.byte
+}
+
+// Some of a sector's records, whose replacements were looked for in one pass over the later ones.
+type Batch {
+  // The offset after the last of them.
+  end: Size = 0,
+  // Their keys that have no later record, and whether damage could be hiding one.
+  unreplaced: Wanted = Wanted.new(),
+  may_be_hidden: Bool = false,
+}
+
+fn Batch.is_unreplaced(self, found: Mended) -> Bool { @unreplaced.has(found.record.header.key) }
+
+// Takes in as many of the next records of one kind as a pass can look for, and makes that pass.
+fn Batch.refill(
+  edit self,
+  log: DamagedLog,
+  age: Size,
+  records: DamagedScan,
+  belongs: fn(Mended) -> Bool,
+) fails ChipFailed {
   @unreplaced = Wanted.new()
-  @batch_end = @records.offset
-  var later = copy @records
+  @end = records.offset
+  var later = copy records
   while later.next() is some(found) {
     key = found.record.header.key
     if @unreplaced.has_any_in(key, found.record.header.last_key()) { break }
-    if @is_wanted(found) {
+    if belongs(found) {
       @unreplaced.add(key)
       if not @unreplaced.has(key) { break }
     }
 
-    @batch_end = later.offset
+    @end = later.offset
   }
 
-  @may_be_hidden = @log.is_headless
-  for age in reverse 0..@age + 1 {
-    later = if age == @age {
-      DamagedScan { ..@records, offset: @batch_end }
+  @may_be_hidden = log.is_headless
+  for later_age in reverse 0..age + 1 {
+    later = if later_age == age {
+      DamagedScan { ..records, offset: @end }
     } else {
-      @log.records(age)
+      log.records(later_age)
     }
 
     while not @unreplaced.is_empty() and later.next() is some(found) {

@@ -16,7 +16,6 @@ fn chip_after_saving(keys: [u16]) -> Chip {
 fn kept(chip: Chip, allow_loss: Bool = false) -> List<Int> {
   with Flash = copy chip {
     log = DamagedLog.of(Ring.open(Flash.geometry()), is_headless: false, allow_loss: allow_loss)
-    log.check_nothing_is_hidden()
     var addresses = List<Int>()
     for age in reverse 0..log.ring.used {
       for verdict in log.verdicts(age) {
