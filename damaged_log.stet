@@ -65,10 +65,10 @@ fn DamagedLog.find_false_start(self, has_duplicates: Bool) -> Cutoff? fails Chip
   none
 }
 
-// Such a group may also leave no sign but its size. It's the last in its sector, and a damaged
-// status or a garbled header leads into it. This returns the first of those that's within one group
-// of where the records end, or else that end.
-pub fn DamagedLog.doubtful_tail(self, age: Size, max_group_size: Size) -> Size fails ChipFailed {
+// A group that never counted may also leave no sign but its size. It's the last in its sector, and
+// a damaged status or a garbled header leads into it. So the records are suspect from the first of
+// those that's within one group of where they end. This returns its offset, or else that end.
+pub fn DamagedLog.suspect_tail(self, age: Size, max_group_size: Size) -> Size fails ChipFailed {
   end = @end_of(age).offset
   for found in @records(age) {
     start = found.record.offset

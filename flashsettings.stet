@@ -4,6 +4,7 @@
 pub module
 
 import ./flash { ChipFailed, Flash, erased }
+import ./footprint { Footprint }
 import ./limits { Limits }
 import ./log { Log }
 import ./problems
@@ -57,7 +58,9 @@ pub fn Settings.open(max_group_size: Size? = none) -> Settings fails Refusal | U
   limits = Limits.of(geometry, max_group_size) else fail Refusal.bad_max_group_size
   log = Log.open(geometry)
   if log.largest_at_startup > limits.max_group_size or log.live_size > limits.capacity {
-    _ = repair.check_limits(DamagedLog.of_opened(log.ring), limits)
+    // The size is at fault if even the undamaged settings don't fit it, and otherwise the chip is.
+    measured = Footprint.of(DamagedLog.of_opened(log.ring), limits.max_group_size)
+    if measured.refusal(limits) is some(refusal) { fail refusal }
     fail Unusable.damaged
   }
 
