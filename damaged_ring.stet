@@ -109,8 +109,25 @@ pub fn names_other_geometry(geometry: Geometry) -> Bool fails ChipFailed {
   false
 }
 
+// Returns a sector that shows that the chip has held settings.
+pub fn find_used_sector(geometry: Geometry) -> Size? fails ChipFailed {
+  for sector in 0..geometry.sector_count {
+    if has_older_header(sector) or was_turning(sector) { return sector }
+    if scan.holds_whole_record(sector, geometry.sector_size) { return sector }
+  }
+
+  none
+}
+
+// Whether a sector has a whole header in an older format.
+fn has_older_header(sector: Size) -> Bool fails ChipFailed {
+  var bytes = [erased; header_size]
+  Flash.read(sector, 0, edit bytes)
+  older_magics.any(older => bytes[1..4] == older.bytes) and passes_checksum(bytes)
+}
+
 // Whether a head had begun to erase the next sector, even if a bit of its header has flipped.
-pub fn was_turning(sector: Size) -> Bool fails ChipFailed {
+fn was_turning(sector: Size) -> Bool fails ChipFailed {
   header = read_mended_header(sector) else return false
   header.status.has_begun_erase() and not header.status.is_emptied()
 }

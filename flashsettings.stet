@@ -250,8 +250,7 @@ pub fn Settings.save_group(edit self, changes: [Change]) fails Refusal | Unusabl
   plan = @log.plan(changes)
   if plan.size == 0 { return }
   if plan.live_size > @limits.capacity { fail Refusal.full }
-  @is_stale = true
-  @log.make_room(plan.size)
+  @begin_writing(plan.size)
   @log.append(changes, plan)
   @is_stale = false
 }
@@ -296,8 +295,7 @@ pub fn Settings.remove_range(edit self, first: u16, last: u16) -> Size fails Unu
   @prepare_to_save()
   tally = @log.tally(first, last)
   if tally.count == 0 { return 0 }
-  @is_stale = true
-  @log.make_room(record.header_size)
+  @begin_writing(record.header_size)
   @log.remove_range(first, last, tally)
   @is_stale = false
   tally.count
@@ -308,6 +306,13 @@ fn Settings.prepare_to_save(edit self) fails Unusable | ChipFailed {
   if Flash.geometry() != @log.ring.geometry { fail Unusable.wrong_geometry }
   @refresh()
   @log.check_is_current()
+}
+
+// Gets the chip ready for a group of this size. `log` is stale from here until that's been applied.
+fn Settings.begin_writing(edit self, size: Size) fails Unusable | ChipFailed {
+  @is_stale = true
+  @log.finish_format()
+  @log.make_room(size)
 }
 
 fn Settings.refresh(edit self) fails Unusable | ChipFailed {

@@ -31,15 +31,8 @@ pub fn Log.format(geometry: Geometry) -> Log fails ChipFailed {
   Log { ring: Ring.format(geometry) }
 }
 
-// Returns a sector that shows that the chip has held settings.
-pub fn find_used_sector(geometry: Geometry) -> Size? fails ChipFailed {
-  for sector in 0..geometry.sector_count {
-    if ring.has_older_header(sector) or ring.was_turning(sector) { return sector }
-    if scan.holds_whole_record(sector, geometry.sector_size) { return sector }
-  }
-
-  none
-}
+// Makes any erases that a cut format left undone.
+pub fn Log.finish_format(edit self) fails ChipFailed { @ring.finish_format() }
 
 // Checks that the chip hasn't been formatted since the log was opened.
 pub fn Log.check_is_current(edit self) fails Unusable | ChipFailed {

@@ -2,8 +2,8 @@
 
 part of log
 
-// Finishes a cut format, and reclaims sectors until the head has room. Within the limits, one round
-// is always enough, unless the chip has changed under us so that more is live than was counted.
+// Reclaims sectors until the head has room. Within the limits, one round is always enough, unless
+// the chip has changed under us so that more is live than was counted.
 pub fn Log.make_room(edit self, size: Size) fails Unusable | ChipFailed {
   claim if succeeds { not has_write_failed() }
   claim @ring.geometry == old @ring.geometry
@@ -14,7 +14,6 @@ pub fn Log.make_room(edit self, size: Size) fails Unusable | ChipFailed {
       > (@ring.geometry.sector_count - 1) * (@ring.geometry.sector_size - ring.header_size - size)
   }
 
-  @ring.finish_format()
   if @room() >= size and @is_blank_ahead(size) { return }
   for turns in 0..@ring.geometry.sector_count - 1 {
     invariant Log.turn.calls.size == turns and Log.turn never failed

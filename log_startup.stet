@@ -34,7 +34,8 @@ pub fn Log.open(geometry: Geometry) -> Log fails Unusable | ChipFailed {
 
   opened = Ring.open(geometry) catch Unusable.unformatted {
     // A new ring has only one header, and losing it mustn't pass for a chip that was never used.
-    fail if find_used_sector(geometry) is none { Unusable.unformatted } else { Unusable.damaged }
+    was_used = ring.find_used_sector(geometry) is not none
+    fail if was_used { Unusable.damaged } else { Unusable.unformatted }
   }
 
   var log = Log { ring: opened }

@@ -10,7 +10,6 @@
 import ./flash { ChipFailed, Flash, Geometry }
 import ./footprint { Footprint, is_undamaged }
 import ./limits { Limits }
-import ./log
 import ./damaged_scan
 import ./problems { Refusal, Unusable }
 import ./record { Status }
@@ -56,7 +55,7 @@ spec fn has_vouched_for_all(limits: Limits) -> Bool {
 // The sector that shows that the chip was used is erased last, so it never passes for a new one.
 fn ring_without_header(geometry: Geometry) -> Ring fails Unusable | ChipFailed {
   if ring.names_other_geometry(geometry) { fail Unusable.wrong_geometry }
-  Ring.first_after(geometry, log.find_used_sector(geometry) else fail Unusable.unformatted)
+  Ring.first_after(geometry, ring.find_used_sector(geometry) else fail Unusable.unformatted)
 }
 
 // A chip that may be rewritten, and the bytes of its current values that fit in a group.

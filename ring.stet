@@ -15,6 +15,7 @@ part damaged_ring
 import crc
 import ./flash { ChipFailed, Flash, Geometry, erased }
 import ./problems { Unusable }
+import ./scan
 import ./sector_status { Mark, SectorStatus, mark }
 
 pub const header_size = 24
@@ -390,13 +391,6 @@ fn Ring.or_newer(self, other: Ring?) -> Ring {
 fn Header.ring_at(self, head: Size) -> Ring? {
   if not (1 <= @used < @geometry.sector_count) { return none }
   Ring { geometry: @geometry, head, used: @used, sequence: @sequence, status: @status }
-}
-
-// Whether a sector has a whole header in an older format.
-pub fn has_older_header(sector: Size) -> Bool fails ChipFailed {
-  var bytes = [erased; header_size]
-  Flash.read(sector, 0, edit bytes)
-  older_magics.any(older => bytes[1..4] == older.bytes) and passes_checksum(bytes)
 }
 
 fn passes_checksum(bytes: [u8; header_size]) -> Bool {
