@@ -10,7 +10,7 @@ import ./ring { Ring }
 import ./scan { Record, Scan, mark, settle }
 import ./terms {
   changes_nothing, chip_holds, counts, grows_nothing, has_copied_live_records, has_found_setting_in,
-  has_met_unapplied_group, has_switched_up_to, has_write_failed, is_value_in, is_within,
+  has_met_unapplied_group, has_switched_up_to, has_write_failed, is_due_to_retire, is_within,
   live_records_fit, moved_size, stored_size, was_found_done, was_retired, was_written, written_size,
 }
 import ./value { Change }

@@ -255,55 +255,35 @@ fn Log.switch_to(edit self, added: Record, changes: [Change]) fails Unusable | C
   }
 }
 
-// Unlike `search`, this may meet a record that was being retired when the power failed.
-fn Log.retire_all(self, wanted: Wanted) fails Unusable | ChipFailed {
-  // It retires the records that it reads with those keys, and never the group's own.
-  claim before mark(sector, offset, status) {
-    status is :retired
-      and (sector != @ring.head or offset < @end)
-      and last Scan.next returned some(found)
-      and found.sector == sector
-      and found.offset == offset
-      and wanted.has(found.header.key)
-  }
+// The records that one pass over the chip retires.
+pub type Retiring =
+  | keys(Wanted)     // Every record with one of these keys.
+  | range(u16, u16)  // Every value from the first key to the last.
 
-  claim if succeeds {
-    after Scan.next returned next {
-      if next is some(found) and wanted.has(found.header.key) {
-        found.header.status is :retired or mark(found.sector, found.offset, :retired) returned _
-      }
-    }
-  }
-
-  claim if succeeds { not has_write_failed() }
-  claim before mark { not has_met_unapplied_group() }
-
-  for age in 0..@ring.used {
-    for found in @records(age) {
-      found.check_group_applied()
-      if wanted.has(found.header.key) and found.header.status is not :retired {
-        mark(found.sector, found.offset, :retired)
-      }
-    }
+fn Retiring.includes(self, header: Header) -> Bool {
+  match self {
+    :keys(wanted) => wanted.has(header.key)
+    :range(first, last) => not header.kind.is_removal() and first <= header.key <= last
   }
 }
 
-// Retires the values in a range, for the group at `end`. This too may meet one that's half retired.
-fn Log.retire_range(self, first: u16, last: u16) fails Unusable | ChipFailed {
-  // It touches no record outside the range, and never the group's own.
+// Retires records for the group at `end`, with no help from the hints. Unlike `search`, this may
+// meet one that was being retired when the power failed.
+fn Log.retire_all(self, retiring: Retiring) fails Unusable | ChipFailed {
+  // It touches no record but those that it reads and is asked to retire, and never the group's own.
   claim before mark(sector, offset, status) {
     status is :retired
       and (sector != @ring.head or offset < @end)
       and last Scan.next returned some(found)
       and found.sector == sector
       and found.offset == offset
-      and first <= found.header.key <= last
+      and is_due_to_retire(found, retiring)
   }
 
-  // No value that it reads in the range is left live.
+  // None of those is left live.
   claim if succeeds {
     after Scan.next returned next {
-      if next is some(found) and is_value_in(found, first, last) {
+      if next is some(found) and is_due_to_retire(found, retiring) {
         found.header.status is :retired or mark(found.sector, found.offset, :retired) returned _
       }
     }
@@ -315,8 +295,9 @@ fn Log.retire_range(self, first: u16, last: u16) fails Unusable | ChipFailed {
   for age in 0..@ring.used {
     for found in @records(age) {
       found.check_group_applied()
-      if found.header.kind.is_removal() or found.header.status is :retired { continue }
-      if first <= found.header.key <= last { mark(found.sector, found.offset, :retired) }
+      if found.header.status is not :retired and retiring.includes(found.header) {
+        mark(found.sector, found.offset, :retired)
+      }
     }
   }
 }

@@ -51,7 +51,7 @@ pub fn Log.remove_range(edit self, first: u16, last: u16, tally: Tally)
       :committed =>
         is_group and add_record returned _ and Writer.finish returned _ and mark never called
       :retired => mark(status: :committed) returned _ and mark(status: :applied) never called
-      :applied => is_group and Log.retire_range(_, first, last) returned _
+      :applied => is_group and Log.retire_all(_, :range(first, last)) returned _
       :uncommitted | :half_retired | :half_retired_2 => false
     }
   }
@@ -66,8 +66,8 @@ pub fn Log.remove_range(edit self, first: u16, last: u16, tally: Tally)
     }
   }
 
-  claim before Log.retire_range(_, from, to) {
-    from == first and to == last and mark(status: :committed) returned _
+  claim before Log.retire_all(_, retiring) {
+    retiring == :range(first, last) and mark(status: :committed) returned _
   }
 
   claim never uses Flash.program except [add_record, Writer.finish, mark]
@@ -90,7 +90,7 @@ pub fn Log.remove_range(edit self, first: u16, last: u16, tally: Tally)
   // If the commit didn't stick, startup wouldn't finish a removal that's cut short.
   var written = Scan { sector: @ring.head, offset: @end, end: group_end }
   if written.next() is none { fail ChipFailed {} }
-  @retire_range(first, last)
+  @retire_all(:range(first, last))
   mark(@ring.head, @end, :applied)
   @hints.note_range_absent(first, last)
   @end = group_end

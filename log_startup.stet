@@ -92,12 +92,14 @@ fn Log.finish_applying(self, group_end: Size) fails Unusable | ChipFailed {
   }
 
   // It retires a range only as the record that it has just read says.
-  claim before Log.retire_range(_, first, last) {
-    last Scan.next returned some(added)
-      and added.sector == @ring.head
-      and added.offset >= @end
-      and added.header.key == first
-      and added.header.kind == :range_removal(last)
+  claim before Log.retire_all(_, retiring) {
+    if retiring is :range(first, last) {
+      last Scan.next returned some(added)
+        and added.sector == @ring.head
+        and added.offset >= @end
+        and added.header.key == first
+        and added.header.kind == :range_removal(last)
+    }
   }
 
   claim if succeeds { mark(@ring.head, @end, :applied) returned _ }
@@ -108,17 +110,17 @@ fn Log.finish_applying(self, group_end: Size) fails Unusable | ChipFailed {
     invariant every Wanted.add(_, key) returned _ { wanted.has(key) or was_retired(key) }
 
     if added.header.kind is :range_removal(last) {
-      @retire_range(added.header.key, last)
+      @retire_all(:range(added.header.key, last))
       continue
     }
 
     wanted.add(added.header.key)
     if wanted.has(added.header.key) { continue }
-    @retire_all(wanted)
+    @retire_all(:keys(wanted))
     wanted = Wanted.new()
     wanted.add(added.header.key)
   }
 
-  @retire_all(wanted)
+  @retire_all(:keys(wanted))
   mark(@ring.head, @end, :applied)
 }

@@ -3,7 +3,7 @@
 
 import ./flash { Flash }
 import ./limits { Limits }
-import ./log { Log }
+import ./log { Log, Retiring }
 import ./record { Kind }
 import ./scan { Record, Scan }
 import ./value { Change }
@@ -146,7 +146,7 @@ pub spec fn has_met_unapplied_group() -> Bool {
 
 // Startup has been over the chip to retire this key's older records.
 pub spec fn was_retired(key: u16) -> Bool {
-  any Log.retire_all(_, wanted) returned _ { wanted.has(key) }
+  any Log.retire_all(_, retiring) returned _ { retiring is :keys(wanted) and wanted.has(key) }
 }
 
 // Each live record that's been read so far has been copied whole.
@@ -175,8 +175,16 @@ pub spec fn has_found_intact_record_over(size: Int) -> Bool {
 }
 
 // The record holds a value, live or not, whose key is from `first` to `last`.
-pub spec fn is_value_in(found: Record, first: u16, last: u16) -> Bool {
+spec fn is_value_in(found: Record, first: u16, last: u16) -> Bool {
   found.header.kind is :flag | :int | :float | :text | :bytes and first <= found.header.key <= last
+}
+
+// A pass over the chip has been asked to retire this record.
+pub spec fn is_due_to_retire(found: Record, retiring: Retiring) -> Bool {
+  match retiring {
+    :keys(wanted) => wanted.has(found.header.key)
+    :range(first, last) => is_value_in(found, first, last)
+  }
 }
 
 // A live value in the range has been read.
