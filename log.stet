@@ -1,6 +1,6 @@
 // The records in the ring's sectors. Each setting has at most one that's live.
 
-part log_startup, log_lookups, log_groups, log_ranges, log_reclaims
+part log_startup, log_lookups, log_groups, log_ranges, log_commits, log_reclaims
 
 import ./flash { ChipFailed, Flash, Geometry }
 import ./hints { Hints, Wanted }

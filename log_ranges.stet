@@ -24,7 +24,7 @@ pub fn Log.tally(self, first: u16, last: u16) -> Tally fails Unusable | ChipFail
   tally
 }
 
-// Removes the settings in a range, by a group of one record. Its steps are those of `append`.
+// Removes the settings in a range, by a group of one record.
 pub fn Log.remove_range(edit self, first: u16, last: u16, tally: Tally)
     fails Unusable | ChipFailed {
   proved require record.header_size <= @room()
@@ -44,16 +44,17 @@ pub fn Log.remove_range(edit self, first: u16, last: u16, tally: Tally)
       or (sector == old @ring.head and offset >= old @end and offset + bytes.size <= old @end + 8)
   }
 
-  // The steps come in order, and each only starts once the one before it has finished.
-  claim before mark(sector, offset, status) {
-    is_group = sector == old @ring.head and offset == old @end
-    match status {
-      :committed =>
-        is_group and add_record returned _ and Writer.finish returned _ and mark never called
-      :retired => mark(status: :committed) returned _ and mark(status: :applied) never called
-      :applied => is_group and Log.retire_all(_, :range(first, last)) returned _
-      :uncommitted | :half_retired | :half_retired_2 => false
-    }
+  // That record is whole before it's committed, and its range is retired before it's applied.
+  claim before Log.commit(log, _, _, _) {
+    add_record returned _
+      and Writer.finish returned _
+      and log.ring.head == old @ring.head
+      and log.end == old @end
+      and mark never called
+  }
+
+  claim before mark(_, _, status) {
+    if status is :applied { Log.retire_all(_, :range(first, last)) returned _ }
   }
 
   // Whatever it retires, it has just read there a key that's in the range.
@@ -71,6 +72,7 @@ pub fn Log.remove_range(edit self, first: u16, last: u16, tally: Tally)
   }
 
   claim never uses Flash.program except [add_record, Writer.finish, mark]
+  claim never uses mark except [Log.commit]
   claim if succeeds { mark(status: :applied) returned _ }
 
   // No hint leads to a removed value, and the others are kept.
@@ -85,14 +87,6 @@ pub fn Log.remove_range(edit self, first: u16, last: u16, tally: Tally)
   var group = Writer.new(@ring.head, @end)
   add_record(edit group, :uncommitted, first, :range_removal(last), [])
   group_end = group.finish()
-  mark(@ring.head, @end, :committed)
-
-  // If the commit didn't stick, startup wouldn't finish a removal that's cut short.
-  var written = Scan { sector: @ring.head, offset: @end, end: group_end }
-  if written.next() is none { fail ChipFailed {} }
-  @retire_all(:range(first, last))
-  mark(@ring.head, @end, :applied)
+  @commit(:range(first, last), group_end, @live_size - tally.size)
   @hints.note_range_absent(first, last)
-  @end = group_end
-  @live_size -= tally.size
 }
