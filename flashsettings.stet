@@ -309,7 +309,7 @@ fn Settings.prepare_to_save(edit self) fails Unusable | ChipFailed {
 }
 
 // Gets the chip ready for a group of this size. `log` is stale from here until that's been applied.
-fn Settings.begin_writing(edit self, size: Size) fails Unusable | ChipFailed {
+inline fn Settings.begin_writing(edit self, size: Size) fails Unusable | ChipFailed {
   @is_stale = true
   @log.finish_format()
   @log.make_room(size)

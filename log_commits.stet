@@ -1,4 +1,7 @@
 // Makes a group count once its records have been written, and retires what it replaces.
+//
+// The steps that changes and ranges share are `inline`, so that neither pays for the other's cases
+// in time or in stack.
 
 part of log
 
@@ -6,7 +9,7 @@ part of log
 type Group = changes([Change]) | range(u16, u16)
 
 // Commits the records from `end` to `group_end`, and applies them. `live_size` is what that leaves.
-fn Log.commit(edit self, group: Group, group_end: Size, live_size: Int)
+inline fn Log.commit(edit self, group: Group, group_end: Size, live_size: Int)
     fails Unusable | ChipFailed {
   claim if succeeds { not has_write_failed() }
   claim @live_size == if succeeds { live_size } else { old @live_size }
@@ -34,7 +37,8 @@ fn Log.commit(edit self, group: Group, group_end: Size, live_size: Int)
 
 // This goes by the records that were written, as startup does. Comparing the values again could
 // give another answer, if a bit has flipped.
-fn Log.retire_replaced(edit self, group: Group, group_end: Size) fails Unusable | ChipFailed {
+inline fn Log.retire_replaced(edit self, group: Group, group_end: Size)
+    fails Unusable | ChipFailed {
   claim if succeeds { not has_write_failed() }
   claim before mark(_, _, status) { status is :retired }
   claim never uses mark except [Log.switch_to, Log.retire_all]
@@ -114,7 +118,7 @@ fn Retiring.includes(self, header: Header) -> Bool {
 
 // Retires records for the group at `end`, with no help from the hints. Unlike `search`, this may
 // meet one that was being retired when the power failed.
-fn Log.retire_all(self, retiring: Retiring) fails Unusable | ChipFailed {
+inline fn Log.retire_all(self, retiring: Retiring) fails Unusable | ChipFailed {
   // It touches no record but those that it reads and is asked to retire, and never the group's own.
   claim before mark(sector, offset, status) {
     status is :retired
