@@ -5,7 +5,7 @@
 pub type Unusable =
   | unformatted
   | wrong_geometry  // It was formatted with another size or number of sectors.
-  | damaged         // A header has changed in a way that no power cut explains.
+  | damaged         // No power cut explains a header, or a damaged value doesn't fit the limits.
   | reformatted     // It's been formatted or repaired since this `Settings` was made.
 
 pub Unusable is Shown {

@@ -5,7 +5,7 @@ import ./flash { Flash }
 import ./flashsettings { Change, Settings, Value }
 import ./simulated { Chip }
 
-pub fn start_up(edit chip: Chip, should_format: Bool, max_group_size: Size?) -> Settings {
+pub fn open_or_format(edit chip: Chip, should_format: Bool, max_group_size: Size?) -> Settings {
   claim never allocates
   claim terminates
 

@@ -1,5 +1,6 @@
-// The terms that the claims about a save are written in. Nothing here runs. Where one restates what
-// the code works out, that's on purpose, so that a slip in the code doesn't change both.
+// The terms that the claims about startup, reads, saves, ranges and reclaims are written in.
+// Nothing here runs. Where one restates what the code works out, that's on purpose, so that a slip
+// in the code doesn't change both.
 
 import ./flash { Flash }
 import ./limits { Limits }
