@@ -99,6 +99,8 @@ fn DamagedLog.has_duplicates(self) -> Bool fails Unusable | ChipFailed {
   lenient = DamagedLog { ..self, allow_loss: true }
   for age in 0..@ring.used {
     for verdict in lenient.verdicts(age) {
+      decreases _rest.bytes_left()
+
       if verdict is :replaced(_) { return true }
     }
   }

@@ -57,9 +57,16 @@ inline fn Log.retire_replaced(edit self, group: Group, group_end: Size)
     group is :range(first, last) and retiring == :range(first, last)
   }
 
+  claim if succeeds and group is :range(first, last) and group_end != old @end {
+    Log.retire_all(_, :range(first, last)) returned _
+  }
+
   var written = Scan { sector: @ring.head, offset: @end, end: group_end }
   while written.next() is some(added) {
     invariant if group is :changes(_) { has_switched_up_to(written.offset, @end) }
+    invariant if group is :range(first, last) and written.offset != @end {
+      Log.retire_all(_, :range(first, last)) returned _
+    }
 
     match group {
       :changes(changes) => @switch_to(added, changes)
