@@ -7,9 +7,9 @@
 // retired or moved that record, the cutoff couldn't be found again. So a repair begins by wiping
 // the header at each cutoff, and then the records end there for good.
 
+import ./damaged_scan { Ending, Mended, DamagedScan }
 import ./flash { ChipFailed, Flash }
 import ./hints { Wanted }
-import ./damaged_scan { Ending, Mended, DamagedScan }
 import ./problems { Unusable }
 import ./record { Status }
 import ./ring { Ring }

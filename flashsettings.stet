@@ -3,6 +3,7 @@
 
 pub module
 
+import ./damaged_log { DamagedLog }
 import ./flash { ChipFailed, Flash, erased }
 import ./footprint { Footprint }
 import ./limits { Limits }
@@ -11,7 +12,6 @@ import ./problems
 import ./record { Kind }
 import ./repair
 import ./ring
-import ./damaged_log { DamagedLog }
 import ./terms
 import ./value
 

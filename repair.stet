@@ -7,14 +7,14 @@
 // - damaged_scan.stet reads one sector's records.
 // - damaged_log.stet decides which of those are current, and footprint.stet whether they fit.
 
+import ./damaged_log { DamagedLog }
+import ./damaged_scan
 import ./flash { ChipFailed, Flash, Geometry }
 import ./footprint { Footprint, is_undamaged }
 import ./limits { Limits }
-import ./damaged_scan
 import ./problems { Refusal, Unusable }
 import ./record { Status }
 import ./ring { Ring }
-import ./damaged_log { DamagedLog }
 import ./scan { mark, settle }
 import ./writer { Writer }
 
@@ -109,9 +109,8 @@ fn settle_head(damaged: DamagedLog) fails Unusable | ChipFailed {
   Flash.program(head.sector, start, [status[0] & Status.applied.byte])
 }
 
-// Damaged settings are given up until the rest fit. That goes a sector at a time, so that no
-// part of a group that never counted is kept, and from the oldest, so that a cut doesn't change
-// which.
+// Damaged settings are given up until the rest fit. That goes a sector at a time, so that no part
+// of a group that never counted is kept, and from the oldest, so that a cut doesn't change which.
 fn turn_every_sector(damaged: DamagedLog, size: Int, limits: Limits) fails Unusable | ChipFailed {
   var turning = copy damaged.ring, kept_size = size
 
