@@ -102,6 +102,21 @@ test "a commit that doesn't stick leaves a range's settings as they were" {
   }
 }
 
+test "a range's removal that meets damage after its commit is finished by a repair" {
+  var chip = Chip.new(2, sector_size)
+  var settings = with Flash = edit chip { Settings.format(max_group_size) }
+  with Flash = edit chip {
+    for n in 1..=3 { settings.save(u16(n), :int(n)) }
+  }
+
+  // The ninth call commits the removal, and then a bit flips in the header of setting 2.
+  with Flash = LateFlip { chip, calls_left: 9, address: first_value + 9, mask: 0x01 } {
+    expect settings.remove_range(1, 2) fails Unusable.damaged
+    settings = Settings.repair(max_group_size)
+    expect settings.get_int(1) is none and settings.get_int(2) is none and settings.get_int(3) == 3
+  }
+}
+
 // Whether the size, and each setting that isn't reported as damaged, fit one of these outcomes.
 fn agrees_with_one_of(edit settings: Settings, outcomes: [Model]) -> Bool {
   size = settings.used_size() catch Unusable.damaged { return true }
